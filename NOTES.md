@@ -1,0 +1,43 @@
+# Notes
+
+## Open questions
+- **May a ruling be corrected?** The brief says that the teacher "rules once", so a saved ruling is final. To guard against a slip, the page lets the teacher mark words freely, and saves only what they confirm.
+- **Are lists secret from the teacher too?** We assume so. Until the round closes, the teacher sees who has started, and not their words or how many they have.
+- **Who is a "participating classmate"?** Anyone else with at least one word on their list when the round closes, even if none of their words is accepted.
+- **What is "too often"?** A student leans on a word if they used it in at least 3 of the last 5 scored rounds where it fitted. The numbers are in share/leaning.stet.
+
+## Rules that must always hold
+Who may see and do what:
+- A visitor can only sign in or make an account. A new account is a student's.
+- An admin makes someone a teacher, and can hand a class to another teacher. Being an admin doesn't open a class.
+- Only a teacher can start a class. Only the class's own teacher can change it, remove a student from it, set or close its rounds, and rule on its words.
+- A student joins a class themselves, with its code. One who was removed can't come back until the teacher lets them.
+- Nobody outside a class sees its rounds, its students or its scores.
+- A student's rhyme book is their own. Their teacher sees only the part that comes from that teacher's class.
+
+Lists:
+- Nobody else, not even the teacher, sees my words until the round closes.
+- Only I can write my list, and only while I'm in the class, the round is open and its closing time hasn't passed.
+- My list never has more words than the round allows.
+- A word counts once for me, whatever its capitals.
+- The ending and the limit don't change under someone who has started a list.
+- A closed round never opens again, and its lists never change.
+
+Rulings and scores:
+- The teacher rules only after closing, and once on each distinct word. That ruling holds for everyone who found the word.
+- No scores appear until every word has a ruling.
+- An accepted word earns one point for every participating classmate who missed it. Any other word earns nothing, and costs nothing.
+
+## Other rules that a user would notice
+- There's no "hand in" button. Each word is saved as it's added, and the list counts as it stands at closing.
+- A word is saved in lower case, so Bilbo shows as bilbo. Accents count, so ñ isn't n.
+- A word has up to 40 Latin letters, with single hyphens or apostrophes inside it. Look-alike and invisible characters are refused, since they'd make a common word seem rare.
+- Commas and spaces separate words, so several can be added at once. If they don't all fit, none is added.
+- A round allows from 1 to 30 words, as the teacher chooses.
+- The app warns of a word that doesn't seem to rhyme, but takes it, since the teacher decides. It ignores h and accents, and knows the sound families b/d/g/r, p/t/k, m/n, s/z/x and ts/tz/tx.
+- The teacher rules without seeing who wrote a word or how many did. Students see no ruling until the last one is saved.
+- Once a round is scored, the whole class sees who found each word.
+- Equal scores share a place, as in 1, 1, 3.
+- A round can be deleted only while it's open and nobody has a word on their list.
+- Removing a student discards their lists in open rounds. Their closed rounds still count, and stay in their rhyme book.
+- A rhyme book is made from the scored rounds that its owner took part in.
