@@ -1,0 +1,47 @@
+// These tests break each rule on purpose. The mutations never do, so nothing else would notice if a
+// rule were weakened or removed.
+import server/saved_state
+import ./state { Class }
+
+// Maite teaches the class "c". Xabier is a teacher too.
+fn school() -> State {
+  var db = State {}
+  db.classes.insert("c", class_of("maite"))
+  db
+}
+
+fn class_of(teacher_id: Str, name: Str = "Tuesdays") -> Class { Class { name, teacher_id } }
+
+fn role_of(user_id: Str) -> Role {
+  match user_id {
+    "admin" => :admin
+    "maite" | "xabier" => :teacher
+    else => :student
+  }
+}
+
+// Returns whether the rules let `user_id` make this edit.
+fn is_allowed(before: State, user_id: Str, make_edit: fn(edit State)) -> Bool {
+  var after = copy before
+  var tx = saved_state.fake_tx(user_id, Moment.epoch(), role_of(user_id).rank())
+  make_edit(edit after)
+  saved_state.run_rules(before, after, edit tx)
+  tx.broken_rule is none
+}
+
+test "only staff can set someone else's name" {
+  expect is_allowed(school(), each("ane", "maite"), db => db.names.put("ane", "Ane"))
+  expect not is_allowed(school(), "jon", db => db.names.put("ane", "Ane"))
+}
+
+test "only its teacher starts or changes a class" {
+  expect is_allowed(school(), "xabier", db => db.classes.put("new", class_of("xabier")))
+  expect not is_allowed(school(), "xabier", db => db.classes.put("new", class_of("maite")))
+  expect not is_allowed(school(), "ane", db => db.classes.put("new", class_of("ane")))
+
+  renamed = class_of("maite", name: "Fridays")
+  expect is_allowed(school(), "maite", db => db.classes.put("c", renamed))
+  expect not is_allowed(school(), each("xabier", "admin"), db => db.classes.put("c", renamed))
+  expect not is_allowed(school(), "xabier", db => db.classes.put("c", class_of("xabier")))
+  expect not is_allowed(school(), "maite", db => db.classes.remove("c"))
+}
