@@ -11,8 +11,8 @@
 }
 
 h1 { font-size: 2.1rem; overflow-wrap: anywhere }
-h2 { font-size: 1.35rem; overflow-wrap: anywhere }
-h3 { font-size: 1.2rem; overflow-wrap: anywhere }
+h2 { font-family: var(--font-heading); font-size: 1.35rem; overflow-wrap: anywhere }
+h3 { font-family: var(--font-heading); font-size: 1.2rem; overflow-wrap: anywhere }
 
 /* Parts that several screens share */
 .brand { font-family: var(--font-heading); font-size: 1.25rem }
@@ -22,6 +22,8 @@ h3 { font-size: 1.2rem; overflow-wrap: anywhere }
 .word b { color: var(--rhyme); font-weight: inherit }
 .tiles { display: grid; grid-template-columns: repeat(auto-fill, minmax(min(18rem, 100%), 1fr)); gap: 1rem }
 .tiles:empty { display: none }
+.tile { display: grid; align-content: start; gap: 0.35rem; color: inherit; text-decoration: none }
+.tile:hover { border-color: var(--primary) }
 .short-form { max-width: 30rem }
 
 /* Signing in */

@@ -1,9 +1,64 @@
 // Who may see and do what. Queries and mutations get their rows from these functions, and don't
 // test the user themselves.
-import server/backend { User }
-import ./state { State }
+import calls
+import server/backend { Tx, User }
+import ./roles { Role }
+import ./state { Class, State }
 
-// The ids of the classes that the user is in, oldest first.
-pub fn class_ids(db: State, user: User) -> List<Text> {
-  db.classes.all_with_key(it => it.teacher, user.id).keys()
+// Who is calling. Only this module can make one, so nobody can ask as someone else.
+pub check Caller { pub readonly id: Text, rank: Int }
+
+pub fn reader(user: User) -> Caller { Caller { id: user.id, rank: user.role } }
+
+// A mutation goes by its transaction, since that's who the rules are about.
+pub fn writer(tx: Tx) -> Caller { Caller { id: tx.user_id, rank: tx.role } }
+
+// ## Classes
+
+// Someone who is no longer a teacher loses their classes too.
+pub fn Caller.teaches(self, class: Class) -> Bool {
+  class.teacher_id == @id and @rank >= Role.teacher.rank()
+}
+
+fn Caller.is_in(self, db: State, class_id: Str) -> Bool {
+  class = db.classes.get(class_id) else return false
+  @teaches(class) or db.enrolments.get((class_id, @id)) == :enrolled
+}
+
+// The ids of the classes that the caller teaches or studies in, newest first.
+pub fn class_ids(db: State, caller: Caller) -> List<Text> {
+  taught = db.classes.all_with_key(it => it.teacher, caller.id).keys()
+  joined = db.enrolments.all_with_key(it => it.student, caller.id).keys().map(key => key.0)
+  (taught + joined).filter(id => caller.is_in(db, id)).sorted().reversed()
+}
+
+// An outsider can't tell this from a class that doesn't exist.
+pub fn class(db: State, caller: Caller, id: Str) -> Class {
+  if db.classes.get(id) is some(found) and caller.is_in(db, id) { return found }
+  fail calls.not_found("You aren't in that class.")
+}
+
+pub fn taught_class(db: State, caller: Caller, id: Str) -> Class {
+  found = class(db, caller, id)
+  if not caller.teaches(found) {
+    fail calls.forbidden("Only the class's teacher can do that.")
+  }
+
+  found
+}
+
+// The class that a code opens, and its id, if the caller may join it.
+pub fn class_to_join(db: State, caller: Caller, code: Str) -> (Text, Class) {
+  (id, found) = db.classes.find(it => it.code, code)
+    else fail calls.invalid("No class has that code. Check it with your teacher.", field: "code")
+
+  if found.teacher_id == caller.id {
+    fail calls.forbidden("That's your own class. Give the code to your students.")
+  }
+
+  if db.enrolments.get((id, caller.id)) == :removed {
+    fail calls.forbidden("You were removed from that class. Ask the teacher to let you back in.")
+  }
+
+  (id, found)
 }

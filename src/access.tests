@@ -4,14 +4,19 @@ import server/two_worlds
 import ./account { joined, signed_in }
 import ./main { play }
 import ./people { invited }
+import ./school { School }
+import ./classes
+import ./students
 
-// This fails if a user can see or change what's another's, or use what's only for staff. It finds
-// each export by itself.
-test "each route keeps users apart" with scenarios {
+// This fails if anyone can see or change what's another class's, or use what's only for teachers.
+// It finds each export by itself.
+test "each route keeps classes apart" with scenarios {
   set_time_limit(5m)
-  access_test.run(play, set_up_users, [
+  access_test.run(play, set_up_class, [
     :shared("/_calls/account/join"),
     :shared("/_calls/reset/*"),
+    :shared("/_calls/people/*"),                     // Every teacher manages the site's accounts.
+    :shared_input("/_calls/students/join", "code"),  // A code works for whoever has it.
   ])
 }
 
@@ -36,18 +41,31 @@ const only_for_admins = """
   /_calls/people/set_disabled
   """
 
-// This is called for each of two users, on one server. If the test can't make an export work, it
+const only_for_teachers = """
+  /_calls/* except /_calls/account/* /_calls/reset/* /_calls/session /_calls/sign_out
+  /_calls/classes/mine /_calls/classes/get /_calls/students/join /_calls/students/list
+  """
+
+// This is called for each of two classes, on one server. If the test can't make an export work, it
 // prints a line to add here, and a release waits for that.
-fn set_up_users(name: Str) -> Customer {
-  (user, signed_out, admin) = (joined(name), joined("old-{name}"), signed_in("admin"))
+fn set_up_class(name: Str) -> Customer {
+  (admin, signed_out) = (signed_in("admin"), joined("old-{name}"))
   expect signed_out.post("/_calls/sign_out", "").status() == 204
-  ((clerk, _), (leaver, leaver_id)) =
-    (invited("clerk-{name}", :teacher), invited("left-{name}", :teacher))
+
+  (teacher, _) = invited("teacher-{name}", :teacher)
+  class_id = teacher.send(Server.classes.create("Class of {name}"))
+  school = School { teacher, class_id }
+  (student, leaver) = (school.student(name), school.student("left-{name}"))
+
+  removal = Server.students.remove(class_id, school.id_of("left-{name}"))
   Customer {
-    people: [user],
-    staff: [copy admin, copy clerk],  // They may see every user's data.
-    staff_only: ["/_calls/people/*", "/_calls/classes/create"],
-    refused: [(signed_out, "/_calls/account/me"), (clerk, only_for_admins)],
-    leavers: [(leaver, admin.new_call(Server.people.set_disabled(leaver_id, true)))],
+    people: [copy teacher, copy student],
+    staff: [admin],
+    refused: [
+      (signed_out, "/_calls/account/me"),
+      (student, only_for_teachers),
+      (copy teacher, only_for_admins),
+    ],
+    leavers: [(leaver, teacher.new_call(removal))],
   }
 }

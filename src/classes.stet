@@ -1,22 +1,77 @@
-// Starting a class, and listing the classes that someone is in.
-import server/backend { Staff, Tx, User }
+// Starting, renaming and showing a class. students.stet has who is in one.
+import calls { Edit }
+import server/backend { After, Staff, Tx, User }
 import ./access
 import ./account
+import ./class_codes
 import ./state { Class, State }
 
 pub type ClassName = state.ClassName
 
-pub data ClassCard { key id: Text, name: Text, teacher: Text }
-
-export query mine(user: User, db: State) -> List<ClassCard> {
-  access.class_ids(db, user).filter_map(id => {
-    class = try db.classes.get(id)
-    ClassCard { id, name: class.name, teacher: account.name_of(db, class.teacher_id) }
-  })
+pub data ClassInfo {
+  key id: Text,
+  name: ClassName,
+  teacher: Text,
+  student_count: Int,
+  is_taught_by_me: Bool,
+  code: Text?,  // Only the teacher is shown it.
 }
 
-export mutation create(_: Staff, edit db: State, edit tx: Tx, name: ClassName) -> Text {
-  id = tx.new_id()
-  db.classes.insert(id, Class { name, teacher_id: tx.user_id })
-  id
+fn describe(db: State, caller: access.Caller, id: Str) -> ClassInfo {
+  class = access.class(db, caller, id)
+  is_taught_by_me = caller.teaches(class)
+  ClassInfo {
+    id,
+    name: class.name,
+    teacher: account.name_of(db, class.teacher_id),
+    student_count: db.student_ids(id).size,
+    is_taught_by_me,
+    code: if is_taught_by_me { class.code } else { none },
+  }
+}
+
+export query mine(user: User, db: State) -> List<ClassInfo> {
+  caller = access.reader(user)
+  access.class_ids(db, caller).map(id => describe(db, caller, id))
+}
+
+export query get(user: User, db: State, id: Text) -> ClassInfo {
+  describe(db, access.reader(user), id)
+}
+
+// A transaction can't draw a random code, so this returns `After`, and NewClass's `save` is the
+// transaction. Its result is the class's id.
+export mutation create(_: Staff, name: ClassName) -> After<NewClass, Text> {
+  After(NewClass { name, code: class_codes.random() })
+}
+
+data NewClass { name: ClassName, code: Text }
+
+NewClass is backend.Change {
+  fn save(self, _: Staff, edit db: State, edit tx: Tx) -> Text {
+    id = tx.new_id()
+    db.classes.insert(id, Class { name: @name, teacher_id: tx.user_id, code: @code })
+    id
+  }
+}
+
+export mutation rename(edit db: State, edit tx: Tx, id: Text, name: Edit<ClassName>) -> ClassName {
+  var class = access.taught_class(db, access.writer(tx), id)
+  class.name = name.over(class.name)
+  db.classes.put(id, class)
+  class.name
+}
+
+// For a code that has got out. Those who have joined stay.
+export mutation replace_code(_: User, id: Text) -> After<NewCode, ()> {
+  After(NewCode { class_id: id, code: class_codes.random() })
+}
+
+data NewCode { class_id: Text, code: Text }
+
+NewCode is backend.Change {
+  fn save(self, _: User, edit db: State, edit tx: Tx) {
+    class = access.taught_class(db, access.writer(tx), @class_id)
+    db.classes.put(@class_id, Class { ..class, code: @code })
+  }
 }

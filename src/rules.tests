@@ -3,14 +3,17 @@
 import server/saved_state
 import ./state { Class }
 
-// Maite teaches the class "c". Xabier is a teacher too.
+// Maite teaches the class "c", which Ane and Jon are in. Xabier is a teacher too.
 fn school() -> State {
   var db = State {}
   db.classes.insert("c", class_of("maite"))
+  for student_id in ["ane", "jon"] { db.enrolments.insert(("c", student_id), :enrolled) }
   db
 }
 
-fn class_of(teacher_id: Str, name: Str = "Tuesdays") -> Class { Class { name, teacher_id } }
+fn class_of(teacher_id: Str, name: Str = "Tuesdays") -> Class {
+  Class { name, teacher_id, code: "{teacher_id}'s {name}" }
+}
 
 fn role_of(user_id: Str) -> Role {
   match user_id {
@@ -36,7 +39,11 @@ test "only staff can set someone else's name" {
 
 test "only its teacher starts or changes a class" {
   expect is_allowed(school(), "xabier", db => db.classes.put("new", class_of("xabier")))
-  expect not is_allowed(school(), "xabier", db => db.classes.put("new", class_of("maite")))
+  expect not is_allowed(
+    school(),
+    "xabier",
+    db => db.classes.put("new", class_of("maite", name: "New")),
+  )
   expect not is_allowed(school(), "ane", db => db.classes.put("new", class_of("ane")))
 
   renamed = class_of("maite", name: "Fridays")
@@ -44,4 +51,15 @@ test "only its teacher starts or changes a class" {
   expect not is_allowed(school(), each("xabier", "admin"), db => db.classes.put("c", renamed))
   expect not is_allowed(school(), "xabier", db => db.classes.put("c", class_of("xabier")))
   expect not is_allowed(school(), "maite", db => db.classes.remove("c"))
+}
+
+test "a student joins by themselves, and then only the teacher decides if they stay" {
+  expect is_allowed(school(), "unai", db => db.enrolments.put(("c", "unai"), :enrolled))
+  expect not is_allowed(school(), "maite", db => db.enrolments.put(("c", "unai"), :enrolled))
+  expect not is_allowed(school(), "maite", db => db.enrolments.put(("c", "maite"), :enrolled))
+  expect not is_allowed(school(), "unai", db => db.enrolments.put(("none", "unai"), :enrolled))
+
+  expect is_allowed(school(), "maite", db => db.enrolments.put(("c", "ane"), :removed))
+  someone_else = each("ane", "jon", "xabier")
+  expect not is_allowed(school(), someone_else, db => db.enrolments.put(("c", "ane"), :removed))
 }

@@ -13,21 +13,43 @@ pub type UserName = Text
 pub type ClassName = Text
   where not it.is_blank() and it.char_count() <= 60, "Enter a name of up to 60 characters."
 
-pub data Class { name: ClassName, teacher_id: Text }
+pub data Class { name: ClassName, teacher_id: Text, code: Text }
 
-pub data ClassIndexes { teacher: store.Index<Text> }
+pub data ClassIndexes { teacher: store.Index<Text>, code: store.Index<Text> }
 
 pub ClassIndexes is store.Indexes<Text, Class> {
-  fn add_keys(edit self, _id: Text, class: Class) { @teacher.add(class.teacher_id) }
+  fn add_keys(edit self, _id: Text, class: Class) {
+    @teacher.add(class.teacher_id)
+    @code.add_unique(class.code)
+  }
+}
+
+// A removed student keeps their row, so that the class's code doesn't let them straight back in.
+pub type Enrolment = enrolled | removed
+
+pub data EnrolmentIndexes { student: store.Index<Text> }
+
+pub EnrolmentIndexes is store.Indexes<(Text, Text), Enrolment> {
+  fn add_keys(edit self, key: (Text, Text), _enrolment: Enrolment) { @student.add(key.1) }
 }
 
 pub type State {
   // By user id. Show these to others, and not email addresses.
   pub names: store.Table<Text, UserName> = store.Table(),
   pub classes: store.Table<Text, Class, store.InMemory, ClassIndexes> = store.Table(),
+
+  // By class and student.
+  pub enrolments: store.Table<(Text, Text), Enrolment, store.InMemory, EnrolmentIndexes> =
+    store.Table(),
 }
 
 pub State is store.Tables
+
+// The students who are in a class now.
+pub fn State.student_ids(self, class_id: Str) -> List<Text> {
+  keys = @enrolments.all().under(class_id).keys()
+  keys.filter(key => @enrolments.get(key) == :enrolled).map(key => key.1)
+}
 
 pub const database = saved_state.Database<State>.new()
 
@@ -49,7 +71,7 @@ pub State is saved_state.Stored {
   // nothing is saved. Each `proved require` also has `stet prove` show that no change can break it.
   fn rules(before: State, after: State, edit tx: saved_state.Tx) {
     // A new table won't compile until it's listed here, as a reminder to give it a rule.
-    State { names: _, classes: _ } = after
+    State { names: _, classes: _, enrolments: _ } = after
 
     tx.guard_rule("only staff can set someone else's name", rules.names_are_own(before, after, tx))
 
@@ -58,5 +80,11 @@ pub State is saved_state.Stored {
       rules.teacher_keeps_class(before, after, tx),
     )
     proved require kept_classes
+
+    kept_enrolments = tx.keeps_rule(
+      "a student joins by themselves, and then only the teacher decides if they stay",
+      rules.students_enrol_themselves(before, after, tx),
+    )
+    proved require kept_enrolments
   }
 }

@@ -1,13 +1,15 @@
 // The first screen, which has the classes that someone is in.
 import icons { Icon }
+import router
 import widgets/dialog
 import ../../src/account
-import ../../src/classes { ClassCard }
+import ../../src/classes { ClassInfo }
+import ../../src/students
 import ./layout { Field, Shell }
 
 view HomeScreen() at "/" in Shell {
   live me = await Server.account.me()
-  live cards = await Server.classes.mine()
+  live groups = await Server.classes.mine()
   var is_starting = false
 
   <header>
@@ -17,28 +19,55 @@ view HomeScreen() at "/" in Shell {
     }
   </header>
   <h2>"Your classes"</h2>
-  if @cards.is_empty() {
+  if @groups.is_empty() {
     <p class="empty">"You aren't in a class yet."</p>
   }
   <div class="tiles">
-    for card in @cards { <ClassTile card={card}/> }
+    for group in @groups { <ClassTile group={group}/> }
   </div>
+  <JoinForm/>
   if @is_starting { <NewClassDialog on.close={@is_starting = false}/> }
 }
 
-view ClassTile(card: ClassCard) {
-  <div class="card class-card">
-    <h3>{card.name}</h3>
-    <p class="muted">"Taught by {card.teacher}"</p>
-  </div>
+view ClassTile(group: ClassInfo) {
+  <a class="card tile class-card" href="/classes/{group.id}" aria-label={group.name}>
+    <h3>{group.name}</h3>
+    <p class="muted">
+      if group.is_taught_by_me { "You teach it" } else { "Taught by {group.teacher}" }
+      " · {group.student_count.with_noun("student", "students")}"
+    </p>
+  </a>
+}
+
+view JoinForm() {
+  <form
+    class="row short-form"
+    key={1}
+    on.submit={
+      id = await Server.students.join(form)
+      router.push("/classes/{id}")
+    }
+  >
+    <div>
+      <input
+        name="code"
+        aria-label="Class code"
+        placeholder="Class code, from your teacher"
+        autocomplete="off"
+        autocapitalize="characters"
+        required
+      />
+    </div>
+    <button>"Join the class"</button>
+  </form>
 }
 
 view NewClassDialog(on.close) {
   <dialog.Dialog aria-label="New class" on.close={on.close()}>
     <form
       on.submit={
-        _ = await Server.classes.create(form)
-        await on.close()
+        id = await Server.classes.create(form)
+        router.push("/classes/{id}")
       }
     >
       <h2>"New class"</h2>

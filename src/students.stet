@@ -1,0 +1,48 @@
+// Joining a class, and who is in one.
+import calls
+import extra/text_order
+import server/backend { Tx, User }
+import ./access
+import ./account
+import ./class_codes
+import ./state { State }
+
+pub data Student { key id: Text, name: Text, is_removed: Bool }
+
+// Returns the class's id. Joining a second time changes nothing.
+export mutation join(edit db: State, edit tx: Tx, code: Text) -> Text {
+  (class_id, _) = access.class_to_join(db, access.writer(tx), class_codes.tidy(code))
+  db.enrolments.put((class_id, tx.user_id), :enrolled)
+  class_id
+}
+
+// Only the teacher is shown those who were removed.
+export query list(user: User, db: State, class_id: Text) -> List<Student> {
+  caller = access.reader(user)
+  is_teacher = caller.teaches(access.class(db, caller, class_id))
+  var students = db.enrolments.all().under(class_id).map(row => {
+    (_, id) = row.key()
+    Student { id, name: account.name_of(db, id), is_removed: row.value() is :removed }
+  })
+
+  students.retain(student => is_teacher or not student.is_removed)
+  text_order.sort_by(edit students, student => student.name)
+  students
+}
+
+export mutation remove(edit db: State, edit tx: Tx, class_id: Text, student_id: Text) {
+  check_manages(db, tx, class_id, student_id)
+  db.enrolments.put((class_id, student_id), :removed)
+}
+
+export mutation let_back_in(edit db: State, edit tx: Tx, class_id: Text, student_id: Text) {
+  check_manages(db, tx, class_id, student_id)
+  db.enrolments.put((class_id, student_id), :enrolled)
+}
+
+fn check_manages(db: State, tx: Tx, class_id: Str, student_id: Str) {
+  _ = access.taught_class(db, access.writer(tx), class_id)
+  if not db.enrolments.has((class_id, student_id)) {
+    fail calls.not_found("That student hasn't joined this class.")
+  }
+}

@@ -1,0 +1,66 @@
+import test_tabs { css }
+import server/scenarios { becomes_true }
+import ./account { joined }
+import ./main { play }
+import ./school { new_school }
+import ./classes
+
+test "a student joins by a code, and appears on the teacher's screen" with scenarios, test_tabs {
+  play(() => {
+    school = new_school()
+    _ = school.student("Unai")
+    (board, tab) = (school.teacher.open_tab(school.address()), joined("Ane").open_tab("/"))
+    tab.type("Class code", "AAAA-AAAA")
+    tab.click("Join the class")
+    expect tab.is_visible("No class has that code. Check it with your teacher.")
+
+    tab.type("Class code", board.texts(css(".join-code code"))[0].lower_ascii())
+    tab.click("Join the class")
+    expect tab.address() == school.address() and tab.is_visible("Taught by Maite · 2 students")
+    expect not tab.received_text().contains(school.code())
+    expect becomes_true(2s, () => board.texts(css(".roster .name")) == ["Ane", "Unai"])
+  })
+}
+
+test "a removed student stays out until the teacher lets them back in" with scenarios, test_tabs {
+  play(() => {
+    school = new_school()
+    (ane, jon) = (school.student("Ane"), school.student("Jon"))
+    board = school.teacher.open_tab(school.address())
+    board.click("Remove Ane")
+    board.click(css("dialog button", text: "Remove"))
+    expect board.is_visible("Taught by Maite · 1 student")
+    expect jon.send(Server.students.list(school.class_id)).map(it => it.name) == ["Jon"]
+    expect ane.send(Server.classes.mine()).is_empty()
+    expect ane.send(Server.classes.get(school.class_id)) fails e and e.kind is :not_found
+    expect ane.send(Server.students.join(school.code())) fails e
+      and e.message.starts_with("You were removed")
+
+    board.click("Let Ane back in")
+    expect ane.send(Server.classes.mine()).size == 1
+  })
+}
+
+test "joining twice is harmless, and a teacher can't join their own class" with scenarios {
+  play(() => {
+    school = new_school()
+    ane = school.student("Ane")
+    expect ane.send(Server.students.join(school.code())) == school.class_id
+    expect ane.send(Server.classes.mine()).map(it => it.student_count) == [1]
+    expect school.teacher.send(Server.students.join(school.code())) fails e and e.kind is :forbidden
+  })
+}
+
+test "only the teacher removes a student or lets one back in" with scenarios {
+  play(() => {
+    school = new_school()
+    ane = school.student("Ane")
+    (class_id, ane_id) = (school.class_id, school.id_of("Ane"))
+    call =
+      each(Server.students.remove(class_id, ane_id), Server.students.let_back_in(class_id, ane_id))
+    expect ane.send(call) fails e and e.kind is :forbidden
+    expect joined("Mal").send(call) fails e and e.kind is :not_found
+    expect school.teacher.send(Server.students.let_back_in(class_id, "nobody")) fails e
+      and e.kind is :not_found
+  })
+}
