@@ -1,0 +1,34 @@
+// Turns what people type into words.
+import calls
+import unicode
+import ../share/words { Word, max_word_length }
+
+// Reads any number of words, with commas or spaces between them. Each is given once, whatever its
+// capitals. A refusal is shown at the form's field `words`.
+pub fn read_words(typed: Str) -> List<Word> {
+  var found = List<Word>()
+  spaced = one_spelling(typed).replace(",", " ").replace(";", " ").replace("\u{a0}", " ")
+  for part in spaced.words() {
+    word = Word.of(part) else fail calls.invalid(why_not_a_word(part), field: "words")
+    if not found.has(word) { found.push(word) }
+  }
+
+  found
+}
+
+fn why_not_a_word(text: Str) -> Text {
+  if text.char_count() > max_word_length {
+    "A word can have up to {max_word_length} letters."
+  } else {
+    "“{text}” isn't a word. Use only letters, with a hyphen or an apostrophe inside if you need one."
+  }
+}
+
+// An ending is often written with a hyphen before it, as in -ari.
+pub fn read_ending(typed: Str) -> Word? {
+  text = one_spelling(typed)
+  Word.of(text.strip_prefix("-") else text[..])
+}
+
+// A phone's keyboard curls an apostrophe, and some type an accent as a character of its own.
+fn one_spelling(typed: Str) -> Text { unicode.nfc(unicode.name_key(typed)).replace("’", "'") }

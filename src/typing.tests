@@ -1,0 +1,27 @@
+test "a word is read once, whatever its capitals and however its accents were typed" {
+  expect read_words(" Kantari, KANTARI;kantari\nDantzari\u{a0}") == ["kantari", "dantzari"]
+  expect read_words("ANDEREÑO anderen\u{303}o andereno") == ["andereño", "andereno"]
+  expect read_words("t’erdi T'ERDI") == ["t'erdi"]
+  expect read_words(each("", " , ")).is_empty()
+}
+
+test "a word can't be disguised to look rare" {
+  // These have a Cyrillic a, a zero-width space, a soft hyphen and a full-width k.
+  disguised =
+    each("k\u{430}ntari", "kan\u{200b}tari", "kan\u{ad}tari", "\u{ff4b}antari", "kantari.")
+  expect read_words(disguised) fails e and e.message.contains("isn't a word")
+  expect read_words("a".repeat(41)) fails e and e.message == "A word can have up to 40 letters."
+}
+
+test "every letter that a word may have is the same word as its capital" {
+  for code in 0..0x2000 {
+    letter = "{Char(code)}"
+    word = Word.of(letter) else continue
+    expect read_words("{letter} {unicode.upper(letter)}") == [word]
+  }
+}
+
+test "an ending may be typed with its hyphen" {
+  expect read_ending(each("ari", "-ari", " -ARI ")) == "ari"
+  expect read_ending(each("", "-", "ari, eri", "4ri")) is none
+}
