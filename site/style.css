@@ -20,6 +20,8 @@ h3 { font-family: var(--font-heading); font-size: 1.2rem; overflow-wrap: anywher
 .eyebrow { font-size: 0.8rem; font-weight: 600; letter-spacing: 0.06em; text-transform: uppercase; color: var(--primary-text) }
 .word { font-family: var(--font-heading); font-size: 1.3rem; overflow-wrap: anywhere }
 .word b { color: var(--rhyme); font-weight: inherit }
+.ending { font-family: var(--font-heading); font-style: italic; line-height: 1.1; color: var(--rhyme); overflow-wrap: anywhere }
+.back { display: flex; align-items: center; gap: 0.35rem; width: fit-content; color: var(--muted-foreground); text-decoration: none }
 .tiles { display: grid; grid-template-columns: repeat(auto-fill, minmax(min(18rem, 100%), 1fr)); gap: 1rem }
 .tiles:empty { display: none }
 .tile { display: grid; align-content: start; gap: 0.35rem; color: inherit; text-decoration: none }

@@ -3,7 +3,7 @@
 import calls
 import server/backend { Tx, User }
 import ./roles { Role }
-import ./state { Class, State }
+import ./state { Class, Round, State }
 
 // Who is calling. Only this module can make one, so nobody can ask as someone else.
 pub check Caller { pub readonly id: Text, rank: Int }
@@ -61,4 +61,17 @@ pub fn class_to_join(db: State, caller: Caller, code: Str) -> (Text, Class) {
   }
 
   (id, found)
+}
+
+// ## Rounds
+
+pub fn round(db: State, caller: Caller, id: Str) -> Round {
+  if db.rounds.get(id) is some(found) and caller.is_in(db, found.class_id) { return found }
+  fail calls.not_found("That round isn't in any of your classes. It may have been deleted.")
+}
+
+pub fn taught_round(db: State, caller: Caller, id: Str) -> Round {
+  found = round(db, caller, id)
+  _ = taught_class(db, caller, found.class_id)
+  found
 }

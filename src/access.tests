@@ -6,7 +6,6 @@ import ./main { play }
 import ./people { invited }
 import ./school { School }
 import ./classes
-import ./students
 
 // This fails if anyone can see or change what's another class's, or use what's only for teachers.
 // It finds each export by itself.
@@ -44,6 +43,7 @@ const only_for_admins = """
 const only_for_teachers = """
   /_calls/* except /_calls/account/* /_calls/reset/* /_calls/session /_calls/sign_out
   /_calls/classes/mine /_calls/classes/get /_calls/students/join /_calls/students/list
+  /_calls/rounds/get /_calls/rounds/in_class
   """
 
 // This is called for each of two classes, on one server. If the test can't make an export work, it
@@ -56,8 +56,11 @@ fn set_up_class(name: Str) -> Customer {
   class_id = teacher.send(Server.classes.create("Class of {name}"))
   school = School { teacher, class_id }
   (student, leaver) = (school.student(name), school.student("left-{name}"))
+  _ = school.round(theme: "Theme of {name}")
 
-  removal = Server.students.remove(class_id, school.id_of("left-{name}"))
+  // The test has the leaver join every class that this teacher starts, so they leave the whole
+  // site. students.tests has someone who is removed from one class.
+  removal = Server.people.set_disabled(school.id_of("left-{name}"), true)
   Customer {
     people: [copy teacher, copy student],
     staff: [admin],

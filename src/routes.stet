@@ -6,6 +6,7 @@ import ./account_mail
 import ./classes
 import ./people
 import ./reset
+import ./rounds
 import ./state { database }
 import ./students
 
@@ -22,8 +23,10 @@ pub fn add(edit router: backend.Router) {
   classes.add_routes(edit router)
   people.add_routes(edit router)
   reset.add_routes(edit router)
+  rounds.add_routes(edit router)
   students.add_routes(edit router)
   backend.add_sign_out(edit router, database)
+  router.background(() => rounds.close_when_due())
   router.background(() => account_mail.send_codes(database))
   router.background(() => account_mail.send_links(database))
 }

@@ -2,7 +2,7 @@
 // after it. They don't call access.stet, so that a slip there can't weaken them too.
 import server/saved_state { Tx }
 import ./roles { Role }
-import ./state { State }
+import ./state { Round, State }
 
 pub fn names_are_own(before: State, after: State, tx: Tx) -> Bool {
   tx.role >= Role.teacher.rank()
@@ -24,6 +24,33 @@ pub fn students_enrol_themselves(before: State, after: State, tx: Tx) -> Bool {
     if old_enrolment is not none { return is_by_teacher(before, class_id, tx) }
     class = before.classes.get(class_id) else return false
     student_id == tx.user_id and student_id != class.teacher_id
+  })
+}
+
+pub fn teacher_runs_rounds(before: State, after: State, tx: Tx) -> Bool {
+  after.rounds.all_changes(
+    before.rounds,
+    (_, old_round, new_round) => match (old_round, new_round) {
+      (some(was), some(round)) => round.class_id == was.class_id
+        and (is_by_teacher(before, was.class_id, tx) or closes_on_time(was, round, tx.now))
+      (none, some(round)) => round.stage is :open and is_by_teacher(before, round.class_id, tx)
+      (some(was), none) => is_by_teacher(before, was.class_id, tx)
+      (none, none) => true
+    },
+  )
+}
+
+fn closes_on_time(was: Round, round: Round, now: Moment) -> Bool {
+  was.stage is :open
+    and not was.is_open_at(now)
+    and round.stage is not :open
+    and round.setup == was.setup
+}
+
+pub fn closed_rounds_stay(before: State, after: State) -> Bool {
+  after.rounds.all_changes(before.rounds, (_, old_round, new_round) => {
+    was = old_round else return true
+    was.stage is :open or new_round == Round { ..was, stage: :scored }
   })
 }
 

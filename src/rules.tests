@@ -1,7 +1,7 @@
 // These tests break each rule on purpose. The mutations never do, so nothing else would notice if a
 // rule were weakened or removed.
 import server/saved_state
-import ./state { Class }
+import ./state { Class, Setup, Stage }
 
 // Maite teaches the class "c", which Ane and Jon are in. Xabier is a teacher too.
 fn school() -> State {
@@ -15,6 +15,20 @@ fn class_of(teacher_id: Str, name: Str = "Tuesdays") -> Class {
   Class { name, teacher_id, code: "{teacher_id}'s {name}" }
 }
 
+// The same school, with the round "r". Every change is made at noon.
+fn school_at(stage: Stage, closes_at: Moment? = none) -> State {
+  var db = school()
+  db.rounds.insert("r", round_at(stage, closes_at: closes_at))
+  db
+}
+
+const noon = Moment.epoch() + 12h
+
+fn round_at(stage: Stage, closes_at: Moment? = none, ending: Str = "ari") -> Round {
+  setup = Setup { ending, theme: "Trades", word_limit: 2, closes_at }
+  Round { class_id: "c", setup, opened_at: Moment.epoch(), stage }
+}
+
 fn role_of(user_id: Str) -> Role {
   match user_id {
     "admin" => :admin
@@ -26,7 +40,7 @@ fn role_of(user_id: Str) -> Role {
 // Returns whether the rules let `user_id` make this edit.
 fn is_allowed(before: State, user_id: Str, make_edit: fn(edit State)) -> Bool {
   var after = copy before
-  var tx = saved_state.fake_tx(user_id, Moment.epoch(), role_of(user_id).rank())
+  var tx = saved_state.fake_tx(user_id, noon, role_of(user_id).rank())
   make_edit(edit after)
   saved_state.run_rules(before, after, edit tx)
   tx.broken_rule is none
@@ -62,4 +76,35 @@ test "a student joins by themselves, and then only the teacher decides if they s
   expect is_allowed(school(), "maite", db => db.enrolments.put(("c", "ane"), :removed))
   someone_else = each("ane", "jon", "xabier")
   expect not is_allowed(school(), someone_else, db => db.enrolments.put(("c", "ane"), :removed))
+}
+
+test "only the teacher sets, changes or closes a round before its time" {
+  user_id = each("maite", "xabier", "ane", "")
+  is_teacher = user_id == "maite"
+  expect is_allowed(school(), user_id, db => db.rounds.put("r", round_at(:open))) == is_teacher
+  expect is_allowed(school_at(:open), user_id, db => db.rounds.remove("r")) == is_teacher
+
+  (early, due) = (noon + 1ms, noon)
+  expect is_teacher == is_allowed(
+    school_at(:open, closes_at: early),
+    user_id,
+    db => db.rounds.put("r", round_at(:closed, closes_at: early)),
+  )
+  expect is_allowed(
+    school_at(:open, closes_at: due),
+    user_id,
+    db => db.rounds.put("r", round_at(:closed, closes_at: due)),
+  )
+}
+
+test "a closed round is never opened, changed or deleted" {
+  stage: Stage = each(:closed, :scored)
+  expect not is_allowed(school_at(stage), "maite", db => db.rounds.put("r", round_at(:open)))
+  expect not is_allowed(
+    school_at(stage),
+    "maite",
+    db => db.rounds.put("r", round_at(stage, ending: "ena")),
+  )
+  expect not is_allowed(school_at(stage), "maite", db => db.rounds.remove("r"))
+  expect not is_allowed(school_at(:scored), "maite", db => db.rounds.put("r", round_at(:closed)))
 }

@@ -3,7 +3,11 @@ import server/scenarios { TestClient }
 import ./account { joined }
 import ./classes
 import ./people { invited }
+import ./rounds { RoundForm, Stage }
 import ./students
+
+// A scene starts just after this, on 2027-03-01.
+pub const nine_o_clock = Moment.epoch() + 1_803_891_600s
 
 pub data School { teacher: TestClient, class_id: Text }
 
@@ -34,4 +38,22 @@ pub fn School.id_of(self, name: Str) -> Text {
 
 pub fn School.remove(self, name: Str) {
   @teacher.send(Server.students.remove(@class_id, @id_of(name)))
+}
+
+// Opens a round, and returns its id.
+pub fn School.round(
+  self,
+  ending: Str = "ari",
+  theme: Str = "Trades",
+  word_limit: Int = 10,
+  closes_at: Moment? = none,
+) -> Text {
+  @teacher.send(Server.rounds.start(@class_id, RoundForm { ending, theme, word_limit, closes_at }))
+}
+
+pub fn School.close(self, round_id: Str) { @teacher.send(Server.rounds.close(round_id)) }
+
+pub fn School.stage_of(self, round_id: Str) -> Stage {
+  listed = @teacher.send(Server.rounds.in_class(@class_id))
+  listed.first_where(round => round.id == round_id)?.stage else panic("there's no such round")
 }

@@ -3,6 +3,7 @@
 import server/members
 import server/saved_state
 import server/store
+import ../share/words { Word }
 import ./roles { Role }
 import ./rules
 
@@ -33,6 +34,36 @@ pub EnrolmentIndexes is store.Indexes<(Text, Text), Enrolment> {
   fn add_keys(edit self, key: (Text, Text), _enrolment: Enrolment) { @student.add(key.1) }
 }
 
+pub type Theme = Text
+  where not it.is_blank() and it.char_count() <= 120, "Enter a theme of up to 120 characters."
+
+pub type WordLimit = Int where 1 <= it <= 30, "Choose a number from 1 to 30."
+
+// With no closing time, a round stays open until the teacher closes it.
+pub data Setup { ending: Word, theme: Theme, word_limit: WordLimit, closes_at: Moment? }
+
+// A round goes through these in order. It's scored once every word has a ruling.
+pub type Stage = open | closed | scored
+
+pub data Round { class_id: Text, setup: Setup, opened_at: Moment, stage: Stage = :open }
+
+// The job that closes a round may run late, so a change asks this and not just the stage.
+pub fn Round.is_open_at(self, now: Moment) -> Bool {
+  claim if @stage is not :open { not result }
+  claim if @setup.closes_at is some(deadline) and now >= deadline { not result }
+
+  @stage is :open and (@setup.closes_at.map(closes_at => now < closes_at) else true)
+}
+
+pub data RoundIndexes { class: store.Index<Text>, closing: store.Due }
+
+pub RoundIndexes is store.Indexes<Text, Round> {
+  fn add_keys(edit self, _id: Text, round: Round) {
+    @class.add(round.class_id)
+    if round.stage is :open { @closing.add(round.setup.closes_at) }
+  }
+}
+
 pub type State {
   // By user id. Show these to others, and not email addresses.
   pub names: store.Table<Text, UserName> = store.Table(),
@@ -41,6 +72,7 @@ pub type State {
   // By class and student.
   pub enrolments: store.Table<(Text, Text), Enrolment, store.InMemory, EnrolmentIndexes> =
     store.Table(),
+  pub rounds: store.Table<Text, Round, store.InMemory, RoundIndexes> = store.Table(),
 }
 
 pub State is store.Tables
@@ -49,6 +81,11 @@ pub State is store.Tables
 pub fn State.student_ids(self, class_id: Str) -> List<Text> {
   keys = @enrolments.all().under(class_id).keys()
   keys.filter(key => @enrolments.get(key) == :enrolled).map(key => key.1)
+}
+
+// A class's rounds, oldest first.
+pub fn State.round_ids(self, class_id: Str) -> List<Text> {
+  @rounds.all_with_key(it => it.class, class_id).keys()
 }
 
 pub const database = saved_state.Database<State>.new()
@@ -71,7 +108,7 @@ pub State is saved_state.Stored {
   // nothing is saved. Each `proved require` also has `stet prove` show that no change can break it.
   fn rules(before: State, after: State, edit tx: saved_state.Tx) {
     // A new table won't compile until it's listed here, as a reminder to give it a rule.
-    State { names: _, classes: _, enrolments: _ } = after
+    State { names: _, classes: _, enrolments: _, rounds: _ } = after
 
     tx.guard_rule("only staff can set someone else's name", rules.names_are_own(before, after, tx))
 
@@ -86,5 +123,17 @@ pub State is saved_state.Stored {
       rules.students_enrol_themselves(before, after, tx),
     )
     proved require kept_enrolments
+
+    kept_rounds = tx.keeps_rule(
+      "only the teacher sets, changes or closes a round before its time",
+      rules.teacher_runs_rounds(before, after, tx),
+    )
+    proved require kept_rounds
+
+    kept_closed = tx.keeps_rule(
+      "a closed round is never opened, changed or deleted",
+      rules.closed_rounds_stay(before, after),
+    )
+    proved require kept_closed
   }
 }

@@ -4,6 +4,7 @@ import ./account { joined }
 import ./main { play }
 import ./school { new_school }
 import ./classes
+import ./rounds
 
 test "a student joins by a code, and appears on the teacher's screen" with scenarios, test_tabs {
   play(() => {
@@ -18,6 +19,7 @@ test "a student joins by a code, and appears on the teacher's screen" with scena
     tab.click("Join the class")
     expect tab.address() == school.address() and tab.is_visible("Taught by Maite · 2 students")
     expect not tab.received_text().contains(school.code())
+    board.click("Students")
     expect becomes_true(2s, () => board.texts(css(".roster .name")) == ["Ane", "Unai"])
   })
 }
@@ -26,13 +28,17 @@ test "a removed student stays out until the teacher lets them back in" with scen
   play(() => {
     school = new_school()
     (ane, jon) = (school.student("Ane"), school.student("Jon"))
-    board = school.teacher.open_tab(school.address())
+    (round_id, board) = (school.round(), school.teacher.open_tab(school.address()))
+    board.click("Students")
     board.click("Remove Ane")
     board.click(css("dialog button", text: "Remove"))
     expect board.is_visible("Taught by Maite · 1 student")
     expect jon.send(Server.students.list(school.class_id)).map(it => it.name) == ["Jon"]
     expect ane.send(Server.classes.mine()).is_empty()
     expect ane.send(Server.classes.get(school.class_id)) fails e and e.kind is :not_found
+    expect ane.send(Server.students.list(school.class_id)) fails e and e.kind is :not_found
+    expect ane.send(Server.rounds.in_class(school.class_id)) fails e and e.kind is :not_found
+    expect ane.send(Server.rounds.get(round_id)) fails e and e.kind is :not_found
     expect ane.send(Server.students.join(school.code())) fails e
       and e.message.starts_with("You were removed")
 

@@ -2,15 +2,26 @@
 import editing { Draft }
 import icons { Icon }
 import widgets/dialog
+import widgets/tabs
 import ../../src/classes { ClassInfo }
+import ../../src/rounds { RoundInfo }
 import ../../src/students
 import ./layout { Field, Shell }
-import ./roster { Roster }
+import ./roster { JoinCode, Roster }
+import ./round_forms { NewRoundDialog }
+import ./round_tiles { RoundTiles }
 
-view ClassScreen(id: Text) at "/classes/{id}" in Shell {
+table Part | label: Str {
+  rounds   | "Rounds"
+  students | "Students"
+}
+
+view ClassScreen(id: Text, edit part: Part = :rounds) at "/classes/{id}" in Shell {
   live group = await Server.classes.get(id)
   live everyone = await Server.students.list(id)
+  live listed = await Server.rounds.in_class(id)
   var is_renaming = false
+  var is_setting = false
 
   <title>{@group.name}</title>
   <header>
@@ -23,12 +34,42 @@ view ClassScreen(id: Text) at "/classes/{id}" in Shell {
         <Icon name={icons.pencil}/>
         "Rename"
       </button>
+      <button class="primary" on.click={@is_setting = true}>
+        <Icon name={icons.plus}/>"New round"
+      </button>
     }
   </header>
-  <Roster group={@group} everyone={@everyone}/>
+  <tabs.Tabs
+    id="class"
+    aria-label="This class"
+    items={Part.all}
+    selected={@part}
+    on.select={@part = value}
+  >
+    view label(item) { {item.label} }
+  </tabs.Tabs>
+  <tabs.Panel id="class" class="stack">
+    match @part {
+      :rounds => <Rounds group={@group} listed={@listed}/>
+      :students => <Roster group={@group} everyone={@everyone}/>
+    }
+  </tabs.Panel>
+  if @is_setting {
+    <NewRoundDialog class_id={id} on.close={@is_setting = false}/>
+  }
   if @is_renaming {
     <RenameDialog group={@group} on.close={@is_renaming = false}/>
   }
+}
+
+view Rounds(group: ClassInfo, listed: List<RoundInfo>) {
+  if listed.is_empty() and group.code is some(code) {
+    <JoinCode class_id={group.id} code={code}/>
+    <p class="empty">"Once your students have joined, set the first round."</p>
+  } else if listed.is_empty() {
+    <p class="empty">"Your teacher hasn't set a round yet."</p>
+  }
+  <RoundTiles listed={listed}/>
 }
 
 view RenameDialog(group: ClassInfo, on.close) {

@@ -35,7 +35,7 @@ pub view Shell(children: view()) in Layout {
     <header>
       <a class="brand" href="/"><Icon name={icons.mic_vocal}/>"Rhymes"</a>
       <nav>
-        <a href="/" aria-current={if @section is "" | "classes" { "page" }}>
+        <a href="/" aria-current={if @section is "" | "classes" | "rounds" { "page" }}>
           <Icon name={icons.school}/>
           "Classes"
         </a>

@@ -1,0 +1,81 @@
+// The dialogs in which a teacher sets a round, and changes one.
+import editing { Draft }
+import router
+import widgets/dialog
+import ../../src/rounds { RoundForm, RoundInfo }
+import ./layout { Field }
+
+pub view NewRoundDialog(class_id: Text, on.close) {
+  var draft = Draft<RoundForm>.blank()
+
+  <dialog.Dialog aria-label="New round" on.close={on.close()}>
+    <form
+      edits={edit @draft}
+      key={class_id}
+      on.submit={
+        id = await Server.rounds.start(class_id, form)
+        router.push("/rounds/{id}")
+      }
+    >
+      <h2>"New round"</h2>
+      <RoundFields setup={edit @draft}/>
+      <footer>
+        <button type="button" on.click={on.close()}>"Cancel"</button>
+        <button class="primary">"Open the round"</button>
+      </footer>
+    </form>
+  </dialog.Dialog>
+}
+
+pub view ChangeRoundDialog(round: RoundInfo, on.close) {
+  var draft = Draft.of(round.setup)
+
+  <dialog.Dialog aria-label="Change the round" on.close={on.close()}>
+    <form
+      edits={edit @draft}
+      key={round.id}
+      on.submit={
+        await Server.rounds.change(round.id, form)
+        await on.close()
+      }
+    >
+      <h2>"Change the round"</h2>
+      <RoundFields setup={edit @draft}/>
+      <footer>
+        <button type="button" on.click={on.close()}>"Cancel"</button>
+        <button class="primary">"Save"</button>
+      </footer>
+    </form>
+  </dialog.Dialog>
+}
+
+view RoundFields(edit setup: Draft<RoundForm>) {
+  // The field shows whole minutes, so this rounds up to the next one.
+  fn close_in(length: Duration) {
+    minutes = (Clock.now() + length).ms().ceil_div(60_000)
+    @setup.closes_at.set(Moment.checked_from_ms(minutes * 60_000))
+  }
+
+  <div class="pair">
+    <Field
+      label="Ending"
+      value={edit @setup.ending}
+      placeholder="ari"
+      autocapitalize="none"
+      spellcheck="false"
+      required
+      autofocus
+    />
+    <Field label="Words per student" type="number" value={edit @setup.word_limit} required/>
+  </div>
+  <Field label="Theme" value={edit @setup.theme} placeholder="The village festival" required/>
+  <Field label="Closing time" type="datetime-local" value={edit @setup.closes_at}/>
+  <div class="row shortcuts">
+    <button type="button" class="small" on.click={close_in(10m)}>"In 10 minutes"</button>
+    <button type="button" class="small" on.click={close_in(24h)}>"In a day"</button>
+    <button type="button" class="small" on.click={close_in(168h)}>"In a week"</button>
+    <button type="button" class="small" on.click={@setup.closes_at.set(none)}>
+      "When I close it"
+    </button>
+  </div>
+}

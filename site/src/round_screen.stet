@@ -1,0 +1,32 @@
+// A round. What's below its heading depends on its stage, and on who is looking.
+import icons { Icon }
+import ../../src/rounds { RoundInfo }
+import ./layout { Shell }
+import ./round_tiles { StageBadge, Timing }
+import ./running { Running }
+
+view RoundScreen(id: Text) at "/rounds/{id}" in Shell {
+  live round = await Server.rounds.get(id)
+
+  <title>"-{@round.setup.ending}: {@round.setup.theme}"</title>
+  <RoundHeading round={@round}/>
+  if @round.is_taught_by_me and @round.stage is :open { <Running round={@round}/> }
+}
+
+view RoundHeading(round: RoundInfo) {
+  <a class="back" href="/classes/{round.class_id}">
+    <Icon name={icons.arrow_left}/>
+    {round.class_name}
+  </a>
+  <div class="round-heading">
+    <p class="ending" lang="eu">"-{round.setup.ending}"</p>
+    <div>
+      <h1>{round.setup.theme}</h1>
+      <p class="muted">
+        <StageBadge round={round}/>
+        " Up to {round.setup.word_limit.with_noun("word", "words")} each · "
+        <Timing round={round}/>
+      </p>
+    </div>
+  </div>
+}

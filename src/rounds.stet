@@ -1,0 +1,117 @@
+// Setting a round, changing it while it's open, and closing it.
+import calls { Edit }
+import server/backend { Tx, User }
+import server/jobs
+import server/saved_state
+import ./access
+import ./state { database, Round, Setup, State }
+import ./typing
+
+pub type Stage = state.Stage
+
+// What the teacher fills in.
+pub data RoundForm {
+  ending: Text,
+  theme: state.Theme,
+  word_limit: state.WordLimit = 10,
+  closes_at: Moment? = none,
+}
+
+pub data RoundInfo {
+  key id: Text,
+  class_id: Text,
+  class_name: Text,
+  setup: RoundForm,
+  opened_at: Moment,
+  stage: Stage,
+  is_taught_by_me: Bool,
+}
+
+pub fn describe(db: State, caller: access.Caller, id: Str) -> RoundInfo {
+  round = access.round(db, caller, id)
+  class = access.class(db, caller, round.class_id)
+  RoundInfo {
+    id,
+    class_id: round.class_id,
+    class_name: class.name,
+    setup: form_of(round.setup),
+    opened_at: round.opened_at,
+    stage: round.stage,
+    is_taught_by_me: caller.teaches(class),
+  }
+}
+
+export query get(user: User, db: State, id: Text) -> RoundInfo {
+  describe(db, access.reader(user), id)
+}
+
+// Newest first.
+export query in_class(user: User, db: State, class_id: Text) -> List<RoundInfo> {
+  caller = access.reader(user)
+  _ = access.class(db, caller, class_id)
+  db.round_ids(class_id).reversed().map(id => describe(db, caller, id))
+}
+
+// Returns the round's id.
+export mutation start(edit db: State, edit tx: Tx, class_id: Text, form: RoundForm) -> Text {
+  _ = access.taught_class(db, access.writer(tx), class_id)
+  id = tx.new_id()
+  db.rounds.insert(id, Round { class_id, setup: read_form(form, tx.now), opened_at: tx.now })
+  id
+}
+
+export mutation change(edit db: State, edit tx: Tx, id: Text, form: Edit<RoundForm>) -> RoundForm {
+  round = access.taught_round(db, access.writer(tx), id)
+  if not round.is_open_at(tx.now) {
+    fail calls.invalid("This round has closed, so it can't be changed.")
+  }
+
+  setup = read_form(form.over(form_of(round.setup)), tx.now)
+  db.rounds.put(id, Round { ..round, setup })
+  form_of(setup)
+}
+
+export mutation delete(edit db: State, edit tx: Tx, id: Text) {
+  round = access.taught_round(db, access.writer(tx), id)
+  if round.stage is not :open {
+    fail calls.invalid("This round has closed, so it can't be deleted.")
+  }
+
+  db.rounds.remove(id)
+}
+
+// Closing a round that has closed already changes nothing.
+export mutation close(edit db: State, edit tx: Tx, id: Text) {
+  round = access.taught_round(db, access.writer(tx), id)
+  if round.stage is :open { close_round(edit db, id, round) }
+}
+
+// Closes each round at its closing time, or at the next start if the server is down then.
+pub fn close_when_due() {
+  jobs.when_due(database, db => db.rounds.times(it => it.closing), close_if_due)
+}
+
+fn close_if_due(edit db: State, edit tx: saved_state.Tx, id: Str) {
+  round = db.rounds.get(id) else return
+  if round.stage is :open and not round.is_open_at(tx.now) { close_round(edit db, id, round) }
+}
+
+fn close_round(edit db: State, id: Str, round: Round) {
+  db.rounds.put(id, Round { ..round, stage: :closed })
+}
+
+fn form_of(setup: Setup) -> RoundForm {
+  Setup { ending, theme, word_limit, closes_at } = setup
+  RoundForm { ending, theme, word_limit, closes_at }
+}
+
+fn read_form(form: RoundForm, now: Moment) -> Setup {
+  ending = typing.read_ending(form.ending)
+    else fail calls.invalid("Enter one ending, in letters, such as ari.", field: "ending")
+
+  if form.closes_at is some(closes_at) and closes_at <= now {
+    fail calls.invalid("That time has already passed.", field: "closes_at")
+  }
+
+  Setup { ending, theme: form.theme, word_limit: form.word_limit, closes_at: form.closes_at }
+}

@@ -1,0 +1,95 @@
+import test_tabs { css }
+import server/scenarios { becomes_true, kill, wait }
+import ./account { joined }
+import ./main { play }
+import ./school { new_school, nine_o_clock }
+
+test "a teacher sets a round, changes it and closes it" with scenarios, test_tabs {
+  play(() => {
+    school = new_school()
+    desk = school.student("Ane").open_tab(school.address())
+    expect desk.is_visible("Your teacher hasn't set a round yet.")
+      and not desk.is_visible("New round")
+
+    tab = school.teacher.open_tab(school.address())
+    tab.click("New round")
+    tab.type("Ending", "-ARI")
+    tab.type("Theme", "Trades")
+    tab.click("Open the round")
+    expect tab.texts(css(".round-heading p"))
+      == ["-ari", "Open Up to 10 words each · set on Mar 1, 2027"]
+
+    tab.click("Change")
+    tab.type("Words per student", "5")
+    tab.click("In a day")
+    tab.click("Save")
+    expect tab.has_text(css(".round-heading"), "Up to 5 words each · closes in 1 day")
+
+    tab.click("Close the round")
+    tab.click("Close it")
+    expect becomes_true(2s, () => desk.texts(css(".round-card .badge")) == ["Awaiting rulings"])
+  })
+}
+
+test "each mistake in a new round is explained" with scenarios, test_tabs {
+  play(() => {
+    school = new_school()
+    tab = school.teacher.open_tab(school.address())
+    tab.click("New round")
+    tab.type("Ending", "ari, eri")
+    tab.type("Theme", "Trades")
+    tab.type("Words per student", "31")
+    tab.type("Closing time", "2027-02-27T10:00")
+    tab.click("Open the round")
+    expect tab.is_visible("Choose a number from 1 to 30.")
+    tab.type("Words per student", "30")
+    tab.click("Open the round")
+    expect tab.is_visible("Enter one ending, in letters, such as ari.")
+    tab.type("Ending", "ari")
+    tab.click("Open the round")
+    expect tab.is_visible("That time has already passed.")
+  })
+}
+
+test "a round that was set by mistake can be deleted" with scenarios, test_tabs {
+  play(() => {
+    school = new_school()
+    tab = school.teacher.open_tab("/rounds/{school.round()}")
+    tab.click("Delete")
+    tab.click("Delete it")
+    expect tab.address() == school.address() and tab.count(css(".round-card")) == 0
+  })
+}
+
+test "a round closes at its time, even if the server was down then" with scenarios {
+  play(() => {
+    school = new_school()
+    id = school.round(closes_at: nine_o_clock + 1h)
+    wait(58m)
+    expect school.stage_of(id) is :open
+    is_down = each(false, true)
+    if is_down { kill() }
+    wait(3m)
+    if is_down { scenarios.start([]) }
+    expect becomes_true(2s, () => school.stage_of(id) is not :open)
+  })
+}
+
+test "only the teacher runs a round, and only while it's open" with scenarios {
+  play(() => {
+    school = new_school()
+    (ane, outsider, id) = (school.student("Ane"), joined("Mal"), school.round())
+    form = RoundForm { ending: "ari", theme: "Trades" }
+    change = Server.rounds.change(id, Edit.of(form, RoundForm { ..form, theme: "Love" }))
+    expect ane.send(Server.rounds.start(school.class_id, form)) fails e and e.kind is :forbidden
+    expect ane.send(change) fails e and e.kind is :forbidden
+    expect ane.send(Server.rounds.close(id)) fails e and e.kind is :forbidden
+    expect ane.send(Server.rounds.delete(id)) fails e and e.kind is :forbidden
+    expect outsider.send(Server.rounds.get(id)) fails e and e.kind is :not_found
+
+    for _ in 0..2 { school.close(id) }
+    expect school.teacher.send(change) fails e and e.message.contains("has closed")
+    expect school.teacher.send(Server.rounds.delete(id)) fails e
+      and e.message.contains("has closed")
+  })
+}
