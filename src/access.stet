@@ -2,6 +2,8 @@
 // test the user themselves.
 import calls
 import server/backend { Tx, User }
+import server/private_rows
+import ../share/words { Word }
 import ./roles { Role }
 import ./state { Class, Round, State }
 
@@ -74,4 +76,27 @@ pub fn taught_round(db: State, caller: Caller, id: Str) -> Round {
   found = round(db, caller, id)
   _ = taught_class(db, caller, found.class_id)
   found
+}
+
+// ## Lists
+
+pub fn round_to_write_in(db: State, caller: Caller, id: Str, now: Moment) -> Round {
+  found = round(db, caller, id)
+  if db.enrolments.get((found.class_id, caller.id)) != :enrolled {
+    fail calls.forbidden("The teacher rules on the words, and so can't write a list.")
+  }
+
+  if not found.is_open_at(now) {
+    fail calls.invalid("This round has closed, so your list can't be changed.")
+  }
+
+  found
+}
+
+pub fn own_words(db: State, caller: Caller, round_id: Str) -> List<Word> {
+  claim if db.lists.row((round_id, caller.id))?.owner != caller.id { result.is_empty() }
+  claim before private_rows.read_as(owner) { owner == caller.id }
+
+  stored = db.lists.get((round_id, caller.id)) else return []
+  stored.read(private_rows.read_as(caller.id))?.words else []
 }

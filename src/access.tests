@@ -4,8 +4,10 @@ import server/two_worlds
 import ./account { joined, signed_in }
 import ./main { play }
 import ./people { invited }
-import ./school { School }
+import ./school { School, new_school }
 import ./classes
+import ./lists
+import ./rounds { RoundForm }
 
 // This fails if anyone can see or change what's another class's, or use what's only for teachers.
 // It finds each export by itself.
@@ -34,6 +36,28 @@ test "only staff can tell what a member's email address is" with scenarios {
   })
 }
 
+test "nobody else can tell which words are on an open list, or how many" with scenarios {
+  set_time_limit(5m)
+  two_worlds.run(play, worlds => {
+    school = new_school()
+    (ane, jon, id) = (school.student("Ane"), school.student("Jon"), school.round())
+    _ = worlds.secretly_either(
+      owner: ane,
+      outsiders: [copy jon, copy school.teacher, signed_in("admin"), anonymous()],
+      () => ane.post_call(Server.lists.add(id, "kantari")),
+      () => ane.post_call(Server.lists.add(id, "dantzari, gari")),
+    )
+
+    // Writing the same word as Ane mustn't tell Jon that she has it.
+    jon.send(Server.lists.add(id, "kantari"))
+    form = RoundForm { ending: "ari", theme: "Trades" }
+    _ = school.teacher.post_call(Server.rounds.change(id, calls.Edit.of(form, RoundForm {
+      ..form,
+      word_limit: 1,
+    })))
+  })
+}
+
 // List what a lower role may use after `except`, so that a route that's added later is refused too.
 const only_for_admins = """
   /_calls/people/* except /_calls/people/list /_calls/people/invite /_calls/people/withdraw
@@ -43,7 +67,8 @@ const only_for_admins = """
 const only_for_teachers = """
   /_calls/* except /_calls/account/* /_calls/reset/* /_calls/session /_calls/sign_out
   /_calls/classes/mine /_calls/classes/get /_calls/students/join /_calls/students/list
-  /_calls/rounds/get /_calls/rounds/in_class
+  /_calls/rounds/get /_calls/rounds/in_class /_calls/rounds/under_way
+  /_calls/lists/mine /_calls/lists/add /_calls/lists/remove
   """
 
 // This is called for each of two classes, on one server. If the test can't make an export work, it
@@ -52,11 +77,14 @@ fn set_up_class(name: Str) -> Customer {
   (admin, signed_out) = (signed_in("admin"), joined("old-{name}"))
   expect signed_out.post("/_calls/sign_out", "").status() == 204
 
+  admin.send(Server.people.invite("new-{name}", "new-{name}@example.com", :student))
+
   (teacher, _) = invited("teacher-{name}", :teacher)
   class_id = teacher.send(Server.classes.create("Class of {name}"))
   school = School { teacher, class_id }
   (student, leaver) = (school.student(name), school.student("left-{name}"))
-  _ = school.round(theme: "Theme of {name}")
+  _ = school.round(theme: "Empty round of {name}")
+  student.send(Server.lists.add(school.round(theme: "Open round of {name}"), "{name}ari"))
 
   // The test has the leaver join every class that this teacher starts, so they leave the whole
   // site. students.tests has someone who is removed from one class.

@@ -25,6 +25,8 @@ pub data RoundInfo {
   opened_at: Moment,
   stage: Stage,
   is_taught_by_me: Bool,
+  list_count: Int,
+  own_word_count: Int,
 }
 
 pub fn describe(db: State, caller: access.Caller, id: Str) -> RoundInfo {
@@ -38,6 +40,8 @@ pub fn describe(db: State, caller: access.Caller, id: Str) -> RoundInfo {
     opened_at: round.opened_at,
     stage: round.stage,
     is_taught_by_me: caller.teaches(class),
+    list_count: db.lists.count_under(id),
+    own_word_count: access.own_words(db, caller, id).size,
   }
 }
 
@@ -50,6 +54,14 @@ export query in_class(user: User, db: State, class_id: Text) -> List<RoundInfo> 
   caller = access.reader(user)
   _ = access.class(db, caller, class_id)
   db.round_ids(class_id).reversed().map(id => describe(db, caller, id))
+}
+
+// The rounds that aren't scored yet, in all of the caller's classes.
+export query under_way(user: User, db: State) -> List<RoundInfo> {
+  caller = access.reader(user)
+  ids = access.class_ids(db, caller).flat_map(class_id => db.round_ids(class_id))
+  unscored = ids.filter(id => db.rounds.get(id)?.stage != :scored)
+  unscored.sorted().reversed().map(id => describe(db, caller, id))
 }
 
 // Returns the round's id.
@@ -67,6 +79,13 @@ export mutation change(edit db: State, edit tx: Tx, id: Text, form: Edit<RoundFo
   }
 
   setup = read_form(form.over(form_of(round.setup)), tx.now)
+  has_new_terms = setup.ending != round.setup.ending or setup.word_limit != round.setup.word_limit
+  if has_new_terms and db.lists.count_under(id) > 0 {
+    fail calls.invalid(
+      "Someone has started a list, so the ending and the number of words are fixed."
+    )
+  }
+
   db.rounds.put(id, Round { ..round, setup })
   form_of(setup)
 }
@@ -75,6 +94,10 @@ export mutation delete(edit db: State, edit tx: Tx, id: Text) {
   round = access.taught_round(db, access.writer(tx), id)
   if round.stage is not :open {
     fail calls.invalid("This round has closed, so it can't be deleted.")
+  }
+
+  if db.lists.count_under(id) > 0 {
+    fail calls.invalid("Someone has started a list, so this round can only be closed.")
   }
 
   db.rounds.remove(id)

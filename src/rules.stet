@@ -54,6 +54,29 @@ pub fn closed_rounds_stay(before: State, after: State) -> Bool {
   })
 }
 
+pub fn terms_stay_for_lists(before: State, after: State) -> Bool {
+  after.rounds.all_changes(before.rounds, (id, old_round, new_round) => {
+    was = old_round else return true
+    if after.lists.count_under(id) == 0 { return true }
+    round = new_round else return false
+    round.setup.ending == was.setup.ending and round.setup.word_limit == was.setup.word_limit
+  })
+}
+
+// The one exception is that a teacher discards the list of a student whom they remove.
+pub fn students_write_own_lists(before: State, after: State, tx: Tx) -> Bool {
+  after.lists.all_changes(before.lists, (key, _, new_list) => {
+    (round_id, student_id) = key
+    round = before.rounds.get(round_id) else return false
+    if not round.is_open_at(tx.now) { return false }
+    if after.enrolments.get((round.class_id, student_id)) != :enrolled {
+      return new_list is none and is_by_teacher(before, round.class_id, tx)
+    }
+
+    student_id == tx.user_id and (new_list is none or new_list?.owner == student_id)
+  })
+}
+
 fn is_by_teacher(db: State, class_id: Str, tx: Tx) -> Bool {
   tx.role >= Role.teacher.rank() and db.classes.get(class_id)?.teacher_id == tx.user_id
 }

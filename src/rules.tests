@@ -1,7 +1,9 @@
 // These tests break each rule on purpose. The mutations never do, so nothing else would notice if a
 // rule were weakened or removed.
+import server/private_rows { Private }
 import server/saved_state
-import ./state { Class, Setup, Stage }
+import ./state { Class, Setup, Stage, WordList }
+import ../share/words { Word }
 
 // Maite teaches the class "c", which Ane and Jon are in. Xabier is a teacher too.
 fn school() -> State {
@@ -27,6 +29,17 @@ const noon = Moment.epoch() + 12h
 fn round_at(stage: Stage, closes_at: Moment? = none, ending: Str = "ari") -> Round {
   setup = Setup { ending, theme: "Trades", word_limit: 2, closes_at }
   Round { class_id: "c", setup, opened_at: Moment.epoch(), stage }
+}
+
+fn write_list(edit db: State, student_id: Str, words: List<Word>) {
+  db.lists.put(("r", student_id), Private(student_id, WordList { words }))
+}
+
+// The same round, in which Ane has written two words.
+fn with_list(stage: Stage) -> State {
+  var db = school_at(stage)
+  write_list(edit db, "ane", ["gari", "sari"])
+  db
 }
 
 fn role_of(user_id: Str) -> Role {
@@ -107,4 +120,43 @@ test "a closed round is never opened, changed or deleted" {
   )
   expect not is_allowed(school_at(stage), "maite", db => db.rounds.remove("r"))
   expect not is_allowed(school_at(:scored), "maite", db => db.rounds.put("r", round_at(:closed)))
+}
+
+test "only its student writes a list, and only while the round is open" {
+  user_id = each("ane", "jon", "maite")
+  is_own = user_id == "ane"
+  expect is_allowed(school_at(:open), user_id, db => write_list(edit db, "ane", ["gari"])) == is_own
+  expect is_allowed(with_list(:open), user_id, db => db.lists.remove(("r", "ane"))) == is_own
+  expect not is_allowed(school_at(:open), "unai", db => write_list(edit db, "unai", ["gari"]))
+
+  for too_late in [school_at(:closed), school_at(:scored), school_at(:open, closes_at: noon)] {
+    expect not is_allowed(too_late, "ane", db => write_list(edit db, "ane", ["gari"]))
+  }
+}
+
+test "a removed student's list can be discarded only while the round is open" {
+  stage = each(Stage.open, Stage.closed)
+  can_discard = is_allowed(with_list(stage), "maite", db => {
+    db.enrolments.put(("c", "ane"), :removed)
+    db.lists.remove(("r", "ane"))
+  })
+
+  expect can_discard == (stage is :open)
+}
+
+test "no list has more words than its round allows" {
+  expect is_allowed(school_at(:open), "ane", db => write_list(edit db, "ane", ["gari", "sari"]))
+  expect not is_allowed(school_at(:open), "ane", db => write_list(edit db, "ane", [
+    "gari", "sari", "hari",
+  ]))
+}
+
+test "the ending and the limit don't change under someone who has started" {
+  other_ending = round_at(:open, ending: "ena")
+  var other_limit = round_at(:open)
+  other_limit.setup.word_limit = 1
+  changed = each(other_ending, other_limit)
+  expect is_allowed(school_at(:open), "maite", db => db.rounds.put("r", changed))
+  expect not is_allowed(with_list(:open), "maite", db => db.rounds.put("r", changed))
+  expect not is_allowed(with_list(:open), "maite", db => db.rounds.remove("r"))
 }

@@ -1,6 +1,7 @@
 // What the server saves. Rows are held in memory, and each change is synced to a log on disk before
 // the reply is sent. rules.stet spells out the rules that are listed here.
 import server/members
+import server/private_rows { Private }
 import server/saved_state
 import server/store
 import ../share/words { Word }
@@ -64,6 +65,26 @@ pub RoundIndexes is store.Indexes<Text, Round> {
   }
 }
 
+// A Word has no capitals, so no word is here twice in any spelling. A student with no words has no
+// list, so the lists of a round are also who is taking part in it.
+pub data WordList { words: List<Word> } where not words.is_empty() and has_no_repeats(words)
+
+fn has_no_repeats(words: [Word]) -> Bool {
+  claim result == words.all_distinct(word => word)
+
+  for at, word in words {
+    if words[..at].has(word) { return false }
+  }
+
+  true
+}
+
+pub data ListIndexes { student: store.Index<Text> }
+
+pub ListIndexes is store.Indexes<(Text, Text), Private<WordList>> {
+  fn add_keys(edit self, key: (Text, Text), _list: Private<WordList>) { @student.add(key.1) }
+}
+
 pub type State {
   // By user id. Show these to others, and not email addresses.
   pub names: store.Table<Text, UserName> = store.Table(),
@@ -73,6 +94,10 @@ pub type State {
   pub enrolments: store.Table<(Text, Text), Enrolment, store.InMemory, EnrolmentIndexes> =
     store.Table(),
   pub rounds: store.Table<Text, Round, store.InMemory, RoundIndexes> = store.Table(),
+
+  // By round and student. main.stet says which functions may look inside one.
+  pub lists: store.Table<(Text, Text), Private<WordList>, store.InMemory, ListIndexes> =
+    store.Table(),
 }
 
 pub State is store.Tables
@@ -108,7 +133,7 @@ pub State is saved_state.Stored {
   // nothing is saved. Each `proved require` also has `stet prove` show that no change can break it.
   fn rules(before: State, after: State, edit tx: saved_state.Tx) {
     // A new table won't compile until it's listed here, as a reminder to give it a rule.
-    State { names: _, classes: _, enrolments: _, rounds: _ } = after
+    State { names: _, classes: _, enrolments: _, rounds, lists } = after
 
     tx.guard_rule("only staff can set someone else's name", rules.names_are_own(before, after, tx))
 
@@ -135,5 +160,27 @@ pub State is saved_state.Stored {
       rules.closed_rounds_stay(before, after),
     )
     proved require kept_closed
+
+    kept_terms = tx.keeps_rule(
+      "the ending and the limit don't change under someone who has started",
+      rules.terms_stay_for_lists(before, after),
+    )
+    proved require kept_terms
+
+    kept_lists = tx.keeps_rule(
+      "only its student writes a list, and only while the round is open",
+      rules.students_write_own_lists(before, after, tx),
+    )
+    proved require kept_lists
+
+    // This one is written here since it has to look inside the lists.
+    is_within_limits = lists.all_changes(before.lists, (key, _, new_list) => {
+      stored = new_list else return true
+      list = stored.read(private_rows.read_as(stored.owner)) else return false
+      rounds.get(key.0) is some(round) and list.words.size <= round.setup.word_limit
+    })
+
+    kept_limits = tx.keeps_rule("no list has more words than its round allows", is_within_limits)
+    proved require kept_limits
   }
 }

@@ -33,6 +33,26 @@ export query list(user: User, db: State, class_id: Text) -> List<Student> {
 export mutation remove(edit db: State, edit tx: Tx, class_id: Text, student_id: Text) {
   check_manages(db, tx, class_id, student_id)
   db.enrolments.put((class_id, student_id), :removed)
+  discard_open_lists(edit db, class_id, student_id, tx.now)
+}
+
+// Otherwise someone who got in with a leaked code would still sway everyone's scores.
+fn discard_open_lists(edit db: State, class_id: Str, student_id: Str, now: Moment) {
+  for round_id in db.round_ids(class_id) {
+    invariant every key: (Text, Text) {
+      identical(db.lists.row(key), (old db).lists.row(key))
+        or (db.lists.row(key) is none
+          and key.1 == student_id
+          and db.rounds.row(key.0) is some(its_round)
+          and its_round.class_id == class_id
+          and its_round.is_open_at(now))
+    }
+
+    round = db.rounds.get(round_id) else continue
+    if round.class_id == class_id and round.is_open_at(now) {
+      db.lists.remove((round_id, student_id))
+    }
+  }
 }
 
 export mutation let_back_in(edit db: State, edit tx: Tx, class_id: Text, student_id: Text) {

@@ -1,15 +1,18 @@
-// The first screen, which has the classes that someone is in.
+// The first screen, which has the rounds that are under way and the classes that someone is in.
 import icons { Icon }
 import router
 import widgets/dialog
 import ../../src/account
 import ../../src/classes { ClassInfo }
+import ../../src/rounds
 import ../../src/students
 import ./layout { Field, Shell }
+import ./round_tiles { RoundTiles }
 
 view HomeScreen() at "/" in Shell {
   live me = await Server.account.me()
   live groups = await Server.classes.mine()
+  live under_way = await Server.rounds.under_way()
   var is_starting = false
 
   <header>
@@ -18,6 +21,10 @@ view HomeScreen() at "/" in Shell {
       <button on.click={@is_starting = true}><Icon name={icons.plus}/>"Start a class"</button>
     }
   </header>
+  if not @under_way.is_empty() {
+    <h2>"Under way"</h2>
+    <RoundTiles listed={@under_way}/>
+  }
   <h2>"Your classes"</h2>
   if @groups.is_empty() {
     <p class="empty">"You aren't in a class yet."</p>

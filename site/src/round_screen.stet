@@ -1,16 +1,23 @@
 // A round. What's below its heading depends on its stage, and on who is looking.
 import icons { Icon }
+import ../../src/lists
 import ../../src/rounds { RoundInfo }
 import ./layout { Shell }
+import ./own_list { OwnList }
 import ./round_tiles { StageBadge, Timing }
 import ./running { Running }
 
 view RoundScreen(id: Text) at "/rounds/{id}" in Shell {
   live round = await Server.rounds.get(id)
+  live own_words = await Server.lists.mine(id)
 
   <title>"-{@round.setup.ending}: {@round.setup.theme}"</title>
   <RoundHeading round={@round}/>
-  if @round.is_taught_by_me and @round.stage is :open { <Running round={@round}/> }
+  if not @round.is_taught_by_me {
+    <OwnList round={@round} own_words={@own_words}/>
+  } else if @round.stage is :open {
+    <Running round={@round}/>
+  }
 }
 
 view RoundHeading(round: RoundInfo) {

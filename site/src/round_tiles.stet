@@ -17,7 +17,19 @@ view RoundTile(round: RoundInfo) {
     </div>
     <h3>{round.setup.theme}</h3>
     <p class="muted">"{round.class_name} · " <Timing round={round}/></p>
+    if round.stage is not :scored { <p class="next-step">{next_step(round)}</p> }
   </a>
+}
+
+fn next_step(round: RoundInfo) -> Text {
+  lists = round.list_count.with_noun("list", "lists")
+  match (round.stage is :open, round.is_taught_by_me) {
+    (true, true) => "{lists} started"
+    (true, false) =>
+      "You have {round.own_word_count} of {round.setup.word_limit.with_noun("word", "words")}"
+    (false, true) => "{lists} to rule on"
+    (false, false) => "Your teacher is ruling"
+  }
 }
 
 pub view StageBadge(round: RoundInfo) {

@@ -1,11 +1,14 @@
 // An open round, as its teacher sees it.
+import avatar { Avatar }
 import icons { Icon }
 import router
 import widgets/dialog
+import ../../src/lists { Turnout }
 import ../../src/rounds { RoundInfo }
 import ./round_forms { ChangeRoundDialog }
 
 pub view Running(round: RoundInfo) {
+  live turnout = Server.lists.turnout(round.id)
   var is_changing = false
 
   action close() {
@@ -22,11 +25,36 @@ pub view Running(round: RoundInfo) {
     <button class="ghost" on.click={@is_changing = true}>
       <Icon name={icons.pencil}/>"Change"
     </button>
-    <DeleteButton round={round}/>
+    if round.list_count == 0 { <DeleteButton round={round}/> }
   </div>
+  if @turnout is some(students) { <WhoHasStarted students={students}/> }
   if @is_changing {
     <ChangeRoundDialog round={round} on.close={@is_changing = false}/>
   }
+}
+
+view WhoHasStarted(students: List<Turnout>) {
+  live started = students.count(student => student.has_started)
+
+  <div class="card stack">
+    <hgroup>
+      <h2>"{@started} of {students.size} {if @started == 1 { "has" } else { "have" }} started"</h2>
+      <p>"Their words stay secret, even from you, until the round closes."</p>
+    </hgroup>
+    <ul class="turnout">
+      for student in students {
+        <li>
+          <Avatar name={student.name}/>
+          <div>
+            <strong>{student.name}</strong>
+            <span class="status" class.success={student.has_started}>
+              if student.has_started { "Has started" } else { "Not yet" }
+            </span>
+          </div>
+        </li>
+      }
+    </ul>
+  </div>
 }
 
 view DeleteButton(round: RoundInfo) {

@@ -1,0 +1,81 @@
+// A student's list for a round, which is secret until the round closes.
+import calls
+import extra/text_order
+import server/backend { Tx, User }
+import server/private_rows { Private }
+import ../share/words { Word }
+import ./access
+import ./account
+import ./state { State, WordList }
+import ./typing
+
+pub data OwnWord { key word: Text }
+
+// The caller's own words, in the order that they added them.
+export query mine(user: User, db: State, round_id: Text) -> List<OwnWord> {
+  caller = access.reader(user)
+  _ = access.round(db, caller, round_id)
+  access.own_words(db, caller, round_id).map(word => OwnWord { word })
+}
+
+// Adds one word or several. If they don't all fit, none is added.
+export mutation add(edit db: State, edit tx: Tx, round_id: Text, words: Text) {
+  caller = access.writer(tx)
+  limit = access.round_to_write_in(db, caller, round_id, tx.now).setup.word_limit
+  list = extended(access.own_words(db, caller, round_id), typing.read_words(words), limit)
+  db.lists.put((round_id, caller.id), Private(caller.id, WordList { words: list }))
+}
+
+fn extended(list: [Word], typed: [Word], limit: Int) -> List<Word> {
+  claim if succeeds { result.size <= limit }
+  claim if succeeds {
+    every word in list { result.has(word) } and every word in typed { result.has(word) }
+  }
+
+  first = typed.first() else fail refusal("Type a word first.")
+  new_words = typed.filter(word => not list.has(word))
+  if new_words.is_empty() {
+    fail refusal("“{first}” is already on your list. A word counts once, whatever its capitals.")
+  }
+
+  room = limit - list.size
+  if room <= 0 {
+    fail refusal("Your list is full. Remove a word to make room.")
+  }
+
+  if new_words.size > room {
+    fail refusal("That's {new_words.size} new words, and your list has room for {room}.")
+  }
+
+  list + new_words
+}
+
+fn refusal(message: Str) -> calls.CallError { calls.invalid(message, field: "words") }
+
+// Someone who removes their last word is no longer taking part.
+export mutation remove(edit db: State, edit tx: Tx, round_id: Text, word: Text) {
+  caller = access.writer(tx)
+  limit = access.round_to_write_in(db, caller, round_id, tx.now).setup.word_limit
+  words = access.own_words(db, caller, round_id).filter(other => other != word)
+  if words.size > limit { panic("a saved list is over its limit") }
+  if words.is_empty() {
+    db.lists.remove((round_id, caller.id))
+  } else {
+    db.lists.put((round_id, caller.id), Private(caller.id, WordList { words }))
+  }
+}
+
+pub data Turnout { key id: Text, name: Text, has_started: Bool }
+
+// This is all that a teacher can learn of the lists while a round is open.
+export query turnout(user: User, db: State, round_id: Text) -> List<Turnout> {
+  round = access.taught_round(db, access.reader(user), round_id)
+  var students = db.student_ids(round.class_id).map(id => Turnout {
+    id,
+    name: account.name_of(db, id),
+    has_started: db.lists.has((round_id, id)),
+  })
+
+  text_order.sort_by(edit students, student => student.name)
+  students
+}

@@ -1,0 +1,169 @@
+import calls { Edit }
+import tasks
+import test_tabs { css }
+import server/scenarios { TestClient, becomes_true, kill, start, wait }
+import ./account { joined }
+import ./main { play }
+import ./rounds { RoundForm }
+import ./school { new_school, nine_o_clock }
+import ./students
+
+fn words_of(student: TestClient, round_id: Str) -> List<Text> {
+  student.send(Server.lists.mine(round_id)).map(own => own.word)
+}
+
+test "a student writes a list, and is told of each mistake" with scenarios, test_tabs {
+  play(() => {
+    school = new_school()
+    tab = school.student("Ane").open_tab("/rounds/{school.round(word_limit: 4)}")
+    expect tab.is_visible("Add a word to take part.")
+    for (typed, answer) in [
+      ("Kantari", "1 of 4"),
+      ("KANTARI", "“kantari” is already on your list. A word counts once, whatever its capitals."),
+      (",", "Type a word first."),
+      ("nagi, mendi, kantari", "3 of 4"),
+      ("gari sari", "That's 2 new words, and your list has room for 1."),
+      ("gari", "4 of 4"),
+      ("sari", "Your list is full. Remove a word to make room."),
+    ] {
+      tab.type("New word", typed)
+      tab.click("Add")
+      expect tab.is_visible(answer)
+    }
+
+    expect tab.texts(css(".lines .word b")) == ["ari", "agi", "", "ari"]
+    expect tab.texts(css(".lines .badge")) == ["Same sound family", "May not rhyme"]
+    tab.click("Remove mendi")
+    tab.click("Add")
+    expect tab.texts(css(".lines .word")) == ["kantari", "nagi", "gari", "sari"]
+  })
+}
+
+test "the teacher sees who has started, and none of their words" with scenarios, test_tabs {
+  play(() => {
+    school = new_school()
+    (jon, ane, id) = (school.student("Jon"), school.student("Ane"), school.round())
+    board = school.teacher.open_tab("/rounds/{id}")
+    ane.send(Server.lists.add(id, "kantari"))
+    jon.send(Server.lists.add(id, "dantzari"))
+    expect becomes_true(2s, () => board.is_visible("2 of 2 have started"))
+
+    jon.send(Server.lists.remove(id, "dantzari"))
+    expect becomes_true(2s, () => board.is_visible("1 of 2 has started"))
+    expect board.texts(css(".turnout strong")) == ["Ane", "Jon"]
+    expect board.texts(css(".turnout .status")) == ["Has started", "Not yet"]
+    expect not board.received_text().contains("kantari")
+    expect jon.send(Server.lists.turnout(id)) fails e and e.kind is :forbidden
+  })
+}
+
+test "a word is added once, whatever the network does" with scenarios, test_tabs {
+  play(() => {
+    school = new_school()
+    tab = school.student("Ane").open_tab("/rounds/{school.round()}")
+    tab.type("New word", "kantari")
+    tab.set_network(each(:lost_request(1), :lost_reply(1), :repeat(5s)))
+    tab.click("Add")
+    wait(45s)
+    expect tab.texts(css(".lines .word")) == ["kantari"] and tab.value("New word") == ""
+    expect not tab.has_text(css("body"), "already on your list")
+  })
+}
+
+test "the next word can be typed while a slow one is being saved" with scenarios, test_tabs {
+  play(() => {
+    school = new_school()
+    tab = school.student("Ane").open_tab("/rounds/{school.round()}")
+    tab.set_network(:late_request(2s))
+    tab.type("New word", "kantari")
+    tab.click("Add")
+    tab.type("New word", "dantz")
+    wait(10s)
+    expect tab.texts(css(".lines .word")) == ["kantari"] and tab.value("New word") == "dantz"
+  })
+}
+
+test "a word that arrives after closing is refused, with the reason" with scenarios, test_tabs {
+  play(() => {
+    school = new_school()
+    (ane, id) = (school.student("Ane"), school.round())
+    ane.send(Server.lists.add(id, "kantari"))
+    tab = ane.open_tab("/rounds/{id}")
+    tab.type("New word", "dantzari")
+    tab.set_network(:late_request(2s))
+    tab.click("Add")
+    school.close(id)
+    wait(10s)
+    expect tab.has_text(css("body"), "This round has closed, so your list can't be changed.")
+    expect tab.texts(css(".lines .word")) == ["kantari"] and not tab.is_visible("Remove kantari")
+    expect ane.send(Server.lists.remove(id, "kantari")) fails e and e.message.contains("has closed")
+  })
+}
+
+test "only a student of the class writes a list, and only in time" with scenarios {
+  play(() => {
+    school = new_school()
+    (ane, id) = (school.student("Ane"), school.round(closes_at: nine_o_clock + 1h))
+    expect school.teacher.send(Server.lists.add(id, "gari")) fails e and e.kind is :forbidden
+    expect joined("Mal").send(Server.lists.add(id, "gari")) fails e and e.kind is :not_found
+    wait(1h)
+    expect ane.send(Server.lists.add(id, "gari")) fails e and e.message.contains("has closed")
+  })
+}
+
+test "words that are sent at once can't overfill a list" with scenarios {
+  play(() => {
+    school = new_school()
+    (ane, id) = (school.student("Ane"), school.round(word_limit: 3))
+    sent = ["gari", "GARI", "sari", "lari", "hari", "kantari"]
+    replies = tasks.map_index(sent.size, i => ane.post_call(Server.lists.add(id, sent[i])))
+    expect replies.count(reply => reply.status() == 200) == 3
+    expect Set.of(words_of(ane, id)).size == 3
+  })
+}
+
+test "a word is saved once, even if the server crashes or its disk fails" with scenarios {
+  play(() => {
+    school = new_school()
+    (ane, id) = (school.student("Ane"), school.round())
+    same_call = ane.with_header("idempotency-key", "first-word")
+    _ = simulate(() => same_call.post_call(Server.lists.add(id, "gari")))
+    same_call.send(Server.lists.add(id, "gari"))
+    kill()
+    start([])
+    expect words_of(ane, id) == ["gari"]
+  })
+}
+
+test "once a list is started, the theme can change but not the ending or the limit" with scenarios {
+  play(() => {
+    school = new_school()
+    id = school.round()
+    school.student("Ane").send(Server.lists.add(id, "gari"))
+    form = RoundForm { ending: "ari", theme: "Trades" }
+    for unfair in [RoundForm { ..form, ending: "ena" }, RoundForm { ..form, word_limit: 9 }] {
+      expect school.teacher.send(Server.rounds.change(id, Edit.of(form, unfair))) fails e
+        and e.message.starts_with("Someone has started")
+    }
+
+    expect school.teacher.send(Server.rounds.delete(id)) fails e
+      and e.message.starts_with("Someone has started")
+    _ = school.teacher.send(Server.rounds.change(id, Edit.of(form, RoundForm {
+      ..form,
+      theme: "Food",
+    })))
+  })
+}
+
+test "removing a student discards their open lists, and keeps their closed ones" with scenarios {
+  play(() => {
+    school = new_school()
+    (ane, earlier, current) = (school.student("Ane"), school.round(), school.round())
+    for id in [copy earlier, copy current] { ane.send(Server.lists.add(id, "gari")) }
+    school.close(earlier)
+    school.remove("Ane")
+    expect ane.send(Server.lists.add(current, "sari")) fails e and e.kind is :not_found
+    school.teacher.send(Server.students.let_back_in(school.class_id, school.id_of("Ane")))
+    expect words_of(ane, earlier) == ["gari"] and words_of(ane, current).is_empty()
+  })
+}
