@@ -1,0 +1,88 @@
+// Works out a round's scores from its lists and its rulings.
+import ../share/verdicts { Verdict }
+import ../share/words { Word }
+import ./state { WordList }
+
+pub data HandedIn { student_id: Text, list: WordList }
+
+pub data ScoredWord { key word: Text, verdict: Verdict, finder_count: Int, points: Int }
+
+pub data Scorecard { student_id: Text, words: List<ScoredWord> }
+
+pub fn Scorecard.total(self) -> Int { @words.sum(scored => scored.points) }
+
+// The rule, in the brief's words: one point for every participating classmate who missed the word.
+spec fn earned(lists: [HandedIn], rulings: Map<Word, Verdict>, word: Word) -> Int {
+  if rulings.get(word) == :accepted {
+    lists.count(other => not other.list.words.has(word))
+  } else {
+    0
+  }
+}
+
+// Returns a card for each list, or none while any word is waiting for a ruling.
+pub fn score(lists: [HandedIn], rulings: Map<Word, Verdict>) -> List<Scorecard>? {
+  claim (result is none) == any one in lists {
+    any word in one.list.words { not rulings.has(word) }
+  }
+
+  claim if result is some(cards) {
+    cards.size == lists.size and every i in 0..lists.size {
+      cards[i].student_id == lists[i].student_id
+        and cards[i].words.size == lists[i].list.words.size
+        and every j in 0..cards[i].words.size {
+          cards[i].words[j].word == lists[i].list.words[j]
+            and cards[i].words[j].points == earned(lists, rulings, lists[i].list.words[j])
+        }
+    }
+  }
+
+  // No word costs a student anything, and nobody gets a point for missing their own word.
+  claim if result is some(cards) {
+    every card in cards {
+      every scored in card.words { 0 <= scored.points < lists.size }
+    }
+  }
+
+  if lists.any(one => one.list.words.any(word => not rulings.has(word))) { return none }
+
+  finder_counts = count_finders(lists)
+  lists.map(one => Scorecard {
+    student_id: one.student_id,
+    words: one.list.words.map(word => {
+      verdict = rulings.get(word) else panic("every word has a ruling")
+      finder_count = finder_counts.get(word) else panic("every word was counted")
+      points = if verdict is :accepted { lists.size - finder_count } else { 0 }
+      ScoredWord { word, verdict, finder_count, points }
+    }),
+  })
+}
+
+// Each distinct word, and how many of the lists have it.
+pub fn count_finders(lists: [HandedIn]) -> Map<Word, Int> {
+  claim every word: Word {
+    (result.get(word) else 0) == lists.count(one => one.list.words.has(word))
+  }
+
+  var counts = Map<Word, Int>()
+  for done, one in lists {
+    invariant every word: Word {
+      (counts.get(word) else 0) == lists[..done].count(other => other.list.words.has(word))
+    }
+
+    spec before = counts
+    for at, found in one.list.words {
+      invariant every word: Word {
+        (counts.get(word) else 0)
+          == (before.get(word) else 0) + if one.list.words[..at].has(word) { 1 } else { 0 }
+      }
+
+      counts.get_or_insert(found, 0) += 1
+    }
+  }
+
+  counts
+}
+
+// Equal totals share a place, as in 1, 1, 3.
+pub fn place_of(total: Int, totals: [Int]) -> Int { 1 + totals.count(other => other > total) }

@@ -1,0 +1,36 @@
+fn handed_in(student_id: Str, words: Str) -> HandedIn {
+  HandedIn { student_id, list: WordList { words: words.words().list().map(word => Word(word)) } }
+}
+
+fn accepting(words: Str) -> Map<Word, Verdict> {
+  Map.of(words.words().list(), word => (Word(word), Verdict.accepted))
+}
+
+fn totals(lists: [HandedIn], rulings: Map<Word, Verdict>) -> List<Int>? {
+  score(lists, rulings).map(cards => cards.map(card => card.total()))
+}
+
+test "a word earns a point for each classmate who missed it, even one who scores nothing" {
+  lists = [
+    handed_in("ane", "kantari dantzari txalapartari"),
+    handed_in("jon", "dantzari kantari mendi"),
+    handed_in("unai", "kantari"),
+    handed_in("leire", "mendi"),
+  ]
+
+  var rulings = accepting("kantari dantzari txalapartari")
+  expect totals(lists, rulings) is none
+  rulings["mendi"] = each(:no_rhyme, :off_theme, :not_a_word)
+  expect totals(lists, rulings) == [1 + 2 + 3, 2 + 1, 1, 0]
+}
+
+test "there's nothing to earn alone, or from a word that everyone found" {
+  expect totals([], Map()) == []
+  expect totals([handed_in("ane", "gari")], accepting("gari")) == [0]
+  expect totals([handed_in("ane", "gari"), handed_in("jon", "gari")], accepting("gari")) == [0, 0]
+}
+
+test "equal totals share a place" {
+  scores = [7, 9, 0, 9]
+  expect scores.map(total => place_of(total, scores)) == [3, 1, 4, 1]
+}
