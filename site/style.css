@@ -22,6 +22,8 @@ h3 { font-family: var(--font-heading); font-size: 1.2rem; overflow-wrap: anywher
 .word b { color: var(--rhyme); font-weight: inherit }
 .ending { font-family: var(--font-heading); font-style: italic; line-height: 1.1; color: var(--rhyme); overflow-wrap: anywhere }
 .back { display: flex; align-items: center; gap: 0.35rem; width: fit-content; color: var(--muted-foreground); text-decoration: none }
+.word-grid { display: grid; grid-template-columns: repeat(auto-fill, minmax(min(16rem, 100%), 1fr)); gap: 0 2rem; margin-block-end: 0; padding: 0; list-style: none }
+.word-grid li { display: flex; align-items: center; justify-content: space-between; gap: 0.5rem; margin: 0; padding-block: 0.4rem; border-bottom: 1px solid var(--border) }
 .tiles { display: grid; grid-template-columns: repeat(auto-fill, minmax(min(18rem, 100%), 1fr)); gap: 1rem }
 .tiles:empty { display: none }
 .tile { display: grid; align-content: start; gap: 0.35rem; color: inherit; text-decoration: none }

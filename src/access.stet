@@ -5,6 +5,7 @@ import server/backend { Tx, User }
 import server/private_rows
 import ../share/words { Word }
 import ./roles { Role }
+import ./scoring { HandedIn }
 import ./state { Class, Round, State }
 
 // Who is calling. Only this module can make one, so nobody can ask as someone else.
@@ -99,4 +100,27 @@ pub fn own_words(db: State, caller: Caller, round_id: Str) -> List<Word> {
 
   stored = db.lists.get((round_id, caller.id)) else return []
   stored.read(private_rows.read_as(caller.id))?.words else []
+}
+
+// Everyone's lists, which nobody can get while the round is open.
+pub fn handed_in(db: State, round_id: Str) -> List<HandedIn> {
+  claim if db.rounds.row(round_id)?.stage is none | some(:open) { result.is_empty() }
+
+  found = db.rounds.get(round_id) else return []
+  if found.stage is :open { return [] }
+  db.lists.all().under(round_id).values().map(stored => {
+    list = stored.read(private_rows.read_as(stored.owner)) else panic("that's its owner")
+    HandedIn { student_id: stored.owner, list }
+  })
+}
+
+// ## Rulings
+
+pub fn round_to_rule_on(db: State, caller: Caller, id: Str) -> Round {
+  found = taught_round(db, caller, id)
+  if found.stage is :open {
+    fail calls.forbidden("The lists are secret until the round closes.")
+  }
+
+  found
 }

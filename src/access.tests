@@ -4,7 +4,7 @@ import server/two_worlds
 import ./account { joined, signed_in }
 import ./main { play }
 import ./people { invited }
-import ./school { School, new_school }
+import ./school { School, new_school, ruling_on }
 import ./classes
 import ./lists
 import ./rounds { RoundForm }
@@ -85,6 +85,13 @@ fn set_up_class(name: Str) -> Customer {
   (student, leaver) = (school.student(name), school.student("left-{name}"))
   _ = school.round(theme: "Empty round of {name}")
   student.send(Server.lists.add(school.round(theme: "Open round of {name}"), "{name}ari"))
+
+  closed = school.round(theme: "Closed round of {name}")
+  student.send(
+    Server.lists.add(closed, "{name}lari {name}kari {name}gari {name}sari {name}hari {name}tari")
+  )
+  school.close(closed)
+  teacher.send(ruling_on(closed, "{name}lari", :accepted))
 
   // The test has the leaver join every class that this teacher starts, so they leave the whole
   // site. students.tests has someone who is removed from one class.

@@ -17,9 +17,9 @@ import ./people
 import ./routes
 import ./state { database }
 
-// Nothing else can look inside a saved list. The first gives a student their own words, and the
-// rules only count them.
-claim never uses private_rows.read_as except [access.own_words, state.State.rules]
+// Nothing else can look inside a saved list. The first gives a student their own words, the second
+// gives nothing until the round has closed, and the rules only count them.
+claim never uses private_rows.read_as except [access.own_words, access.handed_in, state.State.rules]
 
 fn main() {
   system.private_file_modes()  // so that this machine's other users can't read what it saves

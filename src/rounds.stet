@@ -120,7 +120,8 @@ fn close_if_due(edit db: State, edit tx: saved_state.Tx, id: Str) {
 }
 
 fn close_round(edit db: State, id: Str, round: Round) {
-  db.rounds.put(id, Round { ..round, stage: :closed })
+  has_words_to_rule_on = db.lists.count_under(id) > 0
+  db.rounds.put(id, Round { ..round, stage: if has_words_to_rule_on { :closed } else { :scored } })
 }
 
 fn form_of(setup: Setup) -> RoundForm {

@@ -25,6 +25,12 @@ test "a teacher sets a round, changes it and closes it" with scenarios, test_tab
     tab.click("Save")
     expect tab.has_text(css(".round-heading"), "Up to 5 words each · closes in 1 day")
 
+    desk.click("Trades")
+    desk.type("New word", "kantari")
+    desk.click("Add")
+    desk.visit("/")
+    expect desk.is_visible("You have 1 of 5 words")
+
     tab.click("Close the round")
     tab.click("Close it")
     expect becomes_true(2s, () => desk.texts(css(".round-card .badge")) == ["Awaiting rulings"])

@@ -8,6 +8,7 @@ import ./lists
 import ./people
 import ./reset
 import ./rounds
+import ./rulings
 import ./state { database }
 import ./students
 
@@ -26,6 +27,7 @@ pub fn add(edit router: backend.Router) {
   people.add_routes(edit router)
   reset.add_routes(edit router)
   rounds.add_routes(edit router)
+  rulings.add_routes(edit router)
   students.add_routes(edit router)
   backend.add_sign_out(edit router, database)
   router.background(() => rounds.close_when_due())

@@ -1,6 +1,7 @@
 // The rules that every change has to follow. Each compares the State before a change with the State
-// after it. They don't call access.stet, so that a slip there can't weaken them too.
+// after it. They don't ask access.stet who may do what, so that a slip there can't weaken them too.
 import server/saved_state { Tx }
+import ./access
 import ./roles { Role }
 import ./state { Round, State }
 
@@ -74,6 +75,21 @@ pub fn students_write_own_lists(before: State, after: State, tx: Tx) -> Bool {
     }
 
     student_id == tx.user_id and (new_list is none or new_list?.owner == student_id)
+  })
+}
+
+pub fn teacher_rules_once(before: State, after: State, tx: Tx) -> Bool {
+  after.rulings.all_changes(before.rulings, (key, old_ruling, _) => {
+    round = before.rounds.get(key.0) else return false
+    old_ruling is none and round.stage is not :open and is_by_teacher(before, round.class_id, tx)
+  })
+}
+
+pub fn scored_rounds_are_ruled(before: State, after: State) -> Bool {
+  after.rounds.all_changes(before.rounds, (id, _, round) => {
+    if round?.stage != :scored { return true }
+    access.handed_in(after, id)
+      .all(one => one.list.words.all(word => after.rulings.has((id, word))))
   })
 }
 

@@ -160,3 +160,27 @@ test "the ending and the limit don't change under someone who has started" {
   expect not is_allowed(with_list(:open), "maite", db => db.rounds.put("r", changed))
   expect not is_allowed(with_list(:open), "maite", db => db.rounds.remove("r"))
 }
+
+test "only the teacher rules, after closing, and once on each word" {
+  expect is_allowed(with_list(:closed), "maite", db => db.rulings.put(("r", "gari"), :accepted))
+  expect not is_allowed(with_list(:open), "maite", db => db.rulings.put(("r", "gari"), :accepted))
+  someone_else = each("ane", "xabier", "admin")
+  expect not is_allowed(
+    with_list(:closed),
+    someone_else,
+    db => db.rulings.put(("r", "gari"), :accepted),
+  )
+
+  var ruled = with_list(:closed)
+  ruled.rulings.put(("r", "gari"), :accepted)
+  expect not is_allowed(ruled, "maite", db => db.rulings.put(("r", "gari"), :off_theme))
+  expect not is_allowed(ruled, "maite", db => db.rulings.remove(("r", "gari")))
+}
+
+test "a round isn't scored until every word has a ruling" {
+  var ruled = with_list(:closed)
+  ruled.rulings.put(("r", "gari"), :accepted)
+  expect not is_allowed(ruled, "maite", db => db.rounds.put("r", round_at(:scored)))
+  ruled.rulings.put(("r", "sari"), :off_theme)
+  expect is_allowed(ruled, "maite", db => db.rounds.put("r", round_at(:scored)))
+}

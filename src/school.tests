@@ -1,9 +1,12 @@
 // The class that most scenes take place in.
+import calls { ExportCall }
 import server/scenarios { TestClient }
+import ../share/verdicts { Verdict }
 import ./account { joined }
 import ./classes
 import ./people { invited }
 import ./rounds { RoundForm, Stage }
+import ./rulings { Ruling }
 import ./students
 
 // A scene starts just after this, on 2027-03-01.
@@ -56,4 +59,9 @@ pub fn School.close(self, round_id: Str) { @teacher.send(Server.rounds.close(rou
 pub fn School.stage_of(self, round_id: Str) -> Stage {
   listed = @teacher.send(Server.rounds.in_class(@class_id))
   listed.first_where(round => round.id == round_id)?.stage else panic("there's no such round")
+}
+
+// The call that gives the same ruling to each of these words.
+pub fn ruling_on(round_id: Str, words: Str, verdict: Verdict) -> ExportCall<()> {
+  Server.rulings.save(round_id, words.words().list().map(word => Ruling { word, verdict }))
 }

@@ -4,6 +4,7 @@ import server/members
 import server/private_rows { Private }
 import server/saved_state
 import server/store
+import ../share/verdicts { Verdict }
 import ../share/words { Word }
 import ./roles { Role }
 import ./rules
@@ -98,6 +99,9 @@ pub type State {
   // By round and student. main.stet says which functions may look inside one.
   pub lists: store.Table<(Text, Text), Private<WordList>, store.InMemory, ListIndexes> =
     store.Table(),
+
+  // By round and word, so that everyone who found a word has the same ruling.
+  pub rulings: store.Table<(Text, Text), Verdict> = store.Table(),
 }
 
 pub State is store.Tables
@@ -133,7 +137,7 @@ pub State is saved_state.Stored {
   // nothing is saved. Each `proved require` also has `stet prove` show that no change can break it.
   fn rules(before: State, after: State, edit tx: saved_state.Tx) {
     // A new table won't compile until it's listed here, as a reminder to give it a rule.
-    State { names: _, classes: _, enrolments: _, rounds, lists } = after
+    State { names: _, classes: _, enrolments: _, rounds, lists, rulings: _ } = after
 
     tx.guard_rule("only staff can set someone else's name", rules.names_are_own(before, after, tx))
 
@@ -182,5 +186,16 @@ pub State is saved_state.Stored {
 
     kept_limits = tx.keeps_rule("no list has more words than its round allows", is_within_limits)
     proved require kept_limits
+
+    kept_rulings = tx.keeps_rule(
+      "only the teacher rules, after closing, and once on each word",
+      rules.teacher_rules_once(before, after, tx),
+    )
+    proved require kept_rulings
+
+    tx.guard_rule(
+      "a round isn't scored until every word has a ruling",
+      rules.scored_rounds_are_ruled(before, after),
+    )
   }
 }

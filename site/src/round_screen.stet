@@ -5,6 +5,7 @@ import ../../src/rounds { RoundInfo }
 import ./layout { Shell }
 import ./own_list { OwnList }
 import ./round_tiles { StageBadge, Timing }
+import ./ruling_sheet { RulingSheet }
 import ./running { Running }
 
 view RoundScreen(id: Text) at "/rounds/{id}" in Shell {
@@ -17,6 +18,8 @@ view RoundScreen(id: Text) at "/rounds/{id}" in Shell {
     <OwnList round={@round} own_words={@own_words}/>
   } else if @round.stage is :open {
     <Running round={@round}/>
+  } else {
+    <RulingSheet round={@round}/>
   }
 }
 

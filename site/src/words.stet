@@ -1,5 +1,6 @@
 // How a word is shown, wherever it appears.
 import ../../share/rhyme
+import ../../share/verdicts { Verdict }
 
 // The word, with the part that rhymes in red.
 pub view RhymeWord(word: Str, ending: Str) {
@@ -15,4 +16,10 @@ pub view FitHint(word: Str, ending: Str) {
     :family => <span class="badge">"Same sound family"</span>
     :off => <span class="badge warning">"May not rhyme"</span>
   }
+}
+
+pub view VerdictBadge(verdict: Verdict) {
+  <span class={if verdict is :accepted { "badge success" } else { "badge danger" }}>
+    {verdict.label}
+  </span>
 }

@@ -1,0 +1,106 @@
+import tasks
+import test_tabs { css }
+import server/scenarios { wait }
+import ./lists
+import ./main { play }
+import ./school { new_school, ruling_on }
+
+test "the teacher marks each distinct word, corrects a slip, and saves" with scenarios, test_tabs {
+  play(() => {
+    school = new_school()
+    (ane, jon, id) = (school.student("Ane"), school.student("Jon"), school.round())
+    ane.send(Server.lists.add(id, "sari Kantari mendi"))
+    jon.send(Server.lists.add(id, "KANTARI nagi gari"))
+    tab = school.teacher.open_tab("/rounds/{id}")
+    tab.click("Close the round")
+    tab.click("Close it")
+    expect tab.texts(css(".sheet .word")) == ["gari", "kantari", "mendi", "nagi", "sari"]
+    expect tab.is_disabled("Save rulings")
+
+    for button in [
+      "mendi: Accepted",
+      "mendi: Doesn't rhyme",
+      "nagi: Off theme",
+      "nagi: Off theme",
+      "gari: Off theme",
+    ] {
+      tab.click(button)
+    }
+
+    tab.click("Accept the rest in -ari")
+    tab.reload()
+    expect tab.is_visible("4 of 5 marked")
+    tab.click("Save rulings")
+    expect tab.is_visible("Accept 2 and refuse 2?")
+    tab.click("Make it final")
+    expect tab.is_visible("4 of 5 words ruled on") and tab.texts(css(".sheet .word")) == ["nagi"]
+    expect tab.texts(css(".ruled .badge")) == ["Off theme", "Accepted", "Doesn't rhyme", "Accepted"]
+    expect school.stage_of(id) is :closed
+
+    wait(1s)
+    tab.click("nagi: Accepted")
+    tab.click("Save rulings")
+    tab.click("Make it final")
+    expect school.stage_of(id) is :scored
+  })
+}
+
+test "a ruling is final, and a batch that contradicts one saves nothing" with scenarios {
+  play(() => {
+    school = new_school()
+    id = school.round()
+    school.student("Ane").send(Server.lists.add(id, "gari sari"))
+    school.close(id)
+    for _ in 0..2 { school.teacher.send(ruling_on(id, "gari", :accepted)) }
+    expect school.teacher.send(ruling_on(id, "sari gari", :off_theme)) fails e
+      and e.message == "“gari” already has a ruling, which is final. Nothing was saved."
+    expect school.teacher.send(ruling_on(id, "sari hari", :accepted)) fails e
+      and e.message == "Nobody handed in “hari”."
+    expect school.teacher.send(Server.rulings.sheet(id)).map(line => line.verdict)
+      == [some(:accepted), none]
+  })
+}
+
+test "of several rulings that are sent at once, just one stands" with scenarios {
+  play(() => {
+    school = new_school()
+    id = school.round()
+    school.student("Ane").send(Server.lists.add(id, "gari"))
+    school.close(id)
+    replies = tasks.map_index(
+      Verdict.all.size,
+      i => school.teacher.post_call(ruling_on(id, "gari", Verdict.all[i])),
+    )
+    expect replies.count(reply => reply.status() == 200) == 1
+    winner = replies.find_where(reply => reply.status() == 200) else never
+    expect school.teacher.send(Server.rulings.sheet(id))[0].verdict == Verdict.all[winner]
+  })
+}
+
+test "only the teacher rules, and only after closing" with scenarios {
+  play(() => {
+    school = new_school()
+    (ane, id) = (school.student("Ane"), school.round())
+    ane.send(Server.lists.add(id, "gari"))
+
+    // The answer is the same for a word that's on a list and one that isn't.
+    too_early = "The lists are secret until the round closes."
+    expect school.teacher.send(Server.rulings.sheet(id)) fails e and e.message == too_early
+    for word in ["gari", "sari"] {
+      expect school.teacher.send(ruling_on(id, word, :accepted)) fails e and e.message == too_early
+    }
+
+    school.close(id)
+    expect ane.send(Server.rulings.sheet(id)) fails e and e.kind is :forbidden
+    expect ane.send(ruling_on(id, "gari", :accepted)) fails e and e.kind is :forbidden
+  })
+}
+
+test "a round that nobody took part in needs no rulings" with scenarios {
+  play(() => {
+    school = new_school()
+    id = school.round()
+    school.close(id)
+    expect school.stage_of(id) is :scored
+  })
+}
