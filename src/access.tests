@@ -58,6 +58,22 @@ test "nobody else can tell which words are on an open list, or how many" with sc
   })
 }
 
+test "no student can tell how a word was ruled on while another is waiting" with scenarios {
+  set_time_limit(5m)
+  two_worlds.run(play, worlds => {
+    school = new_school()
+    (ane, jon, id) = (school.student("Ane"), school.student("Jon"), school.round())
+    ane.send(Server.lists.add(id, "kantari"))
+    jon.send(Server.lists.add(id, "dantzari"))
+    school.close(id)
+    _ = worlds.secretly(
+      owner: school.teacher,
+      outsiders: [ane, jon],
+      () => school.teacher.post_call(ruling_on(id, "kantari", :accepted)),
+    )
+  })
+}
+
 // List what a lower role may use after `except`, so that a route that's added later is refused too.
 const only_for_admins = """
   /_calls/people/* except /_calls/people/list /_calls/people/invite /_calls/people/withdraw
@@ -68,7 +84,7 @@ const only_for_teachers = """
   /_calls/* except /_calls/account/* /_calls/reset/* /_calls/session /_calls/sign_out
   /_calls/classes/mine /_calls/classes/get /_calls/students/join /_calls/students/list
   /_calls/rounds/get /_calls/rounds/in_class /_calls/rounds/under_way
-  /_calls/lists/mine /_calls/lists/add /_calls/lists/remove
+  /_calls/lists/mine /_calls/lists/add /_calls/lists/remove /_calls/results/*
   """
 
 // This is called for each of two classes, on one server. If the test can't make an export work, it
@@ -92,6 +108,7 @@ fn set_up_class(name: Str) -> Customer {
   )
   school.close(closed)
   teacher.send(ruling_on(closed, "{name}lari", :accepted))
+  _ = school.play_round([(copy student, "{name}zari")], theme: "Scored round of {name}")
 
   // The test has the leaver join every class that this teacher starts, so they leave the whole
   // site. students.tests has someone who is removed from one class.

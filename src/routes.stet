@@ -7,6 +7,7 @@ import ./classes
 import ./lists
 import ./people
 import ./reset
+import ./results
 import ./rounds
 import ./rulings
 import ./state { database }
@@ -26,6 +27,7 @@ pub fn add(edit router: backend.Router) {
   lists.add_routes(edit router)
   people.add_routes(edit router)
   reset.add_routes(edit router)
+  results.add_routes(edit router)
   rounds.add_routes(edit router)
   rulings.add_routes(edit router)
   students.add_routes(edit router)

@@ -29,7 +29,7 @@ export mutation save(edit db: State, edit tx: Tx, round_id: Text, rulings: List<
   round = access.round_to_rule_on(db, access.writer(tx), round_id)
   handed_in = scoring.count_finders(access.handed_in(db, round_id))
   for Ruling { word, verdict } in rulings {
-    invariant every key: (Text, Text) {
+    invariant every key: (Text, Word) {
       db.rulings.row(key) == (old db).rulings.row(key)
         or ((old db).rulings.row(key) is none and key.0 == round_id)
     }

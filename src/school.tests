@@ -1,5 +1,6 @@
 // The class that most scenes take place in.
 import calls { ExportCall }
+import test_tabs { BrowserTab, css }
 import server/scenarios { TestClient }
 import ../share/verdicts { Verdict }
 import ./account { joined }
@@ -8,6 +9,7 @@ import ./people { invited }
 import ./rounds { RoundForm, Stage }
 import ./rulings { Ruling }
 import ./students
+import ./lists
 
 // A scene starts just after this, on 2027-03-01.
 pub const nine_o_clock = Moment.epoch() + 1_803_891_600s
@@ -64,4 +66,30 @@ pub fn School.stage_of(self, round_id: Str) -> Stage {
 // The call that gives the same ruling to each of these words.
 pub fn ruling_on(round_id: Str, words: Str, verdict: Verdict) -> ExportCall<()> {
   Server.rulings.save(round_id, words.words().list().map(word => Ruling { word, verdict }))
+}
+
+// The rows of the table that's inside `selector`, with " | " between the cells.
+pub fn rows_of(tab: BrowserTab, selector: Str) -> List<Text> {
+  width = tab.count(css("{selector} thead th"))
+  tab.texts(css("{selector} tbody tr > *")).chunks(width).map(cells => cells.join(" | "))
+}
+
+// Plays a whole round, in which the teacher accepts every word but those in `refused`.
+pub fn School.play_round(
+  self,
+  written: [(TestClient, Str)],
+  ending: Str = "ari",
+  theme: Str = "Trades",
+  refused: Str = "",
+) -> Text {
+  id = @round(ending: ending, theme: theme)
+  for (student, words) in written { student.send(Server.lists.add(id, words)) }
+  @close(id)
+  rulings = @teacher.send(Server.rulings.sheet(id)).map(line => Ruling {
+    word: line.word,
+    verdict: if refused.words().any(word => word == line.word) { :off_theme } else { :accepted },
+  })
+
+  @teacher.send(Server.rulings.save(id, rulings))
+  id
 }

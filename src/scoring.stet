@@ -7,6 +7,9 @@ pub data HandedIn { student_id: Text, list: WordList }
 
 pub data ScoredWord { key word: Text, verdict: Verdict, finder_count: Int, points: Int }
 
+// Whether it's a rhyme that nobody else found.
+pub fn ScoredWord.is_unique(self) -> Bool { @verdict is :accepted and @finder_count == 1 }
+
 pub data Scorecard { student_id: Text, words: List<ScoredWord> }
 
 pub fn Scorecard.total(self) -> Int { @words.sum(scored => scored.points) }

@@ -101,7 +101,7 @@ pub type State {
     store.Table(),
 
   // By round and word, so that everyone who found a word has the same ruling.
-  pub rulings: store.Table<(Text, Text), Verdict> = store.Table(),
+  pub rulings: store.Table<(Text, Word), Verdict> = store.Table(),
 }
 
 pub State is store.Tables

@@ -1,9 +1,11 @@
 // A round. What's below its heading depends on its stage, and on who is looking.
 import icons { Icon }
 import ../../src/lists
+import ../../src/results
 import ../../src/rounds { RoundInfo }
 import ./layout { Shell }
 import ./own_list { OwnList }
+import ./round_results { RoundResults }
 import ./round_tiles { StageBadge, Timing }
 import ./ruling_sheet { RulingSheet }
 import ./running { Running }
@@ -11,10 +13,13 @@ import ./running { Running }
 view RoundScreen(id: Text) at "/rounds/{id}" in Shell {
   live round = await Server.rounds.get(id)
   live own_words = await Server.lists.mine(id)
+  live outcome = await Server.results.of_round(id)
 
   <title>"-{@round.setup.ending}: {@round.setup.theme}"</title>
   <RoundHeading round={@round}/>
-  if not @round.is_taught_by_me {
+  if @outcome is some(outcome) {
+    <RoundResults outcome={outcome} ending={@round.setup.ending}/>
+  } else if not @round.is_taught_by_me {
     <OwnList round={@round} own_words={@own_words}/>
   } else if @round.stage is :open {
     <Running round={@round}/>

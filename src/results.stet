@@ -1,0 +1,109 @@
+// A round's results, which the whole class sees once every word has a ruling.
+import fields
+import extra/text_order
+import server/backend { User }
+import ../share/verdicts { Verdict }
+import ./access
+import ./account
+import ./scoring { Scorecard, ScoredWord }
+import ./state { State }
+
+// Every score that anyone is shown comes from here.
+pub fn scorecards(db: State, round_id: Str) -> List<Scorecard> {
+  claim if db.rounds.row(round_id)?.stage != :scored { result.is_empty() }
+
+  if db.rounds.get(round_id)?.stage != :scored { return [] }
+  rulings = Map.of(db.rulings.all().under(round_id).to_list(), ((key, verdict)) => (key.1, verdict))
+  scoring.score(access.handed_in(db, round_id), rulings)
+    else panic("a scored round has every ruling")
+}
+
+// How a student has done, in one round or over several.
+pub data Standing {
+  key id: Text,
+  name: Text,
+  is_me: Bool,
+  place: Int = 1,
+  points: Int,
+  round_count: Int,
+  accepted_count: Int,
+  unique_count: Int,  // of accepted words that nobody else found
+}
+
+pub Standing is fields.Fields
+
+pub data FoundWord {
+  key word: Text,
+  verdict: Verdict,
+  points: Int,
+  finder_count: Int,
+  finders: Text,
+  is_mine: Bool,
+}
+
+pub FoundWord is fields.Fields
+
+// The standings are best first, and the words are rarest first, with the refused ones last.
+pub data Results { standings: List<Standing>, words: List<FoundWord> }
+
+// It's none until the round is scored.
+export query of_round(user: User, db: State, round_id: Text) -> Results? {
+  caller = access.reader(user)
+  if access.round(db, caller, round_id).stage is not :scored { return none }
+  cards = scorecards(db, round_id)
+  Results {
+    standings: standings(db, caller, cards.map(card => copy card.student_id), cards),
+    words: found_words(db, caller, cards),
+  }
+}
+
+fn standings(
+  db: State,
+  caller: access.Caller,
+  student_ids: [Text],
+  cards: [Scorecard],
+) -> List<Standing> {
+  var rows = student_ids.map(id => {
+    theirs = cards.filter(card => card.student_id == id)
+    Standing {
+      id,
+      name: account.name_of(db, id),
+      is_me: id == caller.id,
+      points: theirs.sum(card => card.total()),
+      round_count: theirs.size,
+      accepted_count: theirs.sum(card => card.words.count(scored => scored.verdict is :accepted)),
+      unique_count: theirs.sum(card => card.words.count(scored => scored.is_unique())),
+    }
+  })
+
+  totals = rows.map(row => row.points)
+  for edit row in rows { row.place = scoring.place_of(row.points, totals) }
+  rows.sort_by(row => (row.place, text_order.sort_key(row.name)))
+  rows
+}
+
+fn found_words(db: State, caller: access.Caller, cards: [Scorecard]) -> List<FoundWord> {
+  var found = Map<Text, (ScoredWord, List<Text>)>()
+  for card in cards {
+    for scored in card.words {
+      found.get_or_insert(scored.word, (scored, [])).1.push(card.student_id)
+    }
+  }
+
+  var words = found.values().map(((scored, finder_ids)) => {
+    ScoredWord { word, verdict, points, finder_count } = scored
+    finders =
+      finder_ids.map(id => account.name_of(db, id)).sorted_by(name => text_order.sort_key(name))
+    FoundWord {
+      word,
+      verdict,
+      points,
+      finder_count,
+      finders: finders.join(", "),
+      is_mine: finder_ids.has(caller.id),
+    }
+  })
+
+  words.sort_by(it => (it.verdict is not :accepted, -it.points, text_order.sort_key(it.word)))
+  words
+}

@@ -1,0 +1,83 @@
+import test_tabs { css }
+import server/scenarios { TestClient, becomes_true, kill, start }
+import ./account { joined }
+import ./lists
+import ./main { play }
+import ./school { School, new_school, ruling_on, rows_of }
+
+// Four students take part, and Iker doesn't. Only "mendi" is left to rule on. Returns the round's
+// id, and Ane.
+fn nearly_ruled(school: School) -> (Text, TestClient) {
+  (id, ane) = (school.round(), school.student("Ane"))
+  ane.send(Server.lists.add(id, "Kantari dantzari mendi txalapartari"))
+  school.student("Unai").send(Server.lists.add(id, "KANTARI dantzari"))
+  school.student("Jon").send(Server.lists.add(id, "kantari dantzari ehiztari edari"))
+  school.student("Leire").send(Server.lists.add(id, "mendi kantari"))
+  _ = school.student("Iker")
+  school.close(id)
+  school.teacher.send(ruling_on(id, "kantari dantzari txalapartari ehiztari", :accepted))
+  school.teacher.send(ruling_on(id, "edari", :off_theme))
+  (id, ane)
+}
+
+test "a student's screen shows every score, but only after the last ruling"
+    with scenarios, test_tabs {
+  play(() => {
+    school = new_school()
+    (id, ane) = nearly_ruled(school)
+    tab = ane.open_tab("/rounds/{id}")
+    expect tab.is_visible("Your teacher is ruling") and not tab.received_text().contains("ehiztari")
+    for member in [copy ane, copy school.teacher] {
+      expect member.send(Server.results.of_round(id)) is none
+    }
+
+    school.teacher.send(ruling_on(id, "mendi", :no_rhyme))
+    expect becomes_true(2s, () => tab.texts(css(".stats dd")) == ["4", "1 of 4", "3", "1"])
+    expect tab.texts(css(".own-words .word")) == ["txalapartari", "dantzari", "kantari", "mendi"]
+    expect tab.texts(css(".own-words small"))
+      == ["Only you", "You and 2 others", "You and 3 others", "You and 1 other"]
+    expect tab.texts(css(".own-words strong, .own-words .badge"))
+      == ["+3", "+1", "+0", "Doesn't rhyme"]
+    expect tab.texts(css(".rare-finds span.word, .rare-finds small"))
+      == ["ehiztari", "Jon", "txalapartari", "Ane"]
+    expect rows_of(tab, ".standings") == [
+      "1 | Ane You | 3 | 1 | 4",
+      "1 | Jon | 3 | 1 | 4",
+      "3 | Unai | 2 | 0 | 1",
+      "4 | Leire | 1 | 0 | 0",
+    ]
+    expect tab.count(css(`.bar[style*="100%"]`)) == 2 and tab.count(css(`.bar[style*="25%"]`)) == 1
+    expect rows_of(tab, ".every-word") == [
+      "ehiztari | Accepted | Jon | 1 | 3",
+      "txalapartari | Accepted | Ane | 1 | 3",
+      "dantzari | Accepted | Ane, Jon, Unai | 3 | 1",
+      "kantari | Accepted | Ane, Jon, Leire, Unai | 4 | 0",
+      "edari | Off theme | Jon | 1 | 0",
+      "mendi | Doesn't rhyme | Ane, Leire | 2 | 0",
+    ]
+  })
+}
+
+test "scores stay the same when students come and go, and after a restart" with scenarios {
+  play(() => {
+    school = new_school()
+    (id, ane) = nearly_ruled(school)
+    school.teacher.send(ruling_on(id, "mendi", :no_rhyme))
+    before = ane.send(Server.results.of_round(id))
+    school.remove("Leire")
+    _ = school.student("Miren")
+    kill()
+    start([])
+    expect before is not none and ane.send(Server.results.of_round(id)) == before
+    expect joined("Mal").send(Server.results.of_round(id)) fails e and e.kind is :not_found
+  })
+}
+
+test "a round that nobody took part in says so" with scenarios, test_tabs {
+  play(() => {
+    school = new_school()
+    id = school.round()
+    school.close(id)
+    expect school.teacher.open_tab("/rounds/{id}").is_visible("Nobody took part in this round.")
+  })
+}
