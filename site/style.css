@@ -27,6 +27,7 @@ h3 { font-family: var(--font-heading); font-size: 1.2rem; overflow-wrap: anywher
 .tiles { display: grid; grid-template-columns: repeat(auto-fill, minmax(min(18rem, 100%), 1fr)); gap: 1rem }
 .tiles:empty { display: none }
 .tile { display: grid; align-content: start; gap: 0.35rem; color: inherit; text-decoration: none }
+.tile > * { margin: 0 }
 .tile:hover { border-color: var(--primary) }
 .short-form { max-width: 30rem }
 

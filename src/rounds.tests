@@ -45,7 +45,7 @@ test "each mistake in a new round is explained" with scenarios, test_tabs {
     tab.type("Ending", "ari, eri")
     tab.type("Theme", "Trades")
     tab.type("Words per student", "31")
-    tab.type("Closing time", "2027-02-27T10:00")
+    tab.type("Closing time (optional)", "2027-02-27T10:00")
     tab.click("Open the round")
     expect tab.is_visible("Choose a number from 1 to 30.")
     tab.type("Words per student", "30")

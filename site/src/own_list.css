@@ -1,5 +1,5 @@
 .columns { --gap: 2rem; align-items: start }
-input { font-family: var(--font-heading); font-size: 1.3rem }
+input { height: 2.75rem; font-family: var(--font-heading); font-size: 1.3rem }
 form button { min-height: 2.75rem; padding-inline: 1.25rem }
 
 /* The words are numbered on ruled lines, as in a notebook. */

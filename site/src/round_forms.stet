@@ -69,13 +69,11 @@ view RoundFields(edit setup: Draft<RoundForm>) {
     <Field label="Words per student" type="number" value={edit @setup.word_limit} required/>
   </div>
   <Field label="Theme" value={edit @setup.theme} placeholder="The village festival" required/>
-  <Field label="Closing time" type="datetime-local" value={edit @setup.closes_at}/>
+  <Field label="Closing time (optional)" type="datetime-local" value={edit @setup.closes_at}/>
   <div class="row shortcuts">
-    <button type="button" class="small" on.click={close_in(10m)}>"In 10 minutes"</button>
+    <button type="button" class="small" on.click={close_in(10m)}>"In 10 min"</button>
     <button type="button" class="small" on.click={close_in(24h)}>"In a day"</button>
     <button type="button" class="small" on.click={close_in(168h)}>"In a week"</button>
-    <button type="button" class="small" on.click={@setup.closes_at.set(none)}>
-      "When I close it"
-    </button>
+    <button type="button" class="small" on.click={@setup.closes_at.set(none)}>"None"</button>
   </div>
 }

@@ -77,9 +77,9 @@ view RareFinds(words: List<FoundWord>, ending: Text) {
 view EveryWord(words: List<FoundWord>, ending: Text) {
   live columns = [
     data_table.column("word", "Word"),
-    data_table.column("verdict", "Ruling", searchable: false),
+    data_table.column("verdict", "Ruling", cell_class: "card-top", searchable: false),
     data_table.column("finders", "Found by", sortable: false, cell_class: "wrap"),
-    data_table.column("finder_count", "Finders", searchable: false),
+    data_table.column("finder_count", "Finders", cell_class: "wide-only", searchable: false),
     data_table.column("points", "Points each", searchable: false),
   ]
   live table = data_table.table(words, it => it.word, @columns)

@@ -2,3 +2,4 @@
 .round-heading > div { display: grid; flex: 1 1 18rem; gap: 0.5rem }
 .ending { font-size: clamp(3.25rem, 10vw, 5rem) }
 .muted :global(.badge) { margin-inline-end: 0.35rem }
+.round-heading p, .round-heading h1 { margin: 0 }

@@ -1,3 +1,4 @@
+.ruling { max-width: 50rem }
 progress { width: 100% }
 .sheet { margin: 0; padding: 0; list-style: none }
 .sheet li { display: flex; flex-wrap: wrap; align-items: center; gap: 0.35rem 1rem; margin: 0; padding-block: 0.5rem; border-bottom: 1px solid var(--border) }
@@ -6,3 +7,13 @@ progress { width: 100% }
 .segmented [aria-pressed=true] { background: var(--rhyme); color: var(--background) }
 .segmented .accept[aria-pressed=true] { background: var(--primary); color: var(--primary-foreground) }
 .save-bar { position: sticky; bottom: 1rem; padding-block: 0.75rem; box-shadow: 0 4px 24px #0002 }
+
+@media (max-width: 48rem) {
+  .segmented { width: 100% }
+  .segmented button { flex: auto; padding-inline: 0.3rem; font-size: 0.85rem }
+
+  /* The bar stays clear of the navigation, which is at the bottom of a phone. */
+  .save-bar { bottom: 4.25rem; padding-inline: 0.75rem }
+  .save-bar p { flex-basis: 100% }
+  .save-bar button { flex: auto }
+}

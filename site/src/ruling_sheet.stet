@@ -24,13 +24,15 @@ pub view RulingSheet(round: RoundInfo) {
 
   if @sheet is some(lines) {
     ruled = lines.filter(line => line.verdict is not none)
-    <hgroup>
-      <h2>"{ruled.size} of {lines.size.with_noun("word", "words")} ruled on"</h2>
-      <p>"Names are hidden while you rule. The scores appear when every word has a ruling."</p>
-    </hgroup>
-    <progress aria-label="Words ruled on" value="{ruled.size}" max="{lines.size}"></progress>
-    <Unruled round={round} lines={lines.filter(line => line.verdict is none)}/>
-    if not ruled.is_empty() { <Ruled round={round} lines={ruled}/> }
+    <div class="stack ruling">
+      <hgroup>
+        <h2>"{ruled.size} of {lines.size.with_noun("word", "words")} ruled on"</h2>
+        <p>"Names are hidden while you rule. The scores appear when every word has a ruling."</p>
+      </hgroup>
+      <progress aria-label="Words ruled on" value="{ruled.size}" max="{lines.size}"></progress>
+      <Unruled round={round} lines={lines.filter(line => line.verdict is none)}/>
+      if not ruled.is_empty() { <Ruled round={round} lines={ruled}/> }
+    </div>
   }
 }
 

@@ -4,16 +4,16 @@ import ../../src/results { Standing }
 
 pub view Standings(standings: List<Standing>) {
   live columns = [
-    data_table.column("place", "Place", cell_class: "card-top"),
-    data_table.column("name", "Student", cell_class: "card-top"),
-    data_table.column("accepted_count", "Accepted"),
-    data_table.column("unique_count", "Nobody else found"),
+    data_table.column("place", "Place", width: 72),
+    data_table.column("name", "Student", cell_class: "wrap"),
+    data_table.column("accepted_count", "Accepted", cell_class: "wide-only"),
+    data_table.column("unique_count", "Nobody else found", cell_class: "wide-only"),
     data_table.column("points", "Points"),
   ]
   live table = data_table.table(standings, it => it.id, @columns, is_paged: false)
   live best = standings.map(it => it.points).max() else 0
 
-  <data_table.Table table={@table} label="Standings" class="standings">
+  <data_table.Table table={@table} label="Standings" class="standings" cards={false}>
     view cell(standing, field) {
       match field {
         "name" => {
