@@ -83,7 +83,7 @@ const only_for_admins = """
 const only_for_teachers = """
   /_calls/* except /_calls/account/* /_calls/reset/* /_calls/session /_calls/sign_out
   /_calls/classes/mine /_calls/classes/get /_calls/students/join /_calls/students/list
-  /_calls/rounds/get /_calls/rounds/in_class /_calls/rounds/under_way
+  /_calls/rounds/get /_calls/rounds/in_class /_calls/rounds/current
   /_calls/lists/mine /_calls/lists/add /_calls/lists/remove /_calls/results/*
   """
 

@@ -12,7 +12,7 @@ import ./state { State }
 pub fn scorecards(db: State, round_id: Str) -> List<Scorecard> {
   claim if db.rounds.row(round_id)?.stage != :scored { result.is_empty() }
 
-  if db.rounds.get(round_id)?.stage != :scored { return [] }
+  if not db.is_scored(round_id) { return [] }
   rulings = Map.of(db.rulings.all().under(round_id).to_list(), ((key, verdict)) => (key.1, verdict))
   scoring.score(access.handed_in(db, round_id), rulings)
     else panic("a scored round has every ruling")
@@ -55,6 +55,14 @@ export query of_round(user: User, db: State, round_id: Text) -> Results? {
     standings: standings(db, caller, cards.map(card => copy card.student_id), cards),
     words: found_words(db, caller, cards),
   }
+}
+
+// The class's present students, by their points in all of its scored rounds.
+export query of_class(user: User, db: State, class_id: Text) -> List<Standing> {
+  caller = access.reader(user)
+  _ = access.class(db, caller, class_id)
+  cards = db.round_ids(class_id).flat_map(round_id => scorecards(db, round_id))
+  standings(db, caller, db.student_ids(class_id), cards)
 }
 
 fn standings(

@@ -81,3 +81,32 @@ test "a round that nobody took part in says so" with scenarios, test_tabs {
     expect school.teacher.open_tab("/rounds/{id}").is_visible("Nobody took part in this round.")
   })
 }
+
+test "a class's standings add up its scored rounds, and no others" with scenarios, test_tabs {
+  play(() => {
+    school = new_school()
+    (ane, jon, unai) = (school.student("Ane"), school.student("Jon"), school.student("Unai"))
+    _ = school.student("Iker")
+    tab = jon.open_tab("{school.address()}?part=standings")
+    expect tab.is_visible("The standings begin when the first round is scored.")
+
+    _ = school.play_round([(copy ane, "gari sari"), (copy jon, "gari"), (unai, "hari")])
+    _ = school.play_round(
+      [(copy ane, "mendi"), (copy jon, "opari edari afari")],
+      theme: "Food",
+      refused: "mendi",
+    )
+    unfinished = school.round(theme: "Love")
+    ane.send(Server.lists.add(unfinished, "ugari nabari"))
+    jon.send(Server.lists.add(unfinished, "gari"))
+    school.close(unfinished)
+    school.teacher.send(ruling_on(unfinished, "ugari nabari", :accepted))
+    school.remove("Unai")
+
+    tab.reload()
+    expect rows_of(tab, ".standings")
+      == ["1 | Jon You | 2 | 4 | 3 | 4", "2 | Ane | 2 | 2 | 1 | 3", "3 | Iker | 0 | 0 | 0 | 0"]
+    tab.visit("/")
+    expect tab.texts(css(".round-card h3")) == ["Love", "Food"]
+  })
+}

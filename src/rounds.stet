@@ -29,7 +29,7 @@ pub data RoundInfo {
   own_word_count: Int,
 }
 
-pub fn describe(db: State, caller: access.Caller, id: Str) -> RoundInfo {
+fn describe(db: State, caller: access.Caller, id: Str) -> RoundInfo {
   round = access.round(db, caller, id)
   class = access.class(db, caller, round.class_id)
   RoundInfo {
@@ -56,12 +56,17 @@ export query in_class(user: User, db: State, class_id: Text) -> List<RoundInfo> 
   db.round_ids(class_id).reversed().map(id => describe(db, caller, id))
 }
 
-// The rounds that aren't scored yet, in all of the caller's classes.
-export query under_way(user: User, db: State) -> List<RoundInfo> {
+// From each of the caller's classes, the rounds that are under way and the last that was scored.
+export query current(user: User, db: State) -> List<RoundInfo> {
   caller = access.reader(user)
-  ids = access.class_ids(db, caller).flat_map(class_id => db.round_ids(class_id))
-  unscored = ids.filter(id => db.rounds.get(id)?.stage != :scored)
-  unscored.sorted().reversed().map(id => describe(db, caller, id))
+  var ids = List<Text>()
+  for class_id in access.class_ids(db, caller) {
+    all_ids = db.round_ids(class_id)
+    last_scored = all_ids.last_where(id => db.is_scored(id))
+    ids.extend(all_ids.filter(id => not db.is_scored(id) or id == last_scored))
+  }
+
+  ids.sorted().reversed().map(id => describe(db, caller, id))
 }
 
 // Returns the round's id.

@@ -117,6 +117,8 @@ pub fn State.round_ids(self, class_id: Str) -> List<Text> {
   @rounds.all_with_key(it => it.class, class_id).keys()
 }
 
+pub fn State.is_scored(self, round_id: Str) -> Bool { @rounds.get(round_id)?.stage == :scored }
+
 pub const database = saved_state.Database<State>.new()
 
 // Users sign in with an email address that they've shown is theirs. Their session is in a cookie.

@@ -10,10 +10,12 @@ import ./layout { Field, Shell }
 import ./roster { JoinCode, Roster }
 import ./round_forms { NewRoundDialog }
 import ./round_tiles { RoundTiles }
+import ./standings { ClassStandings }
 
-table Part | label: Str {
-  rounds   | "Rounds"
-  students | "Students"
+table Part  | label: Str {
+  rounds    | "Rounds"
+  standings | "Standings"
+  students  | "Students"
 }
 
 view ClassScreen(id: Text, edit part: Part = :rounds) at "/classes/{id}" in Shell {
@@ -51,6 +53,7 @@ view ClassScreen(id: Text, edit part: Part = :rounds) at "/classes/{id}" in Shel
   <tabs.Panel id="class" class="stack">
     match @part {
       :rounds => <Rounds group={@group} listed={@listed}/>
+      :standings => <ClassStandings class_id={id}/>
       :students => <Roster group={@group} everyone={@everyone}/>
     }
   </tabs.Panel>

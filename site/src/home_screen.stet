@@ -1,4 +1,4 @@
-// The first screen, which has the rounds that are under way and the classes that someone is in.
+// The first screen, which has the current rounds and the classes that someone is in.
 import icons { Icon }
 import router
 import widgets/dialog
@@ -12,7 +12,9 @@ import ./round_tiles { RoundTiles }
 view HomeScreen() at "/" in Shell {
   live me = await Server.account.me()
   live groups = await Server.classes.mine()
-  live under_way = await Server.rounds.under_way()
+  live current = await Server.rounds.current()
+  live under_way = @current.filter(round => round.stage is not :scored)
+  live scored = @current.filter(round => round.stage is :scored)
   var is_starting = false
 
   <header>
@@ -24,6 +26,10 @@ view HomeScreen() at "/" in Shell {
   if not @under_way.is_empty() {
     <h2>"Under way"</h2>
     <RoundTiles listed={@under_way}/>
+  }
+  if not @scored.is_empty() {
+    <h2>"Latest results"</h2>
+    <RoundTiles listed={@scored}/>
   }
   <h2>"Your classes"</h2>
   if @groups.is_empty() {

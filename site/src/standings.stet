@@ -2,10 +2,23 @@
 import extra/data_table
 import ../../src/results { Standing }
 
-pub view Standings(standings: List<Standing>) {
+pub view ClassStandings(class_id: Text) {
+  live standings = Server.results.of_class(class_id)
+
+  if @standings is some(standings) {
+    if standings.all(standing => standing.round_count == 0) {
+      <p class="empty">"The standings begin when the first round is scored."</p>
+    } else {
+      <Standings standings={standings} shows_rounds={true}/>
+    }
+  }
+}
+
+pub view Standings(standings: List<Standing>, shows_rounds: Bool = false) {
   live columns = [
     data_table.column("place", "Place", width: 72),
     data_table.column("name", "Student", cell_class: "wrap"),
+    data_table.column("round_count", "Rounds", hidden: not shows_rounds, cell_class: "wide-only"),
     data_table.column("accepted_count", "Accepted", cell_class: "wide-only"),
     data_table.column("unique_count", "Nobody else found", cell_class: "wide-only"),
     data_table.column("points", "Points"),
