@@ -3,19 +3,29 @@ import calls
 import extra/text_order
 import server/backend { Tx, User }
 import server/private_rows { Private }
+import ../share/leaning { Turn }
 import ../share/words { Word }
 import ./access
 import ./account
 import ./state { State, WordList }
 import ./typing
 
-pub data OwnWord { key word: Text }
+pub data OwnWord { key word: Text, is_leaned_on: Bool }
 
 // The caller's own words, in the order that they added them.
 export query mine(user: User, db: State, round_id: Text) -> List<OwnWord> {
   caller = access.reader(user)
   _ = access.round(db, caller, round_id)
-  access.own_words(db, caller, round_id).map(word => OwnWord { word })
+  turns = past_turns(db, caller)
+  access.own_words(db, caller, round_id)
+    .map(word => OwnWord { word, is_leaned_on: leaning.habit(word, turns) is not none })
+}
+
+fn past_turns(db: State, caller: access.Caller) -> List<Turn> {
+  db.scored_rounds_of(caller.id).map(((id, round)) => Turn {
+    ending: round.setup.ending,
+    words: access.own_words(db, caller, id).map(word => Text(word)),
+  })
 }
 
 // Adds one word or several. If they don't all fit, none is added.

@@ -167,3 +167,19 @@ test "removing a student discards their open lists, and keeps their closed ones"
     expect words_of(ane, earlier) == ["gari"] and words_of(ane, current).is_empty()
   })
 }
+
+test "a student is warned of a word that they lean on, as they write it" with scenarios, test_tabs {
+  play(() => {
+    school = new_school()
+    (ane, jon) = (school.student("Ane"), school.student("Jon"))
+    for words in ["kantari gari", "Kantari gari", "KANTARI sari"] {
+      _ = school.play_round([(copy ane, words), (copy jon, "gari sari")])
+    }
+
+    tab = ane.open_tab("/rounds/{school.round()}")
+    tab.type("New word", "gari sari kantari")
+    tab.click("Add")
+    expect tab.texts(css(".lines li:has(.badge) .word")) == ["kantari"]
+    expect tab.is_visible("You lean on this")
+  })
+}

@@ -119,6 +119,12 @@ pub fn State.round_ids(self, class_id: Str) -> List<Text> {
 
 pub fn State.is_scored(self, round_id: Str) -> Bool { @rounds.get(round_id)?.stage == :scored }
 
+// The scored rounds that a student took part in, oldest first, with their ids.
+pub fn State.scored_rounds_of(self, student_id: Str) -> List<(Text, Round)> {
+  keys = @lists.all_with_key(it => it.student, student_id).keys()
+  keys.filter(key => @is_scored(key.0)).filter_map(key => (key.0, try @rounds.get(key.0)))
+}
+
 pub const database = saved_state.Database<State>.new()
 
 // Users sign in with an email address that they've shown is theirs. Their session is in a cookie.

@@ -60,6 +60,7 @@ view Line(round: RoundInfo, own: OwnWord) {
     <div>
       <RhymeWord word={own.word} ending={round.setup.ending}/>
       <FitHint word={own.word} ending={round.setup.ending}/>
+      if own.is_leaned_on { <span class="badge warning">"You lean on this"</span> }
     </div>
     if round.stage is :open {
       <button
