@@ -30,6 +30,7 @@ h3 { font-family: var(--font-heading); font-size: 1.2rem; overflow-wrap: anywher
 .tile > * { margin: 0 }
 .tile:hover { border-color: var(--primary) }
 .short-form { max-width: 30rem }
+@media print { .screen-only, .shell > header { display: none } }
 
 /* Signing in */
 .welcome { display: grid; grid-template-columns: repeat(auto-fit, minmax(min(22rem, 100%), 1fr)); align-content: center; align-items: center; gap: 3rem; max-width: 62rem; min-height: 100dvh; margin-inline: auto; padding: 2rem 1.25rem }

@@ -50,6 +50,16 @@ pub fn taught_class(db: State, caller: Caller, id: Str) -> Class {
   found
 }
 
+// The class, if the caller teaches it and this student has ever joined it.
+pub fn class_with_student(db: State, caller: Caller, id: Str, student_id: Str) -> Class {
+  found = taught_class(db, caller, id)
+  if not db.enrolments.has((id, student_id)) {
+    fail calls.not_found("That student hasn't joined this class.")
+  }
+
+  found
+}
+
 // The class that a code opens, and its id, if the caller may join it.
 pub fn class_to_join(db: State, caller: Caller, code: Str) -> (Text, Class) {
   (id, found) = db.classes.find(it => it.code, code)

@@ -85,6 +85,7 @@ const only_for_teachers = """
   /_calls/classes/mine /_calls/classes/get /_calls/students/join /_calls/students/list
   /_calls/rounds/get /_calls/rounds/in_class /_calls/rounds/current
   /_calls/lists/mine /_calls/lists/add /_calls/lists/remove /_calls/results/*
+  /_calls/books/mine
   """
 
 // This is called for each of two classes, on one server. If the test can't make an export work, it

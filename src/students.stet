@@ -1,5 +1,4 @@
 // Joining a class, and who is in one.
-import calls
 import extra/text_order
 import server/backend { Tx, User }
 import ./access
@@ -31,7 +30,7 @@ export query list(user: User, db: State, class_id: Text) -> List<Student> {
 }
 
 export mutation remove(edit db: State, edit tx: Tx, class_id: Text, student_id: Text) {
-  check_manages(db, tx, class_id, student_id)
+  _ = access.class_with_student(db, access.writer(tx), class_id, student_id)
   db.enrolments.put((class_id, student_id), :removed)
   discard_open_lists(edit db, class_id, student_id, tx.now)
 }
@@ -56,13 +55,6 @@ fn discard_open_lists(edit db: State, class_id: Str, student_id: Str, now: Momen
 }
 
 export mutation let_back_in(edit db: State, edit tx: Tx, class_id: Text, student_id: Text) {
-  check_manages(db, tx, class_id, student_id)
+  _ = access.class_with_student(db, access.writer(tx), class_id, student_id)
   db.enrolments.put((class_id, student_id), :enrolled)
-}
-
-fn check_manages(db: State, tx: Tx, class_id: Str, student_id: Str) {
-  _ = access.taught_class(db, access.writer(tx), class_id)
-  if not db.enrolments.has((class_id, student_id)) {
-    fail calls.not_found("That student hasn't joined this class.")
-  }
 }

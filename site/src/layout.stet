@@ -39,6 +39,10 @@ pub view Shell(children: view()) in Layout {
           <Icon name={icons.school}/>
           "Classes"
         </a>
+        <a href="/book" aria-current={if @section == "book" { "page" }}>
+          <Icon name={icons.book_open}/>
+          "Rhyme book"
+        </a>
         if @me.may_teach {
           <a href="/people" aria-current={if @section == "people" { "page" }}>
             <Icon name={icons.users}/>

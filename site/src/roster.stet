@@ -62,6 +62,13 @@ view StudentRow(group: ClassInfo, student: Student) {
         "Let back in"
       </button>
     } else if group.is_taught_by_me {
+      <a
+        class="button ghost small"
+        href="/classes/{group.id}/books/{student.id}"
+        aria-label="{student.name}'s rhyme book"
+      >
+        "Rhyme book"
+      </a>
       <button class="ghost small" aria-label="Remove {student.name}" on.click={remove()}>
         "Remove"
       </button>

@@ -1,0 +1,38 @@
+// Rhyme books, for their owners and their teachers.
+import server/backend { User }
+import ./access
+import ./account
+import ./results
+import ./rhyme_book { Book, Played }
+import ./state { Round, State }
+
+export query mine(user: User, db: State) -> Book {
+  book_from(db, user.id, db.scored_rounds_of(user.id))
+}
+
+pub data StudentBook { student: Text, class_name: Text, book: Book }
+
+// A teacher sees only what comes from their own class, though the student may be in others.
+export query of_student(user: User, db: State, class_id: Text, student_id: Text) -> StudentBook {
+  class = access.class_with_student(db, access.reader(user), class_id, student_id)
+  rounds = db.scored_rounds_of(student_id).filter(((_, round)) => round.class_id == class_id)
+  StudentBook {
+    student: account.name_of(db, student_id),
+    class_name: class.name,
+    book: book_from(db, student_id, rounds),
+  }
+}
+
+fn book_from(db: State, student_id: Str, rounds: [(Text, Round)]) -> Book {
+  played = rounds.map(((id, round)) => {
+    cards = results.scorecards(db, id)
+    own = cards.first_where(card => card.student_id == student_id) else panic("they took part")
+    Played {
+      ending: round.setup.ending,
+      own: own.words,
+      everyones: cards.flat_map(card => copy card.words),
+    }
+  })
+
+  rhyme_book.build(played)
+}

@@ -1,0 +1,90 @@
+import test_tabs { css }
+import server/scenarios { TestClient }
+import ./classes
+import ./lists
+import ./main { play }
+import ./people { invited }
+import ./school { School, new_school, ruling_on }
+import ./students
+
+// Ane writes "kantari" in three of the four rounds in -ari, and is refused it once. Returns Ane.
+fn play_a_term(school: School) -> TestClient {
+  (ane, jon) = (school.student("Ane"), school.student("Jon"))
+  _ = school.play_round(
+    [(copy ane, "Kantari gari mendi"), (copy jon, "kantari opari")],
+    refused: "mendi",
+  )
+  _ = school.play_round([(copy ane, "pena"), (copy jon, "pena ordena")], ending: "ena")
+  _ = school.play_round([(copy ane, "sari gari"), (copy jon, "sari edari argi")], refused: "argi")
+  _ = school.play_round([(copy ane, "kantari"), (copy jon, "gari")], refused: "kantari")
+  _ = school.play_round([(copy ane, "KANTARI"), (copy jon, "kantari afari")])
+
+  // Neither a round that she missed nor one that isn't scored yet is in her book.
+  _ = school.play_round([(copy jon, "nabari")])
+  unfinished = school.round()
+  ane.send(Server.lists.add(unfinished, "gari ugari"))
+  school.close(unfinished)
+  school.teacher.send(ruling_on(unfinished, "gari", :accepted))
+  ane
+}
+
+test "a student's book has their words, their crutches and what they missed"
+    with scenarios, test_tabs {
+  play(() => {
+    tab = play_a_term(new_school()).open_tab("/")
+    tab.click("Rhyme book")
+    expect tab.texts(css(".stats dd")) == ["5", "4", "1", "1"]
+    expect tab.texts(css(".crutch .word")) == ["kantari"]
+    expect tab.texts(css(".crutch p"))
+      == ["Used in 3 of the last 4 rounds where it fitted.", "Try instead: afari, edari, opari"]
+    expect tab.count(css(".dots span")) == 4 and tab.count(css(".dots .used")) == 3
+    expect tab.count(css(".dots .used:nth-child(2)")) == 0
+
+    expect tab.texts(css(".chapter h3")) == ["-ari", "-ena"]
+    expect tab.texts(css(".entries .word, .entries .badge"))
+      == ["gari", "×2", "kantari", "×3", "sari", "pena"]
+    expect tab.texts(css(".entries .unique .word")) == ["gari"]
+    expect tab.texts(css(".entries .warning")) == ["×3"]
+    expect tab.texts(css(".to-learn")) == ["afari, edari, opari", "ordena"]
+
+    tab.type("Find a word", "ORD")
+    expect tab.texts(css(".chapter h3, .entries .word, .to-learn")) == ["-ena", "ordena"]
+  })
+}
+
+test "a book starts empty, and its owner keeps it when they leave a class"
+    with scenarios, test_tabs {
+  play(() => {
+    school = new_school()
+    ane = school.student("Ane")
+    expect ane.open_tab("/book").has_text(css("main"), "There's nothing here yet.")
+    _ = school.play_round([(copy ane, "gari")])
+    school.remove("Ane")
+    expect ane.send(Server.books.mine()).word_count == 1
+  })
+}
+
+test "a teacher sees the part of a book that's from their class, and a classmate sees none"
+    with scenarios, test_tabs {
+  play(() => {
+    school = new_school()
+    (ane, jon) = (school.student("Ane"), school.student("Jon"))
+    _ = school.play_round([(copy ane, "gari")])
+
+    (xabier, _) = invited("Xabier", :teacher)
+    other = School { teacher: xabier, class_id: xabier.send(Server.classes.create("Summer")) }
+    _ = ane.send(Server.students.join(other.code()))
+    _ = other.play_round([(copy ane, "sari")])
+    expect ane.send(Server.books.mine()).word_count == 2
+
+    tab = school.teacher.open_tab("{school.address()}?part=students")
+    tab.click("Ane's rhyme book")
+    expect tab.texts(css(".entries .word")) == ["gari"]
+
+    anes_book = Server.books.of_student(school.class_id, school.id_of("Ane"))
+    expect jon.send(anes_book) fails e and e.kind is :forbidden
+    expect xabier.send(anes_book) fails e and e.kind is :not_found
+    expect xabier.send(Server.books.of_student(other.class_id, school.id_of("Jon"))) fails e
+      and e.kind is :not_found
+  })
+}

@@ -1,0 +1,116 @@
+// Builds a student's rhyme book from the scored rounds that they took part in.
+import extra/text_order
+import ../share/leaning { Habit, Turn }
+import ./scoring { ScoredWord }
+
+// One round. `everyones` has the words of every list, including the student's own.
+pub data Played { ending: Text, own: List<ScoredWord>, everyones: List<ScoredWord> }
+
+// `use_count` is how many of the student's lists have had the word, whatever the rulings were.
+pub data BookWord { key word: Text, use_count: Int, was_unique: Bool, is_leaned_on: Bool }
+
+// The student's accepted words for one ending, and the class's that they have never written.
+pub data Chapter { key ending: Text, words: List<BookWord>, to_learn: List<Text> }
+
+pub data Crutch { key word: Text, ending: Text, habit: Habit, alternatives: List<Text> }
+
+// The counts are of distinct accepted words.
+pub data Book {
+  round_count: Int,
+  word_count: Int,
+  unique_count: Int,
+  crutches: List<Crutch>,
+  chapters: List<Chapter>,
+}
+
+const alternatives_offered = 4
+
+// The rounds are oldest first.
+pub fn build(rounds: [Played]) -> Book {
+  use_counts = count_uses(rounds)
+  crutches = find_crutches(rounds, use_counts)
+  chapters = in_order(rounds.map(round => copy round.ending)).map(ending => {
+    write_chapter(ending, rounds.filter(round => round.ending == ending), use_counts, crutches)
+  })
+
+  own = rounds.flat_map(round => copy round.own)
+  Book {
+    round_count: rounds.size,
+    word_count: Set.of(accepted(own)).size,
+    unique_count: unique_words(own).size,
+    crutches,
+    chapters,
+  }
+}
+
+fn count_uses(rounds: [Played]) -> Map<Text, Int> {
+  var counts = Map<Text, Int>()
+  for round in rounds {
+    for scored in round.own { counts.get_or_insert(scored.word, 0) += 1 }
+  }
+
+  counts
+}
+
+// The most used come first.
+fn find_crutches(rounds: [Played], use_counts: Map<Text, Int>) -> List<Crutch> {
+  turns =
+    rounds.map(round => Turn { ending: round.ending, words: round.own.map(it => copy it.word) })
+  var crutches = in_order(use_counts.keys()).filter_map(word => {
+    habit = try leaning.habit(word, turns)
+    ending = (try turns.last_where(turn => turn.words.has(word))).ending
+    Crutch { word, ending, habit, alternatives: alternatives(ending, rounds, use_counts) }
+  })
+
+  crutches.sort_by(crutch => -crutch.habit.use_count())
+  crutches
+}
+
+// A few words to try instead, from the latest rounds with that ending, and the rarest first.
+fn alternatives(ending: Str, rounds: [Played], use_counts: Map<Text, Int>) -> List<Text> {
+  var found = List<Text>()
+  for round in reverse rounds {
+    if round.ending != ending { continue }
+    for word in accepted(round.everyones.sorted_by(scored => scored.finder_count)) {
+      if not use_counts.has(word) and not found.has(word) { found.push(word) }
+      if found.size == alternatives_offered { return found }
+    }
+  }
+
+  found
+}
+
+fn write_chapter(
+  ending: Str,
+  rounds: [Played],
+  use_counts: Map<Text, Int>,
+  crutches: [Crutch],
+) -> Chapter {
+  own = rounds.flat_map(round => copy round.own)
+  unique = unique_words(own)
+  words = in_order(accepted(own)).map(word => BookWord {
+    word,
+    use_count: use_counts.get(word) else panic("every own word was counted"),
+    was_unique: unique.has(word),
+    is_leaned_on: crutches.any(crutch => crutch.word == word),
+  })
+
+  everyones = rounds.flat_map(round => accepted(round.everyones))
+  Chapter { ending, words, to_learn: in_order(everyones.filter(word => not use_counts.has(word))) }
+}
+
+fn accepted(words: [ScoredWord]) -> List<Text> {
+  words.filter(scored => scored.verdict is :accepted).map(scored => copy scored.word)
+}
+
+fn unique_words(words: [ScoredWord]) -> Set<Text> {
+  Set.of(words.filter(scored => scored.is_unique()).map(scored => copy scored.word))
+}
+
+// Each text once, in alphabetical order.
+fn in_order(texts: [Text]) -> List<Text> {
+  var distinct = List<Text>()
+  for text in Set.of(texts) { distinct.push(text) }
+  text_order.sort_by(edit distinct, text => text)
+  distinct
+}
