@@ -41,10 +41,10 @@ test "a student's screen shows every score, but only after the last ruling"
     expect tab.texts(css(".rare-finds span.word, .rare-finds small"))
       == ["ehiztari", "Jon", "txalapartari", "Ane"]
     expect rows_of(tab, ".standings") == [
-      "1 | Ane You | 3 | 1 | 4",
-      "1 | Jon | 3 | 1 | 4",
-      "3 | Unai | 2 | 0 | 1",
-      "4 | Leire | 1 | 0 | 0",
+      "1. Ane You | 3 | 1 | 4",
+      "1. Jon | 3 | 1 | 4",
+      "3. Unai | 2 | 0 | 1",
+      "4. Leire | 1 | 0 | 0",
     ]
     expect tab.count(css(`.bar[style*="100%"]`)) == 2 and tab.count(css(`.bar[style*="25%"]`)) == 1
     expect rows_of(tab, ".every-word") == [
@@ -105,7 +105,11 @@ test "a class's standings add up its scored rounds, and no others" with scenario
 
     tab.reload()
     expect rows_of(tab, ".standings")
-      == ["1 | Jon You | 2 | 4 | 3 | 4", "2 | Ane | 2 | 2 | 1 | 3", "3 | Iker | 0 | 0 | 0 | 0"]
+      == ["1. Jon You | 2 | 4 | 3 | 4", "2. Ane | 2 | 2 | 1 | 3", "3. Iker | 0 | 0 | 0 | 0"]
+    (whole, number) =
+      (tab.bounding_box(css(".standings")), tab.bounding_boxes(css(".points strong"))[0])
+    expect number.x + number.width <= whole.x + whole.width
+
     tab.visit("/")
     expect tab.texts(css(".round-card h3")) == ["Love", "Food"]
   })

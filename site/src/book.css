@@ -4,7 +4,6 @@
 .dots span { width: 0.7rem; height: 0.7rem; border: 1.5px solid var(--rhyme); border-radius: 50% }
 .dots .used { background: var(--rhyme) }
 
-input[type=search] { width: 16rem; max-width: 100% }
 .gem { display: inline; width: 0.95rem; height: 0.95rem; color: var(--primary-text) }
 .chapter { display: flex; flex-wrap: wrap; gap: 0.75rem 1.5rem; break-inside: avoid }
 .chapter > .ending { min-width: 7rem; margin: 0; font-size: 2.4rem; font-weight: 400 }

@@ -16,21 +16,21 @@ pub view ClassStandings(class_id: Text) {
 
 pub view Standings(standings: List<Standing>, shows_rounds: Bool = false) {
   live columns = [
-    data_table.column("place", "Place", width: 72),
-    data_table.column("name", "Student", cell_class: "wrap"),
-    data_table.column("round_count", "Rounds", hidden: not shows_rounds, cell_class: "wide-only"),
-    data_table.column("accepted_count", "Accepted", cell_class: "wide-only"),
-    data_table.column("unique_count", "Nobody else found", cell_class: "wide-only"),
-    data_table.column("points", "Points"),
+    data_table.column("name", "Student"),
+    data_table.column("round_count", "Rounds", hidden: not shows_rounds),
+    data_table.column("accepted_count", "Accepted"),
+    data_table.column("unique_count", "Nobody else found"),
+    data_table.column("points", "Points", width: 300, cell_class: "card-top"),
   ]
   live table = data_table.table(standings, it => it.id, @columns, is_paged: false)
   live best = standings.map(it => it.points).max() else 0
 
-  <data_table.Table table={@table} label="Standings" class="standings" cards={false}>
+  <data_table.Table table={@table} label="Standings" class="standings">
     view cell(standing, field) {
       match field {
         "name" => {
-          <span class="student">"{standing.name} "</span>
+          <span class="place">"{standing.place}."</span>
+          <span class="student">" {standing.name} "</span>
           if standing.is_me { <span class="badge primary">"You"</span> }
         }
         "points" => <Points points={standing.points} best={@best}/>
