@@ -1,3 +1,4 @@
+import calls { Edit, Seen }
 import server/access_test { Customer }
 import server/scenarios { anonymous }
 import server/two_worlds
@@ -8,6 +9,8 @@ import ./school { School, new_school, ruling_on }
 import ./classes
 import ./lists
 import ./rounds { RoundForm }
+import ./books
+import ./handover
 
 // This fails if anyone can see or change what's another class's, or use what's only for teachers.
 // It finds each export by itself.
@@ -41,9 +44,10 @@ test "nobody else can tell which words are on an open list, or how many" with sc
   two_worlds.run(play, worlds => {
     school = new_school()
     (ane, jon, id) = (school.student("Ane"), school.student("Jon"), school.round())
+    admin = signed_in("admin")
     _ = worlds.secretly_either(
       owner: ane,
-      outsiders: [copy jon, copy school.teacher, signed_in("admin"), anonymous()],
+      outsiders: [copy jon, copy school.teacher, copy admin, anonymous()],
       () => ane.post_call(Server.lists.add(id, "kantari")),
       () => ane.post_call(Server.lists.add(id, "dantzari, gari")),
     )
@@ -51,10 +55,14 @@ test "nobody else can tell which words are on an open list, or how many" with sc
     // Writing the same word as Ane mustn't tell Jon that she has it.
     jon.send(Server.lists.add(id, "kantari"))
     form = RoundForm { ending: "ari", theme: "Trades" }
-    _ = school.teacher.post_call(Server.rounds.change(id, calls.Edit.of(form, RoundForm {
+    _ = school.teacher.post_call(Server.rounds.change(id, Edit.of(form, RoundForm {
       ..form,
       word_limit: 1,
     })))
+
+    // Nor does it help an admin to take the class over.
+    seen = Seen.of(admin.send(Server.handover.list())[0])
+    admin.send(Server.handover.hand_over(seen, admin.send(Server.people.list())[0].id))
   })
 }
 
@@ -77,7 +85,7 @@ test "no student can tell how a word was ruled on while another is waiting" with
 // List what a lower role may use after `except`, so that a route that's added later is refused too.
 const only_for_admins = """
   /_calls/people/* except /_calls/people/list /_calls/people/invite /_calls/people/withdraw
-  /_calls/people/set_disabled
+  /_calls/people/set_disabled /_calls/handover/*
   """
 
 const only_for_teachers = """
@@ -101,7 +109,9 @@ fn set_up_class(name: Str) -> Customer {
   school = School { teacher, class_id }
   (student, leaver) = (school.student(name), school.student("left-{name}"))
   _ = school.round(theme: "Empty round of {name}")
-  student.send(Server.lists.add(school.round(theme: "Open round of {name}"), "{name}ari"))
+  open = school.round(theme: "Open round of {name}")
+  student.send(Server.lists.add(open, "{name}ari {name}dari"))
+  student.send(Server.lists.remove(open, "{name}dari"))
 
   closed = school.round(theme: "Closed round of {name}")
   student.send(
@@ -111,12 +121,15 @@ fn set_up_class(name: Str) -> Customer {
   teacher.send(ruling_on(closed, "{name}lari", :accepted))
   _ = school.play_round([(copy student, "{name}zari")], theme: "Scored round of {name}")
 
+  _ = student.send(Server.books.mine())
+
   // The test has the leaver join every class that this teacher starts, so they leave the whole
   // site. students.tests has someone who is removed from one class.
   removal = Server.people.set_disabled(school.id_of("left-{name}"), true)
   Customer {
     people: [copy teacher, copy student],
     staff: [admin],
+    staff_only: ["/_calls/handover/*"],
     refused: [
       (signed_out, "/_calls/account/me"),
       (student, only_for_teachers),

@@ -5,6 +5,7 @@ import ./account
 import ./account_mail
 import ./books
 import ./classes
+import ./handover
 import ./lists
 import ./people
 import ./reset
@@ -26,6 +27,7 @@ pub fn add(edit router: backend.Router) {
   account.add_routes(edit router)
   books.add_routes(edit router)
   classes.add_routes(edit router)
+  handover.add_routes(edit router)
   lists.add_routes(edit router)
   people.add_routes(edit router)
   reset.add_routes(edit router)

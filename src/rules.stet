@@ -3,7 +3,7 @@
 import server/saved_state { Tx }
 import ./access
 import ./roles { Role }
-import ./state { Round, State }
+import ./state { Class, Round, State }
 
 pub fn names_are_own(before: State, after: State, tx: Tx) -> Bool {
   tx.role >= Role.teacher.rank()
@@ -11,11 +11,15 @@ pub fn names_are_own(before: State, after: State, tx: Tx) -> Bool {
 }
 
 pub fn teacher_keeps_class(before: State, after: State, tx: Tx) -> Bool {
-  after.classes.all_changes(before.classes, (_, old_class, new_class) => {
+  after.classes.all_changes(before.classes, (id, old_class, new_class) => {
     class = new_class else return false
-    tx.role >= Role.teacher.rank()
-      and class.teacher_id == tx.user_id
-      and (old_class is none or old_class?.teacher_id == tx.user_id)
+    if old_class is some(was) and was.teacher_id != class.teacher_id {
+      return tx.role >= Role.admin.rank()
+        and class == Class { ..was, teacher_id: class.teacher_id }
+        and not after.enrolments.has((id, class.teacher_id))
+    }
+
+    tx.role >= Role.teacher.rank() and class.teacher_id == tx.user_id
   })
 }
 

@@ -80,6 +80,15 @@ test "only its teacher starts or changes a class" {
   expect not is_allowed(school(), "maite", db => db.classes.remove("c"))
 }
 
+test "only an admin hands a class over, and never to one of its students" {
+  handed = Class { ..class_of("maite"), teacher_id: "xabier" }
+  user_id = each("admin", "maite", "xabier")
+  expect is_allowed(school(), user_id, db => db.classes.put("c", handed)) == (user_id == "admin")
+  for wrong in [Class { ..handed, teacher_id: "ane" }, Class { ..handed, code: "KNOWN" }] {
+    expect not is_allowed(school(), "admin", db => db.classes.put("c", wrong))
+  }
+}
+
 test "a student joins by themselves, and then only the teacher decides if they stay" {
   expect is_allowed(school(), "unai", db => db.enrolments.put(("c", "unai"), :enrolled))
   expect not is_allowed(school(), "maite", db => db.enrolments.put(("c", "unai"), :enrolled))

@@ -150,7 +150,7 @@ pub State is saved_state.Stored {
     tx.guard_rule("only staff can set someone else's name", rules.names_are_own(before, after, tx))
 
     kept_classes = tx.keeps_rule(
-      "only its teacher starts or changes a class",
+      "only its teacher starts or changes a class, and only an admin hands it over",
       rules.teacher_keeps_class(before, after, tx),
     )
     proved require kept_classes

@@ -1,7 +1,9 @@
-// The staff's list of accounts. For anyone else the query is refused, and they get the error page.
+// The teachers' list of accounts. For anyone else the query is refused, and they get the error
+// page.
 import ../../src/account
 import ../../src/people { Person }
 import ../../src/roles { Role }
+import ./handover { Handovers }
 import ./layout { Field, Shell }
 
 view PeopleScreen() at "/people" in Shell {
@@ -36,6 +38,7 @@ view PeopleScreen() at "/people" in Shell {
     }
     <button class="primary">"Invite"</button>
   </form>
+  if @me.is_admin { <Handovers everyone={@everyone}/> }
 }
 
 view PersonRow(person: Person, is_admin: Bool) {

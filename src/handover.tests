@@ -1,0 +1,51 @@
+import test_tabs { css }
+import server/scenarios
+import ./account { signed_in }
+import ./classes
+import ./lists
+import ./main { play }
+import ./people { invited }
+import ./school { new_school, ruling_on }
+import ./students
+
+test "an admin hands a class to a new teacher, who finishes its round" with scenarios, test_tabs {
+  play(() => {
+    school = new_school()
+    (id, (xabier, xabier_id)) = (school.round(), invited("Xabier", :teacher))
+    school.student("Ane").send(Server.lists.add(id, "gari"))
+    school.close(id)
+
+    tab = signed_in("admin").open_tab("/people")
+    tab.type("New teacher of Tuesday group", xabier_id)
+    tab.click("Hand over Tuesday group")
+    expect tab.texts(css(".handovers small")) == ["Taught by Xabier"]
+    expect school.teacher.send(ruling_on(id, "gari", :accepted)) fails e and e.kind is :not_found
+    xabier.send(ruling_on(id, "gari", :accepted))
+  })
+}
+
+test "only an admin hands a class over, and only to a teacher from outside it" with scenarios {
+  play(() => {
+    (school, admin) = (new_school(), signed_in("admin"))
+    ((xabier, xabier_id), (_, student_id)) = (invited("Xabier", :teacher), invited("Ane"))
+    seen = Seen.of(admin.send(Server.handover.list())[0])
+    expect xabier.send(Server.handover.list()) fails e and e.kind is :forbidden
+    expect xabier.send(Server.handover.hand_over(seen, xabier_id)) fails e and e.kind is :forbidden
+    expect admin.send(Server.handover.hand_over(seen, student_id)) fails e
+      and e.message == "Choose someone who is a teacher."
+
+    _ = xabier.send(Server.students.join(school.code()))
+    expect admin.send(Server.handover.hand_over(seen, xabier_id)) fails e
+      and e.message.contains("their own words")
+  })
+}
+
+test "a teacher who is made a student loses their class" with scenarios {
+  play(() => {
+    (maite, maite_id) = invited("Maite", :teacher)
+    id = maite.send(Server.classes.create("Tuesday group"))
+    signed_in("admin").send(Server.people.set_role(maite_id, :student))
+    expect maite.send(Server.classes.mine()).is_empty()
+    expect maite.send(Server.classes.replace_code(id)) fails e and e.kind is :not_found
+  })
+}
