@@ -1,5 +1,5 @@
 // Joining, signing in, and a user's own account.
-import calls
+import calls { Edit }
 import server/backend { Password, Session, User }
 import ../share/joining { anyone_may_join }
 import ./account_mail
@@ -14,10 +14,20 @@ pub data Me { name: UserName, may_teach: Bool, is_admin: Bool }
 
 export query me(user: User, db: State) -> Me {
   Me {
-    name: db.names.get(user.id) else panic("every account is given a name"),
+    name: own_name(db, user),
     may_teach: user.role >= Role.teacher.rank(),
     is_admin: user.role >= Role.admin.rank(),
   }
+}
+
+export mutation rename(user: User, edit db: State, name: Edit<UserName>) -> UserName {
+  new_name = name.over(own_name(db, user))
+  db.names.put(user.id, new_name)
+  new_name
+}
+
+fn own_name(db: State, user: User) -> UserName {
+  db.names.get(user.id) else panic("every account is given a name")
 }
 
 // The page calls this twice: the first call mails a code, and the second brings it. Without that, a

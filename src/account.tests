@@ -82,3 +82,13 @@ test "nobody joins without the code that was mailed to their address" with scena
     expect anonymous().send(Server.account.sign_in("bo@example.com", "a-password")) fails _
   })
 }
+
+test "someone changes the name that they're shown by" with scenarios, test_tabs {
+  play(() => {
+    tab = signed_in("admin").open_tab("/account")
+    tab.type("Your name, as your class sees it", "Maite")
+    tab.click("Change name")
+    tab.visit("/")
+    expect tab.is_visible("Kaixo, Maite")
+  })
+}

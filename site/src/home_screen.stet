@@ -33,7 +33,13 @@ view HomeScreen() at "/" in Shell {
   }
   <h2>"Your classes"</h2>
   if @groups.is_empty() {
-    <p class="empty">"You aren't in a class yet."</p>
+    <p class="empty">
+      if @me.may_teach {
+        "Start a class, and you'll get a code to give your students."
+      } else {
+        "You aren't in a class yet. Ask your teacher for its code."
+      }
+    </p>
   }
   <div class="tiles">
     for group in @groups { <ClassTile group={group}/> }
