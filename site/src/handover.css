@@ -1,0 +1,1 @@
+.handovers form { flex: 0 1 auto }
