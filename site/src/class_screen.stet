@@ -6,7 +6,7 @@ import widgets/tabs
 import ../../src/classes { ClassInfo }
 import ../../src/rounds { RoundInfo }
 import ../../src/students
-import ./layout { Field, Shell }
+import ./layout { Field, LiveShell }
 import ./roster { JoinCode, Roster }
 import ./round_forms { NewRoundDialog }
 import ./round_tiles { RoundTiles }
@@ -18,7 +18,7 @@ table Part  | label: Str {
   students  | "Students"
 }
 
-view ClassScreen(id: Text, edit part: Part = :rounds) at "/classes/{id}" in Shell {
+view ClassScreen(id: Text, edit part: Part = :rounds) at "/classes/{id}" in LiveShell {
   live group = await Server.classes.get(id)
   live everyone = await Server.students.list(id)
   live listed = await Server.rounds.in_class(id)

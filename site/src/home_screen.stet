@@ -6,10 +6,10 @@ import ../../src/account
 import ../../src/classes { ClassInfo }
 import ../../src/rounds
 import ../../src/students
-import ./layout { Field, Shell }
+import ./layout { Field, LiveShell }
 import ./round_tiles { RoundTiles }
 
-view HomeScreen() at "/" in Shell {
+view HomeScreen() at "/" in LiveShell {
   live me = await Server.account.me()
   live groups = await Server.classes.mine()
   live current = await Server.rounds.current()

@@ -29,8 +29,6 @@ pub view Shell(children: view()) in Layout {
   live me = await Server.account.me()
   live section = router.segments().first() else ""
 
-  task live { await Server.follow_changes() }
-
   <div class="shell">
     <header>
       <a class="brand" href="/"><Icon name={icons.mic_vocal}/>"Rhymes"</a>
@@ -60,6 +58,14 @@ pub view Shell(children: view()) in Layout {
     </header>
     <main class="flow">children()</main>
   </div>
+}
+
+// Goes around the screens that follow other people's changes. A rhyme book doesn't, since the
+// server would build it again for each word that anyone adds.
+pub view LiveShell(children: view()) in Shell {
+  task live { await Server.follow_changes() }
+
+  children()
 }
 
 // An input and its label. If what's typed is refused, Stet puts the reason after the label, inside

@@ -7,9 +7,9 @@ import ../../src/account
 import ../../src/people { Person }
 import ../../src/roles { Role }
 import ./handover { Handovers }
-import ./layout { Field, Shell }
+import ./layout { Field, LiveShell }
 
-view PeopleScreen() at "/people" in Shell {
+view PeopleScreen() at "/people" in LiveShell {
   live everyone = await Server.people.list()
   live me = await Server.account.me()
 

@@ -3,14 +3,14 @@ import icons { Icon }
 import ../../src/lists
 import ../../src/results
 import ../../src/rounds { RoundInfo }
-import ./layout { Shell }
+import ./layout { LiveShell }
 import ./own_list { OwnList }
 import ./round_results { RoundResults }
 import ./round_tiles { StageBadge, Timing }
 import ./ruling_sheet { RulingSheet }
 import ./running { Running }
 
-view RoundScreen(id: Text) at "/rounds/{id}" in Shell {
+view RoundScreen(id: Text) at "/rounds/{id}" in LiveShell {
   live round = await Server.rounds.get(id)
   live own_words = await Server.lists.mine(id)
   live outcome = await Server.results.of_round(id)
