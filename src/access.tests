@@ -1,5 +1,6 @@
 import calls { Edit, Seen }
 import server/access_test { Customer }
+import server/request_search
 import server/scenarios { anonymous }
 import server/two_worlds
 import ./account { joined, signed_in }
@@ -80,6 +81,11 @@ test "no student can tell how a word was ruled on while another is waiting" with
       () => school.teacher.post_call(ruling_on(id, "kantari", :accepted)),
     )
   })
+}
+
+test "no request breaks a rule or gets a 500" (seed: request_search.Seed) with scenarios {
+  set_time_limit(20m)
+  request_search.run(play, seed, set_up_class)
 }
 
 // List what a lower role may use after `except`, so that a route that's added later is refused too.

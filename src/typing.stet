@@ -3,9 +3,16 @@ import calls
 import unicode
 import ../share/words { Word, max_word_length }
 
-// Reads any number of words, with commas or spaces between them. Each is given once, whatever its
+// The longest list fits in this. Reading more would hold up everyone else's saves.
+const max_typed_bytes = 4_000
+
+// Reads several words, with commas or spaces between them. Each is given once, whatever its
 // capitals. A refusal is shown at the form's field `words`.
 pub fn read_words(typed: Str) -> List<Word> {
+  if typed.size > max_typed_bytes {
+    fail calls.invalid("That's more than any list can hold.", field: "words")
+  }
+
   var found = List<Word>()
   spaced = one_spelling(typed).replace(",", " ").replace(";", " ").replace("\u{a0}", " ")
   for part in spaced.words() {

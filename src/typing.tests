@@ -25,3 +25,9 @@ test "an ending may be typed with its hyphen" {
   expect read_ending(each("ari", "-ari", " -ARI ")) == "ari"
   expect read_ending(each("", "-", "ari, eri", "4ri")) is none
 }
+
+test "the longest list can be pasted, but not a whole book" {
+  expect read_words("{"Ñ".repeat(40)}, ".repeat(30)).size == 1
+  expect read_words("gari ".repeat(1_000)) fails e
+    and e.message == "That's more than any list can hold."
+}
