@@ -4,12 +4,12 @@
 - **May a ruling be corrected?** The brief says that the teacher "rules once", so a saved ruling is final. To guard against a slip, the page lets the teacher mark words freely, and saves only what they confirm.
 - **Are lists secret from the teacher too?** We assume so. Until the round closes, the teacher sees who has started, and not their words or how many they have.
 - **Who is a "participating classmate"?** Anyone else with at least one word on their list when the round closes, even if none of their words is accepted.
-- **What is "too often"?** A student leans on a word if they used it in at least 3 of the last 5 scored rounds where it fitted. The numbers are in share/leaning.stet.
+- **What is "too often"?** A student leans on a word if they used it in at least 3 of the last 5 scored rounds where it fitted, counting only rounds that they took part in. A use counts even if the word was refused. The numbers are in share/leaning.stet.
 
 ## Rules that must always hold
 Who may see and do what:
-- A visitor can only sign in or make an account. A new account is a student's.
-- An admin makes someone a teacher, and can hand a class to another teacher. Being an admin doesn't open a class.
+- A visitor can only sign in, make an account or reset a password. A new account is a student's.
+- An admin makes someone a teacher, and can hand a class to another teacher who has never studied in it. Being an admin doesn't open a class.
 - Only a teacher can start a class. Only the class's own teacher can change it, remove a student from it, set or close its rounds, and rule on its words.
 - A student joins a class themselves, with its code. One who was removed can't come back until the teacher lets them.
 - Nobody outside a class sees its rounds, its students or its scores.
@@ -36,8 +36,14 @@ Rulings and scores:
 - A round allows from 1 to 30 words, as the teacher chooses.
 - The app warns of a word that doesn't seem to rhyme, but takes it, since the teacher decides. It ignores h and accents, and knows the sound families b/d/g/r, p/t/k, m/n, s/z/x and ts/tz/tx.
 - The teacher rules without seeing who wrote a word or how many did. Students see no ruling until the last one is saved.
+- Words that the teacher has marked and not yet saved are kept on that device alone.
+- A round that closes with no lists counts as scored at once.
 - Once a round is scored, the whole class sees who found each word.
+- A class's standings add up all of its scored rounds, and list only its present students.
 - Equal scores share a place, as in 1, 1, 3.
 - A round can be deleted only while it's open and nobody has a word on their list.
 - Removing a student discards their lists in open rounds. Their closed rounds still count, and stay in their rhyme book.
 - A rhyme book is made from the scored rounds that its owner took part in.
+- Every teacher can see the site's names and email addresses, invite students and disable them.
+- A teacher who is made a student loses their classes, which wait for an admin to hand them over.
+- A class can be renamed, but not deleted.
