@@ -17,7 +17,7 @@ Proved for every change that the server can save (src/state.stet, src/rules.stet
 - No list is saved with more words than its round allows, and the ending and the limit don't change once a list is started.
 - A closed round never opens again, and its lists never change.
 - Only the class's teacher rules, only after closing, and a ruling never changes.
-- Only its teacher changes a class, sets its rounds, closes one early, or removes a student. Only an admin hands a class over. Nobody can put someone else in a class. That joining takes the right code is only tested.
+- Only its teacher changes a class, sets its rounds, closes one early, or removes a student. Only an admin hands a class over. Nobody is put in a class that they never joined. That joining takes the right code is only tested.
 
 Proved of single functions:
 - Given a round's lists and rulings, there are no scores until every word has a ruling. Each accepted word then earns exactly one point for each list that lacks it, and any other earns none. Fetching those lists and rulings, adding up the points and placing the students are only tested.

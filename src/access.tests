@@ -84,7 +84,7 @@ test "no student can tell how a word was ruled on while another is waiting" with
 }
 
 test "no request breaks a rule or gets a 500" (seed: request_search.Seed) with scenarios {
-  set_time_limit(20m)
+  set_time_limit(5m)
   request_search.run(play, seed, set_up_class)
 }
 

@@ -183,3 +183,15 @@ test "a student is warned of a word that they lean on, as they write it" with sc
     expect tab.is_visible("You lean on this")
   })
 }
+
+test "signing out of a shared computer hides a list in every tab" with scenarios, test_tabs {
+  play(() => {
+    school = new_school()
+    (ane, id) = (school.student("Ane"), school.round())
+    ane.send(Server.lists.add(id, "kantari"))
+    tab = ane.open_tab("/rounds/{id}")
+    expect tab.has_text(css("body"), "kantari")
+    ane.open_tab("/").click("Sign out")
+    expect tab.is_visible("Sign in") and tab.count(css(".lines")) == 0
+  })
+}

@@ -3,6 +3,7 @@ import server/scenarios { becomes_true, kill, wait }
 import ./account { joined }
 import ./main { play }
 import ./school { new_school, nine_o_clock }
+import ./lists
 
 test "a teacher sets a round, changes it and closes it" with scenarios, test_tabs {
   play(() => {
@@ -97,5 +98,21 @@ test "only the teacher runs a round, and only while it's open" with scenarios {
     expect school.teacher.send(change) fails e and e.message.contains("has closed")
     expect school.teacher.send(Server.rounds.delete(id)) fails e
       and e.message.contains("has closed")
+  })
+}
+
+test "each person's first screen says how far a round has got" with scenarios, test_tabs {
+  play(() => {
+    school = new_school()
+    (ane, id) = (school.student("Ane"), school.round())
+    ane.send(Server.lists.add(id, "gari sari opari"))
+    school.student("Jon").send(Server.lists.add(id, "gari"))
+    (board, desk) = (school.teacher.open_tab("/"), ane.open_tab("/"))
+    expect board.is_visible("2 lists started") and desk.is_visible("You have 3 of 10 words")
+    desk.click("Trades")
+    expect desk.is_visible("2 taking part so far")
+
+    school.close(id)
+    expect becomes_true(2s, () => board.is_visible("2 lists to rule on"))
   })
 }
