@@ -97,7 +97,7 @@ export mutation change(edit db: State, edit tx: Tx, id: Text, form: Edit<RoundFo
 
 export mutation delete(edit db: State, edit tx: Tx, id: Text) {
   round = access.taught_round(db, access.writer(tx), id)
-  if round.stage is not :open {
+  if not round.is_open_at(tx.now) {
     fail calls.invalid("This round has closed, so it can't be deleted.")
   }
 

@@ -52,10 +52,13 @@ fn closes_on_time(was: Round, round: Round, now: Moment) -> Bool {
     and round.setup == was.setup
 }
 
-pub fn closed_rounds_stay(before: State, after: State) -> Bool {
+// A round has closed once its time has passed, even if the job hasn't changed its stage yet.
+pub fn closed_rounds_stay(before: State, after: State, tx: Tx) -> Bool {
   after.rounds.all_changes(before.rounds, (_, old_round, new_round) => {
     was = old_round else return true
-    was.stage is :open or new_round == Round { ..was, stage: :scored }
+    was.is_open_at(tx.now)
+      or new_round == Round { ..was, stage: :scored }
+      or (was.stage is :open and new_round == Round { ..was, stage: :closed })
   })
 }
 

@@ -131,6 +131,18 @@ test "a closed round is never opened, changed or deleted" {
   expect not is_allowed(school_at(:scored), "maite", db => db.rounds.put("r", round_at(:closed)))
 }
 
+test "a round whose time has passed is closed, even before the job has marked it" {
+  (due, early) = (noon, noon + 1ms)
+  reopened = each(round_at(:open), round_at(:open, closes_at: noon + 1h))
+  expect is_allowed(school_at(:open, closes_at: early), "maite", db => db.rounds.put("r", reopened))
+  overdue = school_at(:open, closes_at: due)
+  expect not is_allowed(overdue, "maite", db => db.rounds.put("r", reopened))
+
+  changed = round_at(each(:open, :closed), closes_at: due, ending: "ena")
+  expect not is_allowed(overdue, "maite", db => db.rounds.put("r", changed))
+  expect not is_allowed(overdue, "maite", db => db.rounds.remove("r"))
+}
+
 test "only its student writes a list, and only while the round is open" {
   user_id = each("ane", "jon", "maite")
   is_own = user_id == "ane"

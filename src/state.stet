@@ -53,6 +53,7 @@ pub data Round { class_id: Text, setup: Setup, opened_at: Moment, stage: Stage =
 pub fn Round.is_open_at(self, now: Moment) -> Bool {
   claim if @stage is not :open { not result }
   claim if @setup.closes_at is some(deadline) and now >= deadline { not result }
+  claim result or @stage is not :open or (@setup.closes_at is some(deadline) and now >= deadline)
 
   @stage is :open and (@setup.closes_at.map(closes_at => now < closes_at) else true)
 }
@@ -169,7 +170,7 @@ pub State is saved_state.Stored {
 
     kept_closed = tx.keeps_rule(
       "a closed round is never opened, changed or deleted",
-      rules.closed_rounds_stay(before, after),
+      rules.closed_rounds_stay(before, after, tx),
     )
     proved require kept_closed
 
