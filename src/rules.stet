@@ -85,6 +85,17 @@ pub fn students_write_own_lists(before: State, after: State, tx: Tx) -> Bool {
   })
 }
 
+pub fn removal_discards_open_lists(before: State, after: State, tx: Tx) -> Bool {
+  after.enrolments.all_changes(before.enrolments, (key, _, enrolment) => {
+    (class_id, student_id) = key
+    if enrolment == :enrolled { return true }
+    after.lists.all_with_key(it => it.student, student_id).keys().all(list_key => {
+      round = before.rounds.get(list_key.0) else return true
+      round.class_id != class_id or not round.is_open_at(tx.now)
+    })
+  })
+}
+
 pub fn teacher_rules_once(before: State, after: State, tx: Tx) -> Bool {
   after.rulings.all_changes(before.rulings, (key, old_ruling, _) => {
     round = before.rounds.get(key.0) else return false

@@ -165,6 +165,25 @@ test "a removed student's list can be discarded only while the round is open" {
   expect can_discard == (stage is :open)
 }
 
+test "a student can't be removed while their list stays in an open round" {
+  var db = with_list(:open)
+  expect is_allowed(db, "maite", after => after.enrolments.put(("c", "jon"), :removed))
+  expect not is_allowed(db, "maite", after => after.enrolments.put(("c", "ane"), :removed))
+  expect not is_allowed(db, "maite", after => after.enrolments.remove(("c", "ane")))
+  expect not is_allowed(db, "maite", after => {
+    after.enrolments.put(("c", "ane"), :removed)
+    after.rounds.put("r", round_at(:closed))
+  })
+
+  // Her list stays if its round has closed, or is another class's.
+  db.rounds.put("r", each(round_at(:closed), round_at(:open, closes_at: noon), Round {
+    ..round_at(:open),
+    class_id: "other",
+  }))
+
+  expect is_allowed(db, "maite", after => after.enrolments.put(("c", "ane"), :removed))
+}
+
 test "no list has more words than its round allows" {
   expect is_allowed(school_at(:open), "ane", db => write_list(edit db, "ane", ["gari", "sari"]))
   expect not is_allowed(school_at(:open), "ane", db => write_list(edit db, "ane", [

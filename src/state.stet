@@ -186,6 +186,12 @@ pub State is saved_state.Stored {
     )
     proved require kept_lists
 
+    kept_removals = tx.keeps_rule(
+      "a student who is removed has no list left in the class's open rounds",
+      rules.removal_discards_open_lists(before, after, tx),
+    )
+    proved require kept_removals
+
     // This one is written here since it has to look inside the lists.
     is_within_limits = lists.all_changes(before.lists, (key, _, new_list) => {
       stored = new_list else return true

@@ -37,7 +37,22 @@ export mutation remove(edit db: State, edit tx: Tx, class_id: Text, student_id: 
 
 // Otherwise someone who got in with a leaked code would still sway everyone's scores.
 fn discard_open_lists(edit db: State, class_id: Str, student_id: Str, now: Moment) {
-  for round_id in db.round_ids(class_id) {
+  claim every round_id: Text {
+    if db.rounds.row(round_id) is some(round)
+        and round.class_id == class_id
+        and round.is_open_at(now) {
+      db.lists.row((round_id, student_id)) is none
+    }
+  }
+
+  round_ids = db.round_ids(class_id)
+  for done, round_id in round_ids {
+    invariant every id in round_ids[..done] {
+      if db.rounds.row(id) is some(round) and round.class_id == class_id and round.is_open_at(now) {
+        db.lists.row((id, student_id)) is none
+      }
+    }
+
     invariant every key: (Text, Text) {
       identical(db.lists.row(key), (old db).lists.row(key))
         or (db.lists.row(key) is none
