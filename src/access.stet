@@ -114,13 +114,29 @@ pub fn own_words(db: State, caller: Caller, round_id: Str) -> List<Word> {
 
 // Everyone's lists, which nobody can get while the round is open.
 pub fn handed_in(db: State, round_id: Str) -> List<HandedIn> {
-  claim if db.rounds.row(round_id)?.stage is none | some(:open) { result.is_empty() }
+  spec has_closed = db.rounds.row(round_id)?.stage is some(:closed | :scored)
+  claim has_closed or result.is_empty()
+
+  // Then it has each list that was saved for the round, once, and no other.
+  claim every one in result {
+    identical(db.list_of(round_id, one.student_id), some(one.list))
+  }
+
+  claim if has_closed {
+    every student_id: Text {
+      db.lists.row((round_id, student_id)) is none
+        or any one in result { one.student_id == student_id }
+    }
+  }
+
+  claim result.strictly_sorted((a, b) => a.student_id < b.student_id)
 
   found = db.rounds.get(round_id) else return []
   if found.stage is :open { return [] }
-  db.lists.all().under(round_id).values().map(stored => {
+  db.lists.all().under(round_id).keys().map(key => {
+    stored = db.lists.get(key) else panic("the walk has just found it")
     list = stored.read(private_rows.read_as(stored.owner)) else panic("that's its owner")
-    HandedIn { student_id: stored.owner, list }
+    HandedIn { student_id: key.1, list }
   })
 }
 

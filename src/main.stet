@@ -18,7 +18,7 @@ import ./routes
 import ./state { database }
 
 // Nothing else can look inside a saved list. The first gives a student their own words, the second
-// gives nothing until the round has closed, and the rules only count them.
+// gives nothing until the round has closed, and the rules only answer yes or no.
 claim never uses private_rows.read_as except [access.own_words, access.handed_in, state.State.rules]
 
 fn main() {

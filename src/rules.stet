@@ -1,9 +1,10 @@
 // The rules that every change has to follow. Each compares the State before a change with the State
 // after it. They don't ask access.stet who may do what, so that a slip there can't weaken them too.
+import server/private_rows { Private }
 import server/saved_state { Tx }
-import ./access
+import ../share/words { Word }
 import ./roles { Role }
-import ./state { Class, Round, State }
+import ./state { Class, Round, State, WordList }
 
 pub fn names_are_own(before: State, after: State, tx: Tx) -> Bool {
   tx.role >= Role.teacher.rank()
@@ -96,6 +97,13 @@ pub fn removal_discards_open_lists(before: State, after: State, tx: Tx) -> Bool 
   })
 }
 
+pub fn lists_are_within_limits(before: State, after: State) -> Bool {
+  after.lists.all_changes(before.lists, (key, _, new_list) => {
+    stored = new_list else return true
+    after.rounds.get(key.0) is some(round) and words_in(stored).size <= round.setup.word_limit
+  })
+}
+
 pub fn teacher_rules_once(before: State, after: State, tx: Tx) -> Bool {
   after.rulings.all_changes(before.rulings, (key, old_ruling, _) => {
     round = before.rounds.get(key.0) else return false
@@ -103,12 +111,40 @@ pub fn teacher_rules_once(before: State, after: State, tx: Tx) -> Bool {
   })
 }
 
+pub fn rulings_are_on_listed_words(before: State, after: State) -> Bool {
+  after.rulings.all_changes(before.rulings, (key, _, _) => is_on_a_list(after, key.0, key.1))
+}
+
+fn is_on_a_list(db: State, round_id: Str, word: Word) -> Bool {
+  claim result == db.is_listed(round_id, word)
+
+  any_list(db, round_id, words => words.has(word))
+}
+
 pub fn scored_rounds_are_ruled(before: State, after: State) -> Bool {
   after.rounds.all_changes(before.rounds, (id, _, round) => {
-    if round?.stage != :scored { return true }
-    access.handed_in(after, id)
-      .all(one => one.list.words.all(word => after.rulings.has((id, word))))
+    round?.stage != :scored or not has_waiting_word(after, id)
   })
+}
+
+fn has_waiting_word(db: State, round_id: Str) -> Bool {
+  claim result == any word: Word {
+    db.is_listed(round_id, word) and db.rulings.row((round_id, word)) is none
+  }
+
+  any_list(db, round_id, words => words.any(word => not db.rulings.has((round_id, word))))
+}
+
+// Whether the words of any list in the round pass the test.
+fn any_list(db: State, round_id: Str, passes: fn([Word]) -> Bool) -> Bool {
+  db.lists.all().under(round_id).keys().any(key => {
+    db.lists.read(key, stored => passes(words_in(stored))) == true
+  })
+}
+
+// main.stet keeps anything but the rules from calling this.
+fn words_in(stored: Private<WordList>) -> [Word] {
+  stored.read(private_rows.read_as(stored.owner))?.words else panic("that's its owner")
 }
 
 fn is_by_teacher(db: State, class_id: Str, tx: Tx) -> Bool {

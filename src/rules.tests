@@ -217,6 +217,16 @@ test "only the teacher rules, after closing, and once on each word" {
   expect not is_allowed(ruled, "maite", db => db.rulings.remove(("r", "gari")))
 }
 
+test "a ruling is on a word that someone handed in for that round" {
+  var db = with_list(:closed)
+  write_list(edit db, "jon", ["hari"])
+  db.rounds.put("other", round_at(:closed))
+  word = Word(each("gari", "sari", "hari", "lari"))
+  is_on_a_list = word != "lari"
+  expect is_allowed(db, "maite", after => after.rulings.put(("r", word), :accepted)) == is_on_a_list
+  expect not is_allowed(db, "maite", after => after.rulings.put(("other", word), :accepted))
+}
+
 test "a round isn't scored until every word has a ruling" {
   var ruled = with_list(:closed)
   ruled.rulings.put(("r", "gari"), :accepted)

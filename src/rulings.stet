@@ -27,11 +27,11 @@ pub data Ruling { word: Word, verdict: Verdict }
 // Saves all of the rulings, or none of them.
 export mutation save(edit db: State, edit tx: Tx, round_id: Text, rulings: List<Ruling>) {
   round = access.round_to_rule_on(db, access.writer(tx), round_id)
-  handed_in = scoring.count_finders(access.handed_in(db, round_id))
+  handed_in = distinct_words(db, round_id)
   for Ruling { word, verdict } in rulings {
     invariant every key: (Text, Word) {
       db.rulings.row(key) == (old db).rulings.row(key)
-        or ((old db).rulings.row(key) is none and key.0 == round_id)
+        or ((old db).rulings.row(key) is none and key.0 == round_id and handed_in.has(key.1))
     }
 
     if not handed_in.has(word) { fail calls.invalid("Nobody handed in “{word}”.") }
@@ -43,7 +43,16 @@ export mutation save(edit db: State, edit tx: Tx, round_id: Text, rulings: List<
     }
   }
 
-  if handed_in.all((word, _) => db.rulings.has((round_id, word))) {
+  if handed_in.all(word => db.rulings.has((round_id, word))) {
     db.rounds.put(round_id, Round { ..round, stage: :scored })
   }
+}
+
+// Each word that's on a list of this closed round.
+fn distinct_words(db: State, round_id: Str) -> Set<Word> {
+  claim if db.rounds.row(round_id)?.stage is some(:closed | :scored) {
+    every word: Word { result.has(word) == db.is_listed(round_id, word) }
+  }
+
+  Set.of(access.handed_in(db, round_id).flat_map(one => copy one.list.words))
 }

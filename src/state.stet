@@ -126,6 +126,18 @@ pub fn State.scored_rounds_of(self, student_id: Str) -> List<(Text, Round)> {
   keys.filter(key => @is_scored(key.0)).filter_map(key => (key.0, try @rounds.get(key.0)))
 }
 
+// What a student has saved for a round. Only a claim can call this.
+pub spec fn State.list_of(self, round_id: Str, student_id: Str) -> WordList? {
+  stored = try @lists.row((round_id, student_id))
+  stored.read(private_rows.read_as(stored.owner))
+}
+
+pub spec fn State.is_listed(self, round_id: Str, word: Word) -> Bool {
+  any student_id: Text {
+    @list_of(round_id, student_id) is some(list) and list.words.has(word)
+  }
+}
+
 pub const database = saved_state.Database<State>.new()
 
 // Users sign in with an email address that they've shown is theirs. Their session is in a cookie.
@@ -146,7 +158,7 @@ pub State is saved_state.Stored {
   // nothing is saved. Each `proved require` also has `stet prove` show that no change can break it.
   fn rules(before: State, after: State, edit tx: saved_state.Tx) {
     // A new table won't compile until it's listed here, as a reminder to give it a rule.
-    State { names: _, classes: _, enrolments: _, rounds, lists, rulings: _ } = after
+    State { names: _, classes: _, enrolments: _, rounds: _, lists: _, rulings: _ } = after
 
     tx.guard_rule("only staff can set someone else's name", rules.names_are_own(before, after, tx))
 
@@ -192,14 +204,10 @@ pub State is saved_state.Stored {
     )
     proved require kept_removals
 
-    // This one is written here since it has to look inside the lists.
-    is_within_limits = lists.all_changes(before.lists, (key, _, new_list) => {
-      stored = new_list else return true
-      list = stored.read(private_rows.read_as(stored.owner)) else return false
-      rounds.get(key.0) is some(round) and list.words.size <= round.setup.word_limit
-    })
-
-    kept_limits = tx.keeps_rule("no list has more words than its round allows", is_within_limits)
+    kept_limits = tx.keeps_rule(
+      "no list has more words than its round allows",
+      rules.lists_are_within_limits(before, after),
+    )
     proved require kept_limits
 
     kept_rulings = tx.keeps_rule(
@@ -208,9 +216,16 @@ pub State is saved_state.Stored {
     )
     proved require kept_rulings
 
-    tx.guard_rule(
+    kept_words = tx.keeps_rule(
+      "a ruling is on a word that someone handed in for that round",
+      rules.rulings_are_on_listed_words(before, after),
+    )
+    proved require kept_words
+
+    kept_scored = tx.keeps_rule(
       "a round isn't scored until every word has a ruling",
       rules.scored_rounds_are_ruled(before, after),
     )
+    proved require kept_scored
   }
 }
