@@ -13,21 +13,51 @@ pub data SheetLine { key word: Word, verdict: Verdict? }
 // Each distinct word, in alphabetical order. It doesn't say who wrote a word or how many did, so a
 // ruling can't be swayed by whom it would help.
 export query sheet(user: User, db: State, round_id: Text) -> List<SheetLine> {
-  _ = access.round_to_rule_on(db, access.reader(user), round_id)
-  var lines = scoring.count_finders(access.handed_in(db, round_id))
-    .keys()
-    .map(word => SheetLine { word, verdict: db.rulings.get((round_id, word)) })
+  // These leave just one possible sheet for a round's set of words and its rulings.
+  claim if succeeds {
+    every word: Word {
+      result.any(line => line.word == word) == db.is_listed(round_id, word)
+    }
+  }
 
-  text_order.sort_by(edit lines, line => line.word)
-  lines
+  claim if succeeds {
+    every line in result {
+      line == SheetLine { word: line.word, verdict: db.rulings.row((round_id, line.word)) }
+    }
+  }
+
+  claim if succeeds {
+    every i in 1..result.size { comes_before(result[i - 1].word, result[i].word) }
+  }
+
+  _ = access.round_to_rule_on(db, access.reader(user), round_id)
+  in_order(distinct_words(db, round_id))
+    .map(word => SheetLine { word, verdict: db.rulings.get((round_id, word)) })
 }
+
+fn in_order(words: List<Word>) -> List<Word> {
+  proved require words.all_distinct(word => word)
+  claim is_permutation(result, words)
+  claim every i in 1..result.size { comes_before(result[i - 1], result[i]) }
+
+  sorted = words.sorted_by(word => rank(word))
+  prove sorted.all_distinct(word => word)
+  sorted
+}
+
+spec fn comes_before(first: Word, second: Word) -> Bool {
+  if rank(first) returns earlier and rank(second) returns later { earlier < later }
+}
+
+// The key ignores accents, and a tie would leave two words in the order of their writers.
+fn rank(word: Word) -> (Text, Text) { (text_order.sort_key(word), word) }
 
 pub data Ruling { word: Word, verdict: Verdict }
 
 // Saves all of the rulings, or none of them.
 export mutation save(edit db: State, edit tx: Tx, round_id: Text, rulings: List<Ruling>) {
   round = access.round_to_rule_on(db, access.writer(tx), round_id)
-  handed_in = distinct_words(db, round_id)
+  handed_in = Set.of(distinct_words(db, round_id))
   for Ruling { word, verdict } in rulings {
     invariant every key: (Text, Word) {
       db.rulings.row(key) == (old db).rulings.row(key)
@@ -49,10 +79,11 @@ export mutation save(edit db: State, edit tx: Tx, round_id: Text, rulings: List<
 }
 
 // Each word that's on a list of this closed round.
-fn distinct_words(db: State, round_id: Str) -> Set<Word> {
+fn distinct_words(db: State, round_id: Str) -> List<Word> {
+  claim result.all_distinct(word => word)
   claim if db.rounds.row(round_id)?.stage is some(:closed | :scored) {
     every word: Word { result.has(word) == db.is_listed(round_id, word) }
   }
 
-  Set.of(access.handed_in(db, round_id).flat_map(one => copy one.list.words))
+  scoring.count_finders(access.handed_in(db, round_id)).keys()
 }

@@ -1,8 +1,10 @@
 import tasks
 import test_tabs { css }
 import server/scenarios { wait }
+import server/two_worlds
 import ./lists
 import ./main { play }
+import ./people
 import ./school { new_school, ruling_on }
 
 test "the teacher marks each distinct word, corrects a slip, and saves" with scenarios, test_tabs {
@@ -102,5 +104,37 @@ test "a round that nobody took part in needs no rulings" with scenarios {
     id = school.round()
     school.close(id)
     expect school.stage_of(id) is :scored
+  })
+}
+
+// Both worlds have the same words. Two differ only in an accent, which once let their order tell.
+test "the teacher can't tell who wrote a word, in what order, or how many did" with scenarios {
+  set_time_limit(5m)
+  (anes_words, jons_words) = each(
+    ("gari sari", "sari andereño andereno"),
+    ("andereno andereño sari", "gari sari"),
+    ("andereño andereno sari gari", "gari andereño andereno"),
+  )
+
+  two_worlds.run(play, worlds => {
+    school = new_school()
+    (ane, jon, id) = (school.student("Ane"), school.student("Jon"), school.round())
+    _ = worlds.secretly_either(
+      owner: ane,
+      outsiders: [copy school.teacher],
+      () => {
+        jon.send(Server.lists.add(id, "gari sari"))
+        ane.post_call(Server.lists.add(id, "andereño andereno sari"))
+      },
+      () => {
+        jon.send(Server.lists.add(id, jons_words))
+        ane.post_call(Server.lists.add(id, anes_words))
+      },
+    )
+
+    school.close(id)
+    school.teacher.send(ruling_on(id, "sari", :accepted))
+    _ = school.teacher.post_call(ruling_on(id, "gari hari", :accepted))
+    _ = school.teacher.post_call(Server.people.withdraw(school.id_of("Ane")))
   })
 }

@@ -67,6 +67,8 @@ pub fn count_finders(lists: [HandedIn]) -> Map<Word, Int> {
     (result.get(word) else 0) == lists.count(one => one.list.words.has(word))
   }
 
+  claim every _, count in result { count > 0 }
+
   var counts = Map<Word, Int>()
   for done, one in lists {
     invariant every word: Word {
