@@ -3,6 +3,7 @@ import server/access_test { Customer }
 import server/request_search
 import server/scenarios { anonymous }
 import server/two_worlds
+import ../share/verdicts { Verdict }
 import ./account { joined, signed_in }
 import ./main { play }
 import ./people { invited }
@@ -12,6 +13,8 @@ import ./lists
 import ./rounds { RoundForm }
 import ./books
 import ./handover
+import ./rulings
+import ./students
 
 // This fails if anyone can see or change what's another class's, or use what's only for teachers.
 // It finds each export by itself.
@@ -37,6 +40,23 @@ test "only staff can tell what a member's email address is" with scenarios {
       () => admin.post_call(Server.people.invite("Ann", "ann@example.com", :student)),
       () => admin.post_call(Server.people.invite("Ann", "amy@example.com", :student)),
     )
+
+    // two_worlds can't make up these calls, since each has to quote an earlier reply.
+    school = new_school()
+    _ = bo.send(Server.students.join(school.code()))
+    form = RoundForm { ending: "ari", theme: "Trades" }
+    change =
+      Server.rounds.change(school.round(), Edit.of(form, RoundForm { ..form, theme: "Food" }))
+    seen = Seen.of(admin.send(Server.handover.list())[0])
+    for outsider in [copy bo, anonymous()] {
+      _ = outsider.post_call(change)
+      _ = outsider.post_call(
+        Server.classes.rename(school.class_id, Edit.of("Tuesday group", "Ours"))
+      )
+      for person in admin.send(Server.people.list()) {
+        _ = outsider.post_call(Server.handover.hand_over(seen, person.id))
+      }
+    }
   })
 }
 
@@ -110,8 +130,12 @@ fn set_up_class(name: Str) -> Customer {
 
   admin.send(Server.people.invite("new-{name}", "new-{name}@example.com", :student))
 
-  (teacher, _) = invited("teacher-{name}", :teacher)
-  class_id = teacher.send(Server.classes.create("Class of {name}"))
+  // The admin starts the class, and hands it over.
+  (teacher, teacher_id) = invited("teacher-{name}", :teacher)
+  class_id = admin.send(Server.classes.create("Class of {name}"))
+  started = admin.send(Server.handover.list()).first_where(class => class.id == class_id) else never
+  admin.send(Server.handover.hand_over(Seen.of(started), teacher_id))
+
   school = School { teacher, class_id }
   (student, leaver) = (school.student(name), school.student("left-{name}"))
   _ = school.round(theme: "Empty round of {name}")
@@ -124,7 +148,16 @@ fn set_up_class(name: Str) -> Customer {
     Server.lists.add(closed, "{name}lari {name}kari {name}gari {name}sari {name}hari {name}tari")
   )
   school.close(closed)
-  teacher.send(ruling_on(closed, "{name}lari", :accepted))
+  for (word, verdict) in [
+    ("{name}lari", Verdict.accepted),
+    ("{name}kari", :no_rhyme),
+    ("{name}gari", :off_theme),
+    ("{name}sari", :not_a_word),
+  ] {
+    teacher.send(ruling_on(closed, word, verdict))
+  }
+
+  _ = teacher.send(Server.rulings.sheet(closed))
   _ = school.play_round([(copy student, "{name}zari")], theme: "Scored round of {name}")
 
   _ = student.send(Server.books.mine())

@@ -1,5 +1,6 @@
 import test_tabs { css }
 import server/scenarios { TestClient }
+import server/two_worlds
 import ./classes
 import ./lists
 import ./main { play }
@@ -86,5 +87,36 @@ test "a teacher sees the part of a book that's from their class, and a classmate
     expect xabier.send(anes_book) fails e and e.kind is :not_found
     expect xabier.send(Server.books.of_student(other.class_id, school.id_of("Jon"))) fails e
       and e.kind is :not_found
+  })
+}
+
+// Her round in the other class would make "gari" a word that she leans on, and take "sari" off her
+// words to learn.
+test "a teacher and a classmate can't tell what a student does in another class" with scenarios {
+  set_time_limit(5m)
+  two_worlds.run(play, worlds => {
+    school = new_school()
+    (ane, jon) = (school.student("Ane"), school.student("Jon"))
+    for _ in 0..2 {
+      _ = school.play_round([(copy ane, "gari"), (copy jon, "gari sari")])
+    }
+
+    ane.send(Server.lists.add(school.round(), "gari"))
+
+    (xabier, _) = invited("Xabier", :teacher)
+    other = School { teacher: xabier, class_id: xabier.send(Server.classes.create("Summer")) }
+    _ = ane.send(Server.students.join(other.code()))
+    xabier.send(Server.classes.replace_code(other.class_id))  // or the outsiders would join by it
+    (scored, open) = (other.round(), other.round())
+    _ = worlds.secretly(owner: ane, outsiders: [copy school.teacher, copy jon], () => {
+      ane.send(Server.lists.add(open, "opari"))
+      ane.send(Server.lists.add(scored, "gari sari"))
+      other.close(scored)
+      xabier.post_call(ruling_on(scored, "gari sari", :accepted))
+    })
+
+    _ = school.teacher.send(Server.books.of_student(school.class_id, school.id_of("Ane")))
+    withdrawal = Server.people.withdraw(school.id_of("Ane"))
+    for outsider in [copy school.teacher, copy jon] { _ = outsider.post_call(withdrawal) }
   })
 }
