@@ -4,6 +4,7 @@ import calls
 import server/backend { Tx, User }
 import server/private_rows
 import ../share/words { Word }
+import ./facts
 import ./roles { Role }
 import ./scoring { HandedIn }
 import ./state { Class, Round, State }
@@ -114,26 +115,26 @@ pub fn own_words(db: State, caller: Caller, round_id: Str) -> List<Word> {
 
 // Everyone's lists, which nobody can get while the round is open.
 pub fn handed_in(db: State, round_id: Str) -> List<HandedIn> {
-  spec has_closed = db.rounds.row(round_id)?.stage is some(:closed | :scored)
-  claim has_closed or result.is_empty()
+  claim facts.has_closed(db, round_id) or result.is_empty()
 
   // Then it has each list that was saved for the round, once, and no other.
-  claim every one in result {
-    identical(db.list_of(round_id, one.student_id), some(one.list))
-  }
-
-  claim if has_closed {
-    every student_id: Text {
-      db.lists.row((round_id, student_id)) is none
-        or any one in result { one.student_id == student_id }
+  spec keys = facts.list_keys(db, round_id)
+  claim if facts.has_closed(db, round_id) {
+    result.size == keys.size and every i in 0..keys.size {
+      result[i].student_id == keys[i].1
+        and result[i].list.words == facts.words_of(db, round_id, keys[i].1)
     }
   }
 
-  claim result.strictly_sorted((a, b) => a.student_id < b.student_id)
+  claim if facts.has_closed(db, round_id) {
+    every word: Word {
+      result.any(one => one.list.words.has(word)) == facts.is_listed(db, round_id, word)
+    }
+  }
 
   found = db.rounds.get(round_id) else return []
   if found.stage is :open { return [] }
-  db.lists.all().under(round_id).keys().map(key => {
+  db.list_keys(round_id).map(key => {
     stored = db.lists.get(key) else panic("the walk has just found it")
     list = stored.read(private_rows.read_as(stored.owner)) else panic("that's its owner")
     HandedIn { student_id: key.1, list }

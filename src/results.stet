@@ -3,8 +3,10 @@ import fields
 import extra/text_order
 import server/backend { User }
 import ../share/verdicts { Verdict }
+import ../share/words { Word }
 import ./access
 import ./account
+import ./facts
 import ./scoring { Scorecard, ScoredWord }
 import ./state { State }
 
@@ -12,10 +14,37 @@ import ./state { State }
 pub fn scorecards(db: State, round_id: Str) -> List<Scorecard> {
   claim if db.rounds.row(round_id)?.stage != :scored { result.is_empty() }
 
+  spec keys = facts.list_keys(db, round_id)
+  claim if facts.is_scored(db, round_id) {
+    result.size == keys.size and every i in 0..keys.size { result[i].student_id == keys[i].1 }
+  }
+
+  claim every card in result { is_true_card(db, round_id, card) }
+
   if not db.is_scored(round_id) { return [] }
-  rulings = Map.of(db.rulings.all().under(round_id).to_list(), ((key, verdict)) => (key.1, verdict))
-  scoring.score(access.handed_in(db, round_id), rulings)
-    else panic("a scored round has every ruling")
+  lists = access.handed_in(db, round_id)
+  prove every word: Word {
+    lists.count(one => one.list.words.has(word)) == facts.finder_count(db, round_id, word)
+  }
+
+  scoring.score(lists, rulings_in(db, round_id)) else panic("a scored round has every ruling")
+}
+
+// A card has its student's saved words, each with its saved ruling, its finders and its points.
+spec fn is_true_card(db: State, round_id: Str, card: Scorecard) -> Bool {
+  words = facts.words_of(db, round_id, card.student_id)
+  card.words.size == words.size and every i, scored in card.words {
+    scored.word == words[i]
+      and scored.verdict == db.rulings.row((round_id, words[i]))
+      and scored.finder_count == facts.finder_count(db, round_id, words[i])
+      and scored.points == facts.word_points(db, round_id, words[i])
+  }
+}
+
+fn rulings_in(db: State, round_id: Str) -> Map<Word, Verdict> {
+  claim every word: Word { result.get(word) == db.rulings.row((round_id, word)) }
+
+  Map.of(db.rulings.all().under(round_id).to_list(), ((key, verdict)) => (key.1, verdict))
 }
 
 // How a student has done, in one round or over several.

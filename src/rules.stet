@@ -3,6 +3,7 @@
 import server/private_rows { Private }
 import server/saved_state { Tx }
 import ../share/words { Word }
+import ./facts
 import ./roles { Role }
 import ./state { Class, Round, State, WordList }
 
@@ -116,7 +117,7 @@ pub fn rulings_are_on_listed_words(before: State, after: State) -> Bool {
 }
 
 fn is_on_a_list(db: State, round_id: Str, word: Word) -> Bool {
-  claim result == db.is_listed(round_id, word)
+  claim result == facts.is_listed(db, round_id, word)
 
   any_list(db, round_id, words => words.has(word))
 }
@@ -129,7 +130,7 @@ pub fn scored_rounds_are_ruled(before: State, after: State) -> Bool {
 
 fn has_waiting_word(db: State, round_id: Str) -> Bool {
   claim result == any word: Word {
-    db.is_listed(round_id, word) and db.rulings.row((round_id, word)) is none
+    facts.is_listed(db, round_id, word) and db.rulings.row((round_id, word)) is none
   }
 
   any_list(db, round_id, words => words.any(word => not db.rulings.has((round_id, word))))

@@ -5,6 +5,7 @@ import server/backend { Tx, User }
 import ../share/verdicts { Verdict }
 import ../share/words { Word }
 import ./access
+import ./facts
 import ./scoring
 import ./state { Round, State }
 
@@ -16,7 +17,7 @@ export query sheet(user: User, db: State, round_id: Text) -> List<SheetLine> {
   // These leave just one possible sheet for a round's set of words and its rulings.
   claim if succeeds {
     every word: Word {
-      result.any(line => line.word == word) == db.is_listed(round_id, word)
+      result.any(line => line.word == word) == facts.is_listed(db, round_id, word)
     }
   }
 
@@ -81,8 +82,8 @@ export mutation save(edit db: State, edit tx: Tx, round_id: Text, rulings: List<
 // Each word that's on a list of this closed round.
 fn distinct_words(db: State, round_id: Str) -> List<Word> {
   claim result.all_distinct(word => word)
-  claim if db.rounds.row(round_id)?.stage is some(:closed | :scored) {
-    every word: Word { result.has(word) == db.is_listed(round_id, word) }
+  claim if facts.has_closed(db, round_id) {
+    every word: Word { result.has(word) == facts.is_listed(db, round_id, word) }
   }
 
   scoring.count_finders(access.handed_in(db, round_id)).keys()

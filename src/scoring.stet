@@ -35,6 +35,9 @@ pub fn score(lists: [HandedIn], rulings: Map<Word, Verdict>) -> List<Scorecard>?
         and cards[i].words.size == lists[i].list.words.size
         and every j in 0..cards[i].words.size {
           cards[i].words[j].word == lists[i].list.words[j]
+            and cards[i].words[j].verdict == rulings.get(lists[i].list.words[j])
+            and cards[i].words[j].finder_count
+              == lists.count(one => one.list.words.has(lists[i].list.words[j]))
             and cards[i].words[j].points == earned(lists, rulings, lists[i].list.words[j])
         }
     }
@@ -67,7 +70,9 @@ pub fn count_finders(lists: [HandedIn]) -> Map<Word, Int> {
     (result.get(word) else 0) == lists.count(one => one.list.words.has(word))
   }
 
-  claim every _, count in result { count > 0 }
+  claim every word: Word {
+    result.has(word) == lists.any(one => one.list.words.has(word))
+  }
 
   var counts = Map<Word, Int>()
   for done, one in lists {

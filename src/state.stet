@@ -6,6 +6,7 @@ import server/saved_state
 import server/store
 import ../share/verdicts { Verdict }
 import ../share/words { Word }
+import ./facts
 import ./roles { Role }
 import ./rules
 
@@ -118,24 +119,30 @@ pub fn State.round_ids(self, class_id: Str) -> List<Text> {
   @rounds.all_with_key(it => it.class, class_id).keys()
 }
 
+// The keys of a round's lists, in order.
+pub fn State.list_keys(self, round_id: Str) -> List<(Text, Text)> {
+  spec saved = facts.list_keys(self, round_id)
+  claim identical(result, saved)
+  claim every key: (Text, Text) {
+    result.has(key) == (key.0 == round_id and @lists.row(key) is not none)
+  }
+
+  keys = @lists.all().under(round_id).keys()
+  prove keys.strictly_sorted((a, b) => a < b)
+  prove @lists.entries().map(entry => entry.0).strictly_sorted((a, b) => a < b)
+  prove saved.strictly_sorted((a, b) => a < b)
+  prove every key in keys { saved.has(key) }
+  prove every key in saved { keys.has(key) }
+  proof same_members_sorted(keys, saved, (a, b) => a < b)
+  keys
+}
+
 pub fn State.is_scored(self, round_id: Str) -> Bool { @rounds.get(round_id)?.stage == :scored }
 
 // The scored rounds that a student took part in, oldest first, with their ids.
 pub fn State.scored_rounds_of(self, student_id: Str) -> List<(Text, Round)> {
   keys = @lists.all_with_key(it => it.student, student_id).keys()
   keys.filter(key => @is_scored(key.0)).filter_map(key => (key.0, try @rounds.get(key.0)))
-}
-
-// What a student has saved for a round. Only a claim can call this.
-pub spec fn State.list_of(self, round_id: Str, student_id: Str) -> WordList? {
-  stored = try @lists.row((round_id, student_id))
-  stored.read(private_rows.read_as(stored.owner))
-}
-
-pub spec fn State.is_listed(self, round_id: Str, word: Word) -> Bool {
-  any student_id: Text {
-    @list_of(round_id, student_id) is some(list) and list.words.has(word)
-  }
 }
 
 pub const database = saved_state.Database<State>.new()

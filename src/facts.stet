@@ -1,0 +1,47 @@
+// What the saved rows mean, in the brief's terms. Only a claim can call these. They read the tables
+// directly, and share nothing with the code that they judge.
+import server/private_rows
+import ../share/words { Word }
+import ./state { State }
+
+// ## Lists
+
+// A student who has no list has no words.
+pub spec fn words_of(db: State, round_id: Str, student_id: Str) -> [Word] {
+  stored = db.lists.row((round_id, student_id)) else return []
+  stored.read(private_rows.read_as(stored.owner))?.words else []
+}
+
+pub spec fn is_listed(db: State, round_id: Str, word: Word) -> Bool {
+  any student_id: Text { words_of(db, round_id, student_id).has(word) }
+}
+
+// The keys of a round's lists, in order. There's one for each student who takes part.
+pub spec fn list_keys(db: State, round_id: Str) -> List<(Text, Text)> {
+  db.lists.entries().map(entry => entry.0).filter(key => key.0 == round_id)
+}
+
+pub spec fn has_closed(db: State, round_id: Str) -> Bool {
+  db.rounds.row(round_id)?.stage is some(:closed | :scored)
+}
+
+// ## Scores
+
+pub spec fn is_scored(db: State, round_id: Str) -> Bool {
+  db.rounds.row(round_id)?.stage == :scored
+}
+
+pub spec fn finder_count(db: State, round_id: Str, word: Word) -> Int {
+  list_keys(db, round_id).count(key => words_of(db, round_id, key.1).has(word))
+}
+
+// An accepted word earns one point for every participating classmate who missed it.
+pub spec fn word_points(db: State, round_id: Str, word: Word) -> Int {
+  if db.rulings.row((round_id, word)) != :accepted { return 0 }
+  list_keys(db, round_id).count(key => not words_of(db, round_id, key.1).has(word))
+}
+
+pub spec fn round_points(db: State, round_id: Str, student_id: Str) -> Int {
+  if not is_scored(db, round_id) { return 0 }
+  words_of(db, round_id, student_id).sum(word => word_points(db, round_id, word))
+}
