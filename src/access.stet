@@ -134,6 +134,7 @@ pub fn handed_in(db: State, round_id: Str) -> List<HandedIn> {
 
   found = db.rounds.get(round_id) else return []
   if found.stage is :open { return [] }
+  proof facts.each_list_has_one_key(db, round_id)
   db.list_keys(round_id).map(key => {
     stored = db.lists.get(key) else panic("the walk has just found it")
     list = stored.read(private_rows.read_as(stored.owner)) else panic("that's its owner")

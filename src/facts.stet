@@ -4,6 +4,12 @@ import server/private_rows
 import ../share/words { Word }
 import ./state { State }
 
+// ## Classes
+
+pub spec fn round_ids(db: State, class_id: Str) -> List<Text> {
+  db.rounds.entries().map(entry => entry.0).filter(id => db.rounds.row(id)?.class_id == class_id)
+}
+
 // ## Lists
 
 // A student who has no list has no words.
@@ -21,6 +27,18 @@ pub spec fn list_keys(db: State, round_id: Str) -> List<(Text, Text)> {
   db.lists.entries().map(entry => entry.0).filter(key => key.0 == round_id)
 }
 
+pub proof fn each_list_has_one_key(db: State, round_id: Str) {
+  spec keys = list_keys(db, round_id)
+  claim every key: (Text, Text) {
+    keys.has(key) == (key.0 == round_id and db.lists.row(key) is not none)
+  }
+
+  claim keys.strictly_sorted((a, b) => a < b)
+  claim keys.all_distinct(key => key.1)
+
+  prove db.lists.entries().map(entry => entry.0).strictly_sorted((a, b) => a < b)
+}
+
 pub spec fn has_closed(db: State, round_id: Str) -> Bool {
   db.rounds.row(round_id)?.stage is some(:closed | :scored)
 }
@@ -35,13 +53,20 @@ pub spec fn finder_count(db: State, round_id: Str, word: Word) -> Int {
   list_keys(db, round_id).count(key => words_of(db, round_id, key.1).has(word))
 }
 
+pub spec fn miss_count(db: State, round_id: Str, word: Word) -> Int {
+  list_keys(db, round_id).count(key => not words_of(db, round_id, key.1).has(word))
+}
+
 // An accepted word earns one point for every participating classmate who missed it.
 pub spec fn word_points(db: State, round_id: Str, word: Word) -> Int {
-  if db.rulings.row((round_id, word)) != :accepted { return 0 }
-  list_keys(db, round_id).count(key => not words_of(db, round_id, key.1).has(word))
+  if db.rulings.row((round_id, word)) == :accepted { miss_count(db, round_id, word) } else { 0 }
 }
 
 pub spec fn round_points(db: State, round_id: Str, student_id: Str) -> Int {
   if not is_scored(db, round_id) { return 0 }
   words_of(db, round_id, student_id).sum(word => word_points(db, round_id, word))
+}
+
+pub spec fn class_points(db: State, class_id: Str, student_id: Str) -> Int {
+  round_ids(db, class_id).sum(round_id => round_points(db, round_id, student_id))
 }

@@ -110,27 +110,50 @@ pub State is store.Tables
 
 // The students who are in a class now.
 pub fn State.student_ids(self, class_id: Str) -> List<Text> {
+  claim every id: Text {
+    result.has(id) == (@enrolments.row((class_id, id)) == :enrolled)
+  }
+
+  claim result.all_distinct(id => id)
+
   keys = @enrolments.all().under(class_id).keys()
-  keys.filter(key => @enrolments.get(key) == :enrolled).map(key => key.1)
+  present = keys.filter(key => @enrolments.get(key) == :enrolled)
+  prove every key in present {
+    key.0 == class_id and @enrolments.row((class_id, key.1)) == :enrolled
+  }
+
+  prove every id: Text {
+    if @enrolments.row((class_id, id)) == :enrolled { present.has((class_id, id)) }
+  }
+
+  prove present.all_distinct(key => key)
+  present.map(key => key.1)
 }
 
 // A class's rounds, oldest first.
 pub fn State.round_ids(self, class_id: Str) -> List<Text> {
-  @rounds.all_with_key(it => it.class, class_id).keys()
+  spec saved = facts.round_ids(self, class_id)
+  claim identical(result, saved)
+  claim every id: Text { result.has(id) == (@rounds.row(id)?.class_id == class_id) }
+
+  ids = @rounds.all_with_key(it => it.class, class_id).keys()
+  prove ids.strictly_sorted((a, b) => a < b)
+  prove @rounds.entries().map(entry => entry.0).strictly_sorted((a, b) => a < b)
+  prove saved.strictly_sorted((a, b) => a < b)
+  prove every id in ids { saved.has(id) }
+  prove every id in saved { ids.has(id) }
+  proof same_members_sorted(ids, saved, (a, b) => a < b)
+  ids
 }
 
 // The keys of a round's lists, in order.
 pub fn State.list_keys(self, round_id: Str) -> List<(Text, Text)> {
   spec saved = facts.list_keys(self, round_id)
   claim identical(result, saved)
-  claim every key: (Text, Text) {
-    result.has(key) == (key.0 == round_id and @lists.row(key) is not none)
-  }
 
   keys = @lists.all().under(round_id).keys()
+  proof facts.each_list_has_one_key(self, round_id)
   prove keys.strictly_sorted((a, b) => a < b)
-  prove @lists.entries().map(entry => entry.0).strictly_sorted((a, b) => a < b)
-  prove saved.strictly_sorted((a, b) => a < b)
   prove every key in keys { saved.has(key) }
   prove every key in saved { keys.has(key) }
   proof same_members_sorted(keys, saved, (a, b) => a < b)
