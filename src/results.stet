@@ -1,4 +1,6 @@
 // A round's results, which the whole class sees once every word has a ruling.
+part results_claims
+
 import fields
 import extra/text_order
 import server/backend { User }
@@ -85,12 +87,16 @@ export query of_round(user: User, db: State, round_id: Text) -> Results? {
     }
   }
 
+  claim if succeeds and result is some(shown) { are_true_words(db, round_id, user.id, shown.words) }
+
   caller = access.reader(user)
   if access.round(db, caller, round_id).stage is not :scored { return none }
   cards = scorecards(db, round_id)
+  words = found_words(db, caller, cards)
+  proof lines_are_true(db, round_id, cards, caller.id, words)
   Results {
     standings: standings(db, caller, cards.map(card => copy card.student_id), cards),
-    words: found_words(db, caller, cards),
+    words,
   }
 }
 
@@ -182,11 +188,57 @@ fn placed(rows: [Standing]) -> List<Standing> {
   sorted
 }
 
-fn found_words(db: State, caller: access.Caller, cards: [Scorecard]) -> List<FoundWord> {
+// Each distinct word as it was scored, with the ids of those who found it.
+fn by_word(cards: [Scorecard]) -> Map<Text, (ScoredWord, List<Text>)> {
+  claim every word, (scored, _) in result {
+    scored.word == word and cards.any(card => card.words.has(scored))
+  }
+
+  claim every word: Text {
+    every id: Text {
+      (result.get(word) is some((_, ids)) and ids.has(id)) == has_word(cards, id, word)
+    }
+  }
+
   var found = Map<Text, (ScoredWord, List<Text>)>()
-  for card in cards {
-    for scored in card.words {
+  for done, card in cards {
+    invariant every word, (scored, _) in found {
+      scored.word == word and cards.any(other => other.words.has(scored))
+    }
+
+    invariant every word: Text {
+      every id: Text {
+        (found.get(word) is some((_, ids)) and ids.has(id)) == has_word(cards[..done], id, word)
+      }
+    }
+
+    for at, scored in card.words {
+      invariant every word, (first, _) in found {
+        first.word == word and cards.any(other => other.words.has(first))
+      }
+
+      invariant every word: Text {
+        every id: Text {
+          (found.get(word) is some((_, ids)) and ids.has(id))
+            == (has_word(cards[..done], id, word)
+              or (id == card.student_id and card.words[..at].any(it => it.word == word)))
+        }
+      }
+
       found.get_or_insert(scored.word, (scored, [])).1.push(card.student_id)
+    }
+  }
+
+  found
+}
+
+fn found_words(db: State, caller: access.Caller, cards: [Scorecard]) -> List<FoundWord> {
+  claim lines_match_cards(cards, caller.id, result)
+
+  found = by_word(cards)
+  prove every card in cards {
+    every scored in card.words {
+      has_word(cards, card.student_id, scored.word) and found.has(scored.word)
     }
   }
 
@@ -204,56 +256,7 @@ fn found_words(db: State, caller: access.Caller, cards: [Scorecard]) -> List<Fou
     }
   })
 
+  prove every word, _ in found { words.any(line => line.word == word) }
   words.sort_by(it => (it.verdict is not :accepted, -it.points, text_order.sort_key(it.word)))
   words
-}
-
-// ## What the claims say
-
-// There's a card for each saved list. It has that list's words, and each word has its saved ruling,
-// its number of finders and its points.
-spec fn are_true_cards(db: State, round_id: Str, cards: [Scorecard]) -> Bool {
-  keys = facts.list_keys(db, round_id)
-  cards.size == keys.size
-    and (every i in 0..keys.size { cards[i].student_id == keys[i].1 })
-    and every card in cards { is_true_card(db, round_id, card) }
-}
-
-spec fn is_true_card(db: State, round_id: Str, card: Scorecard) -> Bool {
-  words = facts.words_of(db, round_id, card.student_id)
-  card.words.size == words.size and every i, scored in card.words {
-    scored.word == words[i]
-      and scored.verdict == db.rulings.row((round_id, words[i]))
-      and scored.finder_count == facts.finder_count(db, round_id, words[i])
-      and scored.points == facts.word_points(db, round_id, words[i])
-  }
-}
-
-spec fn points_on(cards: [Scorecard], student_id: Str) -> Int {
-  cards
-    .filter(card => card.student_id == student_id)
-    .sum(card => card.words.sum(scored => scored.points))
-}
-
-// The best come first, and a student's place is one more than the number who have more points.
-spec fn are_placed(rows: [Standing]) -> Bool {
-  (every i in 1..rows.size { rows[i - 1].place <= rows[i].place }) and every row in rows {
-    row.place == 1 + rows.count(other => other.points > row.points)
-  }
-}
-
-// A student has at most one card in a round, so no word is counted twice.
-proof fn cards_add_up(db: State, round_id: Str, cards: [Scorecard], student_id: Text) {
-  require facts.is_scored(db, round_id), are_true_cards(db, round_id, cards)
-  claim points_on(cards, student_id) == facts.round_points(db, round_id, student_id)
-
-  facts.each_list_has_one_key(db, round_id)
-  prove cards.all_distinct(card => card.student_id)
-  prove every card in cards {
-    card.words.sum(scored => scored.points) == facts.round_points(db, round_id, card.student_id)
-  }
-
-  if cards.find_where(card => card.student_id == student_id) is some(at) {
-    prove every i in 0..cards.size { (cards[i].student_id == student_id) == (i == at) }
-  }
 }
