@@ -31,6 +31,8 @@ fn Caller.is_in(self, db: State, class_id: Str) -> Bool {
 
 // The ids of the classes that the caller teaches or studies in, newest first.
 pub fn class_ids(db: State, caller: Caller) -> List<Text> {
+  claim every id in result { caller.is_in(db, id) }
+
   taught = db.classes.all_with_key(it => it.teacher, caller.id).keys()
   joined = db.enrolments.all_with_key(it => it.student, caller.id).keys().map(key => key.0)
   (taught + joined).filter(id => caller.is_in(db, id)).sorted().reversed()

@@ -2,6 +2,7 @@
 import server/backend { User }
 import ./access
 import ./account
+import ./facts
 import ./results
 import ./rhyme_book { Book, Played }
 import ./state { Round, State }
@@ -14,6 +15,10 @@ pub data StudentBook { student: Text, class_name: Text, book: Book }
 
 // A teacher sees only what comes from their own class, though the student may be in others.
 export query of_student(user: User, db: State, class_id: Text, student_id: Text) -> StudentBook {
+  claim succeeds
+    == (facts.teaches(db, user.id, user.role, class_id)
+      and db.enrolments.row((class_id, student_id)) is not none)
+
   class = access.class_with_student(db, access.reader(user), class_id, student_id)
   rounds = db.scored_rounds_of(student_id).filter(((_, round)) => round.class_id == class_id)
   StudentBook {

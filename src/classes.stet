@@ -4,6 +4,7 @@ import server/backend { After, Staff, Tx, User }
 import ./access
 import ./account
 import ./class_codes
+import ./facts
 import ./state { Class, State }
 
 pub type ClassName = state.ClassName
@@ -30,12 +31,23 @@ fn describe(db: State, caller: access.Caller, id: Str) -> ClassInfo {
   }
 }
 
+// Only those in a class are shown it, and only its teacher is shown its code.
+spec fn is_fit_for(db: State, user: User, class: ClassInfo) -> Bool {
+  facts.is_in_class(db, user, class.id)
+    and (class.code is not none) == facts.teaches(db, user.id, user.role, class.id)
+}
+
 export query mine(user: User, db: State) -> List<ClassInfo> {
+  claim succeeds and every class in result { is_fit_for(db, user, class) }
+
   caller = access.reader(user)
   access.class_ids(db, caller).map(id => describe(db, caller, id))
 }
 
 export query get(user: User, db: State, id: Text) -> ClassInfo {
+  claim succeeds == facts.is_in_class(db, user, id)
+  claim if succeeds { result.id == id and is_fit_for(db, user, result) }
+
   describe(db, access.reader(user), id)
 }
 

@@ -1,10 +1,35 @@
 // What the saved rows mean, in the brief's terms. Only a claim can call these. They read the tables
 // directly, and share nothing with the code that they judge.
+import server/backend { User }
 import server/private_rows
 import ../share/words { Word }
+import ./roles { Role }
 import ./state { State }
 
 // ## Classes
+
+// Someone who is no longer a teacher teaches nothing.
+pub spec fn teaches(db: State, user_id: Str, rank: Int, class_id: Str) -> Bool {
+  db.classes.row(class_id)?.teacher_id == user_id and rank >= Role.teacher.rank()
+}
+
+pub spec fn studies_in(db: State, user_id: Str, class_id: Str) -> Bool {
+  db.classes.row(class_id) is not none and db.enrolments.row((class_id, user_id)) == :enrolled
+}
+
+pub spec fn is_in_class(db: State, user: User, class_id: Str) -> Bool {
+  teaches(db, user.id, user.role, class_id) or studies_in(db, user.id, class_id)
+}
+
+// ## Rounds
+
+pub spec fn may_see_round(db: State, user: User, round_id: Str) -> Bool {
+  db.rounds.row(round_id) is some(round) and is_in_class(db, user, round.class_id)
+}
+
+pub spec fn teaches_round(db: State, user_id: Str, rank: Int, round_id: Str) -> Bool {
+  db.rounds.row(round_id) is some(round) and teaches(db, user_id, rank, round.class_id)
+}
 
 pub spec fn round_ids(db: State, class_id: Str) -> List<Text> {
   db.rounds.entries().map(entry => entry.0).filter(id => db.rounds.row(id)?.class_id == class_id)

@@ -7,6 +7,7 @@ import ../share/leaning { Turn }
 import ../share/words { Word }
 import ./access
 import ./account
+import ./facts
 import ./state { State, WordList }
 import ./typing
 
@@ -14,6 +15,8 @@ pub data OwnWord { key word: Text, is_leaned_on: Bool }
 
 // The caller's own words, in the order that they added them.
 export query mine(user: User, db: State, round_id: Text) -> List<OwnWord> {
+  claim succeeds == facts.may_see_round(db, user, round_id)
+
   caller = access.reader(user)
   _ = access.round(db, caller, round_id)
   turns = past_turns(db, caller)
@@ -79,6 +82,8 @@ pub data Turnout { key id: Text, name: Text, has_started: Bool }
 
 // This is all that a teacher can learn of the lists while a round is open.
 export query turnout(user: User, db: State, round_id: Text) -> List<Turnout> {
+  claim succeeds == facts.teaches_round(db, user.id, user.role, round_id)
+
   round = access.taught_round(db, access.reader(user), round_id)
   var students = db.student_ids(round.class_id).map(id => Turnout {
     id,

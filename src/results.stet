@@ -73,6 +73,7 @@ pub data Results { standings: List<Standing>, words: List<FoundWord> }
 
 // It's none until the round is scored.
 export query of_round(user: User, db: State, round_id: Text) -> Results? {
+  claim succeeds == facts.may_see_round(db, user, round_id)
   claim if succeeds { (result is not none) == facts.is_scored(db, round_id) }
   claim if succeeds and result is some(shown) {
     is_permutation(
@@ -102,6 +103,7 @@ export query of_round(user: User, db: State, round_id: Text) -> Results? {
 
 // The class's present students, by their points in all of its scored rounds.
 export query of_class(user: User, db: State, class_id: Text) -> List<Standing> {
+  claim succeeds == facts.is_in_class(db, user, class_id)
   claim if succeeds {
     result.all_distinct(row => row.id) and every id: Text {
       result.any(row => row.id == id) == (db.enrolments.row((class_id, id)) == :enrolled)

@@ -4,6 +4,7 @@ import server/backend { Tx, User }
 import server/jobs
 import server/saved_state
 import ./access
+import ./facts
 import ./state { database, Round, Setup, State }
 import ./typing
 
@@ -46,11 +47,18 @@ fn describe(db: State, caller: access.Caller, id: Str) -> RoundInfo {
 }
 
 export query get(user: User, db: State, id: Text) -> RoundInfo {
+  claim succeeds == facts.may_see_round(db, user, id)
+
   describe(db, access.reader(user), id)
 }
 
 // Newest first.
 export query in_class(user: User, db: State, class_id: Text) -> List<RoundInfo> {
+  claim succeeds == facts.is_in_class(db, user, class_id)
+  claim if succeeds {
+    every round in result { round.class_id == class_id }
+  }
+
   caller = access.reader(user)
   _ = access.class(db, caller, class_id)
   db.round_ids(class_id).reversed().map(id => describe(db, caller, id))
@@ -58,15 +66,21 @@ export query in_class(user: User, db: State, class_id: Text) -> List<RoundInfo> 
 
 // From each of the caller's classes, the rounds that are under way and the last that was scored.
 export query current(user: User, db: State) -> List<RoundInfo> {
+  claim succeeds and every round in result { facts.may_see_round(db, user, round.id) }
+
   caller = access.reader(user)
   var ids = List<Text>()
   for class_id in access.class_ids(db, caller) {
+    invariant every id in ids { facts.may_see_round(db, user, id) }
+
     all_ids = db.round_ids(class_id)
     last_scored = all_ids.last_where(id => db.is_scored(id))
     ids.extend(all_ids.filter(id => not db.is_scored(id) or id == last_scored))
   }
 
-  ids.sorted().reversed().map(id => describe(db, caller, id))
+  newest_first = ids.sorted().reversed()
+  prove every id in newest_first { facts.may_see_round(db, user, id) }
+  newest_first.map(id => describe(db, caller, id))
 }
 
 // Returns the round's id.

@@ -14,6 +14,9 @@ pub data SheetLine { key word: Word, verdict: Verdict? }
 // Each distinct word, in alphabetical order. It doesn't say who wrote a word or how many did, so a
 // ruling can't be swayed by whom it would help.
 export query sheet(user: User, db: State, round_id: Text) -> List<SheetLine> {
+  claim succeeds
+    == (facts.teaches_round(db, user.id, user.role, round_id) and facts.has_closed(db, round_id))
+
   // These leave just one possible sheet for a round's set of words and its rulings.
   claim if succeeds {
     every word: Word {

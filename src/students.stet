@@ -4,12 +4,22 @@ import server/backend { Tx, User }
 import ./access
 import ./account
 import ./class_codes
+import ./facts
 import ./state { State }
 
 pub data Student { key id: Text, name: Text, is_removed: Bool }
 
 // Returns the class's id. Joining a second time changes nothing.
 export mutation join(edit db: State, edit tx: Tx, code: Text) -> Text {
+  claim if succeeds and class_codes.tidy(code) returns typed {
+    db.classes.row(result)?.code == typed
+  }
+
+  claim if succeeds {
+    facts.studies_in(db, tx.user_id, result)
+      and db.enrolments.differs_only_at((old db).enrolments, (result, tx.user_id))
+  }
+
   (class_id, _) = access.class_to_join(db, access.writer(tx), class_codes.tidy(code))
   db.enrolments.put((class_id, tx.user_id), :enrolled)
   class_id
@@ -17,6 +27,8 @@ export mutation join(edit db: State, edit tx: Tx, code: Text) -> Text {
 
 // Only the teacher is shown those who were removed.
 export query list(user: User, db: State, class_id: Text) -> List<Student> {
+  claim succeeds == facts.is_in_class(db, user, class_id)
+
   caller = access.reader(user)
   is_teacher = caller.teaches(access.class(db, caller, class_id))
   var students = db.enrolments.all().under(class_id).map(row => {
