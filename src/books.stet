@@ -5,6 +5,7 @@ import ./account
 import ./facts
 import ./results
 import ./rhyme_book { Book, Played }
+import ./scoring { Scorecard }
 import ./state { Round, State }
 
 export query mine(user: User, db: State) -> Book {
@@ -29,15 +30,33 @@ export query of_student(user: User, db: State, class_id: Text, student_id: Text)
 }
 
 fn book_from(db: State, student_id: Str, rounds: [(Text, Round)]) -> Book {
-  played = rounds.map(((id, round)) => {
-    cards = results.scorecards(db, id)
-    own = cards.first_where(card => card.student_id == student_id) else panic("they took part")
-    Played {
-      ending: round.setup.ending,
-      own: own.words,
-      everyones: cards.flat_map(card => copy card.words),
-    }
-  })
+  rhyme_book.build(
+    rounds.map(((id, round)) => played(student_id, round, results.scorecards(db, id)))
+  )
+}
 
-  rhyme_book.build(played)
+fn played(student_id: Str, round: Round, cards: [Scorecard]) -> Played {
+  own = cards.first_where(card => card.student_id == student_id) else panic("they took part")
+  Played {
+    ending: round.setup.ending,
+    own: own.words,
+    everyones: cards.flat_map(card => copy card.words),
+  }
+}
+
+// For secrecy.stet: a book reads the saved rows only through its rounds' scorecards.
+pub proof fn follows_from_cards(was: State, db: State) {
+  require every id: Text {
+    if results.scorecards(was, id) returns first and results.scorecards(db, id) returns second {
+      identical(first, second)
+    }
+  }
+
+  claim every id: Text {
+    every rounds: List<(Text, Round)> {
+      if book_from(was, id, rounds) returns first and book_from(db, id, rounds) returns second {
+        identical(first, second)
+      }
+    }
+  }
 }

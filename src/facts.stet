@@ -64,6 +64,11 @@ pub proof fn each_list_has_one_key(db: State, round_id: Str) {
   prove db.lists.entries().map(entry => entry.0).strictly_sorted((a, b) => a < b)
 }
 
+// The keys of a student's lists, in order.
+pub spec fn keys_of_student(db: State, student_id: Str) -> List<(Text, Text)> {
+  db.lists.entries().map(entry => entry.0).filter(key => key.1 == student_id)
+}
+
 pub spec fn has_closed(db: State, round_id: Str) -> Bool {
   db.rounds.row(round_id)?.stage is some(:closed | :scored)
 }

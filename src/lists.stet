@@ -19,9 +19,11 @@ export query mine(user: User, db: State, round_id: Text) -> List<OwnWord> {
 
   caller = access.reader(user)
   _ = access.round(db, caller, round_id)
-  turns = past_turns(db, caller)
-  access.own_words(db, caller, round_id)
-    .map(word => OwnWord { word, is_leaned_on: leaning.habit(word, turns) is not none })
+  with_warnings(access.own_words(db, caller, round_id), past_turns(db, caller))
+}
+
+fn with_warnings(words: [Word], turns: [Turn]) -> List<OwnWord> {
+  words.map(word => OwnWord { word, is_leaned_on: leaning.habit(word, turns) is not none })
 }
 
 fn past_turns(db: State, caller: access.Caller) -> List<Turn> {

@@ -15,6 +15,7 @@ import server/saved_state
 import ./access
 import ./people
 import ./routes
+import ./secrecy  // for its proofs
 import ./state { database }
 
 // Nothing else can look inside a saved list. The first gives a student their own words, the second

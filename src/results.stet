@@ -126,17 +126,15 @@ fn class_cards(db: State, class_id: Str) -> List<Scorecard> {
     points_on(result, id) == facts.class_points(db, class_id, id)
   }
 
-  round_ids = db.round_ids(class_id)
-  var cards = List<Scorecard>()
-  for done, round_id in round_ids {
-    invariant every id: Text {
-      points_on(cards, id) == round_ids[..done].sum(earlier => facts.round_points(db, earlier, id))
-    }
+  all_together(db.round_ids(class_id).map(round_id => scorecards(db, round_id)))
+}
 
-    cards.append(scorecards(db, round_id))
+fn all_together(take by_round: List<List<Scorecard>>) -> List<Scorecard> {
+  claim every id: Text {
+    points_on(result, id) == (old by_round).sum(cards => points_on(cards, id))
   }
 
-  cards
+  by_round.flatten()
 }
 
 fn standings(

@@ -61,7 +61,7 @@ export query in_class(user: User, db: State, class_id: Text) -> List<RoundInfo> 
 
   caller = access.reader(user)
   _ = access.class(db, caller, class_id)
-  db.round_ids(class_id).reversed().map(id => describe(db, caller, id))
+  describe_all(db, caller, db.round_ids(class_id).reversed())
 }
 
 // From each of the caller's classes, the rounds that are under way and the last that was scored.
@@ -69,18 +69,28 @@ export query current(user: User, db: State) -> List<RoundInfo> {
   claim succeeds and every round in result { facts.may_see_round(db, user, round.id) }
 
   caller = access.reader(user)
+  describe_all(db, caller, current_ids(db, caller))
+}
+
+fn current_ids(db: State, caller: access.Caller) -> List<Text> {
+  claim every id in result { access.round(db, caller, id) succeeds }
+
   var ids = List<Text>()
   for class_id in access.class_ids(db, caller) {
-    invariant every id in ids { facts.may_see_round(db, user, id) }
+    invariant every id in ids { access.round(db, caller, id) succeeds }
 
     all_ids = db.round_ids(class_id)
     last_scored = all_ids.last_where(id => db.is_scored(id))
     ids.extend(all_ids.filter(id => not db.is_scored(id) or id == last_scored))
   }
 
-  newest_first = ids.sorted().reversed()
-  prove every id in newest_first { facts.may_see_round(db, user, id) }
-  newest_first.map(id => describe(db, caller, id))
+  ids.sorted().reversed()
+}
+
+fn describe_all(db: State, caller: access.Caller, ids: [Text]) -> List<RoundInfo> {
+  proved require every id in ids { access.round(db, caller, id) succeeds }
+
+  ids.map(id => describe(db, caller, id) catch _ { panic("the caller may see each of these") })
 }
 
 // Returns the round's id.

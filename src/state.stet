@@ -164,8 +164,22 @@ pub fn State.is_scored(self, round_id: Str) -> Bool { @rounds.get(round_id)?.sta
 
 // The scored rounds that a student took part in, oldest first, with their ids.
 pub fn State.scored_rounds_of(self, student_id: Str) -> List<(Text, Round)> {
+  rounds = @keys_of_student(student_id).filter_map(key => (key.0, try @rounds.get(key.0)))
+  rounds.filter(((_, round)) => round.stage is :scored)
+}
+
+fn State.keys_of_student(self, student_id: Str) -> List<(Text, Text)> {
+  spec saved = facts.keys_of_student(self, student_id)
+  claim identical(result, saved)
+
   keys = @lists.all_with_key(it => it.student, student_id).keys()
-  keys.filter(key => @is_scored(key.0)).filter_map(key => (key.0, try @rounds.get(key.0)))
+  prove keys.strictly_sorted((a, b) => a < b)
+  prove @lists.entries().map(entry => entry.0).strictly_sorted((a, b) => a < b)
+  prove saved.strictly_sorted((a, b) => a < b)
+  prove every key in keys { saved.has(key) }
+  prove every key in saved { keys.has(key) }
+  proof same_members_sorted(keys, saved, (a, b) => a < b)
+  keys
 }
 
 pub const database = saved_state.Database<State>.new()

@@ -1,0 +1,190 @@
+// Proves the brief's first rule: lists stay secret until the round closes. Nothing calls this code.
+// Each public function is named for a query. It shows that the reply, or the refusal, is the same
+// whatever words another student has on their list in an open round. Add one for each new query.
+import server/backend { Staff, User }
+import server/private_rows { Private }
+import ./access
+import ./account
+import ./books
+import ./classes
+import ./handover
+import ./lists
+import ./results
+import ./rounds
+import ./rulings
+import ./state { State, WordList }
+import ./students
+
+// Other words for a student's list. There may be more of them, or fewer.
+pub data Swap { round_id: Text, student_id: Text, list: WordList }
+
+// Whether the swap is of a list that this user mustn't see. Who has started one is no secret.
+fn Swap.is_hidden_from(self, user_id: Str, db: State) -> Bool {
+  @student_id != user_id and db.lists.has(@key()) and db.rounds.get(@round_id)?.stage == :open
+}
+
+fn Swap.key(self) -> (Text, Text) { (@round_id, @student_id) }
+
+type Outcome<T, E> = replied(T) | refused(E)
+
+fn outcome<T, E>(call: fn() -> T fails E) -> Outcome<T, E> {
+  :replied(call() catch failure { return :refused(failure) })
+}
+
+// Asks, swaps the list, asks again, and compares the answers.
+fn is_unnoticed<T: Owned, E: Owned>(
+  edit db: State,
+  user: User,
+  swap: Swap,
+  ask: fn(State) -> T fails E,
+) -> ProofOnly<Bool> {
+  if not swap.is_hidden_from(user.id, db) { return proof_only(true) }
+
+  before = outcome(() => ask(db))
+  spec was = db
+  db.lists.put(swap.key(), Private(swap.student_id, swap.list))
+  proof reads_agree(was, db, access.reader(user), swap.key())
+  proof books.follows_from_cards(was, db)
+  after = outcome(() => ask(db))
+  proof_only(identical(before, after))
+}
+
+// A change to the words of an open list changes nothing that the queries are built from.
+proof fn reads_agree(was: State, db: State, caller: access.Caller, key: (Text, Text)) {
+  require key.1 != caller.id
+  require identical(was.rounds, db.rounds), identical(was.rulings, db.rulings)
+  require db.lists.differs_only_at(was.lists, key),
+    db.lists.row(key) is not none,
+    was.lists.row(key) is not none
+  require identical(
+    was.lists.entries().map(entry => entry.0),
+    db.lists.entries().map(entry => entry.0),
+  )
+  require db.rounds.row(key.0)?.stage == :open
+  claim every id: Text { was.lists.count_under(id) == db.lists.count_under(id) }
+  claim every id: Text {
+    if results.scorecards(was, id) returns first and results.scorecards(db, id) returns second {
+      identical(first, second)
+    }
+  }
+
+  claim every id: Text {
+    if was.scored_rounds_of(id) returns first and db.scored_rounds_of(id) returns second {
+      identical(first, second)
+    }
+  }
+
+  claim every id: Text {
+    if access.own_words(was, caller, id) returns first
+        and access.own_words(db, caller, id) returns second {
+      identical(first, second)
+    }
+  }
+}
+
+// ## Queries
+
+pub fn lists_mine(edit db: State, user: User, swap: Swap, id: Text) -> ProofOnly<Bool>
+    fails nothing {
+  claim result
+
+  is_unnoticed(edit db, user, swap, seen => lists.mine(user, seen, id))
+}
+
+pub fn lists_turnout(edit db: State, user: User, swap: Swap, id: Text) -> ProofOnly<Bool>
+    fails nothing {
+  claim result
+
+  is_unnoticed(edit db, user, swap, seen => lists.turnout(user, seen, id))
+}
+
+pub fn rounds_get(edit db: State, user: User, swap: Swap, id: Text) -> ProofOnly<Bool>
+    fails nothing {
+  claim result
+
+  is_unnoticed(edit db, user, swap, seen => rounds.get(user, seen, id))
+}
+
+pub fn rounds_in_class(edit db: State, user: User, swap: Swap, id: Text) -> ProofOnly<Bool>
+    fails nothing {
+  claim result
+
+  is_unnoticed(edit db, user, swap, seen => rounds.in_class(user, seen, id))
+}
+
+pub fn rounds_current(edit db: State, user: User, swap: Swap) -> ProofOnly<Bool> fails nothing {
+  claim result
+
+  is_unnoticed(edit db, user, swap, seen => rounds.current(user, seen))
+}
+
+pub fn rulings_sheet(edit db: State, user: User, swap: Swap, id: Text) -> ProofOnly<Bool>
+    fails nothing {
+  claim result
+
+  is_unnoticed(edit db, user, swap, seen => rulings.sheet(user, seen, id))
+}
+
+pub fn results_of_round(edit db: State, user: User, swap: Swap, id: Text) -> ProofOnly<Bool>
+    fails nothing {
+  claim result
+
+  is_unnoticed(edit db, user, swap, seen => results.of_round(user, seen, id))
+}
+
+pub fn results_of_class(edit db: State, user: User, swap: Swap, id: Text) -> ProofOnly<Bool>
+    fails nothing {
+  claim result
+
+  is_unnoticed(edit db, user, swap, seen => results.of_class(user, seen, id))
+}
+
+pub fn books_mine(edit db: State, user: User, swap: Swap) -> ProofOnly<Bool> fails nothing {
+  claim result
+
+  is_unnoticed(edit db, user, swap, seen => books.mine(user, seen))
+}
+
+pub fn books_of_student(
+  edit db: State,
+  user: User,
+  swap: Swap,
+  id: Text,
+  student_id: Text,
+) -> ProofOnly<Bool> fails nothing {
+  claim result
+
+  is_unnoticed(edit db, user, swap, seen => books.of_student(user, seen, id, student_id))
+}
+
+pub fn classes_mine(edit db: State, user: User, swap: Swap) -> ProofOnly<Bool> fails nothing {
+  claim result
+
+  is_unnoticed(edit db, user, swap, seen => classes.mine(user, seen))
+}
+
+pub fn classes_get(edit db: State, user: User, swap: Swap, id: Text) -> ProofOnly<Bool>
+    fails nothing {
+  claim result
+
+  is_unnoticed(edit db, user, swap, seen => classes.get(user, seen, id))
+}
+
+pub fn students_list(edit db: State, user: User, swap: Swap, id: Text) -> ProofOnly<Bool>
+    fails nothing {
+  claim result
+
+  is_unnoticed(edit db, user, swap, seen => students.list(user, seen, id))
+}
+
+pub fn account_me(edit db: State, user: User, swap: Swap) -> ProofOnly<Bool> fails nothing {
+  claim result
+
+  is_unnoticed(edit db, user, swap, seen => account.me(user, seen))
+}
+
+pub fn handover_list(edit db: State, staff: Staff, swap: Swap) -> ProofOnly<Bool> fails nothing {
+  claim result
+
+  is_unnoticed(edit db, User.of_staff(staff), swap, seen => handover.list(staff, seen))
+}
