@@ -75,6 +75,12 @@ pub spec fn has_closed(db: State, round_id: Str) -> Bool {
 
 // ## Scores
 
+pub spec fn has_waiting_word(db: State, round_id: Str) -> Bool {
+  any word: Word {
+    is_listed(db, round_id, word) and db.rulings.row((round_id, word)) is none
+  }
+}
+
 pub spec fn is_scored(db: State, round_id: Str) -> Bool {
   db.rounds.row(round_id)?.stage == :scored
 }

@@ -13,14 +13,30 @@ import server/http
 import server/private_rows
 import server/saved_state
 import ./access
+import ./books
+import ./lists
 import ./people
+import ./results
+import ./rounds
 import ./routes
+import ./rulings
 import ./secrecy  // for its proofs
 import ./state { database }
 
 // Nothing else can look inside a saved list. The first gives a student their own words, the second
 // gives nothing until the round has closed, and the rules only answer yes or no.
 claim never uses private_rows.read_as except [access.own_words, access.handed_in, state.State.rules]
+
+// Only these can get to those functions, and secrecy.stet has a proof for each export. So a new one
+// that reads a list is refused until it's added here, which is the time to write its proof.
+claim never uses private_rows.read_as except [
+  books.mine, books.of_student,
+  lists.add, lists.mine, lists.remove,
+  results.of_class, results.of_round,
+  rounds.current, rounds.get, rounds.in_class,
+  rulings.save, rulings.sheet,
+  state.State.rules,
+]
 
 fn main() {
   system.private_file_modes()  // so that this machine's other users can't read what it saves

@@ -129,9 +129,7 @@ pub fn scored_rounds_are_ruled(before: State, after: State) -> Bool {
 }
 
 fn has_waiting_word(db: State, round_id: Str) -> Bool {
-  claim result == any word: Word {
-    facts.is_listed(db, round_id, word) and db.rulings.row((round_id, word)) is none
-  }
+  claim result == facts.has_waiting_word(db, round_id)
 
   any_list(db, round_id, words => words.any(word => not db.rulings.has((round_id, word))))
 }

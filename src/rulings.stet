@@ -2,6 +2,7 @@
 import calls
 import extra/text_order
 import server/backend { Tx, User }
+import server/store
 import ../share/verdicts { Verdict }
 import ../share/words { Word }
 import ./access
@@ -60,25 +61,42 @@ pub data Ruling { word: Word, verdict: Verdict }
 
 // Saves all of the rulings, or none of them.
 export mutation save(edit db: State, edit tx: Tx, round_id: Text, rulings: List<Ruling>) {
+  claim if succeeds {
+    every given in rulings { db.rulings.row((round_id, given.word)) == given.verdict }
+  }
+
+  // The scores aren't held back once the last word has its ruling.
+  claim if succeeds {
+    facts.is_scored(db, round_id) or facts.has_waiting_word(db, round_id)
+  }
+
   round = access.round_to_rule_on(db, access.writer(tx), round_id)
   handed_in = Set.of(distinct_words(db, round_id))
+  record(edit db.rulings, round_id, handed_in, rulings)
+  if handed_in.all(word => db.rulings.has((round_id, word))) {
+    db.rounds.put(round_id, Round { ..round, stage: :scored })
+  }
+}
+
+fn record(
+  edit saved: store.Table<(Text, Word), Verdict>,
+  round_id: Str,
+  handed_in: Set<Word>,
+  rulings: [Ruling],
+) {
   for Ruling { word, verdict } in rulings {
     invariant every key: (Text, Word) {
-      db.rulings.row(key) == (old db).rulings.row(key)
-        or ((old db).rulings.row(key) is none and key.0 == round_id and handed_in.has(key.1))
+      saved.row(key) == (old saved).row(key)
+        or ((old saved).row(key) is none and key.0 == round_id and handed_in.has(key.1))
     }
 
     if not handed_in.has(word) { fail calls.invalid("Nobody handed in “{word}”.") }
-    match db.rulings.get((round_id, word)) {
-      none => db.rulings.insert((round_id, word), verdict)
+    match saved.get((round_id, word)) {
+      none => saved.insert((round_id, word), verdict)
       some(earlier) => if earlier != verdict {
         fail calls.invalid("“{word}” already has a ruling, which is final. Nothing was saved.")
       }
     }
-  }
-
-  if handed_in.all(word => db.rulings.has((round_id, word))) {
-    db.rounds.put(round_id, Round { ..round, stage: :scored })
   }
 }
 

@@ -1,7 +1,9 @@
 // Proves the brief's first rule: lists stay secret until the round closes. Nothing calls this code.
-// Each public function is named for a query. It shows that the reply, or the refusal, is the same
-// whatever words another student has on their list in an open round. Add one for each new query.
-import server/backend { Staff, User }
+// Each public function is named for an export. It shows that the reply, or the refusal, is the same
+// whatever words another student has on their list in an open round. Add one for each new export
+// that reads `db.lists`.
+import calls { Edit }
+import server/backend { Staff, Tx, User }
 import server/private_rows { Private }
 import ./access
 import ./account
@@ -10,8 +12,8 @@ import ./classes
 import ./handover
 import ./lists
 import ./results
-import ./rounds
-import ./rulings
+import ./rounds { RoundForm }
+import ./rulings { Ruling }
 import ./state { State, WordList }
 import ./students
 
@@ -187,4 +189,122 @@ pub fn handover_list(edit db: State, staff: Staff, swap: Swap) -> ProofOnly<Bool
   claim result
 
   is_unnoticed(edit db, User.of_staff(staff), swap, seen => handover.list(staff, seen))
+}
+
+// ## Mutations
+
+// Makes the same change with each of the two lists. It compares the answers, and then all that's
+// saved apart from that list's words, so that none of them can have been copied elsewhere.
+fn is_unnoticed_by<T: Owned, E: Owned>(
+  db: State,
+  tx: Tx,
+  swap: Swap,
+  change: fn(edit State, edit Tx) -> T fails E,
+) -> ProofOnly<Bool> {
+  if not swap.is_hidden_from(tx.user_id, db) { return proof_only(true) }
+
+  var one = copy db, other = copy db, one_tx = copy tx, other_tx = copy tx
+
+  // allow(lost-edit): the copies are only compared
+  other.lists.put(swap.key(), Private(swap.student_id, swap.list))
+  proof reads_agree(one, other, access.writer(tx), swap.key())
+
+  // allow(lost-edit): as above
+  first = outcome(() => change(edit one, edit one_tx))
+
+  // allow(lost-edit): as above
+  second = outcome(() => change(edit other, edit other_tx))
+  proof_only(identical(first, second) and differ_only_in(one, other, swap.key()))
+}
+
+spec fn differ_only_in(one: State, other: State, hidden: (Text, Text)) -> Bool {
+  identical(other, State { ..one, lists: other.lists }) and every key: (Text, Text) {
+    if key == hidden {
+      (one.lists.row(key) is none) == (other.lists.row(key) is none)
+    } else {
+      identical(one.lists.row(key), other.lists.row(key))
+    }
+  }
+}
+
+pub fn lists_add(db: State, tx: Tx, swap: Swap, id: Text, words: Text) -> ProofOnly<Bool>
+    fails nothing {
+  claim result
+
+  is_unnoticed_by(db, tx, swap, (seen, own) => lists.add(edit seen, edit own, id, words))
+}
+
+pub fn lists_remove(db: State, tx: Tx, swap: Swap, id: Text, word: Text) -> ProofOnly<Bool>
+    fails nothing {
+  claim result
+
+  is_unnoticed_by(db, tx, swap, (seen, own) => lists.remove(edit seen, edit own, id, word))
+}
+
+pub fn rounds_change(
+  db: State,
+  tx: Tx,
+  swap: Swap,
+  id: Text,
+  form: Edit<RoundForm>,
+) -> ProofOnly<Bool> fails nothing {
+  claim result
+
+  is_unnoticed_by(db, tx, swap, (seen, own) => rounds.change(edit seen, edit own, id, form))
+}
+
+pub fn rounds_close(db: State, tx: Tx, swap: Swap, id: Text) -> ProofOnly<Bool> fails nothing {
+  claim result
+
+  is_unnoticed_by(db, tx, swap, (seen, own) => rounds.close(edit seen, edit own, id))
+}
+
+pub fn rounds_delete(db: State, tx: Tx, swap: Swap, id: Text) -> ProofOnly<Bool> fails nothing {
+  claim result
+
+  is_unnoticed_by(db, tx, swap, (seen, own) => rounds.delete(edit seen, edit own, id))
+}
+
+pub fn rounds_start(db: State, tx: Tx, swap: Swap, id: Text, form: RoundForm) -> ProofOnly<Bool>
+    fails nothing {
+  claim result
+
+  is_unnoticed_by(db, tx, swap, (seen, own) => rounds.start(edit seen, edit own, id, form))
+}
+
+pub fn rulings_save(db: State, tx: Tx, swap: Swap, id: Text, given: List<Ruling>) -> ProofOnly<Bool>
+    fails nothing {
+  claim result
+
+  is_unnoticed_by(db, tx, swap, (seen, own) => rulings.save(edit seen, edit own, id, given))
+}
+
+pub fn students_join(db: State, tx: Tx, swap: Swap, code: Text) -> ProofOnly<Bool> fails nothing {
+  claim result
+
+  is_unnoticed_by(db, tx, swap, (seen, own) => students.join(edit seen, edit own, code))
+}
+
+pub fn students_remove(db: State, tx: Tx, swap: Swap, id: Text, student_id: Text) -> ProofOnly<Bool>
+    fails nothing {
+  claim result
+
+  is_unnoticed_by(db, tx, swap, (seen, own) => students.remove(edit seen, edit own, id, student_id))
+}
+
+pub fn students_let_back_in(
+  db: State,
+  tx: Tx,
+  swap: Swap,
+  id: Text,
+  student_id: Text,
+) -> ProofOnly<Bool> fails nothing {
+  claim result
+
+  is_unnoticed_by(
+    db,
+    tx,
+    swap,
+    (seen, own) => students.let_back_in(edit seen, edit own, id, student_id),
+  )
 }
