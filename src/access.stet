@@ -109,6 +109,10 @@ pub fn round_to_write_in(db: State, caller: Caller, id: Str, now: Moment) -> Rou
 
 pub fn own_words(db: State, caller: Caller, round_id: Str) -> List<Word> {
   claim if db.lists.row((round_id, caller.id))?.owner != caller.id { result.is_empty() }
+  claim if db.lists.row((round_id, caller.id))?.owner == caller.id {
+    result == facts.words_of(db, round_id, caller.id)
+  }
+
   claim before private_rows.read_as(owner) { owner == caller.id }
 
   stored = db.lists.get((round_id, caller.id)) else return []

@@ -43,6 +43,12 @@ pub spec fn words_of(db: State, round_id: Str, student_id: Str) -> [Word] {
   stored.read(private_rows.read_as(stored.owner))?.words else []
 }
 
+// No change can save a list under another's key, but a proof starts from any rows at all.
+pub spec fn own_words(db: State, round_id: Str, student_id: Str) -> [Word] {
+  if db.lists.row((round_id, student_id))?.owner != student_id { return [] }
+  words_of(db, round_id, student_id)
+}
+
 pub spec fn is_listed(db: State, round_id: Str, word: Word) -> Bool {
   any student_id: Text { words_of(db, round_id, student_id).has(word) }
 }

@@ -35,6 +35,14 @@ fn past_turns(db: State, caller: access.Caller) -> List<Turn> {
 
 // Adds one word or several. If they don't all fit, none is added.
 export mutation add(edit db: State, edit tx: Tx, round_id: Text, words: Text) {
+  // No word is lost, and none appears that wasn't typed.
+  claim if succeeds and typing.read_words(words) returns typed {
+    every word: Word {
+      facts.words_of(db, round_id, tx.user_id).has(word)
+        == (facts.own_words(old db, round_id, tx.user_id).has(word) or typed.has(word))
+    }
+  }
+
   caller = access.writer(tx)
   limit = access.round_to_write_in(db, caller, round_id, tx.now).setup.word_limit
   list = extended(access.own_words(db, caller, round_id), typing.read_words(words), limit)
@@ -45,6 +53,10 @@ fn extended(list: [Word], typed: [Word], limit: Int) -> List<Word> {
   claim if succeeds { result.size <= limit }
   claim if succeeds {
     every word in list { result.has(word) } and every word in typed { result.has(word) }
+  }
+
+  claim if succeeds {
+    every word in result { list.has(word) or typed.has(word) }
   }
 
   first = typed.first() else fail refusal("Type a word first.")
@@ -69,6 +81,11 @@ fn refusal(message: Str) -> calls.CallError { calls.invalid(message, field: "wor
 
 // Someone who removes their last word is no longer taking part.
 export mutation remove(edit db: State, edit tx: Tx, round_id: Text, word: Text) {
+  claim if succeeds {
+    facts.words_of(db, round_id, tx.user_id)
+      == facts.own_words(old db, round_id, tx.user_id).filter(other => other != word)
+  }
+
   caller = access.writer(tx)
   limit = access.round_to_write_in(db, caller, round_id, tx.now).setup.word_limit
   words = access.own_words(db, caller, round_id).filter(other => other != word)
