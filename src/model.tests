@@ -1,0 +1,289 @@
+// Plays generated terms on the server and on a plain model, which is written from NOTES.md and
+// calls none of the server's code. It checks what the proofs leave out: that allowed actions
+// succeed, the finders' names, the standings' counts, and the rhyme book.
+import server/scenarios { TestClient, kill, start, wait }
+import ../share/verdicts { Verdict }
+import ./books
+import ./lists
+import ./main { play }
+import ./results
+import ./school { School, new_school, ruling_on }
+import ./students
+import ./rounds
+
+// There are few of each, so that they often meet. Pupils and words are in alphabetical order.
+type Pupil = ane | jon | unai
+type Rhyme = gari | pena | sari
+type Ending = ari | ena
+const word_limit = 2
+
+type Step =
+  | add(Pupil, Rhyme)
+  | erase(Pupil, Rhyme)
+  | remove(Pupil)
+  | let_back_in(Pupil)
+  | close
+  | pass_the_deadline
+  | rule(Rhyme, Verdict)
+  | crash
+
+type Words = List<Rhyme> where it.size <= 3
+type Steps = List<Step> where it.size <= 5
+
+// The pupils write their lists, and then the steps happen. Unless the round is abandoned, the
+// teacher then closes it and accepts the words that are left.
+data Plan { ending: Ending, ane: Words, jon: Words, unai: Words, steps: Steps, is_abandoned: Bool }
+
+type Term = List<Plan> where it.size <= 7
+
+// ## The model
+
+data Played {
+  id: Text,
+  ending: Ending,
+  is_open: Bool = true,
+  written: List<(Pupil, Rhyme)> = [],
+  rulings: Map<Rhyme, Verdict> = Map(),
+}
+
+fn Played.words_of(self, pupil: Pupil) -> List<Rhyme> {
+  @written.filter(((writer, _)) => writer == pupil).map(((_, rhyme)) => rhyme)
+}
+
+fn Played.has_list(self, pupil: Pupil) -> Bool { not @words_of(pupil).is_empty() }
+
+fn Played.finders(self, rhyme: Rhyme) -> List<Pupil> {
+  Pupil.all.filter(pupil => @written.has((pupil, rhyme)))
+}
+
+fn Played.is_scored(self) -> Bool {
+  not @is_open and @written.all(((_, rhyme)) => @rulings.has(rhyme))
+}
+
+fn Played.accepted_of(self, pupil: Pupil) -> List<Rhyme> {
+  @words_of(pupil).filter(rhyme => @rulings.get(rhyme) == :accepted)
+}
+
+fn Played.unique_of(self, pupil: Pupil) -> List<Rhyme> {
+  @accepted_of(pupil).filter(rhyme => @finders(rhyme) == [pupil])
+}
+
+fn Played.points_of(self, pupil: Pupil) -> Int {
+  @accepted_of(pupil)
+    .sum(rhyme => Pupil.all.count(other => @has_list(other) and not @written.has((other, rhyme))))
+}
+
+data Model { rounds: List<Played> = [], removed: Set<Pupil> = Set() }
+
+// Takes a step in the latest round, and returns whether it's allowed.
+fn Model.take_step(edit self, step: Step) -> Bool {
+  latest = @rounds.size - 1
+  match step {
+    :add(pupil, rhyme) => {
+      edit round = @rounds[latest]
+      own = round.words_of(pupil)
+      if @removed.has(pupil) or not round.is_open { return false }
+      if own.has(rhyme) or own.size == word_limit { return false }
+      round.written.push((pupil, rhyme))
+    }
+    :erase(pupil, rhyme) => {
+      if @removed.has(pupil) or not @rounds[latest].is_open { return false }
+      @rounds[latest].written.retain(entry => entry != (pupil, rhyme))
+    }
+    :remove(pupil) => {
+      _ = @removed.add(pupil)
+      for edit round in @rounds {
+        if round.is_open { round.written.retain(((writer, _)) => writer != pupil) }
+      }
+    }
+    :let_back_in(pupil) => _ = @removed.swap_remove(pupil)
+    :close => @rounds[latest].is_open = false
+    :pass_the_deadline => for edit round in @rounds { round.is_open = false }
+    :rule(rhyme, verdict) => {
+      edit round = @rounds[latest]
+      if round.is_open or round.finders(rhyme).is_empty() { return false }
+      return round.rulings.get_or_insert(rhyme, verdict) == verdict
+    }
+    :crash => {}
+  }
+
+  true
+}
+
+// The scored rounds that a pupil took part in.
+fn Model.rounds_of(self, pupil: Pupil) -> List<Played> {
+  @rounds.filter(round => round.is_scored() and round.has_list(pupil))
+}
+
+fn Model.leans_on(self, pupil: Pupil, rhyme: Rhyme) -> Bool {
+  var chances = 0, uses = 0
+  for round in reverse @rounds_of(pupil) {
+    was_used = round.written.has((pupil, rhyme))
+    if chances < 5 and (was_used or rhyme.name.ends_with(round.ending.name)) {
+      chances += 1
+      if was_used { uses += 1 }
+    }
+  }
+
+  uses >= 3
+}
+
+// ## The server
+
+data Classroom { school: School, pupils: List<TestClient> }
+
+// Returns whether the server allowed the step. A refusal has to be one that it meant.
+fn Classroom.take_step(self, round_id: Str, step: Step) -> Bool {
+  (teacher, class_id) = (@school.teacher, @school.class_id)
+  reply = match step {
+    :add(pupil, rhyme) =>
+      @pupils[Int(pupil)].post_call(Server.lists.add(round_id, typed_by(pupil, rhyme)))
+    :erase(pupil, rhyme) => @pupils[Int(pupil)].post_call(Server.lists.remove(round_id, rhyme.name))
+    :remove(pupil) => teacher.post_call(Server.students.remove(class_id, @school.id_of(pupil.name)))
+    :let_back_in(pupil) =>
+      teacher.post_call(Server.students.let_back_in(class_id, @school.id_of(pupil.name)))
+    :close => teacher.post_call(Server.rounds.close(round_id))
+    :rule(rhyme, verdict) => teacher.post_call(ruling_on(round_id, rhyme.name, verdict))
+    :pass_the_deadline => {
+      wait(11m)
+      return true
+    }
+    :crash => {
+      kill()
+      start([])
+      return true
+    }
+  }
+
+  expect reply.status() < 500
+  reply.status() < 300
+}
+
+// Jon writes in capitals.
+fn typed_by(pupil: Pupil, rhyme: Rhyme) -> Text {
+  if pupil is :jon { rhyme.name.upper_ascii() } else { rhyme.name }
+}
+
+// ## Comparing them
+
+fn Classroom.check_round(self, round: Played) {
+  shown = @school.teacher.send(Server.results.of_round(round.id))
+  expect (shown is not none) == round.is_scored()
+  words = shown?.words else return
+  for line in words {
+    rhyme = Rhyme.from_name(line.word) else panic("nobody wrote that")
+    expect line.finders == round.finders(rhyme).map(pupil => Text(pupil.name)).join(", ")
+  }
+}
+
+fn Classroom.check_standing(self, model: Model, pupil: Pupil) {
+  standings = @school.teacher.send(Server.results.of_class(@school.class_id))
+  found = standings.first_where(row => row.name == pupil.name)
+  expect (found is none) == model.removed.has(pupil)
+  row = found else return
+  rounds = model.rounds_of(pupil)
+  expect row.points == rounds.sum(round => round.points_of(pupil))
+  expect row.round_count == rounds.size
+  expect row.accepted_count == rounds.sum(round => round.accepted_of(pupil).size)
+  expect row.unique_count == rounds.sum(round => round.unique_of(pupil).size)
+}
+
+fn Classroom.check_book(self, model: Model, pupil: Pupil) {
+  (book, rounds) = (@pupils[Int(pupil)].send(Server.books.mine()), model.rounds_of(pupil))
+  expect book.round_count == rounds.size
+  expect book.word_count == Set.of(rounds.flat_map(round => round.accepted_of(pupil))).size
+  expect book.unique_count == Set.of(rounds.flat_map(round => round.unique_of(pupil))).size
+  expect book.crutches.map(it => it.word).sorted() == names(rhyme => model.leans_on(pupil, rhyme))
+
+  endings = Ending.all.filter(ending => rounds.any(round => round.ending == ending))
+  expect book.chapters.map(it => it.ending) == endings.map(ending => Text(ending.name))
+  for i, chapter in book.chapters {
+    its_rounds = rounds.filter(round => round.ending == endings[i])
+    expect chapter.words.map(it => it.word)
+      == names(rhyme => its_rounds.any(round => round.accepted_of(pupil).has(rhyme)))
+    expect chapter.to_learn == names(rhyme => {
+      its_rounds.any(round => round.rulings.get(rhyme) == :accepted)
+        and not rounds.any(round => round.written.has((pupil, rhyme)))
+    })
+
+    for entry in chapter.words {
+      rhyme = Rhyme.from_name(entry.word) else panic("nobody wrote that")
+      expect entry.use_count == rounds.count(round => round.written.has((pupil, rhyme)))
+      expect entry.was_unique == its_rounds.any(round => round.unique_of(pupil).has(rhyme))
+      expect entry.is_leaned_on == model.leans_on(pupil, rhyme)
+    }
+  }
+}
+
+fn Classroom.check_list(self, model: Model, pupil: Pupil, round: Played) {
+  if model.removed.has(pupil) { return }
+  own = @pupils[Int(pupil)].send(Server.lists.mine(round.id))
+  expect own.map(it => (it.word, it.is_leaned_on))
+    == round.words_of(pupil).map(rhyme => (Text(rhyme.name), model.leans_on(pupil, rhyme)))
+}
+
+fn names(is_wanted: fn(Rhyme) -> Bool) -> List<Text> {
+  Rhyme.all.filter(rhyme => is_wanted(rhyme)).map(rhyme => Text(rhyme.name))
+}
+
+fn Plan.all_steps(self) -> List<Step> {
+  var steps = List<Step>()
+  for (pupil, words) in [(Pupil.ane, @ane), (Pupil.jon, @jon), (Pupil.unai, @unai)] {
+    steps.extend(words.map(rhyme => Step.add(pupil, rhyme)))
+  }
+
+  steps.extend(@steps)
+  if not @is_abandoned {
+    steps.push(:close)
+    steps.extend(Rhyme.all.map(rhyme => Step.rule(rhyme, :accepted)))
+  }
+
+  steps
+}
+
+fn play_term(term: [Plan]) {
+  play(() => {
+    school = new_school()
+    room = Classroom { school, pupils: Pupil.all.map(pupil => school.student(pupil.name)) }
+    var model = Model {}
+    for plan in term {
+      id = school.round(
+        ending: plan.ending.name,
+        word_limit: word_limit,
+        closes_at: Clock.now() + 10m,
+      )
+      model.rounds.push(Played { id, ending: plan.ending })
+      for step in plan.all_steps() { expect room.take_step(id, step) == model.take_step(step) }
+      for round in model.rounds { room.check_round(round) }
+      for pupil in Pupil.all {
+        room.check_list(model, pupil, model.rounds[model.rounds.size - 1])
+        room.check_standing(model, pupil)
+        room.check_book(model, pupil)
+      }
+    }
+  })
+}
+
+test "the server agrees with a plain model of a term" (term: Term) with scenarios {
+  set_time_limit(5m)
+  play_term(term)
+}
+
+// A generated term is seldom long enough for a habit to form and then fade.
+test "the server agrees with the model as a habit forms, outlasts another ending and fades"
+    with scenarios {
+  usual = Plan {
+    ending: :ari,
+    ane: [:gari],
+    jon: [:gari, :sari],
+    unai: [:pena],
+    steps: [],
+    is_abandoned: false,
+  }
+
+  refused = Plan { ..usual, steps: [:close, :rule(:gari, :off_theme)] }
+  other_ending = Plan { ..usual, ending: :ena, ane: [:pena] }
+  missed = Plan { ..usual, ane: [] }
+  without = Plan { ..usual, ane: [:sari] }
+  play_term([usual, refused, usual, other_ending, missed, without, without, without, usual])
+}
