@@ -7,6 +7,7 @@ import ./main { play }
 import ./rounds { RoundForm }
 import ./school { new_school, nine_o_clock }
 import ./students
+import ./rulings
 
 fn words_of(student: TestClient, round_id: Str) -> List<Text> {
   student.send(Server.lists.mine(round_id)).map(own => own.word)
@@ -119,6 +120,27 @@ test "words that are sent at once can't overfill a list" with scenarios {
     replies = tasks.map_index(sent.size, i => ane.post_call(Server.lists.add(id, sent[i])))
     expect replies.count(reply => reply.status() == 200) == 3
     expect Set.of(words_of(ane, id)).size == 3
+  })
+}
+
+test "when words race with closing, just those that were taken count" with scenarios {
+  close_at = each(0..4)
+  play(() => {
+    school = new_school()
+    (ane, id) = (school.student("Ane"), school.round())
+    words = ["gari", "hari", "lari", "sari"]
+    replies = tasks.map_index(words.size, i => {
+      if i == close_at { school.close(id) }
+      ane.post_call(Server.lists.add(id, words[i]))
+    })
+
+    var taken = List<Text>()
+    for i, reply in replies {
+      if reply.status() == 200 { taken.push(words[i]) } else { expect reply.contains("has closed") }
+    }
+
+    expect not taken.has(words[close_at])
+    expect school.teacher.send(Server.rulings.sheet(id)).map(line => Text(line.word)) == taken
   })
 }
 

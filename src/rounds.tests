@@ -2,6 +2,8 @@ import test_tabs { css }
 import server/scenarios { becomes_true, kill, wait }
 import ./account { joined }
 import ./main { play }
+import ./roles { Role }
+import ./state { Class }
 import ./school { new_school, nine_o_clock }
 import ./lists
 
@@ -80,6 +82,19 @@ test "a round closes at its time, even if the server was down then" with scenari
     if is_down { scenarios.start([]) }
     expect becomes_true(2s, () => school.stage_of(id) is not :open)
   })
+}
+
+// A scene can't hold the job back, so this calls the mutations directly.
+test "a round can't be changed or deleted once its time has passed, even if the job is late" {
+  var db = State {}
+  db.classes.insert("c", Class { name: "Tuesdays", teacher_id: "maite", code: "CODE" })
+  setup = Setup { ending: "ari", theme: "Trades", word_limit: 10, closes_at: nine_o_clock }
+  db.rounds.insert("r", Round { class_id: "c", setup, opened_at: nine_o_clock - 1h })
+  var tx = saved_state.fake_tx("maite", nine_o_clock, Role.teacher.rank())
+
+  no_deadline = Edit.of(form_of(setup), RoundForm { ..form_of(setup), closes_at: none })
+  expect change(edit db, edit tx, "r", no_deadline) fails e and "{e}".contains("has closed")
+  expect delete(edit db, edit tx, "r") fails e and "{e}".contains("has closed")
 }
 
 test "only the teacher runs a round, and only while it's open" with scenarios {
