@@ -26,8 +26,11 @@ pub fn teacher_keeps_class(before: State, after: State, tx: Tx) -> Bool {
 }
 
 pub fn students_enrol_themselves(before: State, after: State, tx: Tx) -> Bool {
-  after.enrolments.all_changes(before.enrolments, (key, old_enrolment, _) => {
+  after.enrolments.all_changes(before.enrolments, (key, old_enrolment, new_enrolment) => {
     (class_id, student_id) = key
+
+    // The row is what keeps a former student from being handed the class.
+    if new_enrolment is none { return false }
     if old_enrolment is not none { return is_by_teacher(before, class_id, tx) }
     class = before.classes.get(class_id) else return false
     student_id == tx.user_id and student_id != class.teacher_id

@@ -96,6 +96,7 @@ test "a student joins by themselves, and then only the teacher decides if they s
   expect not is_allowed(school(), "unai", db => db.enrolments.put(("none", "unai"), :enrolled))
 
   expect is_allowed(school(), "maite", db => db.enrolments.put(("c", "ane"), :removed))
+  expect not is_allowed(school(), "maite", db => db.enrolments.remove(("c", "ane")))
   someone_else = each("ane", "jon", "xabier")
   expect not is_allowed(school(), someone_else, db => db.enrolments.put(("c", "ane"), :removed))
 }
