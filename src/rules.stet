@@ -93,11 +93,21 @@ pub fn students_write_own_lists(before: State, after: State, tx: Tx) -> Bool {
 pub fn removal_discards_open_lists(before: State, after: State, tx: Tx) -> Bool {
   after.enrolments.all_changes(before.enrolments, (key, _, enrolment) => {
     (class_id, student_id) = key
-    if enrolment == :enrolled { return true }
-    after.lists.all_with_key(it => it.student, student_id).keys().all(list_key => {
-      round = before.rounds.get(list_key.0) else return true
-      round.class_id != class_id or not round.is_open_at(tx.now)
-    })
+    enrolment == :enrolled or not has_open_list(before, after, class_id, student_id, tx.now)
+  })
+}
+
+// It goes by the rounds as they were, so closing one in the same change doesn't get round the rule.
+fn has_open_list(before: State, after: State, class_id: Str, student_id: Str, now: Moment) -> Bool {
+  claim result == any round_id: Text {
+    after.lists.row((round_id, student_id)) is not none
+      and before.rounds.row(round_id) is some(round)
+      and round.class_id == class_id
+      and round.is_open_at(now)
+  }
+
+  after.lists.all_with_key(it => it.student, student_id).keys().any(key => {
+    before.rounds.get(key.0) is some(round) and round.class_id == class_id and round.is_open_at(now)
   })
 }
 
