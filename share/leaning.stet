@@ -62,7 +62,6 @@ proof fn recent_uses_are_bounded(word: Str, turns: [Turn]) {
 
   chances = turns.filter(turn => was_a_chance(word, turn))
   prove uses_in(word, chances) == uses_in(word, turns)
-  count_join(chances[..chances.size - counted.size], counted, turn => turn.words.has(word))
   if is_in_last_three(word, turns) {
     (earlier, last_three) = (turns[..turns.size - 3], turns[turns.size - 3..])
     filter_join(earlier, last_three, turn => was_a_chance(word, turn))

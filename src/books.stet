@@ -44,7 +44,7 @@ fn played(student_id: Str, round: Round, cards: [Scorecard]) -> Played {
   }
 }
 
-// For secrecy.stet: a book reads the saved rows only through its rounds' scorecards.
+// secrecy.stet uses this. A book reads the saved rows only through its rounds' scorecards.
 pub proof fn follows_from_cards(was: State, db: State) {
   require every id: Text {
     if results.scorecards(was, id) returns first and results.scorecards(db, id) returns second {

@@ -112,7 +112,6 @@ proof fn card_has_saved_words(db: State, round_id: Str, cards: [Scorecard], id: 
   require are_true_cards(db, round_id, cards)
   claim has_word(cards, id, word) == facts.words_of(db, round_id, id).has(word)
 
-  facts.each_list_has_one_key(db, round_id)
   if facts.list_keys(db, round_id).find((round_id, id)) is some(at) {
     prove cards[at].student_id == id and is_true_card(db, round_id, cards[at])
   }

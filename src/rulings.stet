@@ -45,9 +45,7 @@ fn in_order(words: List<Word>) -> List<Word> {
   claim is_permutation(result, words)
   claim every i in 1..result.size { comes_before(result[i - 1], result[i]) }
 
-  sorted = words.sorted_by(word => rank(word))
-  prove sorted.all_distinct(word => word)
-  sorted
+  words.sorted_by(word => rank(word))
 }
 
 spec fn comes_before(first: Word, second: Word) -> Bool {

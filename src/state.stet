@@ -173,10 +173,8 @@ fn State.keys_of_student(self, student_id: Str) -> List<(Text, Text)> {
   claim identical(result, saved)
 
   keys = @lists.all_with_key(it => it.student, student_id).keys()
-  prove keys.strictly_sorted((a, b) => a < b)
   prove @lists.entries().map(entry => entry.0).strictly_sorted((a, b) => a < b)
   prove saved.strictly_sorted((a, b) => a < b)
-  prove every key in keys { saved.has(key) }
   prove every key in saved { keys.has(key) }
   proof same_members_sorted(keys, saved, (a, b) => a < b)
   keys
