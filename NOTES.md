@@ -21,10 +21,11 @@ Lists:
 - My list never has more words than the round allows.
 - A word counts once for me, whatever its capitals.
 - The ending and the limit don't change under someone who has started a list.
-- A closed round never opens again, and its lists never change.
+- A closed round never opens again, and its lists never change. A round is closed from the moment that its closing time passes.
+- A removed student has no list left in the class's open rounds.
 
 Rulings and scores:
-- The teacher rules only after closing, and once on each distinct word. That ruling holds for everyone who found the word.
+- The teacher rules only after closing, and once on each distinct word that was handed in. That ruling holds for everyone who found the word.
 - No scores appear until every word has a ruling.
 - An accepted word earns one point for every participating classmate who missed it. Any other word earns nothing, and costs nothing.
 
@@ -35,14 +36,14 @@ Rulings and scores:
 - Commas and spaces separate words, so several can be added at once. If they don't all fit, none is added.
 - A round allows from 1 to 30 words, as the teacher chooses.
 - The app warns of a word that doesn't seem to rhyme, but takes it, since the teacher decides. It ignores h and accents, and knows the sound families b/d/g/r, p/t/k, m/n, s/z/x and ts/tz/tx.
-- The teacher rules without seeing who wrote a word or how many did. Students see no ruling until the last one is saved.
+- The teacher rules without seeing who wrote a word or how many did. They do know who took part, so a round with one list hides nothing. Students see no ruling until the last one is saved.
 - Words that the teacher has marked and not yet saved are kept on that device alone.
 - A round that closes with no lists counts as scored at once.
 - Once a round is scored, the whole class sees who found each word.
 - A class's standings add up all of its scored rounds, and list only its present students.
 - Equal scores share a place, as in 1, 1, 3.
 - A round can be deleted only while it's open and nobody has a word on their list.
-- Removing a student discards their lists in open rounds. Their closed rounds still count, and stay in their rhyme book.
+- A removed student's closed rounds still count, and stay in their rhyme book.
 - A rhyme book is made from the scored rounds that its owner took part in.
 - Every teacher can see the site's names and email addresses, invite students and disable them.
 - A teacher who is made a student loses their classes, which wait for an admin to hand them over.

@@ -12,25 +12,41 @@ Open http://127.0.0.1:8081, sign in as that admin, start a class, and give its c
 
 ## What's proved and what's tested
 
-Proved for every change that the server can save (src/state.stet, src/rules.stet):
-- Only its student writes a list, and only while they're in the class and the round is open. The one exception is that the teacher discards the open list of a student whom they remove.
+The proofs cover calls that return, and take the library's word for the store and for who is signed in. None covers the page.
+
+**Proved for every change that the server can save** (src/state.stet, src/rules.stet):
+- Only its student writes a list, and only while they're in the class and the round is open. The one exception is that removing a student discards their lists in the class's open rounds, which it always does.
 - No list is saved with more words than its round allows, and the ending and the limit don't change once a list is started.
-- A closed round never opens again, and its lists never change.
-- Only the class's teacher rules, only after closing, and a ruling never changes.
-- Only its teacher changes a class, sets its rounds, closes one early, or removes a student. Only an admin hands a class over. Nobody is put in a class that they never joined. That joining takes the right code is only tested.
+- Once a round is closed, or its closing time has passed, it's never opened, changed or deleted, and its lists never change. That goes by the server's clock.
+- Only the class's teacher rules, only after closing, and only on a word that someone handed in for that round. A ruling never changes, and a round isn't scored while a word has none.
+- Only its teacher changes a class, sets its rounds, closes one early, or removes a student. Only an admin hands a class over, and never to someone who has studied in it. Nobody is put in a class that they never joined.
 
-Proved of single functions:
-- Given a round's lists and rulings, there are no scores until every word has a ruling. Each accepted word then earns exactly one point for each list that lacks it, and any other earns none. Fetching those lists and rulings, adding up the points and placing the students are only tested.
-- Apart from the rules, just two functions can look inside a saved list. One reads only the caller's own, and the other gives nothing while the round is open. That no reply gives a list away in some other way is only tested, by comparing what others are sent when the words differ.
-- A word isn't called leaned on unless it's in at least three of the rounds that are looked at. The rest of the rhyme book is only tested.
+Those are about changes, so they don't check rows that an earlier release saved.
 
-Checked on every save: a list has no word twice, a word has no capitals, and a round isn't marked as scored while a word has no ruling.
+**Proved of secret lists** (src/secrecy.stet, src/main.stet):
+- While a round is open, nobody else's reply or refusal depends on which words are on my list, or how many. It may show that I've started one. That covers every query but the list of accounts, and every mutation of lists, rounds, rulings and enrolments. Those mutations also save nothing that depends on my words.
+- The remaining exports and the jobs can't open a saved list, and a new export that does is refused until main.stet names it. That none of them compares a whole list with a guess is only tested, by playing a scene twice with different words.
+- Neither covers how long a reply takes, or the signal that makes open pages refresh.
 
-Only tested: that allowed actions succeed, turning what's typed into lower case, the rhyme hints, who may read what, closing on time, and everything on the page. The tests include races, lost replies, crashes and strangers. test/big_class.py plays 80 rounds with 30 students against the built server, and checks the standings with its own sums.
+**Proved of scores, from the saved rows to the reply** (src/results.stet, src/facts.stet):
+- A round has no results, and adds no points to the standings, until it's scored. Saving its last ruling scores it.
+- Its results have each handed-in word once, with its saved ruling, its number of finders, and whether it's mine. An accepted word has one point for each of the round's lists that lacks it, and any other has none.
+- A round's standings have just those who took part, and a class's have just its present students. Each total is the sum of that student's words' points, in that round or in all of the class's scored rounds. A place is one more than the number of listed students with more points.
+- The names, the order of the words, and the standings' counts of rounds, accepted words and unique words are only tested.
+
+**Proved of other calls:**
+- The ruling sheet follows from the round's set of words and its rulings alone, so even its order doesn't show who wrote a word or how many did. That the teacher's other replies don't show it is only tested.
+- A class, its students, its rounds and its results are sent to exactly those who are in it, and only its teacher gets its code, its turnout, its ruling sheets and its students' books. That those books leave out other classes is only tested.
+- Joining a class takes its code. Adding or removing words changes my list by just those words. Turning what's typed into a code or into lower-case words is only tested.
+- Given a student's rounds, a word is called leaned on exactly when it's in at least three of the last five where it fitted or was used. Finding those rounds, judging whether a word fits, and the rest of the rhyme book are only tested.
+
+**Checked on every save:** a list has no word twice, a word has no capitals, and only staff set someone else's name.
+
+**Only tested,** besides what's named above: that allowed changes succeed, that students see no ruling before the last, closing on time, accounts, and everything on the page. The tests include races, lost replies, crashes and strangers. src/model.tests compares the server with a plain model over generated terms. test/big_class.py plays 80 rounds with 30 students against the built server, and checks the standings with its own sums.
 
 ## The code
 
-- src/ is the server. Start with state.stet for the data, rules.stet for how it may change, and access.stet for who may see and do what. scoring.stet and rhyme_book.stet are plain functions.
+- src/ is the server. Start with state.stet for the data, rules.stet for how it may change, and access.stet for who may see and do what. scoring.stet and rhyme_book.stet are plain functions. facts.stet, results_claims.stet and secrecy.stet are only for the proofs.
 - share/ has what the page needs too: what a word is, whether it rhymes, and what leaning is.
 - site/ is the page, which starts in site/src/app.stet. It's in English.
 - After changing a saved type, run `stet accept`, and commit what it writes.

@@ -1,5 +1,5 @@
 // What the saved rows mean, in the brief's terms. Only a claim can call these. They read the tables
-// directly, and share nothing with the code that they judge.
+// directly, and not through the code that they judge.
 import server/backend { User }
 import server/private_rows
 import ../share/words { Word }
