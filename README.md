@@ -25,7 +25,7 @@ Those are about changes, so they don't check rows that an earlier release saved.
 
 **Proved of secret lists** (src/secrecy.stet, src/main.stet):
 - While a round is open, nobody else's reply or refusal depends on which words are on my list, or how many. It may show that I've started one. That covers every query but the list of accounts, and every mutation of lists, rounds, rulings and enrolments. Those mutations also save nothing that depends on my words.
-- The remaining exports and the jobs can't open a saved list, and a new export that does is refused until main.stet names it. That none of them compares a whole list with a guess is only tested, by playing a scene twice with different words.
+- Apart from the rules, the remaining exports and the jobs can't open a saved list, and a new export that does is refused until main.stet names it. That none of them compares a whole list with a guess is only tested, by playing a scene twice with different words.
 - Neither covers how long a reply takes, or the signal that makes open pages refresh.
 
 **Proved of scores, from the saved rows to the reply** (src/results.stet, src/facts.stet):
@@ -36,7 +36,7 @@ Those are about changes, so they don't check rows that an earlier release saved.
 
 **Proved of other calls:**
 - The ruling sheet follows from the round's set of words and its rulings alone, so even its order doesn't show who wrote a word or how many did. That the teacher's other replies don't show it is only tested.
-- A class, its students, its rounds and its results are sent to exactly those who are in it, and only its teacher gets its code, its turnout, its ruling sheets and its students' books. That those books leave out other classes is only tested.
+- A request for a class, its students, its rounds or its results is answered for exactly those who are in it, and my first screen lists only classes and rounds that I'm in. Only its teacher is answered for its turnout, its ruling sheets and its students' books, or gets its code with its details. That a reply holds nothing from another class is only tested.
 - Joining a class takes its code. Adding or removing words changes my list by just those words. Turning what's typed into a code or into lower-case words is only tested.
 - Given a student's rounds, a word is called leaned on exactly when it's in at least three of the last five where it fitted or was used. Finding those rounds, judging whether a word fits, and the rest of the rhyme book are only tested.
 
