@@ -24,8 +24,8 @@ The proofs cover calls that return, and take the library's word for the store an
 Those are about changes, so they don't check rows that an earlier release saved.
 
 **Proved of secret lists** (src/secrecy.stet, src/main.stet):
-- While a round is open, nobody else's reply or refusal depends on which words are on my list, or how many. It may show that I've started one. That covers every query but the list of accounts, and every mutation of lists, rounds, rulings and enrolments. Those mutations also save nothing that depends on my words.
-- Apart from the rules, the remaining exports and the jobs can't open a saved list, and a new export that does is refused until main.stet names it. That none of them compares a whole list with a guess is only tested, by playing a scene twice with different words.
+- While a round is open, nobody else's reply or refusal depends on which words are on my list, or how many. It may show that I've started one. That covers every query but the list of accounts, and every mutation of lists, rounds, rulings and enrolments. When someone else makes one, it saves nothing that depends on my words. When I add or remove a word, no row changes but that list, so no copy is left where others could read it.
+- Apart from the rules, the remaining exports and the jobs can't open a saved list, and a new export that does is refused until main.stet names it. That none of them compares a whole list with a guess is only tested, by playing a scene twice with different words. That no word reaches the log is only tested too.
 - Neither covers how long a reply takes, or the signal that makes open pages refresh.
 
 **Proved of scores, from the saved rows to the reply** (src/results.stet, src/facts.stet):

@@ -49,6 +49,12 @@ pub spec fn own_words(db: State, round_id: Str, student_id: Str) -> [Word] {
   words_of(db, round_id, student_id)
 }
 
+// secrecy.stet swaps only a list, so it wouldn't see a copy that its writer's own call had saved.
+pub spec fn only_list_differs(was: State, db: State, round_id: Str, student_id: Str) -> Bool {
+  identical(db, State { ..was, lists: db.lists })
+    and db.lists.differs_only_at(was.lists, (round_id, student_id))
+}
+
 pub spec fn is_listed(db: State, round_id: Str, word: Word) -> Bool {
   any student_id: Text { words_of(db, round_id, student_id).has(word) }
 }

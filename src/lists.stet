@@ -35,6 +35,8 @@ fn past_turns(db: State, caller: access.Caller) -> List<Turn> {
 
 // Adds one word or several. If they don't all fit, none is added.
 export mutation add(edit db: State, edit tx: Tx, round_id: Text, words: Text) {
+  claim facts.only_list_differs(old db, db, round_id, tx.user_id)
+
   // No word is lost, and none appears that wasn't typed.
   claim if succeeds and typing.read_words(words) returns typed {
     every word: Word {
@@ -81,6 +83,7 @@ fn refusal(message: Str) -> calls.CallError { calls.invalid(message, field: "wor
 
 // Someone who removes their last word is no longer taking part.
 export mutation remove(edit db: State, edit tx: Tx, round_id: Text, word: Text) {
+  claim facts.only_list_differs(old db, db, round_id, tx.user_id)
   claim if succeeds {
     facts.words_of(db, round_id, tx.user_id)
       == facts.own_words(old db, round_id, tx.user_id).filter(other => other != word)

@@ -1,7 +1,7 @@
 import calls { Edit }
 import tasks
 import test_tabs { css }
-import server/scenarios { TestClient, becomes_true, kill, start, wait }
+import server/scenarios { TestClient, becomes_true, checkpoint, kill, start, wait }
 import ./account { joined }
 import ./main { play }
 import ./rounds { RoundForm }
@@ -55,6 +55,20 @@ test "the teacher sees who has started, and none of their words" with scenarios,
     expect board.texts(css(".turnout .status")) == ["Has started", "Not yet"]
     expect not board.received_text().contains("kantari")
     expect jon.send(Server.lists.turnout(id)) fails e and e.kind is :forbidden
+  })
+}
+
+// Whoever runs the server is often the teacher.
+test "no word reaches the log, whether it's taken or refused" with scenarios {
+  play(() => {
+    school = new_school()
+    (ane, id, since) = (school.student("Ane"), school.round(word_limit: 1), checkpoint())
+    typed = ["kantari", "kantari", "kantari4", "kantari-ari"]
+    expect typed.map(words => ane.post_call(Server.lists.add(id, words)).status())
+      == [200, 400, 400, 400]
+    ane.send(Server.lists.remove(id, "kantari"))
+    wait(1m)
+    expect since.was_logged("/_calls/lists/add") and since.places_reached("kantari").is_empty()
   })
 }
 
