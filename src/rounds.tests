@@ -4,7 +4,7 @@ import ./account { joined }
 import ./main { play }
 import ./roles { Role }
 import ./state { Class }
-import ./school { new_school, nine_o_clock }
+import ./school { new_school, nine_o_clock, ruling_on }
 import ./lists
 
 test "a teacher sets a round, changes it and closes it" with scenarios, test_tabs {
@@ -129,5 +129,19 @@ test "each person's first screen says how far a round has got" with scenarios, t
 
     school.close(id)
     expect becomes_true(2s, () => board.is_visible("2 lists to rule on"))
+  })
+}
+
+test "the latest results are of the round that was scored last, though it was set first"
+    with scenarios, test_tabs {
+  play(() => {
+    school = new_school()
+    (ane, homework) = (school.student("Ane"), school.round(theme: "Homework"))
+    ane.send(Server.lists.add(homework, "gari"))
+    _ = school.play_round([(copy ane, "sari")], theme: "Warm-up")
+    wait(72h)
+    school.close(homework)
+    school.teacher.send(ruling_on(homework, "gari", :accepted))
+    expect ane.open_tab("/").texts(css(".round-card h3")) == ["Homework"]
   })
 }
