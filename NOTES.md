@@ -4,7 +4,7 @@
 - **May a ruling be corrected?** The brief says that the teacher "rules once", so a saved ruling is final. To guard against a slip, the page lets the teacher mark words freely, and saves only what they confirm.
 - **Are lists secret from the teacher too?** We assume so. Until the round closes, the teacher sees who has started, and not their words or how many they have.
 - **Who is a "participating classmate"?** Anyone else with at least one word on their list when the round closes, even if none of their words is accepted.
-- **What is "too often"?** A student leans on a word if they used it in at least 3 of the last 5 scored rounds where it fitted, counting only rounds that they took part in. A use counts even if the word was refused. The numbers are in share/leaning.stet.
+- **What is "too often"?** A student leans on a word if they used it in at least 3 of the last 5 scored rounds where it fitted, counting only rounds that they took part in, in the order that they were set. A use counts even if the word was refused. The numbers are in share/leaning.stet.
 
 ## Rules that must always hold
 Who may see and do what:
@@ -40,6 +40,7 @@ Rulings and scores:
 - Words that the teacher has marked and not yet saved are kept on that device alone.
 - A round that closes with no lists counts as scored at once.
 - Once a round is scored, the whole class sees who found each word.
+- The first screen has the rounds that are under way, and from each class the one that was scored last.
 - A class's standings add up all of its scored rounds, and list only its present students.
 - Equal scores share a place, as in 1, 1, 3.
 - A round can be deleted only while it's open and nobody has a word on their list.

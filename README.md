@@ -18,7 +18,7 @@ The proofs cover calls that return, and take the library's word for the store an
 - Only its student writes a list, and only while they're in the class and the round is open. The one exception is that removing a student discards their lists in the class's open rounds, which it always does.
 - No list is saved with more words than its round allows, and the ending and the limit don't change once a list is started.
 - Once a round is closed, or its closing time has passed, it's never opened, changed or deleted, and its lists never change. That goes by the server's clock.
-- Only the class's teacher rules, only after closing, and only on a word that someone handed in for that round. A ruling never changes, and a round isn't scored while a word has none.
+- Only the class's teacher rules, only after closing, and only on a word that someone handed in for that round. A ruling never changes, and a round isn't scored while a word has none. A round records when it was scored.
 - Only its teacher changes a class, sets its rounds, closes one early, or removes a student. Only an admin hands a class over, and never to someone who has studied in it. Nobody is put in a class that they never joined.
 
 Those are about changes, so they don't check rows that an earlier release saved.
@@ -42,7 +42,7 @@ Those are about changes, so they don't check rows that an earlier release saved.
 
 **Checked on every save:** a list has no word twice, a word has no capitals, and only staff set someone else's name.
 
-**Only tested,** besides what's named above: that allowed changes succeed, that students see no ruling before the last, closing on time, accounts, and everything on the page. The tests include races, lost replies, crashes and strangers. src/model.tests compares the server with a plain model over generated terms. test/big_class.py plays 80 rounds with 30 students against the built server, and checks the standings with its own sums.
+**Only tested,** besides what's named above: that allowed changes succeed, that students see no ruling before the last, which results are the latest, closing on time, accounts, and everything on the page. The tests include races, lost replies, crashes and strangers. src/model.tests compares the server with a plain model over generated terms. test/big_class.py plays 80 rounds with 30 students against the built server, and checks the standings with its own sums.
 
 ## The code
 

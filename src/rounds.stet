@@ -80,11 +80,16 @@ fn current_ids(db: State, caller: access.Caller) -> List<Text> {
     invariant every id in ids { access.round(db, caller, id) succeeds }
 
     all_ids = db.round_ids(class_id)
-    last_scored = all_ids.last_where(id => db.is_scored(id))
+    last_scored = all_ids.filter(id => db.is_scored(id)).max_by(id => scoring_order(db, id))
     ids.extend(all_ids.filter(id => not db.is_scored(id) or id == last_scored))
   }
 
   ids.sorted().reversed()
+}
+
+// Rounds with the same time, or with none, go in the order that they were set.
+fn scoring_order(db: State, id: Str) -> (Moment, Text) {
+  (db.rounds.get(id)?.scored_at else Moment.epoch(), id)
 }
 
 fn describe_all(db: State, caller: access.Caller, ids: [Text]) -> List<RoundInfo> {
@@ -135,7 +140,7 @@ export mutation delete(edit db: State, edit tx: Tx, id: Text) {
 // Closing a round that has closed already changes nothing.
 export mutation close(edit db: State, edit tx: Tx, id: Text) {
   round = access.taught_round(db, access.writer(tx), id)
-  if round.stage is :open { close_round(edit db, id, round) }
+  if round.stage is :open { close_round(edit db, id, round, tx.now) }
 }
 
 // Closes each round at its closing time, or at the next start if the server is down then.
@@ -145,12 +150,18 @@ pub fn close_when_due() {
 
 fn close_if_due(edit db: State, edit tx: saved_state.Tx, id: Str) {
   round = db.rounds.get(id) else return
-  if round.stage is :open and not round.is_open_at(tx.now) { close_round(edit db, id, round) }
+  if round.stage is :open and not round.is_open_at(tx.now) {
+    close_round(edit db, id, round, tx.now)
+  }
 }
 
-fn close_round(edit db: State, id: Str, round: Round) {
+fn close_round(edit db: State, id: Str, round: Round, now: Moment) {
   has_words_to_rule_on = db.lists.count_under(id) > 0
-  db.rounds.put(id, Round { ..round, stage: if has_words_to_rule_on { :closed } else { :scored } })
+  if has_words_to_rule_on {
+    db.rounds.put(id, Round { ..round, stage: :closed })
+  } else {
+    db.rounds.put(id, Round { ..round, stage: :scored, scored_at: now })
+  }
 }
 
 fn form_of(setup: Setup) -> RoundForm {

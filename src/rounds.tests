@@ -145,3 +145,16 @@ test "the latest results are of the round that was scored last, though it was se
     expect ane.open_tab("/").texts(css(".round-card h3")) == ["Homework"]
   })
 }
+
+test "a scored round with no recorded time counts as earlier than any that has one" {
+  var db = State {}
+  db.classes.insert("c", Class { name: "Tuesdays", teacher_id: "maite", code: "CODE" })
+  setup = Setup { ending: "ari", theme: "Trades", word_limit: 10, closes_at: none }
+  undated = Round { class_id: "c", setup, opened_at: nine_o_clock - 1h, stage: :scored }
+  for id in ["2", "3"] { db.rounds.insert(id, undated) }
+  maite = access.writer(saved_state.fake_tx("maite", nine_o_clock, Role.teacher.rank()))
+  expect current_ids(db, maite) == ["3"]
+
+  db.rounds.insert("1", Round { ..undated, scored_at: nine_o_clock })
+  expect current_ids(db, maite) == ["1"]
+}

@@ -62,7 +62,9 @@ pub fn closed_rounds_stay(before: State, after: State, tx: Tx) -> Bool {
   after.rounds.all_changes(before.rounds, (_, old_round, new_round) => {
     was = old_round else return true
     was.is_open_at(tx.now)
-      or new_round == Round { ..was, stage: :scored }
+      or new_round == was
+      or (was.stage is not :scored
+        and new_round == Round { ..was, stage: :scored, scored_at: tx.now })
       or (was.stage is :open and new_round == Round { ..was, stage: :closed })
   })
 }
@@ -145,6 +147,12 @@ fn has_waiting_word(db: State, round_id: Str) -> Bool {
   claim result == facts.has_waiting_word(db, round_id)
 
   any_list(db, round_id, words => words.any(word => not db.rulings.has((round_id, word))))
+}
+
+pub fn scoring_is_dated(before: State, after: State, tx: Tx) -> Bool {
+  after.rounds.all_changes(before.rounds, (_, was, round) => {
+    was?.stage == :scored or round?.stage != :scored or round?.scored_at == tx.now
+  })
 }
 
 // Whether the words of any list in the round pass the test.

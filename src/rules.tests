@@ -28,7 +28,8 @@ const noon = Moment.epoch() + 12h
 
 fn round_at(stage: Stage, closes_at: Moment? = none, ending: Str = "ari") -> Round {
   setup = Setup { ending, theme: "Trades", word_limit: 2, closes_at }
-  Round { class_id: "c", setup, opened_at: Moment.epoch(), stage }
+  scored_at = if stage is :scored { some(noon) } else { none }
+  Round { class_id: "c", setup, opened_at: Moment.epoch(), stage, scored_at }
 }
 
 fn write_list(edit db: State, student_id: Str, words: List<Word>) {
@@ -234,4 +235,15 @@ test "a round isn't scored until every word has a ruling" {
   expect not is_allowed(ruled, "maite", db => db.rounds.put("r", round_at(:scored)))
   ruled.rulings.put(("r", "sari"), :off_theme)
   expect is_allowed(ruled, "maite", db => db.rounds.put("r", round_at(:scored)))
+}
+
+test "a round records when it was scored, and that never changes" {
+  misdated = Round { ..round_at(:scored), scored_at: each(none, some(noon - 1h)) }
+  stage = each(Stage.open, Stage.closed)
+  expect is_allowed(school_at(stage), "maite", db => db.rounds.put("r", round_at(:scored)))
+  expect not is_allowed(school_at(stage), "maite", db => db.rounds.put("r", misdated))
+
+  var earlier = school()
+  earlier.rounds.insert("r", misdated)
+  expect not is_allowed(earlier, "maite", db => db.rounds.put("r", round_at(:scored)))
 }

@@ -71,8 +71,8 @@ export mutation save(edit db: State, edit tx: Tx, round_id: Text, rulings: List<
   round = access.round_to_rule_on(db, access.writer(tx), round_id)
   handed_in = Set.of(distinct_words(db, round_id))
   record(edit db.rulings, round_id, handed_in, rulings)
-  if handed_in.all(word => db.rulings.has((round_id, word))) {
-    db.rounds.put(round_id, Round { ..round, stage: :scored })
+  if round.stage is :closed and handed_in.all(word => db.rulings.has((round_id, word))) {
+    db.rounds.put(round_id, Round { ..round, stage: :scored, scored_at: tx.now })
   }
 }
 

@@ -48,7 +48,13 @@ pub data Setup { ending: Word, theme: Theme, word_limit: WordLimit, closes_at: M
 // A round goes through these in order. It's scored once every word has a ruling.
 pub type Stage = open | closed | scored
 
-pub data Round { class_id: Text, setup: Setup, opened_at: Moment, stage: Stage = :open }
+pub data Round {
+  class_id: Text,
+  setup: Setup,
+  opened_at: Moment,
+  stage: Stage = :open,
+  scored_at: Moment? = none,  // A round that was scored before this field was added has none.
+}
 
 // The job that closes a round may run late, so a change asks this and not just the stage.
 pub fn Round.is_open_at(self, now: Moment) -> Bool {
@@ -269,5 +275,9 @@ pub State is saved_state.Stored {
       rules.scored_rounds_are_ruled(before, after),
     )
     proved require kept_scored
+
+    kept_times =
+      tx.keeps_rule("a round records when it was scored", rules.scoring_is_dated(before, after, tx))
+    proved require kept_times
   }
 }
