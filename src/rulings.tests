@@ -2,6 +2,7 @@ import tasks
 import test_tabs { css }
 import server/scenarios { wait }
 import server/two_worlds
+import ./account { sign_in_by_form }
 import ./lists
 import ./main { play }
 import ./people
@@ -44,6 +45,22 @@ test "the teacher marks each distinct word, corrects a slip, and saves" with sce
     tab.click("Save rulings")
     tab.click("Make it final")
     expect school.stage_of(id) is :scored
+  })
+}
+
+test "the teacher signs out halfway through marking, and carries on later"
+    with scenarios, test_tabs {
+  play(() => {
+    school = new_school()
+    id = school.round()
+    school.student("Ane").send(Server.lists.add(id, "gari sari"))
+    school.close(id)
+    tab = school.teacher.open_tab("/rounds/{id}")
+    tab.click("gari: Off theme")
+    tab.click("Sign out")
+    sign_in_by_form(tab, "Maite", "a-password")
+    tab.visit("/rounds/{id}")
+    expect tab.is_visible("1 of 2 marked")
   })
 }
 
