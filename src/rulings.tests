@@ -1,5 +1,5 @@
 import tasks
-import test_tabs { css }
+import test_tabs { TabStorageArea, css, open_tab }
 import server/scenarios { wait }
 import server/two_worlds
 import ./account { sign_in_by_form }
@@ -61,6 +61,53 @@ test "the teacher signs out halfway through marking, and carries on later"
     sign_in_by_form(tab, "Maite", "a-password")
     tab.visit("/rounds/{id}")
     expect tab.is_visible("1 of 2 marked")
+  })
+}
+
+type Interruption = reload | closed_tab | sign_out | lent_computer | expired_session
+
+test "marks stay on the device through any interruption, until they're saved"
+    with scenarios, test_tabs {
+  set_time_limit(2m)
+  interruption = each(Interruption.all)
+  play(() => {
+    school = new_school()
+    id = school.round()
+    school.student("Ane").send(Server.lists.add(id, "gari sari"))
+    school.close(id)
+    var tab = open_tab("/rounds/{id}")
+    sign_in_by_form(tab, "Maite", "a-password")
+    tab.click("gari: Off theme")
+
+    match interruption {
+      :reload => tab.reload()
+      :closed_tab => tab.close()
+      :sign_out | :lent_computer => tab.click("Sign out")
+      :expired_session => {
+        tab.close()
+        wait(31 * 24h)
+      }
+    }
+
+    tab = open_tab("/rounds/{id}")
+    if interruption is :lent_computer | :expired_session {
+      sign_in_by_form(tab, "Ane", "a-password")
+      expect tab.is_visible("Your teacher is ruling") and tab.stored(:unsent, "marks") is none
+      tab.click("Sign out")
+      tab.visit("/rounds/{id}")
+    }
+
+    if tab.is_visible("Sign in") { sign_in_by_form(tab, "Maite", "a-password") }
+    expect tab.count(css(".sheet [aria-pressed=true]")) == 1
+      and tab.attribute("gari: Off theme", "aria-pressed") == "true"
+
+    tab.click("sari: Accepted")
+    tab.click("Save rulings")
+    tab.click("Make it final")
+    expect tab.is_visible("Every word")
+    for area in TabStorageArea.all {
+      expect not (tab.stored(area, "marks") else "").contains("ari")
+    }
   })
 }
 
