@@ -37,7 +37,7 @@ Rulings and scores:
 - A round allows from 1 to 30 words, as the teacher chooses.
 - The app warns of a word that doesn't seem to rhyme, but takes it, since the teacher decides. It ignores h and accents, and knows the sound families b/d/g/r, p/t/k, m/n, s/z/x and ts/tz/tx.
 - The teacher rules without seeing who wrote a word or how many did. They do know who took part, so a round with one list hides nothing. Students see no ruling until the last one is saved.
-- Words that the teacher has marked and not yet saved are kept on that device alone.
+- Words that the teacher has marked and not yet saved are kept on that device alone, even through a sign-out. No other account's page shows them, but someone who inspects that browser's storage could read them.
 - A round that closes with no lists counts as scored at once.
 - Once a round is scored, the whole class sees who found each word.
 - The first screen has the rounds that are under way, and from each class the one that was scored last.

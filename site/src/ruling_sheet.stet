@@ -37,8 +37,8 @@ pub view RulingSheet(round: RoundInfo) {
 }
 
 view Unruled(round: RoundInfo, lines: List<SheetLine>) {
-  // Marks are kept on this device, so that a reload doesn't cost the teacher their work.
-  live kept = storage.slot("marks", Marks {})
+  // Marks are kept on this device, so that a reload or a sign-out doesn't cost the teacher their work.
+  live kept = storage.slot("marks", Marks {}, area: :unsent)
   live marks = @kept.value.by_round.get(round.id) else Map()
   live marked =
     lines.filter_map(line => Ruling { word: line.word, verdict: try @marks.get(line.word) })
