@@ -24,6 +24,15 @@ test "an admin hands a class to a new teacher, who finishes its round" with scen
   })
 }
 
+test "an admin can tell two teachers of the same name apart" with scenarios, test_tabs {
+  play(() => {
+    (_, admin) = (new_school(), signed_in("admin"))
+    admin.send(Server.people.invite("Maite", "other@example.com", :teacher))
+    choices = admin.open_tab("/people").texts(css(".handovers option"))
+    expect choices.size == 4 and Set.of(choices).size == 4
+  })
+}
+
 test "only an admin hands a class over, and only to a teacher from outside it" with scenarios {
   play(() => {
     (school, admin) = (new_school(), signed_in("admin"))

@@ -1,3 +1,4 @@
+import calls { Edit }
 import test_tabs { css }
 import server/scenarios { becomes_true }
 import ./account { joined }
@@ -44,6 +45,24 @@ test "a removed student stays out until the teacher lets them back in" with scen
 
     board.click("Let Ane back in")
     expect ane.send(Server.classes.mine()).size == 1
+  })
+}
+
+test "before removing a student, the teacher can tell them from a namesake"
+    with scenarios, test_tabs {
+  play(() => {
+    school = new_school()
+    _ = school.student("Ane")
+    _ = school.student("Mal").send(Server.account.rename(Edit.of("Mal", "Ane")))
+    board = school.teacher.open_tab("{school.address()}?part=students")
+    questions = [1, 2].map(row => {
+      board.click(css(".roster li:nth-child({row}) button"))
+      question = board.texts(css("dialog"))
+      board.click("Cancel")
+      question
+    })
+
+    expect questions[0] != questions[1]
   })
 }
 
