@@ -33,6 +33,16 @@ test "an admin can tell two teachers of the same name apart" with scenarios, tes
   })
 }
 
+test "each choice of teacher gives that account's address" with scenarios, test_tabs {
+  play(() => {
+    (_, _, admin) = (new_school(), invited("Xabier", :teacher), signed_in("admin"))
+    tab = admin.open_tab("/people")
+    for person in admin.send(Server.people.list()) {
+      expect tab.texts(css(".handovers option[value='{person.id}']"))[0].contains(person.email)
+    }
+  })
+}
+
 test "only an admin hands a class over, and only to a teacher from outside it" with scenarios {
   play(() => {
     (school, admin) = (new_school(), signed_in("admin"))

@@ -1,7 +1,7 @@
 import calls { Edit }
 import test_tabs { css }
 import server/scenarios { becomes_true }
-import ./account { joined }
+import ./account { email_of, joined }
 import ./main { play }
 import ./school { new_school }
 import ./classes
@@ -63,6 +63,31 @@ test "before removing a student, the teacher can tell them from a namesake"
     })
 
     expect questions[0] != questions[1]
+  })
+}
+
+test "the question gives the address of the student who is then removed, whatever their name" (
+  name: account.UserName,
+  is_first: Bool,
+) with scenarios, test_tabs {
+  set_time_limit(2m)
+  play(() => {
+    school = new_school()
+    accounts = ["Ane", "Mal"]
+    pupils = accounts.map(first_name => school.student(first_name))
+    for i, pupil in pupils {
+      _ = pupil.send(Server.account.rename(Edit.of(accounts[i], name)))
+    }
+
+    board = school.teacher.open_tab("{school.address()}?part=students")
+    board.click(css(".roster li:{if is_first { "first" } else { "last" }}-child button"))
+    is_named = accounts.map(first_name => board.has_text(css("dialog"), email_of(first_name)))
+    board.click(css("dialog button", text: "Remove"))
+    expect is_named.count(it => it) == 1
+    expect pupils.map(pupil => pupil.send(Server.classes.mine()).is_empty()) == is_named
+
+    // The screen may be on show for its code.
+    expect not board.screen().contains("@example.com")
   })
 }
 
