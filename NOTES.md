@@ -46,6 +46,7 @@ Rulings and scores:
 - A round can be deleted only while it's open and nobody has a word on their list.
 - A removed student's closed rounds still count, and stay in their rhyme book.
 - A rhyme book is made from the scored rounds that its owner took part in.
+- People choose their own names, and two may have the same one. So a teacher is shown a student's email address before removing them, and an admin chooses a class's new teacher by name and address.
 - Every teacher can see the site's names and email addresses, invite students and disable them.
 - A teacher who is made a student loses their classes, which wait for an admin to hand them over.
 - A class can be renamed, but not deleted.

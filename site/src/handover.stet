@@ -33,7 +33,9 @@ view HandoverRow(group: TaughtClass, teachers: List<Person>) {
     >
       <select name="teacher_id" aria-label="New teacher of {group.name}" required>
         <option value="">"Choose a teacher"</option>
-        for teacher in teachers { <option value={teacher.id}>{teacher.name}</option> }
+        for teacher in teachers {
+          <option value={teacher.id}>"{teacher.name} ({teacher.email})"</option>
+        }
       </select>
       <button aria-label="Hand over {group.name}">"Hand over"</button>
     </form>

@@ -2,6 +2,7 @@
 import avatar { Avatar }
 import widgets/dialog
 import ../../src/classes { ClassInfo }
+import ../../src/people
 import ../../src/students { Student }
 
 pub view Roster(group: ClassInfo, everyone: List<Student>) {
@@ -39,9 +40,13 @@ view StudentRow(group: ClassInfo, student: Student) {
   action remove() {
     skip if running
 
+    // Anyone can take a classmate's name. The row has no address, since the class may be looking on.
+    accounts = await Server.people.list()
+    email = accounts.first_where(it => it.id == student.id)?.email else panic("they have joined")
+    outcome = "Their lists in open rounds will be discarded. Closed rounds still count."
     is_sure = await dialog.confirm(
       "Remove {student.name} from the class?",
-      detail: "Their lists in open rounds will be discarded. Closed rounds still count.",
+      detail: "This is {email}. {outcome}",
       accept: "Remove",
       is_destructive: true,
     )
