@@ -5,6 +5,13 @@ test "a word is read once, whatever its capitals and however its accents were ty
   expect read_words(each("", " , ")).is_empty()
 }
 
+test "every kind of space separates words" {
+  for code in 0..=0x3000 {
+    if not Char(code).is_space() { continue }
+    expect read_words("gari,{Char(code)}sari{Char(code)}hari") == ["gari", "sari", "hari"]
+  }
+}
+
 test "a word can't be disguised to look rare" {
   // These have a Cyrillic a, a zero-width space, a soft hyphen and a full-width k.
   disguised =
