@@ -1,4 +1,5 @@
 // The codes that students join a class with, such as K7QM-2X9D.
+import unicode
 
 // A code is copied from the board, so this leaves out what's easy to misread: 0, O, 1, I and L.
 const alphabet = "23456789ABCDEFGHJKMNPQRSTUVWXYZ"
@@ -12,7 +13,8 @@ pub fn random() -> Text {
 
 // Writes a code as it's saved, whatever its case, spaces and hyphens.
 pub fn tidy(typed: Str) -> Text {
-  bare = typed.trim().upper_ascii().replace(" ", "").replace("-", "")
+  parts = unicode.split_where(typed, c => c.is_space() or unicode.category(c) is :dash_punctuation)
+  bare = parts.join("").upper_ascii()
   start = bare.first_bytes(4)
   "{start}-{bare.strip_prefix(start) else ""}"
 }

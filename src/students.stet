@@ -1,4 +1,5 @@
 // Joining a class, and who is in one.
+import calls
 import extra/text_order
 import server/backend { Tx, User }
 import ./access
@@ -18,6 +19,11 @@ export mutation join(edit db: State, edit tx: Tx, code: Text) -> Text {
   claim if succeeds {
     facts.studies_in(db, tx.user_id, result)
       and db.enrolments.differs_only_at((old db).enrolments, (result, tx.user_id))
+  }
+
+  // Anyone can make an account, and tidying a huge text would hold up everyone else's saves.
+  if code.size > 200 {
+    fail calls.invalid("That's too long to be a code.", field: "code")
   }
 
   (class_id, _) = access.class_to_join(db, access.writer(tx), class_codes.tidy(code))

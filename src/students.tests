@@ -101,6 +101,15 @@ test "joining twice is harmless, and a teacher can't join their own class" with 
   })
 }
 
+test "a code can be pasted with plenty of space around it, but not a whole book" with scenarios {
+  play(() => {
+    (school, ane) = (new_school(), joined("Ane"))
+    expect ane.send(Server.students.join(school.code().pad_end(201))) fails e
+      and e.message == "That's too long to be a code."
+    expect ane.send(Server.students.join(school.code().pad_end(200))) == school.class_id
+  })
+}
+
 test "only the teacher removes a student or lets one back in" with scenarios {
   play(() => {
     school = new_school()

@@ -14,8 +14,9 @@ pub fn read_words(typed: Str) -> List<Word> {
   }
 
   var found = List<Word>()
-  spaced = one_spelling(typed).replace(",", " ").replace(";", " ").replace("\u{a0}", " ")
-  for part in spaced.words() {
+  text = one_spelling(typed)
+  for part in unicode.split_where(text, c => c.is_space() or c is ',' | ';') {
+    if part.is_empty() { continue }
     word = Word.of(part) else fail calls.invalid(why_not_a_word(part), field: "words")
     if not found.has(word) { found.push(word) }
   }
