@@ -1,6 +1,16 @@
 # Notes
 
 ## Open questions
+Each of these lets someone be treated unfairly, and the brief doesn't settle it. Please answer them before a release.
+- **Should a junk list count?** A second account or an intruder who writes only "xxx" takes part, and so adds a point to every accepted word. Removing them once the round has closed doesn't undo that. We could count only lists that have an accepted word, or have the teacher approve each student who joins.
+- **May the theme change once lists are started?** It may, and nobody is told, so words that were written for the old theme can be refused as off theme. We could fix it as the ending is, but then a typo in it couldn't be mended.
+- **Are kantari, kan-tari and kántari one word?** They're three, so a student can write all of them, and a common word can score as a rare one. The teacher sees each and can refuse it, but "Accept the rest" accepts them all. We could ignore hyphens, apostrophes and accents when comparing words, or let the teacher merge two spellings.
+- **Should a teacher be able to disable another teacher's student?** Any teacher can, even during a round, and can see every address on the site. That suits one school. We could leave both to admins.
+- **May an admin take a class?** They can hand it to themselves, close its open rounds and read the lists, and its teacher isn't asked or told. We could require a second admin.
+- **What does someone keep when they lose a class?** A student who is removed after a round closes still gets their classmates' accepted words from it, in their rhyme book. A former teacher still knows the code, and can join as a student until it's replaced. We could leave those words out, and replace the code at a handover.
+- **Is it enough that names are hidden while the teacher rules?** They know who took part, so a round with one list shows who wrote its words. We could show them only how many have started.
+
+We've assumed an answer to these:
 - **May a ruling be corrected?** The brief says that the teacher "rules once", so a saved ruling is final. To guard against a slip, the page lets the teacher mark words freely, and saves only what they confirm.
 - **Are lists secret from the teacher too?** We assume so. Until the round closes, the teacher sees who has started, and not their words or how many they have.
 - **Who is a "participating classmate"?** Anyone else with at least one word on their list when the round closes, even if none of their words is accepted.
@@ -9,7 +19,7 @@
 ## Rules that must always hold
 Who may see and do what:
 - A visitor can only sign in, make an account or reset a password. A new account is a student's.
-- An admin makes someone a teacher, and can hand a class to another teacher who has never studied in it. Being an admin doesn't open a class.
+- An admin makes someone a teacher, and can hand a class to another teacher who has never studied in it. Being an admin doesn't open a class, unless they hand it to themselves.
 - Only a teacher can start a class. Only the class's own teacher can change it, remove a student from it, set or close its rounds, and rule on its words.
 - A student joins a class themselves, with its code. One who was removed can't come back until the teacher lets them.
 - Nobody outside a class sees its rounds, its students or its scores.
@@ -36,7 +46,7 @@ Rulings and scores:
 - Commas and spaces separate words, so several can be added at once. If they don't all fit, none is added.
 - A round allows from 1 to 30 words, as the teacher chooses.
 - The app warns of a word that doesn't seem to rhyme, but takes it, since the teacher decides. It ignores h and accents, and knows the sound families b/d/g/r, p/t/k, m/n, s/z/x and ts/tz/tx.
-- The teacher rules without seeing who wrote a word or how many did. They do know who took part, so a round with one list hides nothing. Students see no ruling until the last one is saved.
+- The teacher rules without seeing who wrote a word or how many did. Students see no ruling until the last one is saved.
 - Words that the teacher has marked and not yet saved are kept on that device alone, even through a sign-out. No other account's page shows them, but someone who inspects that browser's storage could read them.
 - A round that closes with no lists counts as scored at once.
 - Once a round is scored, the whole class sees who found each word.

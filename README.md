@@ -26,7 +26,7 @@ Those are about changes, so they don't check rows that an earlier release saved.
 **Proved of secret lists** (src/secrecy.stet, src/main.stet):
 - While a round is open, nobody else's reply or refusal depends on which words are on my list, or how many. It may show that I've started one. That covers every query but the list of accounts, and every mutation of lists, rounds, rulings and enrolments. When someone else makes one, it saves nothing that depends on my words. When I add or remove a word, no row changes but that list, so no copy is left where others could read it.
 - Apart from the rules, the remaining exports and the jobs can't open a saved list, and a new export that does is refused until main.stet names it. That none of them compares a whole list with a guess is only tested, by playing a scene twice with different words. That no word reaches the log is only tested too.
-- Neither covers how long a reply takes, or the signal that makes open pages refresh.
+- Neither covers how long a reply takes, or the library's updates to open pages. Those were only tried by hand: adding words to a started list sent nothing to the teacher's page or a classmate's, and adding a word took as long whether or not a classmate had it.
 
 **Proved of scores, from the saved rows to the reply** (src/results.stet, src/facts.stet):
 - A round has no results, and adds no points to the standings, until it's scored. Saving its last ruling scores it.
@@ -49,7 +49,7 @@ Those are about changes, so they don't check rows that an earlier release saved.
 - src/ is the server. Start with state.stet for the data, rules.stet for how it may change, and access.stet for who may see and do what. scoring.stet and rhyme_book.stet are plain functions. facts.stet, results_claims.stet and secrecy.stet are only for the proofs.
 - share/ has what the page needs too: what a word is, whether it rhymes, and what leaning is.
 - site/ is the page, which starts in site/src/app.stet. It's in English.
-- After changing a saved type, run `stet accept`, and commit what it writes.
+- After changing a saved type, run `stet accept`, and commit what it writes. An earlier release won't start on rows that use a field it lacks, so take a backup before deploying one.
 
 The page uses Stet's look, data tables, dialogs, tabs, menus, toasts and icons. It leaves out MultiSelect for a student's list, since that reports the whole choice at once, and here each word is saved or refused by itself and carries its own hints. The ruling sheet is a list of buttons and not a data table, so that no sort, search or page can hide a word that's waiting.
 
