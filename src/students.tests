@@ -66,11 +66,8 @@ test "before removing a student, the teacher can tell them from a namesake"
   })
 }
 
-test "the question gives the address of the student who is then removed, whatever their name" (
-  name: account.UserName,
-  is_first: Bool,
-) with scenarios, test_tabs {
-  set_time_limit(2m)
+// Two students take the same name, and the teacher removes the first or the last on the roster.
+fn remove_a_namesake(name: account.UserName, is_first: Bool) {
   play(() => {
     school = new_school()
     accounts = ["Ane", "Mal"]
@@ -81,14 +78,28 @@ test "the question gives the address of the student who is then removed, whateve
 
     board = school.teacher.open_tab("{school.address()}?part=students")
     board.click(css(".roster li:{if is_first { "first" } else { "last" }}-child button"))
-    is_named = accounts.map(first_name => board.has_text(css("dialog"), email_of(first_name)))
+    is_named = accounts.map(first_name => board.has_text(css("dialog p"), email_of(first_name)))
     board.click(css("dialog button", text: "Remove"))
     expect is_named.count(it => it) == 1
     expect pupils.map(pupil => pupil.send(Server.classes.mine()).is_empty()) == is_named
 
     // The screen may be on show for its code.
-    expect not board.screen().contains("@example.com")
+    for email in accounts.map(first_name => email_of(first_name)) {
+      expect board.screen().contains(email) == name.contains(email)
+    }
   })
+}
+
+test "the question gives the address of the student who is then removed, whatever their name" (
+  name: account.UserName,
+  is_first: Bool,
+) with scenarios, test_tabs {
+  set_time_limit(2m)
+  remove_a_namesake(name, is_first)
+}
+
+test "a name can't pass for the address in that question" with scenarios, test_tabs {
+  remove_a_namesake(each("@example.com", "ane@example.com"), each(true, false))
 }
 
 test "joining twice is harmless, and a teacher can't join their own class" with scenarios {
