@@ -40,7 +40,7 @@ view StudentRow(group: ClassInfo, student: Student) {
   action remove() {
     skip if running
 
-    // Anyone can take a classmate's name. The row has no address, since the class may be looking on.
+    // Anyone can take a classmate's name. The row has no address, as the class may be watching.
     accounts = await Server.people.list()
     email = accounts.first_where(it => it.id == student.id)?.email else panic("they have joined")
     outcome = "Their lists in open rounds will be discarded. Closed rounds still count."

@@ -37,7 +37,7 @@ pub view RulingSheet(round: RoundInfo) {
 }
 
 view Unruled(round: RoundInfo, lines: List<SheetLine>) {
-  // Marks are kept on this device, so that a reload or a sign-out doesn't cost the teacher their work.
+  // Marks are kept on this device, so that the teacher's work outlasts a reload or a sign-out.
   live kept = storage.slot("marks", Marks {}, area: :unsent)
   live marks = @kept.value.by_round.get(round.id) else Map()
   live marked =
