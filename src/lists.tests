@@ -171,7 +171,8 @@ test "a word is saved once, even if the server crashes or its disk fails" with s
   })
 }
 
-test "once a list is started, the theme can change but not the ending or the limit" with scenarios {
+test "once a list is started, the ending and the limit are fixed, and the round stays"
+    with scenarios {
   play(() => {
     school = new_school()
     id = school.round()
@@ -184,10 +185,6 @@ test "once a list is started, the theme can change but not the ending or the lim
 
     expect school.teacher.send(Server.rounds.delete(id)) fails e
       and e.message.starts_with("Someone has started")
-    _ = school.teacher.send(Server.rounds.change(id, Edit.of(form, RoundForm {
-      ..form,
-      theme: "Food",
-    })))
   })
 }
 

@@ -1,5 +1,5 @@
 // The class that most scenes take place in.
-import calls { ExportCall }
+import calls { Edit, ExportCall }
 import test_tabs { BrowserTab, css }
 import server/scenarios { TestClient }
 import ../share/verdicts { Verdict }
@@ -54,6 +54,15 @@ pub fn School.round(
   closes_at: Moment? = none,
 ) -> Text {
   @teacher.send(Server.rounds.start(@class_id, RoundForm { ending, theme, word_limit, closes_at }))
+}
+
+pub fn School.setup_of(self, round_id: Str) -> RoundForm {
+  @teacher.send(Server.rounds.get(round_id)).setup
+}
+
+// The teacher saves this in place of the round's setup.
+pub fn School.change(self, round_id: Str, setup: RoundForm) {
+  _ = @teacher.send(Server.rounds.change(round_id, Edit.of(@setup_of(round_id), setup)))
 }
 
 pub fn School.close(self, round_id: Str) { @teacher.send(Server.rounds.close(round_id)) }

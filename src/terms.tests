@@ -1,0 +1,49 @@
+// A round's terms are its ending, its theme and its limit. Words are judged by the terms that they
+// were written for.
+import test_tabs { css }
+import server/scenarios
+import ./lists
+import ./main { play }
+import ./rounds { RoundForm }
+import ./school { new_school, nine_o_clock }
+
+const are_fixed =
+  "Someone has started a list, so the ending, the theme and the number of words are fixed."
+
+test "the theme is fixed while anyone has a word, and the closing time isn't" with scenarios {
+  play(() => {
+    school = new_school()
+    (ane, ben, id) = (school.student("Ane"), school.student("Ben"), school.round(theme: "The farm"))
+    farm = school.setup_of(id)
+    ane.send(Server.lists.add(id, "gari"))
+    tomorrow = RoundForm { ..farm, closes_at: nine_o_clock + 24h }
+    sea = RoundForm { ..tomorrow, theme: "The sea" }
+    expect school.change(id, sea) fails e and e.message == are_fixed
+    expect school.setup_of(id) == farm and farm.closes_at is none
+    school.change(id, tomorrow)
+    expect school.setup_of(id) == tomorrow
+
+    ane.send(Server.lists.remove(id, "gari"))
+    school.change(id, sea)
+    ben.send(Server.lists.add(id, "arrantzari"))
+    expect school.change(id, RoundForm { ..sea, theme: "The Sea" }) fails e
+      and e.message == are_fixed
+    expect school.setup_of(id) == sea
+  })
+}
+
+test "a new theme is refused if a list was started while it was being typed"
+    with scenarios, test_tabs {
+  play(() => {
+    school = new_school()
+    (ane, id) = (school.student("Ane"), school.round(theme: "The farm"))
+    tab = school.teacher.open_tab("/rounds/{id}")
+    tab.click("Change")
+    tab.type("Theme", "The sea")
+    ane.send(Server.lists.add(id, "gari"))
+    tab.click("Save")
+    expect tab.is_visible(are_fixed)
+    expect tab.texts(css("h1")) == ["The farm"] and school.setup_of(id).theme == "The farm"
+    expect ane.send(Server.lists.mine(id)).map(own => own.word) == ["gari"]
+  })
+}
