@@ -1,6 +1,7 @@
 // Plays generated terms on the server and on a plain model, which is written from NOTES.md and
 // calls none of the server's code. It checks what the proofs leave out: that allowed actions
 // succeed, the finders' names, the standings' counts, and the rhyme book.
+import calls { Edit }
 import server/scenarios { TestClient, kill, start, wait }
 import ../share/verdicts { Verdict }
 import ./books
@@ -9,12 +10,13 @@ import ./main { play }
 import ./results
 import ./school { School, new_school, ruling_on }
 import ./students
-import ./rounds
+import ./rounds { RoundForm }
 
 // There are few of each, so that they often meet. Pupils and words are in alphabetical order.
 type Pupil = ane | jon | unai
 type Rhyme = gari | pena | sari
 type Ending = ari | ena
+type Theme = farm | sea
 const word_limit = 2
 
 type Step =
@@ -22,6 +24,7 @@ type Step =
   | erase(Pupil, Rhyme)
   | remove(Pupil)
   | let_back_in(Pupil)
+  | set_theme(Theme)
   | close
   | pass_the_deadline
   | rule(Rhyme, Verdict)
@@ -41,6 +44,7 @@ type Term = List<Plan> where it.size <= 7
 data Played {
   id: Text,
   ending: Ending,
+  theme: Theme = :farm,
   is_open: Bool = true,
   written: List<(Pupil, Rhyme)> = [],
   rulings: Map<Rhyme, Verdict> = Map(),
@@ -97,6 +101,12 @@ fn Model.take_step(edit self, step: Step) -> Bool {
       }
     }
     :let_back_in(pupil) => _ = @removed.swap_remove(pupil)
+    :set_theme(theme) => {
+      edit round = @rounds[latest]
+      if not round.is_open { return false }
+      if round.written.is_empty() { round.theme = theme }
+      return round.theme == theme
+    }
     :close => @rounds[latest].is_open = false
     :pass_the_deadline => for edit round in @rounds { round.is_open = false }
     :rule(rhyme, verdict) => {
@@ -142,6 +152,11 @@ fn Classroom.take_step(self, round_id: Str, step: Step) -> Bool {
     :remove(pupil) => teacher.post_call(Server.students.remove(class_id, @school.id_of(pupil.name)))
     :let_back_in(pupil) =>
       teacher.post_call(Server.students.let_back_in(class_id, @school.id_of(pupil.name)))
+    :set_theme(theme) => {
+      setup = @school.setup_of(round_id)
+      change = Edit.of(setup, RoundForm { ..setup, theme: theme.name })
+      teacher.post_call(Server.rounds.change(round_id, change))
+    }
     :close => teacher.post_call(Server.rounds.close(round_id))
     :rule(rhyme, verdict) => teacher.post_call(ruling_on(round_id, rhyme.name, verdict))
     :pass_the_deadline => {
@@ -167,6 +182,7 @@ fn typed_by(pupil: Pupil, rhyme: Rhyme) -> Text {
 // ## Comparing them
 
 fn Classroom.check_round(self, round: Played) {
+  expect @school.setup_of(round.id).theme == round.theme.name
   shown = @school.teacher.send(Server.results.of_round(round.id))
   expect (shown is not none) == round.is_scored()
   words = shown?.words else return
@@ -249,6 +265,7 @@ fn play_term(term: [Plan]) {
     for plan in term {
       id = school.round(
         ending: plan.ending.name,
+        theme: Theme.farm.name,
         word_limit: word_limit,
         closes_at: Clock.now() + 10m,
       )

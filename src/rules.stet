@@ -5,7 +5,7 @@ import server/saved_state { Tx }
 import ../share/words { Word }
 import ./facts
 import ./roles { Role }
-import ./state { Class, Round, State, WordList }
+import ./state { Class, Round, Setup, State, WordList }
 
 pub fn names_are_own(before: State, after: State, tx: Tx) -> Bool {
   tx.role >= Role.teacher.rank()
@@ -69,12 +69,13 @@ pub fn closed_rounds_stay(before: State, after: State, tx: Tx) -> Bool {
   })
 }
 
+// This names what may change, so a field that's added to Setup is fixed too.
 pub fn terms_stay_for_lists(before: State, after: State) -> Bool {
   after.rounds.all_changes(before.rounds, (id, old_round, new_round) => {
     was = old_round else return true
     if after.lists.count_under(id) == 0 { return true }
     round = new_round else return false
-    round.setup.ending == was.setup.ending and round.setup.word_limit == was.setup.word_limit
+    round.setup == Setup { ..was.setup, closes_at: round.setup.closes_at }
   })
 }
 

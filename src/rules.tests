@@ -193,14 +193,18 @@ test "no list has more words than its round allows" {
   ]))
 }
 
-test "the ending and the limit don't change under someone who has started" {
+test "only a round's closing time changes under someone who has started" {
   other_ending = round_at(:open, ending: "ena")
-  var other_limit = round_at(:open)
+  var other_theme = round_at(:open), other_limit = round_at(:open)
+  other_theme.setup.theme = "trades"
   other_limit.setup.word_limit = 1
-  changed = each(other_ending, other_limit)
+  changed = each(other_ending, other_theme, other_limit)
   expect is_allowed(school_at(:open), "maite", db => db.rounds.put("r", changed))
   expect not is_allowed(with_list(:open), "maite", db => db.rounds.put("r", changed))
   expect not is_allowed(with_list(:open), "maite", db => db.rounds.remove("r"))
+
+  other_time = round_at(:open, closes_at: noon + 1h)
+  expect is_allowed(with_list(:open), "maite", db => db.rounds.put("r", other_time))
 }
 
 test "only the teacher rules, after closing, and once on each word" {

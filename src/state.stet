@@ -235,7 +235,7 @@ pub State is saved_state.Stored {
     proved require kept_closed
 
     kept_terms = tx.keeps_rule(
-      "the ending and the limit don't change under someone who has started",
+      "only a round's closing time changes under someone who has started",
       rules.terms_stay_for_lists(before, after),
     )
     proved require kept_terms
