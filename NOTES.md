@@ -3,7 +3,6 @@
 ## Open questions
 Each of these lets someone be treated unfairly, and the brief doesn't settle it. Please answer them before a release.
 - **Should a junk list count?** A second account or an intruder who writes only "xxx" takes part, and so adds a point to every accepted word. Removing them once the round has closed doesn't undo that. We could count only lists that have an accepted word, or have the teacher approve each student who joins.
-- **May the theme change once lists are started?** It may, and nobody is told, so words that were written for the old theme can be refused as off theme. We could fix it as the ending is, but then a typo in it couldn't be mended.
 - **Are kantari, kan-tari and kántari one word?** They're three, so a student can write all of them, and a common word can score as a rare one. The teacher sees each and can refuse it, but "Accept the rest" accepts them all. We could ignore hyphens, apostrophes and accents when comparing words, or let the teacher merge two spellings.
 - **Should a teacher be able to disable another teacher's student?** Any teacher can, even during a round, and can see every address on the site. That suits one school. We could leave both to admins.
 - **May an admin take a class?** They can hand it to themselves, close its open rounds and read the lists, and its teacher isn't asked or told. We could require a second admin.
@@ -30,7 +29,7 @@ Lists:
 - Only I can write my list, and only while I'm in the class, the round is open and its closing time hasn't passed.
 - My list never has more words than the round allows.
 - A word counts once for me, whatever its capitals.
-- The ending and the limit don't change under someone who has started a list.
+- My words are judged by the ending, the theme and the limit that I wrote them for. None of those changes while anyone has a word on their list, even to mend a typo.
 - A closed round never opens again, and its lists never change. A round is closed from the moment that its closing time passes.
 - A removed student has no list left in the class's open rounds.
 
@@ -53,6 +52,7 @@ Rulings and scores:
 - The first screen has the rounds that are under way, and from each class the one that was scored last.
 - A class's standings add up all of its scored rounds, and list only its present students.
 - Equal scores share a place, as in 1, 1, 3.
+- A change to a started round's ending, theme or limit is refused whole. Its closing time can be changed by itself, and all of it can change again once every list is empty.
 - A round can be deleted only while it's open and nobody has a word on their list.
 - A removed student's closed rounds still count, and stay in their rhyme book.
 - A rhyme book is made from the scored rounds that its owner took part in.

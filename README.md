@@ -16,7 +16,7 @@ The proofs cover calls that return, and take the library's word for the store an
 
 **Proved for every change that the server can save** (src/state.stet, src/rules.stet):
 - Only its student writes a list, and only while they're in the class and the round is open. The one exception is that removing a student discards their lists in the class's open rounds, which it always does.
-- No list is saved with more words than its round allows, and the ending and the limit don't change once a list is started.
+- No list is saved with more words than its round allows, and the ending, the theme and the limit don't change while anyone has a word on their list.
 - Once a round is closed, or its closing time has passed, it's never opened, changed or deleted, and its lists never change. That goes by the server's clock.
 - Only the class's teacher rules, only after closing, and only on a word that someone handed in for that round. A ruling never changes, and a round isn't scored while a word has none. A round records when it was scored.
 - Only its teacher changes a class, sets its rounds, closes one early, or removes a student. Only an admin hands a class over, and never to someone who has studied in it. Nobody is put in a class that they never joined.

@@ -113,10 +113,10 @@ export mutation change(edit db: State, edit tx: Tx, id: Text, form: Edit<RoundFo
   }
 
   setup = read_form(form.over(form_of(round.setup)), tx.now)
-  has_new_terms = setup.ending != round.setup.ending or setup.word_limit != round.setup.word_limit
+  has_new_terms = setup != Setup { ..round.setup, closes_at: setup.closes_at }
   if has_new_terms and db.lists.count_under(id) > 0 {
     fail calls.invalid(
-      "Someone has started a list, so the ending and the number of words are fixed."
+      "Someone has started a list, so the ending, the theme and the number of words are fixed."
     )
   }
 
