@@ -1,7 +1,7 @@
 // A round's terms are its ending, its theme and its limit. Words are judged by the terms that they
 // were written for.
 import test_tabs { css }
-import server/scenarios
+import server/scenarios { wait }
 import ./lists
 import ./main { play }
 import ./rounds { RoundForm }
@@ -9,6 +9,9 @@ import ./school { new_school, nine_o_clock }
 
 const are_fixed =
   "Someone has started a list, so the ending, the theme and the number of words are fixed."
+
+const have_changed =
+  "The ending, the theme or the number of words has just changed. Check them, and try again."
 
 test "the theme is fixed while anyone has a word, and the closing time isn't" with scenarios {
   play(() => {
@@ -45,5 +48,21 @@ test "a new theme is refused if a list was started while it was being typed"
     expect tab.is_visible(are_fixed)
     expect tab.texts(css("h1")) == ["The farm"] and school.setup_of(id).theme == "The farm"
     expect ane.send(Server.lists.mine(id)).map(own => own.word) == ["gari"]
+  })
+}
+
+test "a first word isn't saved under a theme that was changed while it was on its way"
+    with scenarios, test_tabs {
+  play(() => {
+    school = new_school()
+    id = school.round(theme: "The farm")
+    tab = school.student("Ane").open_tab("/rounds/{id}")
+    tab.type("New word", "gari")
+    tab.set_network(:late_request(2s))
+    tab.click("Add")
+    school.change(id, RoundForm { ..school.setup_of(id), theme: "The sea" })
+    wait(10s)
+    expect tab.texts(css("h1")) == ["The sea"] and tab.count(css(".lines .word")) == 0
+    expect tab.is_visible(have_changed) and tab.value("New word") == "gari"
   })
 }
