@@ -66,3 +66,33 @@ test "a first word isn't saved under a theme that was changed while it was on it
     expect tab.is_visible(have_changed) and tab.value("New word") == "gari"
   })
 }
+
+test "a delayed word is saved only if the terms are still the ones that were shown"
+    with scenarios, test_tabs {
+  shown = RoundForm { ending: "ari", theme: "Trades", word_limit: 10 }
+  (changed, has_same_terms) = each(
+    (RoundForm { ..shown, ending: "ena" }, false),
+    (RoundForm { ..shown, theme: "trades" }, false),
+    (RoundForm { ..shown, word_limit: 11 }, false),
+    (RoundForm { ..shown, closes_at: nine_o_clock + 24h }, true),
+  )
+
+  play(() => {
+    school = new_school()
+    id = school.teacher.send(Server.rounds.start(school.class_id, shown))
+    tab = school.student("Ane").open_tab("/rounds/{id}")
+    tab.type("New word", "gari")
+    tab.set_network(each(:late_request(2s), :offline))
+    tab.click("Add")
+    school.change(id, changed)
+    tab.set_network(:ok)
+    wait(20s)
+    expect tab.is_visible("Remove gari") == has_same_terms
+    expect tab.is_visible(have_changed) == not has_same_terms
+
+    // She has now been shown the new terms.
+    tab.type("New word", "pena")
+    tab.click("Add")
+    expect tab.is_visible("Remove pena")
+  })
+}
