@@ -38,6 +38,7 @@ Those are about changes, so they don't check rows that an earlier release saved.
 - The ruling sheet follows from the round's set of words and its rulings alone, so even its order doesn't show who wrote a word or how many did. That the teacher's other replies don't show it is only tested.
 - A request for a class, its students, its rounds or its results is answered for exactly those who are in it, and my first screen lists only classes and rounds that I'm in. Only its teacher is answered for its turnout, its ruling sheets and its students' books, or gets its code with its details. That a reply holds nothing from another class is only tested.
 - Joining a class takes its code. Adding or removing words changes my list by just those words. Turning what's typed into a code or into lower-case words is only tested.
+- Words that are sent with the round as I saw it are added only if its ending, theme and limit are still those. That the page sends it is only tested, and a call that leaves it out isn't checked.
 - Given a student's rounds, a word is called leaned on exactly when it's in at least three of the last five where it fitted or was used. Finding those rounds, judging whether a word fits, and the rest of the rhyme book are only tested.
 
 **Checked on every save:** a list has no word twice, a word has no capitals, and only staff set someone else's name.

@@ -140,7 +140,7 @@ fn set_up_class(name: Str) -> Customer {
   (student, leaver) = (school.student(name), school.student("left-{name}"))
   _ = school.round(theme: "Empty round of {name}")
   open = school.round(theme: "Open round of {name}")
-  student.send(Server.lists.add(open, "{name}ari {name}dari"))
+  student.send(Server.lists.add(open, "{name}ari {name}dari", shown: school.setup_of(open)))
   student.send(Server.lists.remove(open, "{name}dari"))
 
   closed = school.round(theme: "Closed round of {name}")

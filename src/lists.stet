@@ -8,6 +8,7 @@ import ../share/words { Word }
 import ./access
 import ./account
 import ./facts
+import ./rounds { RoundForm }
 import ./state { State, WordList }
 import ./typing
 
@@ -33,9 +34,23 @@ fn past_turns(db: State, caller: access.Caller) -> List<Turn> {
   })
 }
 
-// Adds one word or several. If they don't all fit, none is added.
-export mutation add(edit db: State, edit tx: Tx, round_id: Text, words: Text) {
+// Adds one word or several. If they don't all fit, none is added. `shown` is the round as its
+// writer saw it, since the teacher may change one that nobody has started while a word is on its
+// way.
+export mutation add(
+  edit db: State,
+  edit tx: Tx,
+  round_id: Text,
+  words: Text,
+  shown: RoundForm? = none,
+) {
   claim facts.only_list_differs(old db, db, round_id, tx.user_id)
+  claim if succeeds and shown is some(seen) {
+    db.rounds.row(round_id)?.setup is some(saved)
+      and saved.ending == seen.ending
+      and saved.theme == seen.theme
+      and saved.word_limit == seen.word_limit
+  }
 
   // No word is lost, and none appears that wasn't typed.
   claim if succeeds and typing.read_words(words) returns typed {
@@ -46,8 +61,15 @@ export mutation add(edit db: State, edit tx: Tx, round_id: Text, words: Text) {
   }
 
   caller = access.writer(tx)
-  limit = access.round_to_write_in(db, caller, round_id, tx.now).setup.word_limit
-  list = extended(access.own_words(db, caller, round_id), typing.read_words(words), limit)
+  setup = access.round_to_write_in(db, caller, round_id, tx.now).setup
+  if shown is some(seen) and not rounds.has_same_terms(setup, seen) {
+    fail refusal(
+      "The ending, the theme or the number of words has just changed. Check them, and try again."
+    )
+  }
+
+  list =
+    extended(access.own_words(db, caller, round_id), typing.read_words(words), setup.word_limit)
   db.lists.put((round_id, caller.id), Private(caller.id, WordList { words: list }))
 }
 

@@ -113,8 +113,7 @@ export mutation change(edit db: State, edit tx: Tx, id: Text, form: Edit<RoundFo
   }
 
   setup = read_form(form.over(form_of(round.setup)), tx.now)
-  has_new_terms = setup != Setup { ..round.setup, closes_at: setup.closes_at }
-  if has_new_terms and db.lists.count_under(id) > 0 {
+  if not has_same_terms(round.setup, form_of(setup)) and db.lists.count_under(id) > 0 {
     fail calls.invalid(
       "Someone has started a list, so the ending, the theme and the number of words are fixed."
     )
@@ -162,6 +161,11 @@ fn close_round(edit db: State, id: Str, round: Round, now: Moment) {
   } else {
     db.rounds.put(id, Round { ..round, stage: :scored, scored_at: now })
   }
+}
+
+// A round's terms, which its words are judged by, are all of its setup but the closing time.
+pub fn has_same_terms(setup: Setup, form: RoundForm) -> Bool {
+  form == RoundForm { ..form_of(setup), closes_at: form.closes_at }
 }
 
 fn form_of(setup: Setup) -> RoundForm {

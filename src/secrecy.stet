@@ -227,11 +227,22 @@ spec fn differ_only_in(one: State, other: State, hidden: (Text, Text)) -> Bool {
   }
 }
 
-pub fn lists_add(db: State, tx: Tx, swap: Swap, id: Text, words: Text) -> ProofOnly<Bool>
-    fails nothing {
+pub fn lists_add(
+  db: State,
+  tx: Tx,
+  swap: Swap,
+  id: Text,
+  words: Text,
+  shown: RoundForm?,
+) -> ProofOnly<Bool> fails nothing {
   claim result
 
-  is_unnoticed_by(db, tx, swap, (seen, own) => lists.add(edit seen, edit own, id, words))
+  is_unnoticed_by(
+    db,
+    tx,
+    swap,
+    (seen, own) => lists.add(edit seen, edit own, id, words, shown: shown),
+  )
 }
 
 pub fn lists_remove(db: State, tx: Tx, swap: Swap, id: Text, word: Text) -> ProofOnly<Bool>

@@ -34,7 +34,7 @@ view AddForm(round: RoundInfo) {
     class="row"
     key={round.id}
     on.submit={
-      await Server.lists.add(round.id, form)
+      await Server.lists.add(round.id, form, shown: round.setup)
       form.reset()
     }
   >
