@@ -1,10 +1,12 @@
-import test_tabs { open_tab }
+import test_tabs { css, open_tab }
 import server/scenarios { TestClient, anonymous, checkpoint }
 import ./account { email_of, mailed_code, signed_in }
+import ./lists
 import ./main { play }
 import ./people
 import ./reset
 import ./roles { Role }
+import ./school { new_school }
 
 // Returns someone whom the admin has invited, and their account's id.
 pub fn invited(name: Str, role: Role = :student) -> (TestClient, Text) {
@@ -58,5 +60,67 @@ test "an admin can disable another, even the first, but not themselves" with sce
     ann.send(Server.people.set_disabled(id_of(ann, "admin"), true))
     expect first.send(Server.people.list()) fails e and e.kind is :signed_out
     expect ann.send(Server.people.set_disabled(ann_id, true)) fails e and e.kind is :forbidden
+  })
+}
+
+test "only an admin disables or enables a student, whoever teaches them" with scenarios {
+  play(() => {
+    (school, admin) = (new_school(), signed_in("admin"))
+    (ben, id) = (school.student("Ben"), school.round())
+    teachers = [invited("Jon", :teacher).0, copy school.teacher]
+    disabling = Server.people.set_disabled(school.id_of("Ben"), true)
+    for teacher in teachers {
+      expect teacher.send(disabling) fails e and e.kind is :forbidden
+    }
+
+    ben.send(Server.lists.add(id, "gari"))
+
+    admin.send(disabling)
+    expect ben.send(Server.lists.mine(id)) fails e and e.kind is :signed_out
+    enabling = Server.people.set_disabled(school.id_of("Ben"), false)
+    for teacher in teachers {
+      expect teacher.send(enabling) fails e and e.kind is :forbidden
+    }
+
+    expect anonymous().send(Server.account.sign_in(email_of("Ben"), "a-password")) fails _
+
+    admin.send(enabling)
+    expect signed_in("Ben").send(Server.lists.mine(id)).map(own => own.word) == ["gari"]
+  })
+}
+
+test "a teacher's People screen offers only to withdraw an invitation" with scenarios, test_tabs {
+  play(() => {
+    school = new_school()
+    _ = school.student("Ben")
+    school.teacher.send(Server.people.invite("Unai", email_of("Unai"), :student))
+    tab = school.teacher.open_tab("/people")
+    expect tab.is_visible("ben@example.com") and tab.count(css("[aria-label^='Manage ']")) == 1
+    tab.click("Manage unai@example.com")
+    expect tab.texts(css("[role=menuitem]")) == ["Withdraw the invitation"]
+    tab.click("Withdraw the invitation")
+    expect not tab.is_visible("unai@example.com")
+
+    office = signed_in("admin").open_tab("/people")
+    office.click("Manage ben@example.com")
+    expect office.texts(css("[role=menuitem]")) == ["Make teacher", "Make admin", "Disable"]
+  })
+}
+
+test "a teacher can't let a disabled invitee back in by inviting them afresh"
+    with scenarios, test_tabs {
+  play(() => {
+    ((jon, _), admin) = (invited("Jon", :teacher), signed_in("admin"))
+    inviting = Server.people.invite("Unai", email_of("Unai"), :student)
+    jon.send(inviting)
+    id = id_of(admin, "Unai")
+    admin.send(Server.people.set_disabled(id, true))
+    expect jon.send(Server.people.withdraw(id)) fails e and e.kind is :forbidden
+    expect jon.send(inviting) fails e and e.code == "taken"
+    tab = jon.open_tab("/people")
+    expect tab.is_visible("Disabled") and not tab.is_visible("Manage unai@example.com")
+
+    admin.send(Server.people.withdraw(id))
+    jon.send(inviting)
   })
 }
