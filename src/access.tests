@@ -23,7 +23,7 @@ test "each route keeps classes apart" with scenarios {
   access_test.run(play, set_up_class, [
     :shared("/_calls/account/join"),
     :shared("/_calls/reset/*"),
-    :shared("/_calls/people/*"),                     // Every teacher manages the site's accounts.
+    :shared("/_calls/people/*"),                     // Every teacher sees the site's accounts.
     :shared_input("/_calls/students/join", "code"),  // A code works for whoever has it.
   ])
 }
@@ -110,8 +110,8 @@ test "no request breaks a rule or gets a 500" (seed: request_search.Seed) with s
 
 // List what a lower role may use after `except`, so that a route that's added later is refused too.
 const only_for_admins = """
-  /_calls/people/* except /_calls/people/list /_calls/people/invite /_calls/people/withdraw
-  /_calls/people/set_disabled /_calls/handover/*
+  /_calls/handover/* /_calls/people/*
+  except /_calls/people/list /_calls/people/invite /_calls/people/withdraw
   """
 
 const only_for_teachers = """
@@ -167,13 +167,13 @@ fn set_up_class(name: Str) -> Customer {
   removal = Server.people.set_disabled(school.id_of("left-{name}"), true)
   Customer {
     people: [copy teacher, copy student],
-    staff: [admin],
+    staff: [copy admin],
     staff_only: ["/_calls/handover/*"],
     refused: [
       (signed_out, "/_calls/account/me"),
       (student, only_for_teachers),
       (copy teacher, only_for_admins),
     ],
-    leavers: [(leaver, teacher.new_call(removal))],
+    leavers: [(leaver, admin.new_call(removal))],
   }
 }

@@ -10,6 +10,7 @@ import server/compression
 import server/config
 import server/earlier_pages
 import server/http
+import server/members
 import server/private_rows
 import server/saved_state
 import ./access
@@ -37,6 +38,13 @@ claim never uses private_rows.read_as except [
   rulings.save, rulings.sheet,
   state.State.rules,
 ]
+
+// State.rules can't see how an account changed. So only these two exports may shut one, open it
+// again or remove it, and each has a claim about who may.
+claim never uses members.disable except [people.set_disabled]
+claim never uses members.enable except [people.set_disabled]
+claim never uses members.withdraw_invitation except [people.withdraw]
+claim never uses members.remove_account except [people.withdraw]
 
 fn main() {
   system.private_file_modes()  // so that this machine's other users can't read what it saves
