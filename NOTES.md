@@ -4,7 +4,6 @@
 Each of these lets someone be treated unfairly, and the brief doesn't settle it. Please answer them before a release.
 - **Should a junk list count?** A second account or an intruder who writes only "xxx" takes part, and so adds a point to every accepted word. Removing them once the round has closed doesn't undo that. We could count only lists that have an accepted word, or have the teacher approve each student who joins.
 - **Are kantari, kan-tari and kántari one word?** They're three, so a student can write all of them, and a common word can score as a rare one. The teacher sees each and can refuse it, but "Accept the rest" accepts them all. We could ignore hyphens, apostrophes and accents when comparing words, or let the teacher merge two spellings.
-- **Should a teacher be able to disable another teacher's student?** Any teacher can, even during a round, and can see every address on the site. That suits one school. We could leave both to admins.
 - **May an admin take a class?** They can hand it to themselves, close its open rounds and read the lists, and its teacher isn't asked or told. We could require a second admin.
 - **What does someone keep when they lose a class?** A student who is removed after a round closes still gets their classmates' accepted words from it, in their rhyme book. A former teacher still knows the code, and can join as a student until it's replaced. We could leave those words out, and replace the code at a handover.
 - **Is it enough that names are hidden while the teacher rules?** They know who took part, so a round with one list shows who wrote its words. We could show them only how many have started.
@@ -18,6 +17,7 @@ We've assumed an answer to these:
 ## Rules that must always hold
 Who may see and do what:
 - A visitor can only sign in, make an account or reset a password. A new account is a student's.
+- Nobody but an admin can disable or enable my account, not even my own teacher.
 - An admin makes someone a teacher, and can hand a class to another teacher who has never studied in it. Being an admin doesn't open a class, unless they hand it to themselves.
 - Only a teacher can start a class. Only the class's own teacher can change it, remove a student from it, set or close its rounds, and rule on its words.
 - A student joins a class themselves, with its code. One who was removed can't come back until the teacher lets them.
@@ -58,6 +58,7 @@ Rulings and scores:
 - A removed student's closed rounds still count, and stay in their rhyme book.
 - A rhyme book is made from the scored rounds that its owner took part in.
 - People choose their own names, and two may have the same one. So a teacher is shown a student's email address before removing them, and an admin chooses a class's new teacher by name and address.
-- Every teacher can see the site's names and email addresses, invite students and disable them.
+- Every teacher can see the site's names and email addresses, invite students and withdraw those invitations.
+- Only an admin can withdraw the invitation of someone who is disabled, since a fresh one would let them back in.
 - A teacher who is made a student loses their classes, which wait for an admin to hand them over.
 - A class can be renamed, but not deleted.

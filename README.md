@@ -6,7 +6,7 @@ A web app for classes in Basque improvised verse. The teacher sets an ending and
 
     ADMIN_EMAIL=you@example.com ADMIN_PASSWORD=a-long-password stet run --watch
 
-Open http://127.0.0.1:8081, sign in as that admin, start a class, and give its code to your students. They make their own accounts, with a code that's mailed to them, which `stet run` prints instead. An admin can teach, and makes other teachers on the People screen. Admins can demote or disable each other, and can hand any class to any teacher, including themselves.
+Open http://127.0.0.1:8081, sign in as that admin, start a class, and give its code to your students. They make their own accounts, with a code that's mailed to them, which `stet run` prints instead. An admin can teach, and makes other teachers on the People screen. Only admins disable or enable accounts. They can demote or disable each other, and can hand any class to any teacher, including themselves.
 
 `stet prove` checks the proofs, and `stet test --scripts` runs the tests, which need Node 22.15 or later, Python 3 and Chromium.
 
@@ -35,6 +35,7 @@ Those are about changes, so they don't check rows that an earlier release saved.
 - The names, the order of the words, and the standings' counts of rounds, accepted words and unique words are only tested.
 
 **Proved of other calls:**
+- Only an admin's call disables or enables an account, or withdraws a disabled invitee, and no other export or job can use those parts of the library (src/people.stet, src/main.stet). That a disabled account is then shut out is only tested.
 - The ruling sheet follows from the round's set of words and its rulings alone, so even its order doesn't show who wrote a word or how many did. That the teacher's other replies don't show it is only tested.
 - A request for a class, its students, its rounds or its results is answered for exactly those who are in it, and my first screen lists only classes and rounds that I'm in. Only its teacher is answered for its turnout, its ruling sheets and its students' books, or gets its code with its details. That a reply holds nothing from another class is only tested.
 - Joining a class takes its code. Adding or removing words changes my list by just those words. Turning what's typed into a code or into lower-case words is only tested.
@@ -43,7 +44,7 @@ Those are about changes, so they don't check rows that an earlier release saved.
 
 **Checked on every save:** a list has no word twice, a word has no capitals, and only staff set someone else's name.
 
-**Only tested,** besides what's named above: that allowed changes succeed, that students see no ruling before the last, which results are the latest, closing on time, accounts, and everything on the page. The tests include races, lost replies, crashes and strangers. src/model.tests compares the server with a plain model over generated terms. test/big_class.py plays 80 rounds with 30 students against the built server, and checks the standings with its own sums.
+**Only tested,** besides what's named above: that allowed changes succeed, that students see no ruling before the last, which results are the latest, closing on time, the rest of accounts, and everything on the page. The tests include races, lost replies, crashes and strangers. src/model.tests compares the server with a plain model over generated terms. test/big_class.py plays 80 rounds with 30 students against the built server, and checks the standings with its own sums.
 
 ## The code
 

@@ -1,6 +1,6 @@
-// What staff and admins do to other people's accounts. Each can change those of a lower rank, and
-// admins can also demote or disable each other. Nobody can change their own, so an admin is always
-// left.
+// What staff do to other people's accounts. A teacher can only invite students and withdraw those
+// invitations. Admins give roles and disable accounts, even each other's. Nobody can change their
+// own, so an admin is always left.
 //
 // Nothing here sets a password or an address, since whoever can do that can sign in as anyone, and
 // read what's private to them. People choose their own passwords, by a link that's mailed to them.
@@ -47,9 +47,14 @@ export query list(staff: Staff) -> List<Person> {
     role: roles.with_rank(member.role),
     is_invited: member.invited,
     is_disabled: member.disabled,
-    may_change: member.role < staff.role
-      or (member.role == staff.role and staff.role >= Role.admin.rank() and member.id != staff.id),
+    may_change: may_change(staff, member),
   })
+}
+
+// Whether there's anything that they can do to this account.
+fn may_change(staff: Staff, member: members.Member) -> Bool {
+  if staff.role >= Role.admin.rank() { return member.id != staff.id }
+  member.role < staff.role and member.invited and not member.disabled
 }
 
 // Adds a member, and mails them a link. Until they've used it, inviting them again sends a new one.
@@ -75,6 +80,8 @@ Invitation is backend.Change {
 export mutation withdraw(staff: Staff, edit db: State, edit tx: Tx, id: Text) {
   claim if succeeds and (old tx).members.get(id)?.disabled == true { tx.role >= Role.admin.rank() }
 
+  // Otherwise a teacher could invite them afresh, and so undo what an admin did.
+  if tx.members.get(id)?.disabled == true { roles.check_at_least(tx.role, :admin) }
   members.withdraw_invitation(edit tx, id, members.as_staff(staff), database)
   db.names.remove(id)
 }
@@ -94,6 +101,7 @@ export mutation set_disabled(
 ) {
   claim if succeeds { tx.role >= Role.admin.rank() }
 
+  roles.check_at_least(tx.role, :admin)
   if is_disabled {
     members.disable(edit tx, id, members.as_staff(staff), database)
   } else {
