@@ -1,10 +1,11 @@
 import test_tabs { css }
-import server/scenarios
-import ./account { signed_in }
+import server/scenarios { anonymous, becomes_true, checkpoint }
+import ./account { email_of, mailed_code, signed_in }
 import ./classes
 import ./lists
 import ./main { play }
-import ./people { invited }
+import ./people { id_of, invited }
+import ./reset
 import ./school { new_school, ruling_on }
 import ./students
 
@@ -66,5 +67,26 @@ test "a teacher who is made a student loses their class" with scenarios {
     signed_in("admin").send(Server.people.set_role(maite_id, :student))
     expect maite.send(Server.classes.mine()).is_empty()
     expect maite.send(Server.classes.replace_code(id)) fails e and e.kind is :not_found
+  })
+}
+
+test "an invited teacher is handed a class only once they've accepted" with scenarios, test_tabs {
+  play(() => {
+    (school, admin, since) = (new_school(), signed_in("admin"), checkpoint())
+    admin.send(Server.people.invite("Nerea", email_of("Nerea"), :teacher))
+    (nerea_id, code, tab) = (id_of(admin, "Nerea"), school.code(), admin.open_tab("/people"))
+    seen = Seen.of(admin.send(Server.handover.list())[0])
+    expect admin.send(Server.handover.hand_over(seen, nerea_id)) fails e
+      and e.message == "They haven't accepted their invitation yet."
+    expect school.teacher.send(Server.classes.get(school.class_id)).is_taught_by_me
+    choice = css(".handovers option[value='{nerea_id}']")
+    expect tab.texts(css(".handovers small")) == ["Taught by Maite"] and tab.count(choice) == 0
+
+    anonymous().send(Server.reset.set_password(mailed_code("Nerea", since), "a-password"))
+    expect becomes_true(2s, () => tab.count(choice) == 1)
+    tab.type("New teacher of Tuesday group", nerea_id)
+    tab.click("Hand over Tuesday group")
+    expect tab.texts(css(".handovers small")) == ["Taught by Nerea"]
+    expect signed_in("Nerea").send(Server.classes.get(school.class_id)).code == code
   })
 }
