@@ -6,8 +6,11 @@ import ./lists
 import ./main { play }
 import ./people { id_of, invited }
 import ./reset
+import ./roles { Role }
 import ./school { new_school, ruling_on }
 import ./students
+
+const not_accepted = "They haven't accepted their invitation yet."
 
 test "an admin hands a class to a new teacher, who finishes its round" with scenarios, test_tabs {
   play(() => {
@@ -77,7 +80,7 @@ test "an invited teacher is handed a class only once they've accepted" with scen
     (nerea_id, code, tab) = (id_of(admin, "Nerea"), school.code(), admin.open_tab("/people"))
     seen = Seen.of(admin.send(Server.handover.list())[0])
     expect admin.send(Server.handover.hand_over(seen, nerea_id)) fails e
-      and e.message == "They haven't accepted their invitation yet."
+      and e.message == not_accepted
     expect school.teacher.send(Server.classes.get(school.class_id)).is_taught_by_me
     choice = css(".handovers option[value='{nerea_id}']")
     expect tab.texts(css(".handovers small")) == ["Taught by Maite"] and tab.count(choice) == 0
@@ -88,5 +91,36 @@ test "an invited teacher is handed a class only once they've accepted" with scen
     tab.click("Hand over Tuesday group")
     expect tab.texts(css(".handovers small")) == ["Taught by Nerea"]
     expect signed_in("Nerea").send(Server.classes.get(school.class_id)).code == code
+  })
+}
+
+test "just those who can sign in and teach are offered a class, or can be handed it"
+    with scenarios, test_tabs {
+  (role, has_accepted, is_disabled) = (each(Role.all), each(false, true), each(false, true))
+  play(() => {
+    (school, admin) = (new_school(), signed_in("admin"))
+    if has_accepted {
+      _ = invited("Nerea", role)
+    } else {
+      admin.send(Server.people.invite("Nerea", email_of("Nerea"), role))
+    }
+
+    id = id_of(admin, "Nerea")
+    if is_disabled { admin.send(Server.people.set_disabled(id, true)) }
+    can_teach = role is not :student and has_accepted and not is_disabled
+    expect admin.open_tab("/people").count(css("option[value='{id}']"))
+      == (if can_teach { 1 } else { 0 })
+
+    handing_over = Server.handover.hand_over(Seen.of(admin.send(Server.handover.list())[0]), id)
+    if can_teach {
+      admin.send(handing_over)
+    } else {
+      expect admin.send(handing_over) fails e
+        and e.message
+          == (if has_accepted { "Choose someone who is a teacher." } else { not_accepted })
+    }
+
+    teacher = if can_teach { signed_in("Nerea") } else { copy school.teacher }
+    expect teacher.send(Server.classes.get(school.class_id)).is_taught_by_me
   })
 }

@@ -25,6 +25,15 @@ pub fn teacher_keeps_class(before: State, after: State, tx: Tx) -> Bool {
   })
 }
 
+pub fn new_teacher_can_teach(before: State, after: State, tx: Tx) -> Bool {
+  after.classes.all_changes(before.classes, (_, old_class, new_class) => {
+    (some(was), some(class)) = (old_class, new_class) else return true
+    if class.teacher_id == was.teacher_id { return true }
+    account = tx.members.get(class.teacher_id) else return false
+    account.role >= Role.teacher.rank() and not account.invited and not account.disabled
+  })
+}
+
 pub fn students_enrol_themselves(before: State, after: State, tx: Tx) -> Bool {
   after.enrolments.all_changes(before.enrolments, (key, old_enrolment, new_enrolment) => {
     (class_id, student_id) = key

@@ -1,8 +1,10 @@
 // These tests break each rule on purpose. The mutations never do, so nothing else would notice if a
 // rule were weakened or removed.
+import system { FakeDisk }
+import server/members
 import server/private_rows { Private }
 import server/saved_state
-import ./state { Class, Setup, Stage, WordList }
+import ./state { Class, database, Setup, Stage, WordList }
 import ../share/words { Word }
 
 // Maite teaches the class "c", which Ane and Jon are in. Xabier is a teacher too.
@@ -51,13 +53,18 @@ fn role_of(user_id: Str) -> Role {
   }
 }
 
+fn tx_of(user_id: Str) -> Tx { saved_state.fake_tx(user_id, noon, role_of(user_id).rank()) }
+
 // Returns whether the rules let `user_id` make this edit.
 fn is_allowed(before: State, user_id: Str, make_edit: fn(edit State)) -> Bool {
-  var after = copy before
-  var tx = saved_state.fake_tx(user_id, noon, role_of(user_id).rank())
+  is_allowed_in(before, tx_of(user_id), make_edit)
+}
+
+fn is_allowed_in(before: State, tx: Tx, make_edit: fn(edit State)) -> Bool {
+  var after = copy before, trial = copy tx
   make_edit(edit after)
-  saved_state.run_rules(before, after, edit tx)
-  tx.broken_rule is none
+  saved_state.run_rules(before, after, edit trial)
+  trial.broken_rule is none
 }
 
 test "only staff can set someone else's name" {
@@ -81,13 +88,50 @@ test "only its teacher starts or changes a class" {
   expect not is_allowed(school(), "maite", db => db.classes.remove("c"))
 }
 
-test "only an admin hands a class over, and never to one of its students" {
-  handed = Class { ..class_of("maite"), teacher_id: "xabier" }
-  user_id = each("admin", "maite", "xabier")
-  expect is_allowed(school(), user_id, db => db.classes.put("c", handed)) == (user_id == "admin")
-  for wrong in [Class { ..handed, teacher_id: "ane" }, Class { ..handed, code: "KNOWN" }] {
-    expect not is_allowed(school(), "admin", db => db.classes.put("c", wrong))
+type Standing = accepted | invited | disabled | removed
+
+// Returns a transaction of `user_id`'s in which there's one account, and that account's id.
+fn with_account(user_id: Str, role: Role, standing: Standing) -> (Tx, Text) {
+  var tx = tx_of(user_id)
+  with Fs, Disk, FileInfo, FileControl = FakeDisk.new() {
+    // Hashing a password reads the store's options.
+    with saved_state.Store = database.open_in("data", state.store_options) {
+      password = match standing {
+        :invited => members.no_password()
+        else => members.hash_password("a-password", database)
+      }
+
+      id = members.add_account(edit tx, "xabier@example.com", password, database).id
+      permission = members.allowed_by_app()
+      members.set_role(edit tx, id, role.rank(), permission, database)
+      if standing is :disabled { members.disable(edit tx, id, permission, database) }
+      if standing is :removed { members.remove_account(edit tx, id, permission, database) }
+      (tx, id)
+    }
   }
+}
+
+test "only an admin hands a class over, and never to one of its students" {
+  user_id = each("admin", "maite", "xabier")
+  (tx, teacher_id) = with_account(user_id, :teacher, :accepted)
+  handed = Class { ..class_of("maite"), teacher_id }
+  expect is_allowed_in(school(), tx, db => db.classes.put("c", handed)) == (user_id == "admin")
+  expect not is_allowed_in(school(), tx, db => db.classes.put("c", Class {
+    ..handed,
+    code: "KNOWN",
+  }))
+
+  var studied = school()
+  studied.enrolments.insert(("c", teacher_id), each(:enrolled, :removed))
+  expect not is_allowed_in(studied, tx, db => db.classes.put("c", handed))
+}
+
+test "a class is only handed to someone who can sign in and teach it" {
+  (role, standing) = (each(Role.all), each(Standing.all))
+  (tx, teacher_id) = with_account("admin", role, standing)
+  handed = Class { ..class_of("maite"), teacher_id }
+  expect is_allowed_in(school(), tx, db => db.classes.put("c", handed))
+    == (role is not :student and standing is :accepted)
 }
 
 test "a student joins by themselves, and then only the teacher decides if they stay" {

@@ -216,6 +216,12 @@ pub State is saved_state.Stored {
     )
     proved require kept_classes
 
+    kept_handovers = tx.keeps_rule(
+      "a class is only handed to someone who can sign in and teach it",
+      rules.new_teacher_can_teach(before, after, tx),
+    )
+    proved require kept_handovers
+
     kept_enrolments = tx.keeps_rule(
       "a student joins by themselves, and then only the teacher decides if they stay",
       rules.students_enrol_themselves(before, after, tx),
