@@ -19,6 +19,7 @@ Who may see and do what:
 - A visitor can only sign in, make an account or reset a password. A new account is a student's.
 - Nobody but an admin can disable or enable my account, not even my own teacher.
 - An admin makes someone a teacher, and can hand a class to another teacher who has never studied in it. Being an admin doesn't open a class, unless they hand it to themselves.
+- A class is only ever handed to someone who can sign in and teach it at that time: a teacher or an admin who isn't disabled, and who has accepted their invitation or needed none.
 - Only a teacher can start a class. Only the class's own teacher can change it, remove a student from it, set or close its rounds, and rule on its words.
 - A student joins a class themselves, with its code. One who was removed can't come back until the teacher lets them.
 - Nobody outside a class sees its rounds, its students or its scores.
@@ -60,5 +61,5 @@ Rulings and scores:
 - People choose their own names, and two may have the same one. So a teacher is shown a student's email address before removing them, and an admin chooses a class's new teacher by name and address.
 - Every teacher can see the site's names and email addresses, invite students and withdraw those invitations.
 - Only an admin can withdraw the invitation of someone who is disabled, since a fresh one would let them back in.
-- A teacher who is made a student loses their classes, which wait for an admin to hand them over.
+- A teacher who is made a student loses their classes. Those, and any other class that has no teacher, wait for an admin to hand them over.
 - A class can be renamed, but not deleted.

@@ -6,7 +6,7 @@ A web app for classes in Basque improvised verse. The teacher sets an ending and
 
     ADMIN_EMAIL=you@example.com ADMIN_PASSWORD=a-long-password stet run --watch
 
-Open http://127.0.0.1:8081, sign in as that admin, start a class, and give its code to your students. They make their own accounts, with a code that's mailed to them, which `stet run` prints instead. An admin can teach, and makes other teachers on the People screen. Only admins disable or enable accounts. They can demote or disable each other, and can hand any class to any teacher, including themselves.
+Open http://127.0.0.1:8081, sign in as that admin, start a class, and give its code to your students. They make their own accounts, with a code that's mailed to them, which `stet run` prints instead. An admin can teach, and makes other teachers on the People screen. Only admins disable or enable accounts. They can demote or disable each other, and can hand any class to any teacher who can sign in, including themselves.
 
 `stet prove` checks the proofs, and `stet test --scripts` runs the tests, which need Node 22.15 or later, Python 3 and Chromium.
 
@@ -19,7 +19,7 @@ The proofs cover calls that return, and take the library's word for the store an
 - No list is saved with more words than its round allows, and the ending, the theme and the limit don't change while anyone has a word on their list.
 - Once a round is closed, or its closing time has passed, it's never opened, changed or deleted, and its lists never change. That goes by the server's clock.
 - Only the class's teacher rules, only after closing, and only on a word that someone handed in for that round. A ruling never changes, and a round isn't scored while a word has none. A round records when it was scored.
-- Only its teacher changes a class, sets its rounds, closes one early, or removes a student. Only an admin hands a class over, and never to someone who has studied in it. Nobody is put in a class that they never joined.
+- Only its teacher changes a class, sets its rounds, closes one early, or removes a student. Only an admin hands a class over, and only to a teacher or an admin who isn't disabled, isn't still only invited, and has never studied in it. Nobody is put in a class that they never joined.
 
 Those are about changes, so they don't check rows that an earlier release saved.
 

@@ -29,9 +29,12 @@ export mutation hand_over(
   class = db.classes.get(id) else fail calls.not_found("There's no such class.")
   seen.check_unchanged(describe(db, id, class))
 
-  can_teach = tx.members.get(teacher_id) is some(member)
-    and member.role >= Role.teacher.rank()
-    and not member.disabled
+  chosen = tx.members.get(teacher_id)
+  if chosen?.invited == true {
+    fail calls.invalid("They haven't accepted their invitation yet.")
+  }
+
+  can_teach = chosen is some(member) and member.role >= Role.teacher.rank() and not member.disabled
   if not can_teach { fail calls.invalid("Choose someone who is a teacher.") }
   if db.enrolments.has((id, teacher_id)) {
     fail calls.invalid(

@@ -30,8 +30,9 @@ test "an admin hands a class to a new teacher, who finishes its round" with scen
 
 test "an admin can tell two teachers of the same name apart" with scenarios, test_tabs {
   play(() => {
-    (_, admin) = (new_school(), signed_in("admin"))
+    (_, admin, since) = (new_school(), signed_in("admin"), checkpoint())
     admin.send(Server.people.invite("Maite", "other@example.com", :teacher))
+    anonymous().send(Server.reset.set_password(mailed_code("other", since), "a-password"))
     choices = admin.open_tab("/people").texts(css(".handovers option"))
     expect choices.size == 4 and Set.of(choices).size == 4
   })

@@ -6,7 +6,9 @@ import ../../src/people { Person }
 
 pub view Handovers(everyone: List<Person>) {
   live taught = Server.handover.list()
-  live teachers = everyone.filter(person => person.role is not :student and not person.is_disabled)
+  live teachers = everyone.filter(person => {
+    person.role is not :student and not person.is_invited and not person.is_disabled
+  })
 
   if @taught is some(taught) and not taught.is_empty() {
     <section>
