@@ -6,7 +6,7 @@ import server/two_worlds
 import ../share/verdicts { Verdict }
 import ./account { joined, signed_in }
 import ./main { play }
-import ./people { invited }
+import ./people { id_of, invited }
 import ./school { School, new_school, ruling_on }
 import ./classes
 import ./lists
@@ -128,7 +128,11 @@ fn set_up_class(name: Str) -> Customer {
   (admin, signed_out) = (signed_in("admin"), joined("old-{name}"))
   expect signed_out.post("/_calls/sign_out", "").status() == 204
 
-  admin.send(Server.people.invite("new-{name}", "new-{name}@example.com", :student))
+  for invitee in ["new-{name}", "gone-{name}"] {
+    admin.send(Server.people.invite(invitee, "{invitee}@example.com", :student))
+  }
+
+  admin.send(Server.people.withdraw(id_of(admin, "gone-{name}")))
 
   // The admin starts the class, and hands it over.
   (teacher, teacher_id) = invited("teacher-{name}", :teacher)
@@ -138,7 +142,8 @@ fn set_up_class(name: Str) -> Customer {
 
   school = School { teacher, class_id }
   (student, leaver) = (school.student(name), school.student("left-{name}"))
-  _ = school.round(theme: "Empty round of {name}")
+  empty = school.round()
+  school.change(empty, RoundForm { ..school.setup_of(empty), theme: "Empty round of {name}" })
   open = school.round(theme: "Open round of {name}")
   student.send(Server.lists.add(open, "{name}ari {name}dari", shown: school.setup_of(open)))
   student.send(Server.lists.remove(open, "{name}dari"))

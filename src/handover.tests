@@ -64,13 +64,19 @@ test "only an admin hands a class over, and only to a teacher from outside it" w
   })
 }
 
-test "a teacher who is made a student loses their class" with scenarios {
+test "a teacher who is made a student loses their class, which can still be handed over"
+    with scenarios {
   play(() => {
     (maite, maite_id) = invited("Maite", :teacher)
     id = maite.send(Server.classes.create("Tuesday group"))
     signed_in("admin").send(Server.people.set_role(maite_id, :student))
     expect maite.send(Server.classes.mine()).is_empty()
     expect maite.send(Server.classes.replace_code(id)) fails e and e.kind is :not_found
+
+    admin = signed_in("admin")
+    seen = Seen.of(admin.send(Server.handover.list())[0])
+    admin.send(Server.handover.hand_over(seen, id_of(admin, "admin")))
+    expect admin.send(Server.classes.get(id)).is_taught_by_me
   })
 }
 

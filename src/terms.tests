@@ -1,5 +1,7 @@
 // A round's terms are its ending, its theme and its limit. Words are judged by the terms that they
 // were written for.
+import calls { Edit }
+import tasks
 import test_tabs { css }
 import server/scenarios { wait }
 import ./lists
@@ -94,5 +96,27 @@ test "a delayed word is saved only if the terms are still the ones that were sho
     tab.type("New word", "pena")
     tab.click("Add")
     expect tab.is_visible("Remove pena")
+  })
+}
+
+test "when first words race with a new theme, either they or the theme are saved" with scenarios {
+  change_at = each(0..3)
+  play(() => {
+    school = new_school()
+    (students, id) = (["Ane", "Ben"].map(name => school.student(name)), school.round())
+    shown = school.setup_of(id)
+    change = Server.rounds.change(id, Edit.of(shown, RoundForm { ..shown, theme: "The sea" }))
+    replies = tasks.map_index(3, i => {
+      if i == change_at { return school.teacher.post_call(change) }
+      students[if i < change_at { i } else { i - 1 }].post_call(
+        Server.lists.add(id, "gari", shown: shown)
+      )
+    })
+
+    round = school.teacher.send(Server.rounds.get(id))
+    is_changed = replies[change_at].status() == 200
+    expect (round.setup.theme == "The sea") == is_changed
+    expect round.list_count == (if is_changed { 0 } else { 2 })
+    expect replies.count(reply => reply.status() == 400) == (if is_changed { 2 } else { 1 })
   })
 }
