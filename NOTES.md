@@ -1,24 +1,10 @@
 # Notes
 
-## Open questions
-Each of these lets someone be treated unfairly, and the brief doesn't settle it. Please answer them before a release.
-- **Should a junk list count?** A second account or an intruder who writes only "xxx" takes part, and so adds a point to every accepted word. Removing them once the round has closed doesn't undo that. We could count only lists that have an accepted word, or have the teacher approve each student who joins.
-- **Are kantari, kan-tari and kántari one word?** They're three, so a student can write all of them, and a common word can score as a rare one. The teacher sees each and can refuse it, but "Accept the rest" accepts them all. We could ignore hyphens, apostrophes and accents when comparing words, or let the teacher merge two spellings.
-- **May an admin take a class?** They can hand it to themselves, close its open rounds and read the lists, and its teacher isn't asked or told. We could require a second admin.
-- **What does someone keep when they lose a class?** A student who is removed after a round closes still gets their classmates' accepted words from it, in their rhyme book. A former teacher still knows the code, and can join as a student until it's replaced. We could leave those words out, and replace the code at a handover.
-- **Is it enough that names are hidden while the teacher rules?** They know who took part, so a round with one list shows who wrote its words. We could show them only how many have started.
-
-We've assumed an answer to these:
-- **May a ruling be corrected?** The brief says that the teacher "rules once", so a saved ruling is final. To guard against a slip, the page lets the teacher mark words freely, and saves only what they confirm.
-- **Are lists secret from the teacher too?** We assume so. Until the round closes, the teacher sees who has started, and not their words or how many they have.
-- **Who is a "participating classmate"?** Anyone else with at least one word on their list when the round closes, even if none of their words is accepted.
-- **What is "too often"?** A student leans on a word if they used it in at least 3 of the last 5 scored rounds where it fitted, counting only rounds that they took part in, in the order that they were set. A use counts even if the word was refused. The numbers are in share/leaning.stet.
-
 ## Rules that must always hold
 Who may see and do what:
 - A visitor can only sign in, make an account or reset a password. A new account is a student's.
 - Nobody but an admin can disable or enable my account, not even my own teacher.
-- An admin makes someone a teacher, and can hand a class to another teacher who has never studied in it. Being an admin doesn't open a class, unless they hand it to themselves.
+- An admin makes someone a teacher, and can hand a class to another teacher who has never studied in it. Being an admin doesn't open a class, unless they hand it to themselves, which takes no second admin.
 - A class is only ever handed to someone who can sign in and teach it at that time: a teacher or an admin who isn't disabled, and who has accepted their invitation or needed none.
 - Only a teacher can start a class. Only the class's own teacher can change it, remove a student from it, set or close its rounds, and rule on its words.
 - A student joins a class themselves, with its code. One who was removed can't come back until the teacher lets them.
@@ -35,17 +21,19 @@ Lists:
 - A removed student has no list left in the class's open rounds.
 
 Rulings and scores:
-- The teacher rules only after closing, and once on each distinct word that was handed in. That ruling holds for everyone who found the word.
+- The teacher rules only after closing, and once on each distinct word that was handed in. That ruling holds for everyone who found the word, and is final once it's saved.
 - No scores appear until every word has a ruling.
+- Anyone with a word on their list at closing takes part, even if it's junk or all of their words are refused. The teacher can remove an intruder before closing.
 - An accepted word earns one point for every participating classmate who missed it. Any other word earns nothing, and costs nothing.
 
 ## Other rules that a user would notice
 - There's no "hand in" button. Each word is saved as it's added, and the list counts as it stands at closing.
-- A word is saved in lower case, so Bilbo shows as bilbo. Accents count, so ñ isn't n.
+- A word is saved in lower case, so Bilbo shows as bilbo. Any other difference in spelling makes a different word, and the teacher rules on each. So ñ isn't n, and kantari, kan-tari and kántari are three words.
 - A word has up to 40 Latin letters, with single hyphens or apostrophes inside it. Look-alike and invisible characters are refused, since they'd make a common word seem rare.
 - Commas and spaces separate words, so several can be added at once. If they don't all fit, none is added.
 - A round allows from 1 to 30 words, as the teacher chooses.
 - The app warns of a word that doesn't seem to rhyme, but takes it, since the teacher decides. It ignores h and accents, and knows the sound families b/d/g/r, p/t/k, m/n, s/z/x and ts/tz/tx.
+- The teacher sees who has started, but not how many words they have. A round with one list therefore shows who wrote it.
 - The teacher rules without seeing who wrote a word or how many did. Students see no ruling until the last one is saved.
 - Words that the teacher has marked and not yet saved are kept on that device alone, even through a sign-out. No other account's page shows them, but someone who inspects that browser's storage could read them.
 - A round that closes with no lists counts as scored at once.
@@ -56,10 +44,12 @@ Rulings and scores:
 - A change to a started round's ending, theme or limit is refused whole. Its closing time can be changed by itself, and all of it can change again once every list is empty.
 - If one of those three changes while a student's word is on its way, or their page is out of date, the word is refused and they're told why.
 - A round can be deleted only while it's open and nobody has a word on their list.
-- A removed student's closed rounds still count, and stay in their rhyme book.
+- A removed student's closed rounds still count, and they keep all that those gave their rhyme book, including classmates' words.
 - A rhyme book is made from the scored rounds that its owner took part in.
+- A student leans on a word if they used it in at least 3 of the last 5 scored rounds where it fitted, counting only rounds that they took part in, in the order that they were set. A use counts even if the word was refused.
 - People choose their own names, and two may have the same one. So a teacher is shown a student's email address before removing them, and an admin chooses a class's new teacher by name and address.
 - Every teacher can see the site's names and email addresses, invite students and withdraw those invitations.
 - Only an admin can withdraw the invitation of someone who is disabled, since a fresh one would let them back in.
 - A teacher who is made a student loses their classes. Those, and any other class that has no teacher, wait for an admin to hand them over.
+- A handover leaves the class code as it is, and the new teacher can replace it.
 - A class can be renamed, but not deleted.

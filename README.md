@@ -1,6 +1,6 @@
 # Rhymes Nobody Else Found
 
-A web app for classes in Basque improvised verse. The teacher sets an ending and a theme, and each student writes a secret list of rhymes. After closing, the teacher rules on each distinct word, and an accepted one earns a point for every participating classmate who missed it. Each student gets a rhyme book, with their words by ending, the ones that they lean on, and the ones to learn from classmates. NOTES.md has the rules, and our questions about the brief.
+A web app for classes in Basque improvised verse. The teacher sets an ending and a theme, and each student writes a secret list of rhymes. After closing, the teacher rules on each distinct word, and an accepted one earns a point for every participating classmate who missed it. Each student gets a rhyme book, with their words by ending, the ones that they lean on, and the ones to learn from classmates. NOTES.md has the rules.
 
 ## Starting it
 

@@ -114,3 +114,19 @@ test "a class's standings add up its scored rounds, and no others" with scenario
     expect tab.texts(css(".round-card h3")) == ["Love", "Food"]
   })
 }
+
+test "someone whose only word is refused still takes part" with scenarios {
+  play(() => {
+    school = new_school()
+    written: [(TestClient, Str)] = [
+      (school.student("Ane"), "gari sari"),
+      (school.student("Ben"), "gari"),
+      (school.student("Mal"), "xxx"),
+    ]
+
+    id = school.play_round(written, refused: "xxx")
+    outcome = school.teacher.send(Server.results.of_round(id)) else panic("it's scored")
+    expect outcome.words.map(line => "{line.word} {line.points}") == ["sari 2", "gari 1", "xxx 0"]
+    expect outcome.standings.map(row => "{row.name} {row.points}") == ["Ane 3", "Ben 1", "Mal 0"]
+  })
+}
