@@ -33,7 +33,7 @@ view PeopleTable(everyone: List<Person>, is_admin: Bool) {
     view cell(person, field) {
       match field {
         "name" => {
-          "{person.name} "
+          <span>"{person.name} "</span>
           if person.is_invited { <span class="badge">"Invited"</span> }
           if person.is_disabled { <span class="badge danger">"Disabled"</span> }
         }
