@@ -22,22 +22,31 @@ Lists:
 
 Rulings and scores:
 - The teacher rules only after closing, and once on each distinct word that was handed in. That ruling holds for everyone who found the word, and is final once it's saved.
-- No scores appear until every word has a ruling.
+- A ruling accepts a word, refuses it, or joins it to a main spelling for that round alone. Only the teacher joins words, and the app never does so by itself.
+- Every joined spelling leads straight to a main spelling that's accepted or refused in the same round, and that never changes.
+- A word that nobody handed in has a ruling only as the main spelling of one that somebody did.
+- No scores appear until every handed-in spelling has a ruling.
+- A round's points and places are just what they'd be if everyone had written the main spellings, each once.
 - Anyone with a word on their list at closing takes part, even if it's junk or all of their words are refused. The teacher can remove an intruder before closing.
 - An accepted word earns one point for every participating classmate who missed it. Any other word earns nothing, and costs nothing.
 
 ## Other rules that a user would notice
 - There's no "hand in" button. Each word is saved as it's added, and the list counts as it stands at closing.
-- A word is saved in lower case, so Bilbo shows as bilbo. Any other difference in spelling makes a different word, and the teacher rules on each. So ñ isn't n, and kantari, kan-tari and kántari are three words.
+- A word is saved in lower case, so Bilbo shows as bilbo. Any other difference in spelling makes a different word, unless the teacher joins them. So kantari, kan-tari and kántari each need a ruling, and take three places on a list, which stays as it was written.
 - A word has up to 40 Latin letters, with single hyphens or apostrophes inside it. Look-alike and invisible characters are refused, since they'd make a common word seem rare.
 - Commas and spaces separate words, so several can be added at once. If they don't all fit, none is added.
 - A round allows from 1 to 30 words, as the teacher chooses.
 - The app warns of a word that doesn't seem to rhyme, but takes it, since the teacher decides. It ignores h and accents, and knows the sound families b/d/g/r, p/t/k, m/n, s/z/x and ts/tz/tx.
 - The teacher sees who has started, but not how many words they have. A round with one list therefore shows who wrote it.
-- The teacher rules without seeing who wrote a word or how many did. Students see no ruling until the last one is saved.
+- The teacher rules without seeing who wrote a word or how many did. Students see no ruling or join until the last one is saved.
+- "Same as" joins a word to a main spelling, which the teacher picks from the sheet or types. A typed one is a single word, read as a student's is. It's on the sheet for as long as a word is joined to it, and can be accepted or refused but not joined.
+- A save is refused whole if a main spelling isn't accepted or refused, in that save or an earlier one.
+- Handed-in words that differ only by h, accents, hyphens or apostrophes are look-alikes, and ñ isn't n. A typed main spelling has none, since nobody handed it in.
+- A waiting word names its look-alikes, and one press marks it as the same as one of them. If that one's own join has been saved, the press goes to its main spelling.
+- "Accept the rest" marks the unmarked words that are spelled with the ending and have no look-alike.
 - Words that the teacher has marked and not yet saved are kept on that device alone, even through a sign-out. No other account's page shows them, but someone who inspects that browser's storage could read them.
 - A round that closes with no lists counts as scored at once.
-- Once a round is scored, the whole class sees who found each word.
+- Once a round is scored, the whole class sees who found each word. A main spelling and those joined to it are one word, with one row that has the joined spellings in alphabetical order. Whoever wrote any of them found it, once.
 - The first screen has the rounds that are under way, and from each class the one that was scored last.
 - A class's standings add up all of its scored rounds, and list only its present students.
 - Equal scores share a place, as in 1, 1, 3.
@@ -45,8 +54,9 @@ Rulings and scores:
 - If one of those three changes while a student's word is on its way, or their page is out of date, the word is refused and they're told why.
 - A round can be deleted only while it's open and nobody has a word on their list.
 - A removed student's closed rounds still count, and they keep all that those gave their rhyme book, including classmates' words.
-- A rhyme book is made from the scored rounds that its owner took part in.
+- A rhyme book is made from the scored rounds that its owner took part in, and reads each round's words by their main spellings. Two spellings in one round are one use.
 - A student leans on a word if they used it in at least 3 of the last 5 scored rounds where it fitted, counting only rounds that they took part in, in the order that they were set. A use counts even if the word was refused.
+- A student's list warns them of a word that they lean on, and of a spelling that they wrote in a scored round where it was joined to such a word.
 - People choose their own names, and two may have the same one. So a teacher is shown a student's email address before removing them, and an admin chooses a class's new teacher by name and address.
 - Every teacher can see the site's names and email addresses, invite students and withdraw those invitations.
 - Only an admin can withdraw the invitation of someone who is disabled, since a fresh one would let them back in.
