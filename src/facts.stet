@@ -89,7 +89,9 @@ pub spec fn has_closed(db: State, round_id: Str) -> Bool {
 
 pub spec fn has_waiting_word(db: State, round_id: Str) -> Bool {
   any word: Word {
-    is_listed(db, round_id, word) and db.rulings.row((round_id, word)) is none
+    is_listed(db, round_id, word)
+      and db.rulings.row((round_id, word)) is none
+      and db.joins.row((round_id, word)) is none
   }
 }
 

@@ -130,15 +130,39 @@ pub fn lists_are_within_limits(before: State, after: State) -> Bool {
   })
 }
 
+// No word is both joined and accepted or refused, so a main spelling is never joined to another.
 pub fn teacher_rules_once(before: State, after: State, tx: Tx) -> Bool {
-  after.rulings.all_changes(before.rulings, (key, old_ruling, _) => {
-    round = before.rounds.get(key.0) else return false
-    old_ruling is none and round.stage is not :open and is_by_teacher(before, round.class_id, tx)
+  are_verdicts_new = after.rulings.all_changes(before.rulings, (key, old_verdict, _) => {
+    old_verdict is none and not after.joins.has(key) and may_rule(before, key.0, tx)
+  })
+
+  are_verdicts_new and after.joins.all_changes(before.joins, (key, old_main, _) => {
+    old_main is none and not after.rulings.has(key) and may_rule(before, key.0, tx)
   })
 }
 
+fn may_rule(db: State, round_id: Str, tx: Tx) -> Bool {
+  round = db.rounds.get(round_id) else return false
+  round.stage is not :open and is_by_teacher(db, round.class_id, tx)
+}
+
 pub fn rulings_are_on_listed_words(before: State, after: State) -> Bool {
-  after.rulings.all_changes(before.rulings, (key, _, _) => is_on_a_list(after, key.0, key.1))
+  after.joins.all_changes(before.joins, (key, _, _) => is_on_a_list(after, key.0, key.1))
+    and after.rulings.all_changes(before.rulings, (key, _, _) => {
+      is_on_a_list(after, key.0, key.1) or is_main_spelling(after, key.0, key.1)
+    })
+}
+
+fn is_main_spelling(db: State, round_id: Str, word: Word) -> Bool {
+  claim result == any spelling: Word { db.joins.row((round_id, spelling)) == word }
+
+  db.joins.all().under(round_id).values().has(word)
+}
+
+pub fn joins_lead_to_verdicts(before: State, after: State) -> Bool {
+  after.joins.all_changes(before.joins, (key, _, joined_to) => {
+    joined_to is some(main) and after.rulings.has((key.0, main))
+  })
 }
 
 fn is_on_a_list(db: State, round_id: Str, word: Word) -> Bool {
@@ -156,7 +180,7 @@ pub fn scored_rounds_are_ruled(before: State, after: State) -> Bool {
 fn has_waiting_word(db: State, round_id: Str) -> Bool {
   claim result == facts.has_waiting_word(db, round_id)
 
-  any_list(db, round_id, words => words.any(word => not db.rulings.has((round_id, word))))
+  any_list(db, round_id, words => words.any(word => not db.is_ruled_on(round_id, word)))
 }
 
 pub fn scoring_is_dated(before: State, after: State, tx: Tx) -> Bool {

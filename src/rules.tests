@@ -277,6 +277,71 @@ test "a ruling is on a word that someone handed in for that round" {
   expect not is_allowed(db, "maite", after => after.rulings.put(("other", word), :accepted))
 }
 
+fn join(edit db: State, word: Word, main: Word) { db.joins.put(("r", word), main) }
+
+// The same round, in which "gari" has been accepted, and Jon has written "hari".
+fn half_ruled(stage: Stage = :closed) -> State {
+  var db = with_list(stage)
+  write_list(edit db, "jon", ["hari"])
+  db.rulings.put(("r", "gari"), :accepted)
+  db
+}
+
+test "only the teacher joins a word, after closing, and only one that was handed in" {
+  user_id = each("maite", "ane", "xabier", "admin")
+  expect is_allowed(half_ruled(), user_id, db => join(edit db, "sari", "gari"))
+    == (user_id == "maite")
+  expect not is_allowed(half_ruled(stage: :open), "maite", db => join(edit db, "sari", "gari"))
+  expect not is_allowed(half_ruled(), "maite", db => join(edit db, "lari", "gari"))
+}
+
+test "a join is a word's only ruling, and is final" {
+  var joined = half_ruled()
+  join(edit joined, "sari", "gari")
+  joined.rulings.put(("r", "hari"), :off_theme)
+  expect not is_allowed(joined, "maite", db => join(edit db, "sari", "hari"))
+  expect not is_allowed(joined, "maite", db => db.joins.remove(("r", "sari")))
+  expect not is_allowed(joined, "maite", db => db.rulings.put(("r", "sari"), :accepted))
+  expect not is_allowed(joined, "maite", db => join(edit db, "gari", "hari"))
+  expect not is_allowed(half_ruled(), "maite", db => {
+    join(edit db, "sari", "gari")
+    db.rulings.put(("r", "sari"), :accepted)
+  })
+}
+
+test "a joined spelling leads straight to one that's accepted or refused in its round" {
+  var db = half_ruled()
+  db.rulings.put(("other", "hari"), :accepted)
+  expect not is_allowed(db, "maite", after => join(edit after, "sari", each("sari", "hari")))
+  expect not is_allowed(db, "maite", after => {
+    join(edit after, "sari", "hari")
+    join(edit after, "hari", each("sari", "gari"))
+  })
+
+  expect is_allowed(db, "maite", after => {
+    join(edit after, "sari", "hari")
+    after.rulings.put(("r", "hari"), :no_rhyme)
+  })
+}
+
+test "a word that nobody handed in is ruled on only as a main spelling in that round" {
+  var db = half_ruled()
+  db.joins.put(("other", "sari"), "lari")
+  main = Word(each("lari", "gari"))
+  expect (main == "lari") == is_allowed(db, "maite", after => {
+    join(edit after, "sari", main)
+    after.rulings.put(("r", "lari"), :accepted)
+  })
+}
+
+test "a join counts as a ruling when a round is scored" {
+  var db = half_ruled()
+  join(edit db, "sari", "gari")
+  expect not is_allowed(db, "maite", after => after.rounds.put("r", round_at(:scored)))
+  join(edit db, "hari", "gari")
+  expect is_allowed(db, "maite", after => after.rounds.put("r", round_at(:scored)))
+}
+
 test "a round isn't scored until every word has a ruling" {
   var ruled = with_list(:closed)
   ruled.rulings.put(("r", "gari"), :accepted)

@@ -55,6 +55,7 @@ fn is_unnoticed<T: Owned, E: Owned>(
 proof fn reads_agree(was: State, db: State, caller: access.Caller, key: (Text, Text)) {
   require key.1 != caller.id
   require identical(was.rounds, db.rounds), identical(was.rulings, db.rulings)
+  require identical(was.joins, db.joins)
   require db.lists.differs_only_at(was.lists, key),
     db.lists.row(key) is not none,
     was.lists.row(key) is not none

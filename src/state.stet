@@ -110,6 +110,10 @@ pub type State {
 
   // By round and word, so that everyone who found a word has the same ruling.
   pub rulings: store.Table<(Text, Word), Verdict> = store.Table(),
+
+  // The fifth ruling, "Same as": by round and spelling, the main spelling that it's joined to. A
+  // word is in just one of these two tables, and a main spelling is in `rulings`.
+  pub joins: store.Table<(Text, Word), Word> = store.Table(),
 }
 
 pub State is store.Tables
@@ -166,6 +170,11 @@ pub fn State.list_keys(self, round_id: Str) -> List<(Text, Text)> {
   keys
 }
 
+// Whether a word has any of the five rulings.
+pub fn State.is_ruled_on(self, round_id: Str, word: Word) -> Bool {
+  @rulings.has((round_id, word)) or @joins.has((round_id, word))
+}
+
 pub fn State.is_scored(self, round_id: Str) -> Bool { @rounds.get(round_id)?.stage == :scored }
 
 // The scored rounds that a student took part in, oldest first, with their ids.
@@ -206,7 +215,7 @@ pub State is saved_state.Stored {
   // nothing is saved. Each `proved require` also has `stet prove` show that no change can break it.
   fn rules(before: State, after: State, edit tx: saved_state.Tx) {
     // A new table won't compile until it's listed here, as a reminder to give it a rule.
-    State { names: _, classes: _, enrolments: _, rounds: _, lists: _, rulings: _ } = after
+    State { names: _, classes: _, enrolments: _, rounds: _, lists: _, rulings: _, joins: _ } = after
 
     tx.guard_rule("only staff can set someone else's name", rules.names_are_own(before, after, tx))
 
@@ -271,10 +280,16 @@ pub State is saved_state.Stored {
     proved require kept_rulings
 
     kept_words = tx.keeps_rule(
-      "a ruling is on a word that someone handed in for that round",
+      "a ruling is on a word that someone handed in for that round, or on its main spelling",
       rules.rulings_are_on_listed_words(before, after),
     )
     proved require kept_words
+
+    kept_joins = tx.keeps_rule(
+      "a joined spelling leads straight to one that's accepted or refused",
+      rules.joins_lead_to_verdicts(before, after),
+    )
+    proved require kept_joins
 
     kept_scored = tx.keeps_rule(
       "a round isn't scored until every word has a ruling",
