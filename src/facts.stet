@@ -85,6 +85,30 @@ pub spec fn has_closed(db: State, round_id: Str) -> Bool {
   db.rounds.row(round_id)?.stage is some(:closed | :scored)
 }
 
+// ## Spellings
+
+pub spec fn main_spelling(db: State, round_id: Str, word: Word) -> Word {
+  db.joins.row((round_id, word)) else word
+}
+
+// The list that a student would have if they had written the main spellings, each once.
+pub spec fn main_words(db: State, round_id: Str, student_id: Str) -> [Word] {
+  each_once(words_of(db, round_id, student_id).map(word => main_spelling(db, round_id, word)))
+}
+
+pub spec fn each_once(words: [Word]) -> [Word] {
+  claim result.all_distinct(word => word)
+  claim every word: Word { result.has(word) == words.has(word) }
+
+  last = words.last() else return []
+  earlier = each_once(words[..words.size - 1])
+  if earlier.has(last) { earlier } else { earlier + [last] }
+}
+
+pub spec fn is_found(db: State, round_id: Str, word: Word) -> Bool {
+  any student_id: Text { main_words(db, round_id, student_id).has(word) }
+}
+
 // ## Scores
 
 pub spec fn has_waiting_word(db: State, round_id: Str) -> Bool {
@@ -100,11 +124,11 @@ pub spec fn is_scored(db: State, round_id: Str) -> Bool {
 }
 
 pub spec fn finder_count(db: State, round_id: Str, word: Word) -> Int {
-  list_keys(db, round_id).count(key => words_of(db, round_id, key.1).has(word))
+  list_keys(db, round_id).count(key => main_words(db, round_id, key.1).has(word))
 }
 
 pub spec fn miss_count(db: State, round_id: Str, word: Word) -> Int {
-  list_keys(db, round_id).count(key => not words_of(db, round_id, key.1).has(word))
+  list_keys(db, round_id).count(key => not main_words(db, round_id, key.1).has(word))
 }
 
 // An accepted word earns one point for every participating classmate who missed it.
@@ -114,7 +138,7 @@ pub spec fn word_points(db: State, round_id: Str, word: Word) -> Int {
 
 pub spec fn round_points(db: State, round_id: Str, student_id: Str) -> Int {
   if not is_scored(db, round_id) { return 0 }
-  words_of(db, round_id, student_id).sum(word => word_points(db, round_id, word))
+  main_words(db, round_id, student_id).sum(word => word_points(db, round_id, word))
 }
 
 pub spec fn class_points(db: State, class_id: Str, student_id: Str) -> Int {

@@ -21,7 +21,8 @@ pub fn scorecards(db: State, round_id: Str) -> List<Scorecard> {
   }
 
   if not db.is_scored(round_id) { return [] }
-  lists = access.handed_in(db, round_id)
+  joins = db.joins_in(round_id)
+  lists = access.handed_in(db, round_id).map(one => one.in_main_spellings(joins))
   prove every word: Word {
     lists.count(one => one.list.words.has(word)) == facts.finder_count(db, round_id, word)
       and lists.count(one => not one.list.words.has(word)) == facts.miss_count(db, round_id, word)

@@ -1,8 +1,8 @@
 // What the claims in results.stet say of a card, a standing and a word. None of this is built.
 part of results
 
-// There's a card for each saved list. It has that list's words, and each word has its saved ruling,
-// its number of finders and its points.
+// There's a card for each saved list. It has that list's main spellings, and each has its saved
+// ruling, its number of finders and its points.
 spec fn are_true_cards(db: State, round_id: Str, cards: [Scorecard]) -> Bool {
   keys = facts.list_keys(db, round_id)
   cards.size == keys.size
@@ -11,7 +11,7 @@ spec fn are_true_cards(db: State, round_id: Str, cards: [Scorecard]) -> Bool {
 }
 
 spec fn is_true_card(db: State, round_id: Str, card: Scorecard) -> Bool {
-  words = facts.words_of(db, round_id, card.student_id)
+  words = facts.main_words(db, round_id, card.student_id)
   card.words.size == words.size and every i, scored in card.words {
     scored.word == words[i]
       and scored.verdict == db.rulings.row((round_id, words[i]))
@@ -20,20 +20,21 @@ spec fn is_true_card(db: State, round_id: Str, card: Scorecard) -> Bool {
   }
 }
 
-// Each word that was handed in is shown once, with its saved ruling, its finders and its points.
+// Each word that was handed in is shown once, under its main spelling, with its saved ruling, its
+// finders and its points.
 spec fn are_true_words(db: State, round_id: Str, viewer_id: Str, lines: [FoundWord]) -> Bool {
   lines.all_distinct(line => line.word)
     and (every word: Word {
-      if facts.is_listed(db, round_id, word) { lines.any(line => line.word == word) }
+      if facts.is_found(db, round_id, word) { lines.any(line => line.word == word) }
     })
     and every line in lines {
       any word: Word {
         line.word == word
-          and facts.is_listed(db, round_id, word)
+          and facts.is_found(db, round_id, word)
           and line.verdict == db.rulings.row((round_id, word))
           and line.finder_count == facts.finder_count(db, round_id, word)
           and line.points == facts.word_points(db, round_id, word)
-          and line.is_mine == facts.words_of(db, round_id, viewer_id).has(word)
+          and line.is_mine == facts.main_words(db, round_id, viewer_id).has(word)
       }
     }
 }
@@ -101,7 +102,7 @@ proof fn lines_are_true(
 
   prove every id: Text {
     every word: Word {
-      has_word(cards, id, word) == facts.words_of(db, round_id, id).has(word)
+      has_word(cards, id, word) == facts.main_words(db, round_id, id).has(word)
     }
   } by {
     card_has_saved_words(db, round_id, cards, id, word)
@@ -110,7 +111,7 @@ proof fn lines_are_true(
 
 proof fn card_has_saved_words(db: State, round_id: Str, cards: [Scorecard], id: Text, word: Word) {
   require are_true_cards(db, round_id, cards)
-  claim has_word(cards, id, word) == facts.words_of(db, round_id, id).has(word)
+  claim has_word(cards, id, word) == facts.main_words(db, round_id, id).has(word)
 
   if facts.list_keys(db, round_id).find((round_id, id)) is some(at) {
     prove cards[at].student_id == id and is_true_card(db, round_id, cards[at])

@@ -1,6 +1,7 @@
 // Works out a round's scores from its lists and its rulings.
 import ../share/verdicts { Verdict }
 import ../share/words { Word }
+import ./facts
 import ./state { WordList }
 
 pub data HandedIn { student_id: Text, list: WordList }
@@ -13,6 +14,16 @@ pub fn ScoredWord.is_unique(self) -> Bool { @verdict is :accepted and @finder_co
 pub data Scorecard { student_id: Text, words: List<ScoredWord> }
 
 pub fn Scorecard.total(self) -> Int { @words.sum(scored => scored.points) }
+
+// The list as it would be if its writer had used the main spellings, each once.
+pub fn HandedIn.in_main_spellings(self, joins: Map<Word, Word>) -> HandedIn {
+  claim result.student_id == @student_id
+  claim result.list.words == facts.each_once(@list.words.map(word => joins.get(word) else word))
+
+  var words = List<Word>()
+  for word in @list.words { words.push_unique(joins.get(word) else word) }
+  HandedIn { student_id: @student_id, list: WordList { words } }
+}
 
 // The rule, in the brief's words: one point for every participating classmate who missed the word.
 spec fn earned(lists: [HandedIn], rulings: Map<Word, Verdict>, word: Word) -> Int {

@@ -30,6 +30,13 @@ test "there's nothing to earn alone, or from a word that everyone found" {
   expect totals([handed_in("ane", "gari"), handed_in("jon", "gari")], accepting("gari")) == [0, 0]
 }
 
+test "a list is read by its main spellings, each once" {
+  joins: Map<Word, Word> = Map.of(["biotza", "bi-hotza"], word => (Word(word), Word("bihotza")))
+  written = each("biotza otza", "biotza otza bihotza", "bihotza bi-hotza biotza otza")
+  expect handed_in("unai", written).in_main_spellings(joins) == handed_in("unai", "bihotza otza")
+  expect handed_in("unai", written).in_main_spellings(Map()) == handed_in("unai", written)
+}
+
 test "equal totals share a place" {
   scores = [7, 9, 0, 9]
   expect scores.map(total => place_of(total, scores)) == [3, 1, 4, 1]

@@ -175,6 +175,13 @@ pub fn State.is_ruled_on(self, round_id: Str, word: Word) -> Bool {
   @rulings.has((round_id, word)) or @joins.has((round_id, word))
 }
 
+// Each spelling that's joined in a round, and its main spelling.
+pub fn State.joins_in(self, round_id: Str) -> Map<Word, Word> {
+  claim every word: Word { result.get(word) == @joins.row((round_id, word)) }
+
+  Map.of(@joins.all().under(round_id).to_list(), ((key, main)) => (key.1, main))
+}
+
 pub fn State.is_scored(self, round_id: Str) -> Bool { @rounds.get(round_id)?.stage == :scored }
 
 // The scored rounds that a student took part in, oldest first, with their ids.
