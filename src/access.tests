@@ -7,7 +7,7 @@ import ../share/verdicts { Verdict }
 import ./account { joined, signed_in }
 import ./main { play }
 import ./people { id_of, invited }
-import ./school { School, new_school, ruling_on }
+import ./school { School, joining, new_school, ruling_on }
 import ./classes
 import ./lists
 import ./rounds { RoundForm }
@@ -103,6 +103,26 @@ test "no student can tell how a word was ruled on while another is waiting" with
   })
 }
 
+test "no student can tell that a word was joined while another is waiting" with scenarios {
+  set_time_limit(5m)
+  two_worlds.run(play, worlds => {
+    school = new_school()
+    (ane, jon) = (school.student("Ane"), school.student("Jon"))
+
+    // She leans on "kantari", so a join that counted early would put a warning on her list.
+    for _ in 0..3 { _ = school.play_round([(copy ane, "kantari")]) }
+    id = school.round()
+    ane.send(Server.lists.add(id, "kan-tari"))
+    jon.send(Server.lists.add(id, "dantzari"))
+    school.close(id)
+    _ = worlds.secretly(
+      owner: school.teacher,
+      outsiders: [ane, jon],
+      () => school.teacher.post_call(joining(id, "kan-tari=kantari", accepted: "kantari")),
+    )
+  })
+}
+
 test "no request breaks a rule or gets a 500" (seed: request_search.Seed) with scenarios {
   set_time_limit(5m)
   request_search.run(play, seed, set_up_class)
@@ -162,6 +182,7 @@ fn set_up_class(name: Str) -> Customer {
     teacher.send(ruling_on(closed, word, verdict))
   }
 
+  teacher.send(joining(closed, "{name}hari={name}lari"))
   _ = teacher.send(Server.rulings.sheet(closed))
   _ = school.play_round([(copy student, "{name}zari")], theme: "Scored round of {name}")
 

@@ -91,6 +91,10 @@ pub spec fn main_spelling(db: State, round_id: Str, word: Word) -> Word {
   db.joins.row((round_id, word)) else word
 }
 
+pub spec fn is_main_spelling(db: State, round_id: Str, word: Word) -> Bool {
+  any spelling: Word { db.joins.row((round_id, spelling)) == word }
+}
+
 // The list that a student would have if they had written the main spellings, each once.
 pub spec fn main_words(db: State, round_id: Str, student_id: Str) -> [Word] {
   each_once(words_of(db, round_id, student_id).map(word => main_spelling(db, round_id, word)))

@@ -154,7 +154,7 @@ pub fn rulings_are_on_listed_words(before: State, after: State) -> Bool {
 }
 
 fn is_main_spelling(db: State, round_id: Str, word: Word) -> Bool {
-  claim result == any spelling: Word { db.joins.row((round_id, spelling)) == word }
+  claim result == facts.is_main_spelling(db, round_id, word)
 
   db.joins.all().under(round_id).values().has(word)
 }

@@ -2,15 +2,16 @@
 import calls
 import extra/text_order
 import server/backend { Tx, User }
-import server/store
 import ../share/verdicts { Verdict }
 import ../share/words { Word }
 import ./access
 import ./facts
 import ./scoring
 import ./state { Round, State }
+import ./typing
 
-pub data SheetLine { key word: Word, verdict: Verdict? }
+// A word that nobody handed in is a main spelling that the teacher typed.
+pub data SheetLine { key word: Word, is_handed_in: Bool, verdict: Verdict?, same_as: Word? }
 
 // Each distinct word, in alphabetical order. It doesn't say who wrote a word or how many did, so a
 // ruling can't be swayed by whom it would help.
@@ -21,13 +22,19 @@ export query sheet(user: User, db: State, round_id: Text) -> List<SheetLine> {
   // These leave just one possible sheet for a round's set of words and its rulings.
   claim if succeeds {
     every word: Word {
-      result.any(line => line.word == word) == facts.is_listed(db, round_id, word)
+      result.any(line => line.word == word)
+        == (facts.is_listed(db, round_id, word) or facts.is_main_spelling(db, round_id, word))
     }
   }
 
   claim if succeeds {
     every line in result {
-      line == SheetLine { word: line.word, verdict: db.rulings.row((round_id, line.word)) }
+      line == SheetLine {
+        word: line.word,
+        is_handed_in: facts.is_listed(db, round_id, line.word),
+        verdict: db.rulings.row((round_id, line.word)),
+        same_as: db.joins.row((round_id, line.word)),
+      }
     }
   }
 
@@ -36,8 +43,14 @@ export query sheet(user: User, db: State, round_id: Text) -> List<SheetLine> {
   }
 
   _ = access.round_to_rule_on(db, access.reader(user), round_id)
-  in_order(distinct_words(db, round_id))
-    .map(word => SheetLine { word, verdict: db.rulings.get((round_id, word)) })
+  words = distinct_words(db, round_id)
+  handed_in = Set.of(words)
+  in_order(sheet_words(db, round_id, words)).map(word => SheetLine {
+    word,
+    is_handed_in: handed_in.has(word),
+    verdict: db.rulings.get((round_id, word)),
+    same_as: db.joins.get((round_id, word)),
+  })
 }
 
 fn in_order(words: List<Word>) -> List<Word> {
@@ -57,10 +70,31 @@ fn rank(word: Word) -> (Text, Text) { (text_order.sort_key(word), word) }
 
 pub data Ruling { word: Word, verdict: Verdict }
 
-// Saves all of the rulings, or none of them.
-export mutation save(edit db: State, edit tx: Tx, round_id: Text, rulings: List<Ruling>) {
+// The main spelling is as the teacher picked or typed it.
+pub data Join { word: Word, main: Text }
+
+// Saves all of the rulings and joins, or none of them.
+export mutation save(
+  edit db: State,
+  edit tx: Tx,
+  round_id: Text,
+  rulings: List<Ruling>,
+  joins: List<Join> = [],
+) {
   claim if succeeds {
     every given in rulings { db.rulings.row((round_id, given.word)) == given.verdict }
+  }
+
+  claim if succeeds {
+    every given in joins {
+      if typing.read_word(given.main) returns main { db.joins.row((round_id, given.word)) == main }
+    }
+  }
+
+  // No word is joined unless the teacher asked for that.
+  claim every key: (Text, Word) {
+    db.joins.row(key) == (old db).joins.row(key)
+      or (key.0 == round_id and joins.any(given => given.word == key.1))
   }
 
   // The scores aren't held back once the last word has its ruling.
@@ -69,33 +103,50 @@ export mutation save(edit db: State, edit tx: Tx, round_id: Text, rulings: List<
   }
 
   round = access.round_to_rule_on(db, access.writer(tx), round_id)
-  handed_in = Set.of(distinct_words(db, round_id))
-  record(edit db.rulings, round_id, handed_in, rulings)
-  if round.stage is :closed and handed_in.all(word => db.rulings.has((round_id, word))) {
+  handed_in = distinct_words(db, round_id)
+  spellings = joins.map(given => (given.word, typing.read_word(given.main)))
+
+  // The joins go first, since they're what puts a typed main spelling on the sheet.
+  record_joins(edit db, round_id, Set.of(handed_in), spellings)
+  record_verdicts(edit db, round_id, Set.of(sheet_words(db, round_id, handed_in)), rulings)
+  if spellings.first_where(((_, main)) => not db.rulings.has((round_id, main))) is some((_, main)) {
+    fail calls.invalid(
+      "A main spelling has to be accepted or refused itself, and “{main}” isn't. Nothing was saved."
+    )
+  }
+
+  if round.stage is :closed and handed_in.all(word => db.is_ruled_on(round_id, word)) {
     db.rounds.put(round_id, Round { ..round, stage: :scored, scored_at: tx.now })
   }
 }
 
-fn record(
-  edit saved: store.Table<(Text, Word), Verdict>,
-  round_id: Str,
-  handed_in: Set<Word>,
-  rulings: [Ruling],
-) {
-  for Ruling { word, verdict } in rulings {
-    invariant every key: (Text, Word) {
-      saved.row(key) == (old saved).row(key)
-        or ((old saved).row(key) is none and key.0 == round_id and handed_in.has(key.1))
-    }
-
-    if not handed_in.has(word) { fail calls.invalid("Nobody handed in “{word}”.") }
-    match saved.get((round_id, word)) {
-      none => saved.insert((round_id, word), verdict)
-      some(earlier) => if earlier != verdict {
-        fail calls.invalid("“{word}” already has a ruling, which is final. Nothing was saved.")
-      }
-    }
+fn record_joins(edit db: State, round_id: Str, handed_in: Set<Word>, spellings: [(Word, Word)]) {
+  for (word, main) in spellings {
+    if not handed_in.has(word) { fail not_handed_in(word) }
+    if db.joins.get((round_id, word)) == main { continue }
+    if db.is_ruled_on(round_id, word) { fail already_ruled_on(word) }
+    db.joins.insert((round_id, word), main)
   }
+}
+
+fn record_verdicts(edit db: State, round_id: Str, on_sheet: Set<Word>, rulings: [Ruling]) {
+  for Ruling { word, verdict } in rulings {
+    if not on_sheet.has(word) { fail not_handed_in(word) }
+    if db.rulings.get((round_id, word)) == verdict { continue }
+    if db.is_ruled_on(round_id, word) { fail already_ruled_on(word) }
+    db.rulings.insert((round_id, word), verdict)
+  }
+}
+
+fn not_handed_in(word: Str) -> calls.CallError { calls.invalid("Nobody handed in “{word}”.") }
+
+fn already_ruled_on(word: Str) -> calls.CallError {
+  calls.invalid("“{word}” already has a ruling, which is final. Nothing was saved.")
+}
+
+// The words that were handed in, and any main spellings that the teacher typed.
+fn sheet_words(db: State, round_id: Str, handed_in: [Word]) -> List<Word> {
+  Set.of(handed_in + db.joins_in(round_id).values()).into_list()
 }
 
 // Each word that's on a list of this closed round.

@@ -7,7 +7,7 @@ import ./account { joined }
 import ./classes
 import ./people { invited }
 import ./rounds { RoundForm, Stage }
-import ./rulings { Ruling }
+import ./rulings { Join, Ruling }
 import ./students
 import ./lists
 
@@ -75,6 +75,18 @@ pub fn School.stage_of(self, round_id: Str) -> Stage {
 // The call that gives the same ruling to each of these words.
 pub fn ruling_on(round_id: Str, words: Str, verdict: Verdict) -> ExportCall<()> {
   Server.rulings.save(round_id, words.words().list().map(word => Ruling { word, verdict }))
+}
+
+// The call that accepts some words and joins others, which are written as in "biotza=bihotza".
+pub fn joining(round_id: Str, joins: Str, accepted: Str = "") -> ExportCall<()> {
+  Server.rulings.save(
+    round_id,
+    accepted.words().list().map(word => Ruling { word, verdict: :accepted }),
+    joins: joins.words().list().map(pair => {
+      (word, main) = pair.cut('=')
+      Join { word, main: main else panic("a join has two words") }
+    }),
+  )
 }
 
 // The rows of the table that's inside `selector`, with " | " between the cells.

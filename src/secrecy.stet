@@ -13,7 +13,7 @@ import ./handover
 import ./lists
 import ./results
 import ./rounds { RoundForm }
-import ./rulings { Ruling }
+import ./rulings { Join, Ruling }
 import ./state { State, WordList }
 import ./students
 
@@ -284,11 +284,11 @@ pub fn rounds_start(db: State, tx: Tx, swap: Swap, id: Text, form: RoundForm) ->
   is_unnoticed_by(db, tx, swap, (seen, own) => rounds.start(edit seen, edit own, id, form))
 }
 
-pub fn rulings_save(db: State, tx: Tx, swap: Swap, id: Text, given: List<Ruling>) -> ProofOnly<Bool>
+pub fn rulings_save(db: State, tx: Tx, swap: Swap, id: Text, given: List<Ruling>, joins: List<Join>) -> ProofOnly<Bool>
     fails nothing {
   claim result
 
-  is_unnoticed_by(db, tx, swap, (seen, own) => rulings.save(edit seen, edit own, id, given))
+  is_unnoticed_by(db, tx, swap, (seen, own) => rulings.save(edit seen, edit own, id, given, joins: joins))
 }
 
 pub fn students_join(db: State, tx: Tx, swap: Swap, code: Text) -> ProofOnly<Bool> fails nothing {

@@ -24,6 +24,12 @@ pub fn read_words(typed: Str) -> List<Word> {
   found
 }
 
+// Reads a main spelling, just as it would be read from a student.
+pub fn read_word(typed: Str) -> Word {
+  [word] = read_words(typed) else fail calls.invalid("A main spelling has to be a single word.")
+  word
+}
+
 fn why_not_a_word(text: Str) -> Text {
   if text.char_count() > max_word_length {
     "A word can have up to {max_word_length} letters."

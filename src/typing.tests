@@ -28,6 +28,14 @@ test "every letter that a word may have is the same word as its capital" {
   }
 }
 
+test "a main spelling is one word, which is read as a student's is" {
+  expect read_word(each("bihotza", " Bihotza ", "BIHOTZA,")) == "bihotza"
+  expect read_word("T’ERDIN\u{303}") == "t'erdiñ"
+  expect read_word(each("", "ho tza", "hotza,otza")) fails e
+    and e.message == "A main spelling has to be a single word."
+  expect read_word(each("-otza", "h\u{43e}tza")) fails e and e.message.contains("isn't a word")
+}
+
 test "an ending may be typed with its hyphen" {
   expect read_ending(each("ari", "-ari", " -ARI ")) == "ari"
   expect read_ending(each("", "-", "ari, eri", "4ri")) is none

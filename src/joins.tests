@@ -1,0 +1,200 @@
+// The fifth ruling, "Same as", from the call that saves it to the scores.
+import tasks
+import server/scenarios { TestClient }
+import ./lists
+import ./main { play }
+import ./people { invited }
+import ./results { Results }
+import ./rulings { Join, Ruling }
+import ./school { School, joining, new_school, ruling_on }
+
+pub data Otza { school: School, id: Text, ane: TestClient, unai: TestClient }
+
+// A closed round with six spellings and no rulings.
+pub fn closed_round() -> Otza {
+  school = new_school()
+  (id, ane, unai) = (school.round(ending: "otza"), school.student("Ane"), school.student("Unai"))
+  ane.send(Server.lists.add(id, "bihotza izotza"))
+  school.student("Ben").send(Server.lists.add(id, "biotza hotza"))
+  unai.send(Server.lists.add(id, "bihotza biotza otza"))
+  school.student("Leire").send(Server.lists.add(id, "arrotza"))
+  school.close(id)
+  Otza { school, id, ane, unai }
+}
+
+// Each saved ruling, as in "biotza=bihotza" or "hotza accepted".
+fn saved(school: School, id: Str) -> List<Text> {
+  school.teacher.send(Server.rulings.sheet(id)).filter_map(line => {
+    if line.same_as is some(main) { return "{line.word}={main}" }
+    "{line.word} {(try line.verdict).name}"
+  })
+}
+
+fn outcome(school: School, id: Str) -> Results {
+  school.teacher.send(Server.results.of_round(id)) else panic("it's scored")
+}
+
+fn Results.rows(self) -> List<Text> {
+  @words.map(line => "{line.word} {line.verdict.name} {line.points}: {line.finders}")
+}
+
+fn Results.places(self) -> List<Text> {
+  @standings.map(row => "{row.place}. {row.name} {row.points}")
+}
+
+fn unruled_main(word: Str) -> Text {
+  "A main spelling has to be accepted or refused itself, and “{word}” isn't. Nothing was saved."
+}
+
+fn already_final(word: Str) -> Text {
+  "“{word}” already has a ruling, which is final. Nothing was saved."
+}
+
+test "a join takes its main spelling's ruling, and the scores wait for the last one"
+    with scenarios {
+  play(() => {
+    Otza { school, id, ane, unai } = closed_round()
+    accepted = ["arrotza", "bihotza", "izotza"].map(word => Ruling { word, verdict: :accepted })
+    school.teacher.send(
+      Server.rulings.save(id, accepted + [Ruling { word: "hotza", verdict: :off_theme }], joins: [
+        Join { word: "biotza", main: "bihotza" },
+      ])
+    )
+
+    expect school.stage_of(id) is :closed and ane.send(Server.results.of_round(id)) is none
+
+    school.teacher.send(joining(id, "otza=hotza"))
+    expect outcome(school, id).rows() == [
+      "arrotza accepted 3: Leire",
+      "izotza accepted 3: Ane",
+      "bihotza accepted 1: Ane, Ben, Unai",
+      "hotza off_theme 0: Ben, Unai",
+    ]
+    expect outcome(school, id).words.map(line => line.finder_count) == [1, 1, 3, 2]
+    expect outcome(school, id).places() == ["1. Ane 4", "2. Leire 3", "3. Ben 1", "3. Unai 1"]
+    expect unai.send(Server.lists.mine(id)).map(own => own.word) == ["bihotza", "biotza", "otza"]
+  })
+}
+
+test "a save is refused whole if a join leads nowhere, or a word isn't on the sheet"
+    with scenarios {
+  play(() => {
+    Otza { school, id, .. } = closed_round()
+    for (joins, accepted, why) in [
+      ("otza=otza", "", unruled_main("otza")),
+      ("otza=otza", "otza", already_final("otza")),
+      ("otza=hotza", "", unruled_main("hotza")),
+      ("otza=zorrotza", "", unruled_main("zorrotza")),
+      ("otza=hotza hotza=otza", "", unruled_main("hotza")),
+      ("otza=biotza biotza=bihotza", "bihotza", unruled_main("biotza")),
+      ("otza=hotza otza=izotza", "hotza izotza", already_final("otza")),
+      ("", "zorrotza", "Nobody handed in “zorrotza”."),
+      ("zorrotza=arrotza", "", "Nobody handed in “zorrotza”."),
+      ("otza=zorrotza zorrotza=arrotza", "", "Nobody handed in “zorrotza”."),
+    ] {
+      expect school.teacher.send(joining(id, joins, accepted: "arrotza {accepted}")) fails e
+        and e.message == why
+    }
+
+    two_words = Server.rulings.save(id, [Ruling { word: "arrotza", verdict: :accepted }], joins: [
+      Join { word: "otza", main: "ho tza" },
+    ])
+    expect school.teacher.send(two_words) fails e
+      and e.message == "A main spelling has to be a single word."
+    expect saved(school, id).is_empty()
+  })
+}
+
+test "a join is final, and so is its main spelling's ruling" with scenarios {
+  play(() => {
+    Otza { school, id, .. } = closed_round()
+    for _ in 0..2 {
+      school.teacher.send(joining(id, "biotza=bihotza", accepted: "bihotza izotza"))
+    }
+
+    for (joins, accepted, why) in [
+      ("", "biotza", already_final("biotza")),
+      ("biotza=izotza", "", already_final("biotza")),
+      ("bihotza=izotza", "", already_final("bihotza")),
+      ("otza=biotza", "", unruled_main("biotza")),
+    ] {
+      expect school.teacher.send(joining(id, joins, accepted: accepted)) fails e
+        and e.message == why
+    }
+
+    expect saved(school, id) == ["bihotza accepted", "biotza=bihotza", "izotza accepted"]
+  })
+}
+
+test "of two opposite joins that are sent at once, just one is saved, whole" with scenarios {
+  play(() => {
+    Otza { school, id, .. } = closed_round()
+    saves = [
+      joining(id, "otza=hotza", accepted: "hotza"),
+      joining(id, "hotza=otza", accepted: "otza"),
+    ]
+    replies = tasks.map_index(2, i => school.teacher.post_call(saves[i]))
+    expect replies.count(reply => reply.status() == 200) == 1
+    expect saved(school, id)
+      == if replies[0].status() == 200 {
+        ["hotza accepted", "otza=hotza"]
+      } else {
+        ["hotza=otza", "otza accepted"]
+      }
+  })
+}
+
+test "only the class's teacher joins words" with scenarios {
+  play(() => {
+    Otza { school, id, ane, .. } = closed_round()
+    school.teacher.send(ruling_on(id, "hotza", :accepted))
+    expect ane.send(joining(id, "otza=hotza")) fails e and e.kind is :forbidden
+    expect invited("Xabier", :teacher).0.send(joining(id, "otza=hotza")) fails e
+      and e.kind is :not_found
+    expect saved(school, id) == ["hotza accepted"]
+  })
+}
+
+test "a typed main spelling stays on its own round's sheet, where more can be joined to it"
+    with scenarios {
+  play(() => {
+    Otza { school, id, ane, .. } = closed_round()
+    for _ in 0..2 {
+      school.teacher.send(joining(id, "otza=Zorrotza", accepted: "zorrotza"))
+    }
+
+    school.teacher.send(joining(id, "hotza=zorrotza"))
+    expect saved(school, id) == ["hotza=zorrotza", "otza=zorrotza", "zorrotza accepted"]
+    typed = school.teacher.send(Server.rulings.sheet(id)).filter(line => not line.is_handed_in)
+    expect typed.map(line => line.word) == ["zorrotza"]
+
+    other = school.round(ending: "otza")
+    ane.send(Server.lists.add(other, "otza"))
+    school.close(other)
+    expect school.teacher.send(joining(other, "otza=zorrotza")) fails e
+      and e.message == unruled_main("zorrotza")
+    expect school.teacher.send(ruling_on(other, "zorrotza", :accepted)) fails e
+      and e.message == "Nobody handed in “zorrotza”."
+    expect saved(school, other).is_empty()
+  })
+}
+
+test "a half-ruled round can be finished with a join, and a scored one keeps its results"
+    with scenarios {
+  play(() => {
+    school = new_school()
+    (ane, ben) = (school.student("Ane"), school.student("Ben"))
+    scored = school.play_round([(copy ane, "bihotza"), (copy ben, "biotza")], ending: "otza")
+    id = school.round(ending: "otza")
+    ane.send(Server.lists.add(id, "bihotza"))
+    ben.send(Server.lists.add(id, "biotza"))
+    school.close(id)
+    school.teacher.send(ruling_on(id, "bihotza", :accepted))
+
+    school.teacher.send(joining(id, "biotza=bihotza"))
+    expect outcome(school, id).places() == ["1. Ane 0", "1. Ben 0"]
+    expect school.teacher.send(joining(scored, "biotza=bihotza")) fails e
+      and e.message == already_final("biotza")
+    expect outcome(school, scored).rows() == ["bihotza accepted 1: Ane", "biotza accepted 1: Ben"]
+  })
+}
