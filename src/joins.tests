@@ -1,12 +1,13 @@
 // The fifth ruling, "Same as", from the call that saves it to the scores.
 import tasks
+import test_tabs { css }
 import server/scenarios { TestClient }
 import ./lists
 import ./main { play }
 import ./people { invited }
 import ./results { Results }
 import ./rulings { Join, Ruling }
-import ./school { School, joining, new_school, ruling_on }
+import ./school { School, joining, new_school, rows_of, ruling_on }
 
 pub data Otza { school: School, id: Text, ane: TestClient, unai: TestClient }
 
@@ -196,5 +197,29 @@ test "a half-ruled round can be finished with a join, and a scored one keeps its
     expect school.teacher.send(joining(scored, "biotza=bihotza")) fails e
       and e.message == already_final("biotza")
     expect outcome(school, scored).rows() == ["bihotza accepted 1: Ane", "biotza accepted 1: Ben"]
+  })
+}
+
+test "the results show joined spellings beside their main one, and a search finds them"
+    with scenarios, test_tabs {
+  play(() => {
+    school = new_school()
+    (ane, id) = (school.student("Ane"), school.round())
+    ane.send(Server.lists.add(id, "kantxari kántari cantari gari"))
+    school.student("Ben").send(Server.lists.add(id, "gari"))
+    school.close(id)
+    school.teacher.send(
+      joining(id, "kantxari=kantari cantari=kantari kántari=kantari", accepted: "kantari gari")
+    )
+
+    tab = ane.open_tab("/rounds/{id}")
+    shown = "kantari (with cantari, kántari, kantxari)"
+    expect tab.texts(css(".stats dd")) == ["1", "1 of 2", "2", "1"]
+    expect tab.texts(css(".own-words div > span")) == [shown, "gari"]
+    expect tab.texts(css(".rare-finds li > *")) == [shown, "Ane"]
+    expect rows_of(tab, ".every-word")
+      == ["{shown} | Accepted | Ane | 1 | 1", "gari | Accepted | Ane, Ben | 2 | 0"]
+    tab.type(css(".every-word input[type=search]"), "kantx")
+    expect tab.texts(css(".every-word .word")) == ["kantari"]
   })
 }

@@ -60,6 +60,7 @@ pub Standing is fields.Fields
 
 pub data FoundWord {
   key word: Text,
+  joined: List<Word> = [],  // The other spellings, in alphabetical order.
   verdict: Verdict,
   points: Int,
   finder_count: Int,
@@ -91,10 +92,19 @@ export query of_round(user: User, db: State, round_id: Text) -> Results? {
 
   claim if succeeds and result is some(shown) { are_true_words(db, round_id, user.id, shown.words) }
 
+  claim if succeeds and result is some(shown) {
+    every line in shown.words {
+      every word: Word {
+        line.joined.has(word)
+          == (db.joins.row((round_id, word)) is some(main) and main == line.word)
+      }
+    }
+  }
+
   caller = access.reader(user)
   if access.round(db, caller, round_id).stage is not :scored { return none }
   cards = scorecards(db, round_id)
-  words = found_words(db, caller, cards)
+  words = found_words(db, caller, cards, db.joins_in(round_id))
   proof lines_are_true(db, round_id, cards, caller.id, words)
   Results {
     standings: standings(db, caller, cards.map(card => copy card.student_id), cards),
@@ -233,8 +243,18 @@ fn by_word(cards: [Scorecard]) -> Map<Text, (ScoredWord, List<Text>)> {
   found
 }
 
-fn found_words(db: State, caller: access.Caller, cards: [Scorecard]) -> List<FoundWord> {
+fn found_words(
+  db: State,
+  caller: access.Caller,
+  cards: [Scorecard],
+  joins: Map<Word, Word>,
+) -> List<FoundWord> {
   claim lines_match_cards(cards, caller.id, result)
+  claim every line in result {
+    every word: Word {
+      line.joined.has(word) == (joins.get(word) is some(main) and main == line.word)
+    }
+  }
 
   found = by_word(cards)
   prove every card in cards {
@@ -249,6 +269,7 @@ fn found_words(db: State, caller: access.Caller, cards: [Scorecard]) -> List<Fou
       finder_ids.map(id => account.name_of(db, id)).sorted_by(name => text_order.sort_key(name))
     FoundWord {
       word,
+      joined: joined_to(word, joins),
       verdict,
       points,
       finder_count,
@@ -260,4 +281,17 @@ fn found_words(db: State, caller: access.Caller, cards: [Scorecard]) -> List<Fou
   prove every word, _ in found { words.any(line => line.word == word) }
   words.sort_by(it => (it.verdict is not :accepted, -it.points, text_order.sort_key(it.word)))
   words
+}
+
+fn joined_to(word: Str, joins: Map<Word, Word>) -> List<Word> {
+  claim every spelling: Word {
+    result.has(spelling) == (joins.get(spelling) is some(main) and main == word)
+  }
+
+  var spellings = List<Word>()
+  for spelling, main in joins {
+    if main == word { spellings.push(spelling) }
+  }
+
+  spellings.sorted_by(spelling => text_order.sort_key(spelling))
 }

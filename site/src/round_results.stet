@@ -41,7 +41,7 @@ view OwnWords(words: List<FoundWord>, ending: Text) {
       for found in words {
         <li>
           <div>
-            <RhymeWord word={found.word} ending={ending}/>
+            <Spellings found={found} ending={ending}/>
             <small class="muted">{company(found.finder_count - 1)}</small>
           </div>
           if found.verdict is :accepted {
@@ -55,6 +55,17 @@ view OwnWords(words: List<FoundWord>, ending: Text) {
   </section>
 }
 
+// The main spelling, and beside it any that were joined to it.
+view Spellings(found: FoundWord, ending: Text) {
+  <span>
+    <RhymeWord word={found.word} ending={ending}/>
+    if not found.joined.is_empty() {
+      " "
+      <span class="muted joined">"(with " <span lang="eu">{found.joined.join(", ")}</span> ")"</span>
+    }
+  </span>
+}
+
 fn company(others: Int) -> Text {
   if others == 0 { "Only you" } else { "You and {others.with_noun("other", "others")}" }
 }
@@ -66,7 +77,7 @@ view RareFinds(words: List<FoundWord>, ending: Text) {
     <ul class="rare-finds">
       for found in words {
         <li class.mine={found.is_mine}>
-          <RhymeWord word={found.word} ending={ending}/>
+          <Spellings found={found} ending={ending}/>
           <small class="muted">{found.finders}</small>
         </li>
       }
@@ -76,7 +87,7 @@ view RareFinds(words: List<FoundWord>, ending: Text) {
 
 view EveryWord(words: List<FoundWord>, ending: Text) {
   live columns = [
-    data_table.column("word", "Word"),
+    data_table.column("word", "Word", cell_class: "wrap", also_shows: ["joined"]),
     data_table.column("verdict", "Ruling", cell_class: "card-top", searchable: false),
     data_table.column("finders", "Found by", sortable: false, cell_class: "wrap"),
     data_table.column("finder_count", "Finders", cell_class: "wide-only", searchable: false),
@@ -89,7 +100,7 @@ view EveryWord(words: List<FoundWord>, ending: Text) {
     <DataTable table={@table} label="Every word">
       view cell(found, field) {
         match field {
-          "word" => <RhymeWord word={found.word} ending={ending}/>
+          "word" => <Spellings found={found} ending={ending}/>
           "verdict" => <VerdictBadge verdict={found.verdict}/>
           else => "{@table.cell_text(found, field)}"
         }
