@@ -5,6 +5,7 @@ import ./classes
 import ./lists
 import ./main { play }
 import ./people { invited }
+import ./results
 import ./school { School, new_school, ruling_on }
 import ./students
 
@@ -62,6 +63,72 @@ test "a book starts empty, and its owner keeps it when they leave a class"
     _ = school.play_round([(copy ane, "gari")])
     school.remove("Ane")
     expect ane.send(Server.books.mine()).word_count == 1
+  })
+}
+
+// Each word in a student's book, its uses, and a "!" if they lean on it.
+fn entries(student: TestClient) -> List<Text> {
+  student.send(Server.books.mine()).chapters.flat_map(chapter => chapter.words.map(entry => {
+    "{entry.word} {entry.use_count}{if entry.is_leaned_on { "!" } else { "" }}"
+  }))
+}
+
+fn warned_of(student: TestClient, round_id: Str) -> List<Text> {
+  student.send(Server.lists.mine(round_id))
+    .filter(own => own.is_leaned_on)
+    .map(own => copy own.word)
+}
+
+test "changing spellings doesn't hide a habit, and a join holds for its round alone"
+    with scenarios, test_tabs {
+  play(() => {
+    school = new_school()
+    (ane, ben) = (school.student("Ane"), school.student("Ben"))
+    var ids = List<Text>()
+    for (words, joined, book) in [
+      ("bihotza", "", "bihotza 1"),
+      ("bihotza biotza", "biotza=bihotza", "bihotza 2"),
+      ("biotza", "biotza=bihotza", "bihotza 3!"),
+    ] {
+      ids.push(
+        school.play_round([(copy ane, words), (copy ben, "izotza")], ending: "otza", joined: joined)
+      )
+      expect entries(ane) == [book]
+    }
+
+    expect ben.send(Server.books.mine()).chapters[0].to_learn == ["bihotza"]
+    expect ben.send(Server.books.mine()).crutches[0].alternatives == ["bihotza"]
+    earlier = ids.map(id => ane.send(Server.results.of_round(id)))
+
+    fourth = school.round(ending: "otza")
+    for student in [copy ane, copy ben] { student.send(Server.lists.add(fourth, "biotza")) }
+    expect ane.open_tab("/rounds/{fourth}").is_visible("You lean on this")
+    expect warned_of(ben, fourth).is_empty()
+
+    school.close(fourth)
+    school.teacher.send(ruling_on(fourth, "biotza", :accepted))
+    expect entries(ane) == ["bihotza 3!", "biotza 1"]
+    expect ids.map(id => ane.send(Server.results.of_round(id))) == earlier
+  })
+}
+
+test "a student is warned only of spellings that they wrote, while the habit lasts" with scenarios {
+  play(() => {
+    school = new_school()
+    (ane, ben) = (school.student("Ane"), school.student("Ben"))
+    for _ in 0..3 {
+      _ = school.play_round(
+        [(copy ane, "biotza"), (copy ben, "bi-hotza")],
+        ending: "otza",
+        joined: "biotza=bihotza bi-hotza=bihotza",
+      )
+    }
+
+    open = school.round(ending: "otza")
+    ane.send(Server.lists.add(open, "bi-hotza bihotza biotza izotza"))
+    expect warned_of(ane, open) == ["bihotza", "biotza"]
+    for _ in 0..3 { _ = school.play_round([(copy ane, "hotza")], ending: "otza") }
+    expect warned_of(ane, open).is_empty()
   })
 }
 

@@ -20,17 +20,32 @@ export query mine(user: User, db: State, round_id: Text) -> List<OwnWord> {
 
   caller = access.reader(user)
   _ = access.round(db, caller, round_id)
-  with_warnings(access.own_words(db, caller, round_id), past_turns(db, caller))
+  with_warnings(access.own_words(db, caller, round_id), past_lists(db, caller))
 }
 
-fn with_warnings(words: [Word], turns: [Turn]) -> List<OwnWord> {
-  words.map(word => OwnWord { word, is_leaned_on: leaning.habit(word, turns) is not none })
-}
+// The caller's list in a scored round, and that round's joins.
+data PastList { ending: Text, words: List<Word>, joins: Map<Word, Word> }
 
-fn past_turns(db: State, caller: access.Caller) -> List<Turn> {
-  db.scored_rounds_of(caller.id).map(((id, round)) => Turn {
+fn past_lists(db: State, caller: access.Caller) -> List<PastList> {
+  db.scored_rounds_of(caller.id).map(((id, round)) => PastList {
     ending: round.setup.ending,
-    words: access.own_words(db, caller, id).map(word => Text(word)),
+    words: access.own_words(db, caller, id),
+    joins: db.joins_in(id),
+  })
+}
+
+// A spelling is also warned of if the caller wrote it in a round where it was joined to a word that
+// they now lean on.
+fn with_warnings(words: [Word], past: [PastList]) -> List<OwnWord> {
+  turns = past.map(list => Turn {
+    ending: list.ending,
+    words: list.words.map(word => Text(list.joins.get(word) else word)),
+  })
+
+  words.map(word => {
+    mains = past.filter_map(list => if list.words.has(word) { list.joins.get(word) } else { none })
+    is_leaned_on = Set.of(mains + [word]).any(meant => leaning.habit(meant, turns) is not none)
+    OwnWord { word, is_leaned_on }
   })
 }
 

@@ -10,6 +10,7 @@ import ./rounds { RoundForm, Stage }
 import ./rulings { Join, Ruling }
 import ./students
 import ./lists
+import ../share/words { Word }
 
 // A scene starts just after this, on 2027-03-01.
 pub const nine_o_clock = Moment.epoch() + 1_803_891_600s
@@ -82,11 +83,15 @@ pub fn joining(round_id: Str, joins: Str, accepted: Str = "") -> ExportCall<()> 
   Server.rulings.save(
     round_id,
     accepted.words().list().map(word => Ruling { word, verdict: :accepted }),
-    joins: joins.words().list().map(pair => {
-      (word, main) = pair.cut('=')
-      Join { word, main: main else panic("a join has two words") }
-    }),
+    joins: read_joins(joins),
   )
+}
+
+fn read_joins(pairs: Str) -> List<Join> {
+  pairs.words().list().map(pair => {
+    (word, main) = pair.cut('=')
+    Join { word, main: main else panic("a join has two words") }
+  })
 }
 
 // The rows of the table that's inside `selector`, with " | " between the cells.
@@ -95,22 +100,27 @@ pub fn rows_of(tab: BrowserTab, selector: Str) -> List<Text> {
   tab.texts(css("{selector} tbody tr > *")).chunks(width).map(cells => cells.join(" | "))
 }
 
-// Plays a whole round, in which the teacher accepts every word but those in `refused`.
+// Plays a whole round, in which the teacher accepts every word but those in `refused` and `joined`.
 pub fn School.play_round(
   self,
   written: [(TestClient, Str)],
   ending: Str = "ari",
   theme: Str = "Trades",
   refused: Str = "",
+  joined: Str = "",
 ) -> Text {
   id = @round(ending: ending, theme: theme)
   for (student, words) in written { student.send(Server.lists.add(id, words)) }
   @close(id)
-  rulings = @teacher.send(Server.rulings.sheet(id)).map(line => Ruling {
-    word: line.word,
-    verdict: if refused.words().any(word => word == line.word) { :off_theme } else { :accepted },
-  })
+  joins = read_joins(joined)
+  words = @teacher.send(Server.rulings.sheet(id)).map(line => copy line.word)
+  rulings = (words + joins.map(join => Word(join.main)))
+    .filter(word => not joins.any(join => join.word == word))
+    .map(word => Ruling {
+      word,
+      verdict: if refused.words().any(other => other == word) { :off_theme } else { :accepted },
+    })
 
-  @teacher.send(Server.rulings.save(id, rulings))
+  @teacher.send(Server.rulings.save(id, rulings, joins: joins))
   id
 }
