@@ -4,10 +4,12 @@
 import calls { Edit }
 import server/scenarios { TestClient, kill, start, wait }
 import ../share/verdicts { Verdict }
+import ../share/words { Word }
 import ./books
 import ./lists
 import ./main { play }
-import ./results
+import ./results { Results }
+import ./rulings { Join, Ruling }
 import ./school { School, new_school, ruling_on }
 import ./students
 import ./rounds { RoundForm }
@@ -28,14 +30,24 @@ type Step =
   | close
   | pass_the_deadline
   | rule(Rhyme, Verdict)
+  | join(Rhyme, Rhyme, Verdict?)  // The verdict is for the main spelling, in the same save.
   | crash
 
 type Words = List<Rhyme> where it.size <= 3
 type Steps = List<Step> where it.size <= 5
+type Joins = List<(Rhyme, Rhyme)> where it.size <= 2
 
 // The pupils write their lists, and then the steps happen. Unless the round is abandoned, the
-// teacher then closes it and accepts the words that are left.
-data Plan { ending: Ending, ane: Words, jon: Words, unai: Words, steps: Steps, is_abandoned: Bool }
+// teacher then closes it, tries the joins, and accepts the words that are left.
+data Plan {
+  ending: Ending,
+  ane: Words,
+  jon: Words,
+  unai: Words,
+  steps: Steps,
+  joins: Joins,
+  is_abandoned: Bool,
+}
 
 type Term = List<Plan> where it.size <= 7
 
@@ -48,6 +60,7 @@ data Played {
   is_open: Bool = true,
   written: List<(Pupil, Rhyme)> = [],
   rulings: Map<Rhyme, Verdict> = Map(),
+  joins: Map<Rhyme, Rhyme> = Map(),
 }
 
 fn Played.words_of(self, pupil: Pupil) -> List<Rhyme> {
@@ -61,7 +74,44 @@ fn Played.finders(self, rhyme: Rhyme) -> List<Pupil> {
 }
 
 fn Played.is_scored(self) -> Bool {
-  not @is_open and @written.all(((_, rhyme)) => @rulings.has(rhyme))
+  not @is_open and @written.all(((_, rhyme)) => @rulings.has(rhyme) or @joins.has(rhyme))
+}
+
+// The round as it would be if everyone had written the main spellings, each once.
+fn Played.respelled(self) -> Played {
+  var written = List<(Pupil, Rhyme)>()
+  for (pupil, rhyme) in @written {
+    entry = (pupil, @joins.get(rhyme) else rhyme)
+    if not written.has(entry) { written.push(entry) }
+  }
+
+  Played { ..self, written, joins: Map() }
+}
+
+// Whether each word has one ruling at most, each join leads from a handed-in word to a verdict, and
+// any other verdict is on a handed-in word.
+fn Played.is_well_ruled(self) -> Bool {
+  Rhyme.all.all(rhyme => {
+    is_handed_in = not @finders(rhyme).is_empty()
+    if @joins.get(rhyme) is some(main) {
+      return is_handed_in and @rulings.has(main) and not @rulings.has(rhyme)
+    }
+
+    is_handed_in or not @rulings.has(rhyme) or @joins.values().has(rhyme)
+  })
+}
+
+// Makes a save if it changes no earlier ruling and leaves the round well ruled.
+fn Played.save(edit self, verdict: (Rhyme, Verdict)?, join: (Rhyme, Rhyme)?) -> Bool {
+  var after = copy self
+  if verdict is some((rhyme, given)) and after.rulings.get_or_insert(rhyme, given) != given {
+    return false
+  }
+
+  if join is some((rhyme, main)) and after.joins.get_or_insert(rhyme, main) != main { return false }
+  if @is_open or not after.is_well_ruled() { return false }
+  self = after
+  true
 }
 
 fn Played.accepted_of(self, pupil: Pupil) -> List<Rhyme> {
@@ -109,20 +159,20 @@ fn Model.take_step(edit self, step: Step) -> Bool {
     }
     :close => @rounds[latest].is_open = false
     :pass_the_deadline => for edit round in @rounds { round.is_open = false }
-    :rule(rhyme, verdict) => {
-      edit round = @rounds[latest]
-      if round.is_open or round.finders(rhyme).is_empty() { return false }
-      return round.rulings.get_or_insert(rhyme, verdict) == verdict
-    }
+    :rule(rhyme, verdict) => return @rounds[latest].save((rhyme, verdict), none)
+    :join(rhyme, main, verdict) =>
+      return @rounds[latest].save(verdict.map(given => (main, given)), (rhyme, main))
     :crash => {}
   }
 
   true
 }
 
-// The scored rounds that a pupil took part in.
+// The scored rounds that a pupil took part in, by their main spellings.
 fn Model.rounds_of(self, pupil: Pupil) -> List<Played> {
-  @rounds.filter(round => round.is_scored() and round.has_list(pupil))
+  @rounds
+    .filter(round => round.is_scored() and round.has_list(pupil))
+    .map(round => round.respelled())
 }
 
 fn Model.leans_on(self, pupil: Pupil, rhyme: Rhyme) -> Bool {
@@ -136,6 +186,15 @@ fn Model.leans_on(self, pupil: Pupil, rhyme: Rhyme) -> Bool {
   }
 
   uses >= 3
+}
+
+fn Model.is_warned_of(self, pupil: Pupil, rhyme: Rhyme) -> Bool {
+  @leans_on(pupil, rhyme) or @rounds.any(round => {
+    round.is_scored()
+      and round.written.has((pupil, rhyme))
+      and round.joins.get(rhyme) is some(main)
+      and @leans_on(pupil, main)
+  })
 }
 
 // ## The server
@@ -159,6 +218,17 @@ fn Classroom.take_step(self, round_id: Str, step: Step) -> Bool {
     }
     :close => teacher.post_call(Server.rounds.close(round_id))
     :rule(rhyme, verdict) => teacher.post_call(ruling_on(round_id, rhyme.name, verdict))
+    :join(rhyme, main, verdict) => teacher.post_call(
+      Server.rulings.save(
+        round_id,
+        if verdict is some(given) {
+          [Ruling { word: Word(main.name), verdict: given }]
+        } else {
+          []
+        },
+        joins: [Join { word: Word(rhyme.name), main: main.name.upper_ascii() }],
+      )
+    )
     :pass_the_deadline => {
       wait(11m)
       return true
@@ -185,10 +255,20 @@ fn Classroom.check_round(self, round: Played) {
   expect @school.setup_of(round.id).theme == round.theme.name
   shown = @school.teacher.send(Server.results.of_round(round.id))
   expect (shown is not none) == round.is_scored()
-  words = shown?.words else return
+  Results { standings, words } = shown else return
+  respelled = round.respelled()
+  expect words.map(line => copy line.word).sorted()
+    == names(rhyme => not respelled.finders(rhyme).is_empty())
   for line in words {
     rhyme = Rhyme.from_name(line.word) else panic("nobody wrote that")
-    expect line.finders == round.finders(rhyme).map(pupil => Text(pupil.name)).join(", ")
+    expect line.finders == respelled.finders(rhyme).map(pupil => Text(pupil.name)).join(", ")
+    expect line.joined.map(word => Text(word)) == names(other => round.joins.get(other) == rhyme)
+  }
+
+  for row in standings {
+    points = respelled.points_of(Pupil.from_name(row.name) else panic("there's no such pupil"))
+    expect row.points == points
+    expect row.place == 1 + Pupil.all.count(other => respelled.points_of(other) > points)
   }
 }
 
@@ -235,7 +315,7 @@ fn Classroom.check_list(self, model: Model, pupil: Pupil, round: Played) {
   if model.removed.has(pupil) { return }
   own = @pupils[Int(pupil)].send(Server.lists.mine(round.id))
   expect own.map(it => (it.word, it.is_leaned_on))
-    == round.words_of(pupil).map(rhyme => (Text(rhyme.name), model.leans_on(pupil, rhyme)))
+    == round.words_of(pupil).map(rhyme => (Text(rhyme.name), model.is_warned_of(pupil, rhyme)))
 }
 
 fn names(is_wanted: fn(Rhyme) -> Bool) -> List<Text> {
@@ -251,6 +331,7 @@ fn Plan.all_steps(self) -> List<Step> {
   steps.extend(@steps)
   if not @is_abandoned {
     steps.push(:close)
+    steps.extend(@joins.map(((rhyme, main)) => Step.join(rhyme, main, :accepted)))
     steps.extend(Rhyme.all.map(rhyme => Step.rule(rhyme, :accepted)))
   }
 
@@ -295,6 +376,7 @@ test "the server agrees with the model as a habit forms, outlasts another ending
     jon: [:gari, :sari],
     unai: [:pena],
     steps: [],
+    joins: [],
     is_abandoned: false,
   }
 
@@ -303,4 +385,21 @@ test "the server agrees with the model as a habit forms, outlasts another ending
   missed = Plan { ..usual, ane: [] }
   without = Plan { ..usual, ane: [:sari] }
   play_term([usual, refused, usual, other_ending, missed, without, without, without, usual])
+}
+
+test "the server agrees with the model as a habit forms under several spellings" with scenarios {
+  joined = Plan {
+    ending: :ari,
+    ane: [:sari],
+    jon: [:gari, :sari],
+    unai: [:pena],
+    steps: [],
+    joins: [(:sari, :gari)],
+    is_abandoned: false,
+  }
+
+  typed = Plan { ..joined, jon: [:sari] }
+  apart = Plan { ..joined, unai: [:sari], joins: [] }
+  reversed = Plan { ..joined, joins: [(:gari, :sari)] }
+  play_term([joined, typed, Plan { ..joined, ane: [:gari] }, apart, reversed, reversed, typed])
 }
