@@ -1,7 +1,8 @@
 // The fifth ruling, "Same as", from the call that saves it to the scores.
 import tasks
-import test_tabs { css }
+import test_tabs { BrowserTab, css }
 import server/scenarios { TestClient }
+import ./books
 import ./lists
 import ./main { play }
 import ./people { invited }
@@ -9,10 +10,10 @@ import ./results { Results }
 import ./rulings { Join, Ruling }
 import ./school { School, joining, new_school, rows_of, ruling_on }
 
-pub data Otza { school: School, id: Text, ane: TestClient, unai: TestClient }
+data Otza { school: School, id: Text, ane: TestClient, unai: TestClient }
 
 // A closed round with six spellings and no rulings.
-pub fn closed_round() -> Otza {
+fn closed_round() -> Otza {
   school = new_school()
   (id, ane, unai) = (school.round(ending: "otza"), school.student("Ane"), school.student("Unai"))
   ane.send(Server.lists.add(id, "bihotza izotza"))
@@ -221,5 +222,121 @@ test "the results show joined spellings beside their main one, and a search find
       == ["{shown} | Accepted | Ane | 1 | 1", "gari | Accepted | Ane, Ben | 2 | 0"]
     tab.type(css(".every-word input[type=search]"), "kantx")
     expect tab.texts(css(".every-word .word")) == ["kantari"]
+  })
+}
+
+// ## On the page
+
+fn pick_main(tab: BrowserTab, word: Str, main: Str) {
+  tab.click("{word}: Same as")
+  tab.click(css("[role=option] .word", text: main))
+}
+
+fn type_main(tab: BrowserTab, word: Str, typed: Str) {
+  tab.click("{word}: Same as")
+  tab.type("Main spelling", typed)
+  tab.press("enter")
+}
+
+fn waiting(tab: BrowserTab) -> List<Text> { tab.texts(css(".sheet .word")) }
+
+test "the teacher marks joins, reloads and saves, and each word then has one row"
+    with scenarios, test_tabs {
+  play(() => {
+    Otza { school, id, unai, .. } = closed_round()
+    tab = school.teacher.open_tab("/rounds/{id}")
+    tab.click("biotza: Accepted")
+    pick_main(tab, "biotza", "bihotza")
+    pick_main(tab, "otza", "hotza")
+    pick_main(tab, "izotza", "hotza")
+    for word in ["arrotza", "bihotza", "hotza", "izotza"] { tab.click("{word}: Accepted") }
+    tab.reload()
+    expect tab.is_visible("6 of 6 marked")
+    expect tab.texts(css(".sheet .same-as")) == ["Same as bihotza", "Same as hotza"]
+
+    tab.click("Save rulings")
+    expect tab.is_visible("Accept 4, refuse 0 and join 2?")
+    tab.click("Make it final")
+    expect rows_of(tab, ".every-word") == [
+      "arrotza | Accepted | Leire | 1 | 3",
+      "izotza | Accepted | Ane | 1 | 3",
+      "hotza (with otza) | Accepted | Ben, Unai | 2 | 2",
+      "bihotza (with biotza) | Accepted | Ane, Ben, Unai | 3 | 1",
+    ]
+    expect rows_of(tab, ".standings")
+      == ["1. Ane | 2 | 1 | 4", "2. Ben | 2 | 0 | 3", "2. Leire | 1 | 1 | 3", "2. Unai | 2 | 0 | 3"]
+    expect not (tab.stored(:unsent, "marks") else "").contains("otza")
+    expect unai.send(Server.lists.mine(id)).map(own => own.word) == ["bihotza", "biotza", "otza"]
+  })
+}
+
+test "a typed main spelling is on the sheet for as long as a word is joined to it"
+    with scenarios, test_tabs {
+  play(() => {
+    school = new_school()
+    (ane, leire) = (school.student("Ane"), school.student("Leire"))
+    id = school.round(ending: "otza")
+    ane.send(Server.lists.add(id, "biotza"))
+    school.student("Ben").send(Server.lists.add(id, "bi-hotza"))
+    leire.send(Server.lists.add(id, "izotza"))
+    school.close(id)
+
+    tab = school.teacher.open_tab("/rounds/{id}")
+    type_main(tab, "biotza", "Bihotza")
+    expect waiting(tab) == ["bi-hotza", "biotza", "bihotza", "izotza"]
+    expect not tab.is_visible("bihotza: Same as")
+    tab.click("bihotza: Off theme")
+    tab.click("biotza: Same as")
+    expect waiting(tab) == ["bi-hotza", "biotza", "izotza"] and tab.is_visible("0 of 3 marked")
+
+    type_main(tab, "biotza", "Bihotza")
+    expect tab.is_visible("1 of 4 marked")
+    pick_main(tab, "bi-hotza", "bihotza")
+    for word in ["bihotza", "izotza"] { tab.click("{word}: Accepted") }
+    tab.click("Save rulings")
+    expect tab.is_visible("Accept 2, refuse 0 and join 2?")
+    tab.click("Make it final")
+
+    expect outcome(school, id).places() == ["1. Leire 2", "2. Ane 1", "2. Ben 1"]
+    expect ane.send(Server.books.mine()).chapters[0].words.map(it => it.word) == ["bihotza"]
+    expect leire.send(Server.books.mine()).chapters[0].to_learn == ["bihotza"]
+  })
+}
+
+test "the teacher is told why a main spelling won't do, and keeps their marks"
+    with scenarios, test_tabs {
+  play(() => {
+    Otza { school, id, .. } = closed_round()
+    school.teacher.send(joining(id, "biotza=bihotza", accepted: "bihotza"))
+    tab = school.teacher.open_tab("/rounds/{id}")
+    expect tab.is_visible("2 of 6 words ruled on")
+    expect tab.texts(css(".ruled .badge")) == ["Accepted", "Same as bihotza"]
+
+    tab.click("otza: Same as")
+    expect tab.texts(css("[role=option]")) == ["arrotza", "bihotza", "hotza", "izotza"]
+    tab.type("Main spelling", "HOTZA")
+    expect tab.texts(css("[role=option]")) == ["hotza", "bihotza"]
+    tab.type("Main spelling", "ho tza")
+    tab.press("enter")
+    expect tab.has_text(css("dialog"), "A main spelling has to be a single word.")
+    tab.click("Cancel")
+    expect tab.is_visible("0 of 4 marked")
+
+    pick_main(tab, "otza", "hotza")
+    tab.click("arrotza: Accepted")
+    tab.click("Save rulings")
+    tab.click("Make it final")
+    expect tab.screen().contains(unruled_main("hotza")) and tab.is_visible("2 of 4 marked")
+    expect saved(school, id) == ["bihotza accepted", "biotza=bihotza"]
+  })
+}
+
+test "marks that were made before there were joins are still there" with scenarios, test_tabs {
+  play(() => {
+    Otza { school, id, .. } = closed_round()
+    tab = school.teacher.open_tab("/rounds/{id}")
+    tab.store(:unsent, "marks", `{"by_round":{"` + id + `":{"otza":"off_theme"}}}`)
+    tab.reload()
+    expect tab.attribute("otza: Off theme", "aria-pressed") == "true"
   })
 }

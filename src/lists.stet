@@ -10,7 +10,7 @@ import ./account
 import ./facts
 import ./rounds { RoundForm }
 import ./state { State, WordList }
-import ./typing
+import ../share/typing
 
 pub data OwnWord { key word: Text, is_leaned_on: Bool }
 

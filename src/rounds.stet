@@ -6,7 +6,7 @@ import server/saved_state
 import ./access
 import ./facts
 import ./state { database, Round, Setup, State }
-import ./typing
+import ../share/typing
 
 pub type Stage = state.Stage
 

@@ -8,7 +8,7 @@ import ./access
 import ./facts
 import ./scoring
 import ./state { Round, State }
-import ./typing
+import ../share/typing
 
 // A word that nobody handed in is a main spelling that the teacher typed.
 pub data SheetLine { key word: Word, is_handed_in: Bool, verdict: Verdict?, same_as: Word? }

@@ -284,11 +284,22 @@ pub fn rounds_start(db: State, tx: Tx, swap: Swap, id: Text, form: RoundForm) ->
   is_unnoticed_by(db, tx, swap, (seen, own) => rounds.start(edit seen, edit own, id, form))
 }
 
-pub fn rulings_save(db: State, tx: Tx, swap: Swap, id: Text, given: List<Ruling>, joins: List<Join>) -> ProofOnly<Bool>
-    fails nothing {
+pub fn rulings_save(
+  db: State,
+  tx: Tx,
+  swap: Swap,
+  id: Text,
+  given: List<Ruling>,
+  joins: List<Join>,
+) -> ProofOnly<Bool> fails nothing {
   claim result
 
-  is_unnoticed_by(db, tx, swap, (seen, own) => rulings.save(edit seen, edit own, id, given, joins: joins))
+  is_unnoticed_by(
+    db,
+    tx,
+    swap,
+    (seen, own) => rulings.save(edit seen, edit own, id, given, joins: joins),
+  )
 }
 
 pub fn students_join(db: State, tx: Tx, swap: Swap, code: Text) -> ProofOnly<Bool> fails nothing {

@@ -61,7 +61,9 @@ view Spellings(found: FoundWord, ending: Text) {
     <RhymeWord word={found.word} ending={ending}/>
     if not found.joined.is_empty() {
       " "
-      <span class="muted joined">"(with " <span lang="eu">{found.joined.join(", ")}</span> ")"</span>
+      <span class="muted joined">
+        "(with " <span lang="eu">{found.joined.join(", ")}</span> ")"
+      </span>
     }
   </span>
 }

@@ -6,6 +6,8 @@ progress { width: 100% }
 .sheet li > div:first-child { display: flex; flex: 1 1 14rem; flex-wrap: wrap; align-items: center; gap: 0.6rem }
 .segmented [aria-pressed=true] { background: var(--rhyme); color: var(--background) }
 .segmented .accept[aria-pressed=true] { background: var(--primary); color: var(--primary-foreground) }
+.segmented .join[aria-pressed=true] { background: var(--foreground) }
+.same-as { display: inline-block; height: auto; white-space: normal; overflow-wrap: anywhere; background: var(--foreground); color: var(--background) }
 .save-bar { position: sticky; bottom: 1rem; padding-block: 0.75rem; box-shadow: 0 4px 24px #0002 }
 
 @media (max-width: 48rem) {

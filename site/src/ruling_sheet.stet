@@ -5,122 +5,222 @@ import storage
 import widgets/dialog
 import ../../share/rhyme
 import ../../share/verdicts { Verdict }
+import ../../share/words as spelling { Word }
 import ../../src/rounds { RoundInfo }
-import ../../src/rulings { Ruling, SheetLine }
+import ../../src/rulings { Join, Ruling, SheetLine }
+import ./main_picker { MainPicker }
 import ./words { FitHint, RhymeWord, VerdictBadge }
 
-data Marks { by_round: Map<Text, Map<Text, Verdict>> = Map() }
+type Mark = verdict(Verdict) | same_as(Word)
+
+data Marks {
+  by_round: Map<Text, Map<Text, Verdict>> = Map(),
+  joins_by_round: Map<Text, Map<Text, Word>> = Map(),
+}
+
 Marks is Json
 
-fn Marks.set(edit self, round_id: Str, words: [Text], verdict: Verdict?) {
-  edit marks = @by_round.get_or_insert(round_id, Map())
+fn Marks.of_round(self, round_id: Str) -> Map<Text, Mark> {
+  var marks = Map<Text, Mark>()
+  for word, verdict in @by_round.get(round_id) else Map() { marks[word] = :verdict(verdict) }
+  for word, main in @joins_by_round.get(round_id) else Map() { marks[word] = :same_as(main) }
+  marks
+}
+
+// A typed main spelling isn't among the `waiting` words, and its mark goes with its last join.
+fn Marks.set(edit self, round_id: Str, words: [Text], mark: Mark?, waiting: [Text]) {
+  edit verdicts = @by_round.get_or_insert(round_id, Map())
+  edit joins = @joins_by_round.get_or_insert(round_id, Map())
   for word in words {
-    if verdict is some(chosen) { marks[word] = chosen } else { _ = marks.swap_remove(word) }
+    _ = verdicts.swap_remove(word)
+    _ = joins.swap_remove(word)
+    match mark {
+      some(:verdict(verdict)) => verdicts[word] = verdict
+      some(:same_as(main)) => joins[word] = main
+      none => {}
+    }
   }
+
+  on_sheet = Set.of(waiting + joins.values().map(main => Text(main)))
+  verdicts.retain((word, _) => on_sheet.has(word))
+}
+
+fn is_waiting(line: SheetLine) -> Bool { line.verdict is none and line.same_as is none }
+
+// The waiting words. A typed main spelling follows the first that's joined to it, where the teacher
+// will see it.
+fn lines_to_mark(sheet: [SheetLine], marks: Map<Text, Mark>) -> List<SheetLine> {
+  var lines = List<SheetLine>(), known = Set.of(sheet.map(line => copy line.word))
+  for line in sheet {
+    if not is_waiting(line) { continue }
+    lines.push(line)
+    if marks.get(line.word) is some(:same_as(main)) and known.add(main) {
+      lines.push(SheetLine { word: main, is_handed_in: false, verdict: none, same_as: none })
+    }
+  }
+
+  lines
+}
+
+fn question(rulings: [Ruling], joins: [Join]) -> Text {
+  accepted = rulings.count(ruling => ruling.verdict is :accepted)
+  refused = rulings.size - accepted
+  if joins.is_empty() { return "Accept {accepted} and refuse {refused}?" }
+  "Accept {accepted}, refuse {refused} and join {joins.size}?"
 }
 
 pub view RulingSheet(round: RoundInfo) {
   live sheet = Server.rulings.sheet(round.id)
 
   if @sheet is some(lines) {
-    ruled = lines.filter(line => line.verdict is not none)
+    ruled = lines.filter(line => not is_waiting(line))
     <div class="stack ruling">
       <hgroup>
         <h2>"{ruled.size} of {lines.size.with_noun("word", "words")} ruled on"</h2>
         <p>"Names are hidden while you rule. The scores appear when every word has a ruling."</p>
       </hgroup>
       <progress aria-label="Words ruled on" value="{ruled.size}" max="{lines.size}"></progress>
-      <Unruled round={round} lines={lines.filter(line => line.verdict is none)}/>
+      <Unruled round={round} sheet={lines}/>
       if not ruled.is_empty() { <Ruled round={round} lines={ruled}/> }
     </div>
   }
 }
 
-view Unruled(round: RoundInfo, lines: List<SheetLine>) {
+view Unruled(round: RoundInfo, sheet: List<SheetLine>) {
+  var joining: Word? = none  // The word whose main spelling is being asked for.
+
   // Marks are kept on this device, so that the teacher's work outlasts a reload or a sign-out.
   live kept = storage.slot("marks", Marks {}, area: :unsent)
-  live marks = @kept.value.by_round.get(round.id) else Map()
-  live marked =
-    lines.filter_map(line => Ruling { word: line.word, verdict: try @marks.get(line.word) })
-  live plain_rhymes = lines.filter(
+  live marks = @kept.value.of_round(round.id)
+  live lines = lines_to_mark(sheet, @marks)
+  live marked_rulings = @lines.filter_map(line => {
+    some(:verdict(verdict)) = @marks.get(line.word) else return none
+    Ruling { word: line.word, verdict }
+  })
+
+  live marked_joins = @lines.filter_map(line => {
+    some(:same_as(main)) = @marks.get(line.word) else return none
+    Join { word: line.word, main }
+  })
+
+  live marked_count = @marked_rulings.size + @marked_joins.size
+  live plain_rhymes = @lines.filter(
     line => not @marks.has(line.word) and rhyme.fit(line.word, round.setup.ending) is :exact
   )
 
-  fn mark(words: List<Text>, verdict: Verdict?) {
+  fn mark(words: List<Text>, chosen: Mark?) {
     round_id = copy round.id
-    @kept.change(all => all.set(round_id, words, verdict))
+    waiting = sheet.filter(line => is_waiting(line)).map(line => Text(line.word))
+    @kept.change(all => all.set(round_id, words, chosen, waiting))
   }
 
-  action save(rulings: List<Ruling>) {
+  action save(rulings: List<Ruling>, joins: List<Join>) {
     skip if running
 
-    accepted = rulings.count(ruling => ruling.verdict is :accepted)
-    outcome = if rulings.size == lines.size { " The class will then see the scores." } else { "" }
+    words = rulings.map(ruling => Text(ruling.word)) + joins.map(join => Text(join.word))
+    outcome = if words.size == @lines.size { " The class will then see the scores." } else { "" }
     is_sure = await dialog.confirm(
-      "Accept {accepted} and refuse {rulings.size - accepted}?",
+      question(rulings, joins),
       detail: "A ruling is final, and holds for everyone who found the word.{outcome}",
       accept: "Make it final",
     )
 
     if not is_sure { return }
-    await Server.rulings.save(round.id, rulings)
-    mark(rulings.map(ruling => ruling.word), none)
+    await Server.rulings.save(round.id, rulings, joins: joins)
+    mark(words, none)
   }
 
   <ul class="sheet">
-    for line in lines {
-      <li>
-        <div>
-          <RhymeWord word={line.word} ending={round.setup.ending}/>
-          <FitHint word={line.word} ending={round.setup.ending}/>
-        </div>
-        <VerdictButtons
-          word={line.word}
-          chosen={@marks.get(line.word)}
-          on.choose={mark([line.word], value)}
-        />
-      </li>
+    for line in @lines {
+      <Line
+        line={line}
+        ending={round.setup.ending}
+        chosen={@marks.get(line.word)}
+        on.choose={mark([line.word], value)}
+        on.join={@joining = line.word}
+      />
     }
   </ul>
   <div class="card row save-bar">
-    <p role="status">"{@marked.size} of {lines.size} marked"</p>
+    <p role="status">"{@marked_count} of {@lines.size} marked"</p>
     <button
       class="end"
       disabled={@plain_rhymes.is_empty()}
-      on.click={mark(@plain_rhymes.map(line => line.word), :accepted)}
+      on.click={mark(@plain_rhymes.map(line => line.word), :verdict(:accepted))}
     >
       "Accept the rest in -{round.setup.ending}"
     </button>
-    <button class="primary" disabled={@marked.is_empty()} on.click={save(@marked)}>
+    <button
+      class="primary"
+      disabled={@marked_count == 0}
+      on.click={save(@marked_rulings, @marked_joins)}
+    >
       "Save rulings"
     </button>
   </div>
+  if @joining is some(word) {
+    typed = @lines.filter(line => not line.is_handed_in)
+    <MainPicker
+      word={word}
+      spellings={(typed + sheet).filter(line => line.same_as is none).map(line => line.word)}
+      on.pick={
+        mark([word], :same_as(value))
+        @joining = none
+      }
+      on.close={@joining = none}
+    />
+  }
 }
 
-// Pressing the chosen one again takes the mark off.
-view VerdictButtons(word: Text, chosen: Verdict?, on.choose: Verdict?) {
-  <div class="segmented" role="group" aria-label="Ruling on {word}">
-    for verdict in Verdict.all {
-      <button
-        class.accept={verdict is :accepted}
-        aria-label="{word}: {verdict.label}"
-        aria-pressed={chosen == verdict}
-        on.click={on.choose(if chosen == verdict { none } else { verdict })}
-      >
-        {verdict.label}
-      </button>
-    }
-  </div>
+// Pressing the chosen button again takes the mark off.
+view Line(line: SheetLine, ending: Text, chosen: Mark?, on.choose: Mark?, on.join) {
+  live is_joined = chosen is some(:same_as(_))
+
+  <li>
+    <div>
+      <RhymeWord word={line.word} ending={ending}/>
+      <FitHint word={line.word} ending={ending}/>
+      if not line.is_handed_in { <span class="badge">"Typed by you"</span> }
+      if chosen is some(:same_as(main)) { <SameAs main={main}/> }
+    </div>
+    <div class="segmented" role="group" aria-label="Ruling on {line.word}">
+      for verdict in Verdict.all {
+        is_chosen = chosen == Mark.verdict(verdict)
+        <button
+          class.accept={verdict is :accepted}
+          aria-label="{line.word}: {verdict.label}"
+          aria-pressed={is_chosen}
+          on.click={on.choose(if is_chosen { none } else { :verdict(verdict) })}
+        >
+          {verdict.label}
+        </button>
+      }
+      if line.is_handed_in {
+        <button
+          class="join"
+          aria-label="{line.word}: Same as"
+          aria-pressed={@is_joined}
+          on.click={if @is_joined { on.choose(none) } else { on.join() }}
+        >
+          "Same as"
+        </button>
+      }
+    </div>
+  </li>
+}
+
+view SameAs(main: Word) {
+  <span class="badge same-as">"Same as " <span lang="eu">{main}</span></span>
 }
 
 view Ruled(round: RoundInfo, lines: List<SheetLine>) {
   <h2>"Already ruled on"</h2>
   <ul class="word-grid ruled">
     for line in lines {
-      verdict = line.verdict else continue
       <li>
         <RhymeWord word={line.word} ending={round.setup.ending}/>
-        <VerdictBadge verdict={verdict}/>
+        if line.verdict is some(verdict) { <VerdictBadge verdict={verdict}/> }
+        if line.same_as is some(main) { <SameAs main={main}/> }
       </li>
     }
   </ul>

@@ -1,7 +1,7 @@
 // Turns what people type into words.
 import calls
 import unicode
-import ../share/words { Word, max_word_length }
+import ./words { Word, max_word_length }
 
 // The longest list fits in this. Reading more would hold up everyone else's saves.
 const max_typed_bytes = 4_000
