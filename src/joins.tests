@@ -316,6 +316,8 @@ test "the teacher is told why a main spelling won't do, and keeps their marks"
     expect tab.texts(css("[role=option]")) == ["arrotza", "bihotza", "hotza", "izotza"]
     tab.type("Main spelling", "HOTZA")
     expect tab.texts(css("[role=option]")) == ["hotza", "bihotza"]
+    tab.type("Main spelling", "ihzotza")
+    expect tab.texts(css("[role=option]")) == ["ihzotza As typed", "izotza"]
     tab.type("Main spelling", "ho tza")
     tab.press("enter")
     expect tab.has_text(css("dialog"), "A main spelling has to be a single word.")
@@ -338,5 +340,80 @@ test "marks that were made before there were joins are still there" with scenari
     tab.store(:unsent, "marks", `{"by_round":{"` + id + `":{"otza":"off_theme"}}}`)
     tab.reload()
     expect tab.attribute("otza: Off theme", "aria-pressed") == "true"
+  })
+}
+
+// The teacher's page, for a closed round in which Ane has written these words.
+fn sheet_of(words: Str, ending: Str) -> (School, Text, BrowserTab) {
+  school = new_school()
+  id = school.round(ending: ending, word_limit: 30)
+  school.student("Ane").send(Server.lists.add(id, words))
+  school.close(id)
+  (school, id, school.teacher.open_tab("/rounds/{id}"))
+}
+
+// Each look-alike that's named, as in "ari: hari".
+fn look_alikes(tab: BrowserTab) -> List<Text> {
+  var named = List<Text>()
+  for row, word in waiting(tab) {
+    for other in tab.texts(css(".sheet li:nth-child({row + 1}) .look-alikes button")) {
+      named.push("{word}: {other}")
+    }
+  }
+
+  named
+}
+
+test "look-alikes name each other, are left for the teacher, and are joined with one press"
+    with scenarios, test_tabs {
+  play(() => {
+    (school, id, tab) = sheet_of("ari gari hari kantari kan-tari kántari nabari ñabari", "ari")
+    expect look_alikes(tab) == [
+      "ari: hari",
+      "hari: ari",
+      "kan-tari: kantari",
+      "kan-tari: kántari",
+      "kantari: kan-tari",
+      "kantari: kántari",
+      "kántari: kan-tari",
+      "kántari: kantari",
+    ]
+
+    tab.click("Accept the rest in -ari")
+    expect tab.texts(css(".sheet li:has([aria-pressed=true]) .word"))
+      == ["gari", "nabari", "ñabari"]
+    for word in ["ari", "hari", "kantari"] { tab.click("{word}: Accepted") }
+    for word in ["kan-tari", "kántari"] { tab.click("{word}: Same as kantari") }
+    tab.click("Save rulings")
+    expect tab.is_visible("Accept 6, refuse 0 and join 2?")
+    tab.click("Make it final")
+    expect tab.texts(css(".every-word .word"))
+      == ["ari", "gari", "hari", "kantari", "nabari", "ñabari"]
+    expect outcome(school, id).words[3].joined == ["kan-tari", "kántari"]
+  })
+}
+
+test "a look-alike that's already joined leads to its main spelling" with scenarios, test_tabs {
+  play(() => {
+    (school, id, tab) = sheet_of("biotza bi-hotza", "otza")
+    school.teacher.send(joining(id, "biotza=bihotza", accepted: "bihotza"))
+    tab.reload()
+    expect look_alikes(tab) == ["bi-hotza: biotza"] and tab.is_disabled("Accept the rest in -otza")
+    tab.click("bi-hotza: Same as biotza")
+    expect tab.texts(css(".sheet .same-as")) == ["Same as bihotza"]
+    tab.click("Save rulings")
+    tab.click("Make it final")
+    expect outcome(school, id).words.map(line => line.joined.join(" ")) == ["bi-hotza biotza"]
+  })
+}
+
+test "a word with many look-alikes names a few, and the rest when asked" with scenarios, test_tabs {
+  play(() => {
+    (_, _, tab) = sheet_of("ari hari ahri arhi arih a-ri ar-i ári arí", "ari")
+    expect look_alikes(tab).filter(named => named.starts_with("ari: ")).last() == "ari: and 2 more"
+    tab.click("ari: All look-alikes")
+    expect look_alikes(tab).count(named => named.starts_with("ari: ")) == 8
+    tab.click("ari: Same as hari")
+    expect tab.is_visible("1 of 9 marked")
   })
 }

@@ -2,6 +2,7 @@
 import text_search
 import widgets/combobox
 import widgets/dialog
+import ../../share/look_alikes { outline }
 import ../../share/typing
 import ../../share/words { Word }
 
@@ -50,6 +51,9 @@ fn offer_for(word: Word, typed: Str, spellings: [Word]) -> Offer {
     return Offer { choices: [], why_none: refusal.message }
   }
 
-  matches = spellings.filter(other => other != main and text_search.contains(other, main))
+  matches = spellings.filter(other => {
+    other != main and (text_search.contains(other, main) or outline(other) == outline(main))
+  })
+
   Offer { choices: ([main] + matches).filter(other => other != word) }
 }

@@ -8,6 +8,9 @@ progress { width: 100% }
 .segmented .accept[aria-pressed=true] { background: var(--primary); color: var(--primary-foreground) }
 .segmented .join[aria-pressed=true] { background: var(--foreground) }
 .same-as { display: inline-block; height: auto; white-space: normal; overflow-wrap: anywhere; background: var(--foreground); color: var(--background) }
+.look-alikes { display: flex; flex-basis: 100%; flex-wrap: wrap; align-items: center; gap: 0.4rem; margin: 0 }
+.look-alikes button { max-width: 100%; white-space: normal; overflow-wrap: anywhere }
+.look-alikes [aria-pressed=true] { background: var(--foreground); color: var(--background) }
 .save-bar { position: sticky; bottom: 1rem; padding-block: 0.75rem; box-shadow: 0 4px 24px #0002 }
 
 @media (max-width: 48rem) {

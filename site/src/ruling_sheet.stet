@@ -3,6 +3,7 @@
 import json { Json }
 import storage
 import widgets/dialog
+import ../../share/look_alikes { outline }
 import ../../share/rhyme
 import ../../share/verdicts { Verdict }
 import ../../share/words as spelling { Word }
@@ -62,6 +63,17 @@ fn lines_to_mark(sheet: [SheetLine], marks: Map<Text, Mark>) -> List<SheetLine> 
   lines
 }
 
+// For each handed-in word that has look-alikes, their lines.
+fn find_look_alikes(sheet: [SheetLine]) -> Map<Word, List<SheetLine>> {
+  var found = Map<Word, List<SheetLine>>()
+  for _, group in sheet.filter(line => line.is_handed_in).group_by(line => outline(line.word)) {
+    if group.size == 1 { continue }
+    for line in group { found[line.word] = group.filter(other => other.word != line.word) }
+  }
+
+  found
+}
+
 fn question(rulings: [Ruling], joins: [Join]) -> Text {
   accepted = rulings.count(ruling => ruling.verdict is :accepted)
   refused = rulings.size - accepted
@@ -104,9 +116,12 @@ view Unruled(round: RoundInfo, sheet: List<SheetLine>) {
   })
 
   live marked_count = @marked_rulings.size + @marked_joins.size
-  live plain_rhymes = @lines.filter(
-    line => not @marks.has(line.word) and rhyme.fit(line.word, round.setup.ending) is :exact
-  )
+  live alike = find_look_alikes(sheet)
+  live plain_rhymes = @lines.filter(line => {
+    not @marks.has(line.word)
+      and not @alike.has(line.word)
+      and rhyme.fit(line.word, round.setup.ending) is :exact
+  })
 
   fn mark(words: List<Text>, chosen: Mark?) {
     round_id = copy round.id
@@ -135,6 +150,7 @@ view Unruled(round: RoundInfo, sheet: List<SheetLine>) {
       <Line
         line={line}
         ending={round.setup.ending}
+        alike={@alike.get(line.word) else []}
         chosen={@marks.get(line.word)}
         on.choose={mark([line.word], value)}
         on.join={@joining = line.word}
@@ -173,7 +189,7 @@ view Unruled(round: RoundInfo, sheet: List<SheetLine>) {
 }
 
 // Pressing the chosen button again takes the mark off.
-view Line(line: SheetLine, ending: Text, chosen: Mark?, on.choose: Mark?, on.join) {
+view Line(line: SheetLine, ending: Text, alike: List<SheetLine>, chosen: Mark?, on.choose: Mark?, on.join) {
   live is_joined = chosen is some(:same_as(_))
 
   <li>
@@ -206,7 +222,39 @@ view Line(line: SheetLine, ending: Text, chosen: Mark?, on.choose: Mark?, on.joi
         </button>
       }
     </div>
+    if not alike.is_empty() {
+      <LookAlikes word={line.word} alike={alike} chosen={chosen} on.choose={on.choose(value)}/>
+    }
   </li>
+}
+
+// One student can hand in thirty spellings of a word, and each would name all the others.
+const look_alikes_at_first = 6
+
+view LookAlikes(word: Word, alike: List<SheetLine>, chosen: Mark?, on.choose: Mark?) {
+  var shows_all = false
+  live shown = if @shows_all { alike.size } else { min(alike.size, look_alikes_at_first) }
+
+  <p class="look-alikes">
+    <span class="muted">"Looks like"</span>
+    for other in alike[..@shown] {
+      // One whose join has been saved can never be a main spelling, so it stands for its own.
+      mark = Mark.same_as(other.same_as else other.word)
+      <button
+        lang="eu"
+        aria-label="{word}: Same as {other.word}"
+        aria-pressed={chosen == mark}
+        on.click={on.choose(if chosen == mark { none } else { mark })}
+      >
+        {other.word}
+      </button>
+    }
+    if @shown < alike.size {
+      <button class="ghost" aria-label="{word}: All look-alikes" on.click={@shows_all = true}>
+        "and {alike.size - @shown} more"
+      </button>
+    }
+  </p>
 }
 
 view SameAs(main: Word) {
