@@ -43,7 +43,7 @@ Rulings and scores:
 - A save is refused whole if a main spelling isn't accepted or refused, in that save or an earlier one.
 - Handed-in words that differ only by h, accents, hyphens or apostrophes are look-alikes, and ñ isn't n. A typed main spelling has none, since nobody handed it in.
 - A waiting word names its look-alikes, and one press marks it as the same as one of them. If that one's own join has been saved, the press goes to its main spelling.
-- "Accept the rest" marks the unmarked words that are spelled with the ending and have no look-alike.
+- "Accept the rest" marks the unmarked words that are spelled with the ending and have no look-alike. "First unmarked" goes to the first word that's left.
 - Words that the teacher has marked and not yet saved are kept on that device alone, even through a sign-out. No other account's page shows them, but someone who inspects that browser's storage could read them.
 - A round that closes with no lists counts as scored at once.
 - Once a round is scored, the whole class sees who found each word. A main spelling and those joined to it are one word, with one row that has the joined spellings in alphabetical order. Whoever wrote any of them found it, once.

@@ -284,7 +284,7 @@ test "a typed main spelling is on the sheet for as long as a word is joined to i
     tab = school.teacher.open_tab("/rounds/{id}")
     type_main(tab, "biotza", "Bihotza")
     expect waiting(tab) == ["bi-hotza", "biotza", "bihotza", "izotza"]
-    expect not tab.is_visible("bihotza: Same as")
+    expect tab.is_disabled("bihotza: Same as")
     tab.click("bihotza: Off theme")
     tab.click("biotza: Same as")
     expect waiting(tab) == ["bi-hotza", "biotza", "izotza"] and tab.is_visible("0 of 3 marked")
@@ -415,5 +415,55 @@ test "a word with many look-alikes names a few, and the rest when asked" with sc
     expect look_alikes(tab).count(named => named.starts_with("ari: ")) == 8
     tab.click("ari: Same as hari")
     expect tab.is_visible("1 of 9 marked")
+  })
+}
+
+test "a sheet of 200 words can be ruled on with a phone" with scenarios, test_tabs {
+  set_time_limit(2m)
+  play(() => {
+    school = new_school()
+    id = school.round(ending: "otza", word_limit: 30)
+    stems = "b d g k l m n p r s".words()
+      .list()
+      .flat_map(first => ["a", "e", "i", "o"].flat_map(vowel => {
+        ["l", "n", "r", "s", "z"].map(last => "{first}{vowel}{last}otza")
+      }))
+
+    long = "{"txalaparta".repeat(3)}tarrotza"
+    words = stems[..196] + ["otza", "hotza", copy long, "h{long}"]
+    for i, list in words.chunks(30) {
+      school.student("Student{i}").send(Server.lists.add(id, list.join(" ")))
+    }
+
+    school.close(id)
+    tab = school.teacher.open_tab("/rounds/{id}")
+    tab.resize(360, 740)
+    tab.click("Accept the rest in -otza")
+    expect tab.is_visible("196 of 200 marked")
+
+    // Each word that's left is brought to where the teacher can see it, clear of the bar.
+    for (word, choice) in [
+      ("hotza", "Accepted"),
+      ("h{long}", "Same as {long}"),
+      ("otza", "Same as hotza"),
+      (copy long, "Accepted"),
+    ] {
+      tab.click("First unmarked")
+      row = tab.bounding_boxes(css(".sheet .unmarked"))[0]
+      expect tab.is_focused("{word}: Accepted")
+      expect row.y >= 0 and row.y + row.height <= tab.bounding_box(css(".save-bar")).y
+      tab.click("{word}: {choice}")
+    }
+
+    expect tab.is_disabled("First unmarked") and not tab.overflows_horizontally(css("html"))
+    tab.click("balotza: Same as")
+    expect not tab.overflows_horizontally(css("[role=listbox]"))
+    tab.type("Main spelling", "Balhotza")
+    tab.press("enter")
+    tab.click("balhotza: Accepted")
+    tab.click("Save rulings")
+    expect tab.is_visible("Accept 198, refuse 0 and join 3?")
+    tab.click("Make it final")
+    expect outcome(school, id).words.size == 198
   })
 }

@@ -3,4 +3,4 @@
 .row { flex-wrap: nowrap }
 h2 { margin: 0 }
 :global(.main-picker [role=listbox]) { max-height: 45dvh; overflow-y: auto }
-:global(.main-picker [role=option]) { min-height: 2.75rem }
+:global(.main-picker [role=option]) { min-height: 2.75rem; white-space: normal }

@@ -23,6 +23,7 @@ pub lazy view MainPicker(word: Word, spellings: List<Word>, on.pick: Word, on.cl
       lang="eu"
       autocapitalize="none"
       spellcheck="false"
+      data-never-store=""
       autofocus
       mode={:always_open}
       text={@typed}

@@ -1,5 +1,6 @@
 // Where a teacher rules on a closed round's words. A ruling is final, so they first mark the words,
 // which they can change freely, and then save what they've marked.
+import icons { Icon }
 import json { Json }
 import storage
 import widgets/dialog
@@ -158,7 +159,16 @@ view Unruled(round: RoundInfo, sheet: List<SheetLine>) {
     }
   </ul>
   <div class="card row save-bar">
-    <p role="status">"{@marked_count} of {@lines.size} marked"</p>
+    <div class="row">
+      <p role="status">"{@marked_count} of {@lines.size} marked"</p>
+      <button
+        class="ghost end"
+        disabled={@marked_count == @lines.size}
+        on.click={Window.focus_match(".sheet .unmarked .accept", 0)}
+      >
+        "First unmarked"
+      </button>
+    </div>
     <button
       class="end"
       disabled={@plain_rhymes.is_empty()}
@@ -192,7 +202,7 @@ view Unruled(round: RoundInfo, sheet: List<SheetLine>) {
 view Line(line: SheetLine, ending: Text, alike: List<SheetLine>, chosen: Mark?, on.choose: Mark?, on.join) {
   live is_joined = chosen is some(:same_as(_))
 
-  <li>
+  <li class.unmarked={chosen is none}>
     <div>
       <RhymeWord word={line.word} ending={ending}/>
       <FitHint word={line.word} ending={ending}/>
@@ -211,16 +221,15 @@ view Line(line: SheetLine, ending: Text, alike: List<SheetLine>, chosen: Mark?, 
           {verdict.label}
         </button>
       }
-      if line.is_handed_in {
-        <button
-          class="join"
-          aria-label="{line.word}: Same as"
-          aria-pressed={@is_joined}
-          on.click={if @is_joined { on.choose(none) } else { on.join() }}
-        >
-          "Same as"
-        </button>
-      }
+      <button
+        class="join"
+        aria-label="{line.word}: Same as"
+        aria-pressed={@is_joined}
+        disabled={not line.is_handed_in}
+        on.click={if @is_joined { on.choose(none) } else { on.join() }}
+      >
+        "Same as"
+      </button>
     </div>
     if not alike.is_empty() {
       <LookAlikes word={line.word} alike={alike} chosen={chosen} on.choose={on.choose(value)}/>
@@ -246,6 +255,7 @@ view LookAlikes(word: Word, alike: List<SheetLine>, chosen: Mark?, on.choose: Ma
         aria-pressed={chosen == mark}
         on.click={on.choose(if chosen == mark { none } else { mark })}
       >
+        <Icon name={icons.equal}/>
         {other.word}
       </button>
     }
