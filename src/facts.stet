@@ -103,6 +103,7 @@ pub spec fn main_words(db: State, round_id: Str, student_id: Str) -> [Word] {
 pub spec fn each_once(words: [Word]) -> [Word] {
   claim result.all_distinct(word => word)
   claim every word: Word { result.has(word) == words.has(word) }
+  claim if words.all_distinct(word => word) { result == words }
 
   last = words.last() else return []
   earlier = each_once(words[..words.size - 1])

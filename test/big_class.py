@@ -1,8 +1,9 @@
 #!/usr/bin/env python3
 """Plays two years of weekly rounds with a large class against the built server.
 
-Thirty students write the longest lists at the same time. The standings are then compared with
-scores that are worked out here, and the heaviest queries are timed.
+Thirty students write the longest lists at the same time, and the teacher joins some of their
+words. The standings are then compared with scores that are worked out here, and the heaviest
+calls are timed.
 """
 import http.client
 import json
@@ -82,15 +83,39 @@ def play_round(teacher, class_id, students, ending, chance):
 
     teacher.call("rounds/close", id=round_id)
     words = [line["word"] for line in teacher.call("rulings/sheet", round_id=round_id)]
-    verdicts = {word: chance.choice(["accepted"] * 4 + ["off_theme"]) for word in words}
+    chance.shuffle(words)
+    joined, mains = words[:20], words[20:25] + ["typed" + ending]
+    main_of = {word: word for word in words} | {word: chance.choice(mains) for word in joined}
+    verdicts = {main: chance.choice(["accepted"] * 4 + ["off_theme"]) for main in main_of.values()}
     rulings = [{"word": word, "verdict": verdict} for word, verdict in verdicts.items()]
-    teacher.call("rulings/save", round_id=round_id, rulings=rulings)
+    joins = [{"word": word, "main": main_of[word]} for word in joined]
+    teacher.call("rulings/save", round_id=round_id, rulings=rulings, joins=joins)
 
-    missed_by = {word: sum(word not in other for other in lists.values()) for word in words}
+    found = {name: {main_of[word] for word in own} for name, own in lists.items()}
+    missed_by = {word: sum(word not in other for other in found.values()) for word in verdicts}
     return round_id, {
         name: sum(missed_by[word] for word in own if verdicts[word] == "accepted")
-        for name, own in lists.items()
+        for name, own in found.items()
     }
+
+
+def play_largest_save(teacher, class_id, students):
+    """Nobody shares a word, each is as long as can be, and each is joined to one that's typed."""
+    form = {"ending": "ari", "theme": "Anything", "word_limit": WORDS}
+    round_id = teacher.call("rounds/start", class_id=class_id, form=form)
+    for student, own in zip(students.values(), STEMS):
+        words = " ".join("ñ" * 31 + own + stem + "ari" for stem in STEMS[:WORDS])
+        student.call("lists/add", round_id=round_id, words=words)
+
+    teacher.call("rounds/close", id=round_id)
+    words = [line["word"] for line in timed(teacher, "rulings/sheet", round_id=round_id)]
+    joins = [{"word": word, "main": "h" + word[1:]} for word in words]
+    rulings = [{"word": join["main"], "verdict": "accepted"} for join in joins]
+    timed(teacher, "rulings/save", round_id=round_id, rulings=rulings, joins=joins)
+    assert len(timed(teacher, "rulings/sheet", round_id=round_id)) == 2 * STUDENTS * WORDS
+    outcome = timed(teacher, "results/of_round", round_id=round_id)
+    assert sorted(line["joined"] for line in outcome["words"]) == sorted([word] for word in words)
+    assert {row["points"] for row in outcome["standings"]} == {WORDS * (STUDENTS - 1)}
 
 
 def timed(person, export, **arguments):
@@ -123,6 +148,7 @@ def play(log):
     assert len(timed(student, "lists/mine", round_id=round_id)) == WORDS
     assert len(timed(student, "results/of_round", round_id=round_id)["standings"]) == STUDENTS
     assert len(timed(student, "rounds/in_class", class_id=class_id)) == ROUNDS
+    play_largest_save(teacher, class_id, students)
 
 
 with tempfile.TemporaryDirectory() as folder:

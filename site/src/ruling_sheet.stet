@@ -69,7 +69,9 @@ fn find_look_alikes(sheet: [SheetLine]) -> Map<Word, List<SheetLine>> {
   var found = Map<Word, List<SheetLine>>()
   for _, group in sheet.filter(line => line.is_handed_in).group_by(line => outline(line.word)) {
     if group.size == 1 { continue }
-    for line in group { found[line.word] = group.filter(other => other.word != line.word) }
+    for line in group {
+      found[line.word] = group.filter(other => other.word != line.word)
+    }
   }
 
   found
@@ -199,7 +201,14 @@ view Unruled(round: RoundInfo, sheet: List<SheetLine>) {
 }
 
 // Pressing the chosen button again takes the mark off.
-view Line(line: SheetLine, ending: Text, alike: List<SheetLine>, chosen: Mark?, on.choose: Mark?, on.join) {
+view Line(
+  line: SheetLine,
+  ending: Text,
+  alike: List<SheetLine>,
+  chosen: Mark?,
+  on.choose: Mark?,
+  on.join,
+) {
   live is_joined = chosen is some(:same_as(_))
 
   <li class.unmarked={chosen is none}>
