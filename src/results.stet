@@ -9,7 +9,7 @@ import ../share/words { Word }
 import ./access
 import ./account
 import ./facts
-import ./scoring { Scorecard, ScoredWord }
+import ./scoring { HandedIn, Scorecard, ScoredWord }
 import ./state { State }
 
 // Every score that anyone is shown comes from here.
@@ -21,8 +21,7 @@ pub fn scorecards(db: State, round_id: Str) -> List<Scorecard> {
   }
 
   if not db.is_scored(round_id) { return [] }
-  joins = db.joins_in(round_id)
-  lists = access.handed_in(db, round_id).map(one => one.in_main_spellings(joins))
+  lists = main_lists(db, round_id)
   prove every word: Word {
     lists.count(one => one.list.words.has(word)) == facts.finder_count(db, round_id, word)
       and lists.count(one => not one.list.words.has(word)) == facts.miss_count(db, round_id, word)
@@ -36,6 +35,28 @@ pub fn scorecards(db: State, round_id: Str) -> List<Scorecard> {
   }
 
   cards
+}
+
+// A closed round's lists, as if everyone had written the main spellings, each once.
+fn main_lists(db: State, round_id: Str) -> List<HandedIn> {
+  proved require facts.has_closed(db, round_id)
+  spec keys = facts.list_keys(db, round_id)
+  claim result.size == keys.size and every i in 0..keys.size {
+    result[i].student_id == keys[i].1
+      and result[i].list.words == facts.main_words(db, round_id, keys[i].1)
+  }
+
+  joins = db.joins_in(round_id)
+  lists = access.handed_in(db, round_id)
+  prove every one in lists {
+    identical(
+      one.list.words.map(word => joins.get(word) else word),
+      facts.words_of(db, round_id, one.student_id)
+        .map(word => facts.main_spelling(db, round_id, word)),
+    )
+  }
+
+  lists.map(one => one.in_main_spellings(joins))
 }
 
 fn rulings_in(db: State, round_id: Str) -> Map<Word, Verdict> {
@@ -279,6 +300,7 @@ fn found_words(
   })
 
   prove every word, _ in found { words.any(line => line.word == word) }
+  prove words.all_distinct(line => line.word)
   words.sort_by(it => (it.verdict is not :accepted, -it.points, text_order.sort_key(it.word)))
   words
 }

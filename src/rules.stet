@@ -149,14 +149,8 @@ fn may_rule(db: State, round_id: Str, tx: Tx) -> Bool {
 pub fn rulings_are_on_listed_words(before: State, after: State) -> Bool {
   after.joins.all_changes(before.joins, (key, _, _) => is_on_a_list(after, key.0, key.1))
     and after.rulings.all_changes(before.rulings, (key, _, _) => {
-      is_on_a_list(after, key.0, key.1) or is_main_spelling(after, key.0, key.1)
+      is_on_a_list(after, key.0, key.1) or after.main_spellings(key.0).has(key.1)
     })
-}
-
-fn is_main_spelling(db: State, round_id: Str, word: Word) -> Bool {
-  claim result == facts.is_main_spelling(db, round_id, word)
-
-  db.joins.all().under(round_id).values().has(word)
 }
 
 pub fn joins_lead_to_verdicts(before: State, after: State) -> Bool {

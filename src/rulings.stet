@@ -2,6 +2,7 @@
 import calls
 import extra/text_order
 import server/backend { Tx, User }
+import server/store
 import ../share/verdicts { Verdict }
 import ../share/words { Word }
 import ./access
@@ -107,8 +108,14 @@ export mutation save(
   spellings = joins.map(given => (given.word, typing.read_word(given.main)))
 
   // The joins go first, since they're what puts a typed main spelling on the sheet.
-  record_joins(edit db, round_id, Set.of(handed_in), spellings)
-  record_verdicts(edit db, round_id, Set.of(sheet_words(db, round_id, handed_in)), rulings)
+  record_joins(edit db.joins, db.rulings, round_id, Set.of(handed_in), spellings)
+  record_verdicts(
+    edit db.rulings,
+    db.joins,
+    round_id,
+    Set.of(sheet_words(db, round_id, handed_in)),
+    rulings,
+  )
   if spellings.first_where(((_, main)) => not db.rulings.has((round_id, main))) is some((_, main)) {
     fail calls.invalid(
       "A main spelling has to be accepted or refused itself, and “{main}” isn't. Nothing was saved."
@@ -120,21 +127,53 @@ export mutation save(
   }
 }
 
-fn record_joins(edit db: State, round_id: Str, handed_in: Set<Word>, spellings: [(Word, Word)]) {
-  for (word, main) in spellings {
+fn record_joins(
+  edit saved: store.Table<(Text, Word), Word>,
+  verdicts: store.Table<(Text, Word), Verdict>,
+  round_id: Str,
+  handed_in: Set<Word>,
+  spellings: [(Word, Word)],
+) {
+  for done, (word, main) in spellings {
+    invariant every key: (Text, Word) {
+      saved.row(key) == (old saved).row(key)
+        or ((old saved).row(key) is none
+          and verdicts.row(key) is none
+          and key.0 == round_id
+          and handed_in.has(key.1)
+          and saved.row(key) is some(joined_to)
+          and spellings.has((key.1, joined_to)))
+    }
+
+    invariant every earlier in spellings[..done] { saved.row((round_id, earlier.0)) == earlier.1 }
+
     if not handed_in.has(word) { fail not_handed_in(word) }
-    if db.joins.get((round_id, word)) == main { continue }
-    if db.is_ruled_on(round_id, word) { fail already_ruled_on(word) }
-    db.joins.insert((round_id, word), main)
+    if saved.get((round_id, word)) == main { continue }
+    if saved.has((round_id, word)) or verdicts.has((round_id, word)) { fail already_ruled_on(word) }
+    saved.insert((round_id, word), main)
   }
 }
 
-fn record_verdicts(edit db: State, round_id: Str, on_sheet: Set<Word>, rulings: [Ruling]) {
+fn record_verdicts(
+  edit saved: store.Table<(Text, Word), Verdict>,
+  joins: store.Table<(Text, Word), Word>,
+  round_id: Str,
+  on_sheet: Set<Word>,
+  rulings: [Ruling],
+) {
   for Ruling { word, verdict } in rulings {
+    invariant every key: (Text, Word) {
+      saved.row(key) == (old saved).row(key)
+        or ((old saved).row(key) is none
+          and joins.row(key) is none
+          and key.0 == round_id
+          and on_sheet.has(key.1))
+    }
+
     if not on_sheet.has(word) { fail not_handed_in(word) }
-    if db.rulings.get((round_id, word)) == verdict { continue }
-    if db.is_ruled_on(round_id, word) { fail already_ruled_on(word) }
-    db.rulings.insert((round_id, word), verdict)
+    if saved.get((round_id, word)) == verdict { continue }
+    if saved.has((round_id, word)) or joins.has((round_id, word)) { fail already_ruled_on(word) }
+    saved.insert((round_id, word), verdict)
   }
 }
 
@@ -146,7 +185,12 @@ fn already_ruled_on(word: Str) -> calls.CallError {
 
 // The words that were handed in, and any main spellings that the teacher typed.
 fn sheet_words(db: State, round_id: Str, handed_in: [Word]) -> List<Word> {
-  Set.of(handed_in + db.joins_in(round_id).values()).into_list()
+  claim result.all_distinct(word => word)
+  claim every word: Word {
+    result.has(word) == (handed_in.has(word) or facts.is_main_spelling(db, round_id, word))
+  }
+
+  Set.of(handed_in + db.main_spellings(round_id)).into_list()
 }
 
 // Each word that's on a list of this closed round.

@@ -182,6 +182,21 @@ pub fn State.joins_in(self, round_id: Str) -> Map<Word, Word> {
   Map.of(@joins.all().under(round_id).to_list(), ((key, main)) => (key.1, main))
 }
 
+// The main spelling of each join in a round.
+pub fn State.main_spellings(self, round_id: Str) -> List<Word> {
+  claim every word: Word {
+    result.has(word) == facts.is_main_spelling(self, round_id, word)
+  }
+
+  rows = @joins.all().under(round_id).to_list()
+  prove every row in rows { @joins.row((round_id, row.0.1)) == row.1 }
+  prove every word: Word {
+    if @joins.row((round_id, word)) is some(main) { rows.has(((round_id, word), main)) }
+  }
+
+  rows.map(((_, main)) => main)
+}
+
 pub fn State.is_scored(self, round_id: Str) -> Bool { @rounds.get(round_id)?.stage == :scored }
 
 // The scored rounds that a student took part in, oldest first, with their ids.
