@@ -42,7 +42,7 @@ Rulings and scores:
 - "Same as" joins a word to a main spelling, which the teacher picks from the sheet or types. A typed one is a single word, read as a student's is. It's on the sheet for as long as a word is joined to it, and can be accepted or refused but not joined.
 - A save is refused whole if a main spelling isn't accepted or refused, in that save or an earlier one.
 - Handed-in words that differ only by h, accents, hyphens or apostrophes are look-alikes, and ñ isn't n. A typed main spelling has none, since nobody handed it in.
-- A waiting word names its look-alikes, and one press marks it as the same as one of them. If that one's own join has been saved, the press goes to its main spelling.
+- A waiting word names its look-alikes, and one press marks it as the same as one of them. If that one's own join has been saved, the press goes to its main spelling. A word with more than six shows the rest on a press.
 - "Accept the rest" marks the unmarked words that are spelled with the ending and have no look-alike. "First unmarked" goes to the first word that's left.
 - Words that the teacher has marked and not yet saved are kept on that device alone, even through a sign-out. No other account's page shows them, but someone who inspects that browser's storage could read them.
 - A round that closes with no lists counts as scored at once.

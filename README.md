@@ -1,6 +1,6 @@
 # Rhymes Nobody Else Found
 
-A web app for classes in Basque improvised verse. The teacher sets an ending and a theme, and each student writes a secret list of rhymes. After closing, the teacher rules on each distinct word, and an accepted one earns a point for every participating classmate who missed it. Each student gets a rhyme book, with their words by ending, the ones that they lean on, and the ones to learn from classmates. NOTES.md has the rules.
+A web app for classes in Basque improvised verse. The teacher sets an ending and a theme, and each student writes a secret list of rhymes. After closing, the teacher rules on each distinct word, and an accepted one earns a point for every participating classmate who missed it. The teacher can also rule that a word is the same as another spelling, and the two then count as one. Each student gets a rhyme book, with their words by ending, the ones that they lean on, and the ones to learn from classmates. NOTES.md has the rules.
 
 ## Starting it
 
@@ -18,7 +18,8 @@ The proofs cover calls that return, and take the library's word for the store an
 - Only its student writes a list, and only while they're in the class and the round is open. The one exception is that removing a student discards their lists in the class's open rounds, which it always does.
 - No list is saved with more words than its round allows, and the ending, the theme and the limit don't change while anyone has a word on their list.
 - Once a round is closed, or its closing time has passed, it's never opened, changed or deleted, and its lists never change. That goes by the server's clock.
-- Only the class's teacher rules, only after closing, and only on a word that someone handed in for that round. A ruling never changes, and a round isn't scored while a word has none. A round records when it was scored.
+- Only the class's teacher rules, only after closing, and only on a word that someone handed in for that round, or on a main spelling that such a word is joined to. A join is a ruling too. A word has one ruling at most, which never changes, and a round isn't scored while a handed-in word has none. A round records when it was scored.
+- Only a handed-in word is joined, and only to a main spelling that's accepted or refused in the same round. So there are no chains or loops.
 - Only its teacher changes a class, sets its rounds, closes one early, or removes a student. Only an admin hands a class over, and only to a teacher or an admin who isn't disabled, isn't still only invited, and has never studied in it. Nobody is put in a class that they never joined.
 
 Those are about changes, so they don't check rows that an earlier release saved.
@@ -30,30 +31,32 @@ Those are about changes, so they don't check rows that an earlier release saved.
 
 **Proved of scores, from the saved rows to the reply** (src/results.stet, src/facts.stet):
 - A round has no results, and adds no points to the standings, until it's scored. Saving its last ruling scores it.
-- Its results have each handed-in word once, with its saved ruling, its number of finders, and whether it's mine. An accepted word has one point for each of the round's lists that lacks it, and any other has none.
+- Each list is read as if its writer had used the main spellings, each once. That goes for all that follows.
+- A round's results have each word once, with its saved ruling, its number of finders, whether it's mine, and just the spellings that are joined to it. An accepted word has one point for each of the round's lists that lacks it, and any other has none.
 - A round's standings have just those who took part, and a class's have just its present students. Each total is the sum of that student's words' points, in that round or in all of the class's scored rounds. A place is one more than the number of listed students with more points.
-- The names, the order of the words, and the standings' counts of rounds, accepted words and unique words are only tested.
+- The names, the order of the words and of their joined spellings, and the standings' counts of rounds, accepted words and unique words are only tested.
 
 **Proved of other calls:**
 - Only an admin's call disables or enables an account, or withdraws a disabled invitee, and no other export or job can use those parts of the library (src/people.stet, src/main.stet). That a disabled account is then shut out is only tested.
-- The ruling sheet follows from the round's set of words and its rulings alone, so even its order doesn't show who wrote a word or how many did. That the teacher's other replies don't show it is only tested.
+- A save that succeeds has saved each ruling and join that was sent, and no word is joined unless the save named it. Reading a typed main spelling is only tested.
+- The ruling sheet follows from the round's set of words and its rulings and joins alone, so even its order doesn't show who wrote a word or how many did. That the teacher's other replies don't show it is only tested.
 - A request for a class, its students, its rounds or its results is answered for exactly those who are in it, and my first screen lists only classes and rounds that I'm in. Only its teacher is answered for its turnout, its ruling sheets and its students' books, or gets its code with its details. That a reply holds nothing from another class is only tested.
 - Joining a class takes its code. Adding or removing words changes my list by just those words. Turning what's typed into a code or into lower-case words is only tested.
 - Words that are sent with the round as I saw it are added only if its ending, theme and limit are still those. That the page sends it is only tested, and a call that leaves it out isn't checked.
-- Given a student's rounds, a word is called leaned on exactly when it's in at least three of the last five where it fitted or was used. Finding those rounds, judging whether a word fits, and the rest of the rhyme book are only tested.
+- Given a student's rounds, a word is called leaned on exactly when it's in at least three of the last five where it fitted or was used. Finding those rounds, reading them by main spellings, judging whether a word fits, the warnings on a list, and the rest of the rhyme book are only tested.
 
 **Checked on every save:** a list has no word twice, a word has no capitals, and only staff set someone else's name.
 
-**Only tested,** besides what's named above: that allowed changes succeed, that students see no ruling before the last, which results are the latest, closing on time, the rest of accounts, and everything on the page. The tests include races, lost replies, crashes and strangers. src/model.tests compares the server with a plain model over generated terms. test/big_class.py plays 80 rounds with 30 students against the built server, and checks the standings with its own sums.
+**Only tested,** besides what's named above: that allowed changes succeed, that students see no ruling or join before the last, which words are look-alikes, which results are the latest, closing on time, the rest of accounts, and everything on the page. The tests include races, lost replies, crashes and strangers. src/model.tests compares the server with a plain model over generated terms. test/big_class.py plays 80 rounds with 30 students against the built server, checks the standings with its own sums, and saves 900 joins at once.
 
 ## The code
 
 - src/ is the server. Start with state.stet for the data, rules.stet for how it may change, and access.stet for who may see and do what. scoring.stet and rhyme_book.stet are plain functions. facts.stet, results_claims.stet and secrecy.stet are only for the proofs.
-- share/ has what the page needs too: what a word is, whether it rhymes, and what leaning is.
+- share/ has what the page needs too: what a word is, how a typed one is read, whether it rhymes, which words look alike, and what leaning is.
 - site/ is the page, which starts in site/src/app.stet. It's in English.
-- After changing a saved type, run `stet accept`, and commit what it writes. An earlier release won't start on rows that use a field it lacks, so take a backup before deploying one.
+- After changing a saved type, run `stet accept`, and commit what it writes. An earlier release won't start on rows that use a field or a table it lacks, such as the joins, so take a backup before deploying one.
 
-The page uses Stet's look, data tables, dialogs, tabs, menus, toasts and icons. It leaves out MultiSelect for a student's list, since that reports the whole choice at once, and here each word is saved or refused by itself and carries its own hints. The ruling sheet is a list of buttons and not a data table, so that no sort, search or page can hide a word that's waiting.
+The page uses Stet's look, data tables, dialogs, combobox, tabs, menus, toasts and icons. It leaves out MultiSelect for a student's list, since that reports the whole choice at once, and here each word is saved or refused by itself and carries its own hints. The ruling sheet is a list of buttons and not a data table, so that no sort, search or page can hide a word that's waiting.
 
 ## Putting it online
 Stet's pages are experimental.
