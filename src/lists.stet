@@ -4,13 +4,13 @@ import extra/text_order
 import server/backend { Tx, User }
 import server/private_rows { Private }
 import ../share/leaning { Turn }
+import ../share/typing
 import ../share/words { Word }
 import ./access
 import ./account
 import ./facts
 import ./rounds { RoundForm }
 import ./state { State, WordList }
-import ../share/typing
 
 pub data OwnWord { key word: Text, is_leaned_on: Bool }
 

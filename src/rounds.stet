@@ -3,10 +3,10 @@ import calls { Edit }
 import server/backend { Tx, User }
 import server/jobs
 import server/saved_state
+import ../share/typing
 import ./access
 import ./facts
 import ./state { database, Round, Setup, State }
-import ../share/typing
 
 pub type Stage = state.Stage
 

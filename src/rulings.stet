@@ -3,13 +3,13 @@ import calls
 import extra/text_order
 import server/backend { Tx, User }
 import server/store
+import ../share/typing
 import ../share/verdicts { Verdict }
 import ../share/words { Word }
 import ./access
 import ./facts
 import ./scoring
 import ./state { Round, State }
-import ../share/typing
 
 // A word that nobody handed in is a main spelling that the teacher typed.
 pub data SheetLine { key word: Word, is_handed_in: Bool, verdict: Verdict?, same_as: Word? }

@@ -20,8 +20,9 @@ pub fn HandedIn.in_main_spellings(self, joins: Map<Word, Word>) -> HandedIn {
   claim result.student_id == @student_id
   claim result.list.words == facts.each_once(@list.words.map(word => joins.get(word) else word))
 
-  // It's the usual case, and a class's standings read every list.
+  // A class's standings read every list, so this saves time in the rounds that have no joins.
   if joins.is_empty() { return self }
+
   var words = List<Word>()
   for word in @list.words { words.push_unique(joins.get(word) else word) }
   HandedIn { student_id: @student_id, list: WordList { words } }
