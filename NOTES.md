@@ -1,5 +1,9 @@
 # Notes
 
+## Open questions
+- **Should a note count an earlier round that's still open?** The ticket counts every round that was set before this one, but lists are secret until their round closes. A student could try words in the later round, and read off what classmates have on their open lists. So secrecy wins, and such a round counts from when it closes.
+- **Should a note count an earlier round that's closed but waiting for rulings?** It does, by the spellings as they were written, since students see no join until the last ruling. So a student can learn how many classmates wrote a word there before the results are out, though not who or how it was ruled on.
+
 ## Rules that must always hold
 Who may see and do what:
 - A visitor can only sign in, make an account or reset a password. A new account is a student's.
@@ -19,6 +23,8 @@ Lists:
 - My words are judged by the ending, the theme and the limit that I wrote them for. None of those changes while anyone has a word on their list, even to mend a typo.
 - A closed round never opens again, and its lists never change. A round is closed from the moment that its closing time passes.
 - A removed student has no list left in the class's open rounds.
+- The note of how many classmates have used a word never changes what's on a list or what a word scores.
+- That note never counts me, a classmate twice, anything from another class, or a list in a round that's still open.
 
 Rulings and scores:
 - The teacher rules only after closing, and once on each distinct word that was handed in. That ruling holds for everyone who found the word, and is final once it's saved.
@@ -57,6 +63,9 @@ Rulings and scores:
 - A rhyme book is made from the scored rounds that its owner took part in, and reads each round's words by their main spellings. Two spellings in one round are one use.
 - A student leans on a word if they used it in at least 3 of the last 5 scored rounds where it fitted, counting only rounds that they took part in, in the order that they were set. A use counts even if the word was refused.
 - A student's list warns them of a word that they lean on, and of a spelling that they wrote in a scored round where it was joined to such a word.
+- Each word on a student's list has a note of how many classmates wrote it in the class's closed rounds that were set before this one, as in "3 classmates have used this". It names nobody, isn't there if none did, and stays until the round is scored.
+- A note counts classmates who have since been removed, refused words, and rounds with any ending or theme, whether or not its reader took part.
+- Once an earlier round is scored, a note takes the spellings that were joined in it as one word, for that round alone, whichever of them is written now.
 - People choose their own names, and two may have the same one. So a teacher is shown a student's email address before removing them, and an admin chooses a class's new teacher by name and address.
 - Every teacher can see the site's names and email addresses, invite students and withdraw those invitations.
 - Only an admin can withdraw the invitation of someone who is disabled, since a fresh one would let them back in.
