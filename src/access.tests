@@ -75,6 +75,12 @@ test "nobody else can tell which words are on an open list, or how many" with sc
 
     // Writing the same word as Ane mustn't tell Jon that she has it.
     jon.send(Server.lists.add(id, "kantari"))
+
+    // Nor may its note in a round that was set later.
+    later = school.round()
+    jon.send(Server.lists.add(later, "kantari"))
+    _ = jon.send(Server.lists.mine(later))
+
     form = RoundForm { ending: "ari", theme: "Trades" }
     _ = school.teacher.post_call(Server.rounds.change(id, Edit.of(form, RoundForm {
       ..form,

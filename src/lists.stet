@@ -8,19 +8,23 @@ import ../share/typing
 import ../share/words { Word }
 import ./access
 import ./account
+import ./earlier_uses
 import ./facts
 import ./rounds { RoundForm }
 import ./state { State, WordList }
 
-pub data OwnWord { key word: Text, is_leaned_on: Bool }
+// `classmate_count` is how many classmates have used the word before.
+pub data OwnWord { key word: Text, is_leaned_on: Bool, classmate_count: Int }
 
 // The caller's own words, in the order that they added them.
 export query mine(user: User, db: State, round_id: Text) -> List<OwnWord> {
   claim succeeds == facts.may_see_round(db, user, round_id)
 
   caller = access.reader(user)
-  _ = access.round(db, caller, round_id)
-  with_warnings(access.own_words(db, caller, round_id), past_lists(db, caller))
+  round = access.round(db, caller, round_id)
+  words = access.own_words(db, caller, round_id)
+  counts = earlier_uses.count_classmates(db, round_id, round, caller.id, words)
+  with_warnings(words, counts, past_lists(db, caller))
 }
 
 // The caller's list in a scored round, and that round's joins.
@@ -36,7 +40,7 @@ fn past_lists(db: State, caller: access.Caller) -> List<PastList> {
 
 // A spelling is also warned of if the caller wrote it in a round where it was joined to a word that
 // they now lean on.
-fn with_warnings(words: [Word], past: [PastList]) -> List<OwnWord> {
+fn with_warnings(words: [Word], counts: Map<Word, Int>, past: [PastList]) -> List<OwnWord> {
   turns = past.map(list => Turn {
     ending: list.ending,
     words: list.words.map(word => Text(list.joins.get(word) else word)),
@@ -45,7 +49,8 @@ fn with_warnings(words: [Word], past: [PastList]) -> List<OwnWord> {
   words.map(word => {
     mains = past.filter_map(list => if list.words.has(word) { list.joins.get(word) } else { none })
     is_leaned_on = Set.of(mains + [word]).any(meant => leaning.habit(meant, turns) is not none)
-    OwnWord { word, is_leaned_on }
+    classmate_count = counts.get(word) else panic("every word was counted")
+    OwnWord { word, is_leaned_on, classmate_count }
   })
 }
 

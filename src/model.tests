@@ -1,6 +1,6 @@
 // Plays generated terms on the server and on a plain model, which is written from NOTES.md and
 // calls none of the server's code. It checks what the proofs leave out: that allowed actions
-// succeed, the finders' names, the standings' counts, and the rhyme book.
+// succeed, the finders' names, the standings' counts, the hints on a list, and the rhyme book.
 import calls { Edit }
 import server/scenarios { TestClient, kill, start, wait }
 import ../share/verdicts { Verdict }
@@ -86,6 +86,14 @@ fn Played.respelled(self) -> Played {
   }
 
   Played { ..self, written, joins: Map() }
+}
+
+// Whether a student can know that two spellings are one word in this round.
+fn Played.is_one_word(self, first: Rhyme, second: Rhyme) -> Bool {
+  if first == second { return true }
+  (main, other_main) = (@joins.get(first), @joins.get(second))
+  @is_scored()
+    and (main == second or other_main == first or (main is not none and main == other_main))
 }
 
 // Whether each word has one ruling at most, each join leads from a handed-in word to a verdict, and
@@ -195,6 +203,16 @@ fn Model.is_warned_of(self, pupil: Pupil, rhyme: Rhyme) -> Bool {
       and round.joins.get(rhyme) is some(main)
       and @leans_on(pupil, main)
   })
+}
+
+// How many others wrote a word in the rounds before this one, whose lists are no longer secret.
+fn Model.note_on(self, pupil: Pupil, rhyme: Rhyme, position: Int) -> Int {
+  if @rounds[position].is_scored() { return 0 }
+  Pupil.all.count(
+    other => other != pupil and @rounds[..position].any(round => {
+      not round.is_open and round.words_of(other).any(written => round.is_one_word(written, rhyme))
+    })
+  )
 }
 
 // ## The server
@@ -311,11 +329,14 @@ fn Classroom.check_book(self, model: Model, pupil: Pupil) {
   }
 }
 
-fn Classroom.check_list(self, model: Model, pupil: Pupil, round: Played) {
+fn Classroom.check_list(self, model: Model, pupil: Pupil, position: Int) {
   if model.removed.has(pupil) { return }
+  round = model.rounds[position]
   own = @pupils[Int(pupil)].send(Server.lists.mine(round.id))
   expect own.map(it => (it.word, it.is_leaned_on))
     == round.words_of(pupil).map(rhyme => (Text(rhyme.name), model.is_warned_of(pupil, rhyme)))
+  expect own.map(it => it.classmate_count)
+    == round.words_of(pupil).map(rhyme => model.note_on(pupil, rhyme, position))
 }
 
 fn names(is_wanted: fn(Rhyme) -> Bool) -> List<Text> {
@@ -351,10 +372,18 @@ fn play_term(term: [Plan]) {
         closes_at: Clock.now() + 10m,
       )
       model.rounds.push(Played { id, ending: plan.ending })
-      for step in plan.all_steps() { expect room.take_step(id, step) == model.take_step(step) }
+      for step in plan.all_steps() {
+        // The notes go once a round is scored, so this looks at them before then.
+        if step is :close {
+          for pupil in Pupil.all { room.check_list(model, pupil, model.rounds.size - 1) }
+        }
+
+        expect room.take_step(id, step) == model.take_step(step)
+      }
+
       for round in model.rounds { room.check_round(round) }
       for pupil in Pupil.all {
-        room.check_list(model, pupil, model.rounds[model.rounds.size - 1])
+        for position in 0..model.rounds.size { room.check_list(model, pupil, position) }
         room.check_standing(model, pupil)
         room.check_book(model, pupil)
       }
