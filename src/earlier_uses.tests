@@ -1,9 +1,11 @@
 import tasks
-import server/scenarios { TestClient, wait }
+import test_tabs { BrowserTab, css }
+import server/scenarios { TestClient, becomes_true, wait }
 import ./classes
 import ./lists
 import ./main { play }
 import ./people { invited }
+import ./results
 import ./school { School, joining, new_school, nine_o_clock, ruling_on }
 import ./students
 
@@ -126,5 +128,82 @@ test "classmates who write at the same time don't count each other's new words" 
     (third, everyone) = (school.round(ending: "otza"), [ane, ben, unai, leire])
     seen = tasks.map_index(4, i => counts_after_adding(everyone[i], third, "izotza zorrotza"))
     expect seen == [[1, 0], [1, 0], [2, 0], [2, 0]]
+  })
+}
+
+// ## On the page
+
+fn add(tab: BrowserTab, words: Str) {
+  tab.type("New word", words)
+  tab.click("Add")
+}
+
+// Each word on the list, followed by its warnings and its note.
+fn lines_of(tab: BrowserTab) -> List<Text> {
+  List.filled_by(tab.count(css(".lines li")), i => {
+    tab.texts(css(".lines li:nth-child({i + 1}) > div > *")).join(" | ")
+  })
+}
+
+test "a note appears as soon as its word is added" with scenarios, test_tabs {
+  play(() => {
+    Group { school, ane, .. } = after_two_rounds()
+    tab = ane.open_tab("/rounds/{school.round(ending: "otza")}")
+    for word in ["bihotza", "izotza", "hotza", "zorrotza"] { add(tab, word) }
+    expect lines_of(tab) == [
+      "bihotza | 3 classmates have used this",
+      "izotza | 1 classmate has used this",
+      "hotza | 1 classmate has used this",
+      "zorrotza",
+    ]
+    for name in ["Ben", "Unai", "Leire"] { expect not tab.received_text().contains(name) }
+  })
+}
+
+test "my own use gives no note, and a classmate's refused word does" with scenarios, test_tabs {
+  play(() => {
+    Group { school, unai, leire, .. } = after_two_rounds()
+    third = "/rounds/{school.round(ending: "otza")}"
+    (leires, unais) = (leire.open_tab(third), unai.open_tab(third))
+    add(leires, "arrotza")
+    add(unais, "POZA")
+    expect lines_of(leires) == ["arrotza"]
+    expect lines_of(unais) == ["poza | May not rhyme | 1 classmate has used this"]
+  })
+}
+
+test "notes stay until the last ruling, change no score, and fit on a phone beside a warning"
+    with scenarios, test_tabs {
+  set_time_limit(2m)
+  play(() => {
+    Group { school, ane, ben, .. } = after_two_rounds()
+    third = school.round(ending: "otza")
+    tab = ane.open_tab("/rounds/{third}")
+    add(tab, "bihotza izotza")
+    ben.send(Server.lists.add(third, "bihotza"))
+    school.close(third)
+    expect becomes_true(2s, () => tab.is_visible("Your teacher is ruling"))
+    expect lines_of(tab)
+      == ["bihotza | 3 classmates have used this", "izotza | 1 classmate has used this"]
+    expect not school.teacher.open_tab("/rounds/{third}").has_text(css("body"), "used this")
+
+    school.teacher.send(ruling_on(third, "bihotza izotza", :accepted))
+    outcome = ane.send(Server.results.of_round(third)) else panic("it's scored")
+    expect outcome.standings.map(row => "{row.name} {row.points}") == ["Ane 1", "Ben 0"]
+    expect becomes_true(2s, () => not tab.has_text(css("body"), "used this"))
+
+    phone = ben.open_tab("/rounds/{school.round(ending: "otza")}")
+    phone.resize(360, 740)
+    add(phone, "bihotza")
+    expect lines_of(phone) == ["bihotza | You lean on this | 3 classmates have used this"]
+    boxes = phone.bounding_boxes(css(".lines li > div > *, .lines button"))
+    expect boxes.size == 4 and not phone.overflows_horizontally(css("html"))
+    for i, box in boxes {
+      expect box.x >= 0 and box.x + box.width <= 360
+      expect not boxes[..i].any(other => other.overlaps(box))
+    }
+
+    phone.click("Remove bihotza")
+    expect lines_of(phone).is_empty()
   })
 }

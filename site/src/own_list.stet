@@ -61,6 +61,11 @@ view Line(round: RoundInfo, own: OwnWord) {
       <RhymeWord word={own.word} ending={round.setup.ending}/>
       <FitHint word={own.word} ending={round.setup.ending}/>
       if own.is_leaned_on { <span class="badge warning">"You lean on this"</span> }
+      if own.classmate_count > 0 {
+        <small class="muted">
+          "{own.classmate_count.with_noun("classmate has", "classmates have")} used this"
+        </small>
+      }
     </div>
     if round.stage is :open {
       <button
