@@ -2,8 +2,8 @@
 """Plays two years of weekly rounds with a large class against the built server.
 
 Thirty students write the longest lists at the same time, and the teacher joins some of their
-words. The standings are then compared with scores that are worked out here, and the heaviest
-calls are timed.
+words. The standings and a new list's notes are then compared with figures that are worked out here,
+and the heaviest calls are timed.
 """
 import http.client
 import json
@@ -14,11 +14,13 @@ import subprocess
 import tempfile
 import time
 import uuid
+from collections import defaultdict
 from concurrent.futures import ThreadPoolExecutor
 
 STUDENTS, ROUNDS, WORDS = 30, 80, 30
 ENDINGS = ["ari", "ena", "otza", "ura", "ean", "ina", "ortu", "ela"]
 STEMS = [a + b + c for a in "bgkmst" for b in "aeiou" for c in "lnrstz"]
+WORN_OUT = "gari"  # This is on every list.
 PASSWORD = "a-long-password"
 PORT = int(os.environ["PORT"])
 
@@ -69,11 +71,18 @@ def sign_up(name, log):
     return student
 
 
-def play_round(teacher, class_id, students, ending, chance):
-    """Returns the round's id, and the points that each student should have earned in it."""
+def some_words(ending, chance):
+    return [stem + ending for stem in chance.sample(STEMS, WORDS - 1)]
+
+
+def play_round(teacher, class_id, students, ending, chance, users):
+    """Returns the round's id, and the points that each student should have earned in it.
+
+    Adds to `users` the students who have now used each spelling.
+    """
     form = {"ending": ending, "theme": "Anything", "word_limit": WORDS}
     round_id = teacher.call("rounds/start", class_id=class_id, form=form)
-    lists = {name: [stem + ending for stem in chance.sample(STEMS, WORDS)] for name in students}
+    lists = {name: [WORN_OUT] + some_words(ending, chance) for name in students}
 
     def write(name):
         students[name].call("lists/add", round_id=round_id, words=" ".join(lists[name]).title())
@@ -92,11 +101,29 @@ def play_round(teacher, class_id, students, ending, chance):
     teacher.call("rulings/save", round_id=round_id, rulings=rulings, joins=joins)
 
     found = {name: {main_of[word] for word in own} for name, own in lists.items()}
+    for word, main in main_of.items():
+        users[word] |= {name for name, own in found.items() if main in own}
+
     missed_by = {word: sum(word not in other for other in found.values()) for word in verdicts}
     return round_id, {
         name: sum(missed_by[word] for word in own if verdicts[word] == "accepted")
         for name, own in found.items()
     }
+
+
+def play_notes(teacher, class_id, students, chance, users):
+    """A student fills a list at once, and gets it back with its notes."""
+    form = {"ending": "ari", "theme": "Anything", "word_limit": WORDS}
+    round_id = teacher.call("rounds/start", class_id=class_id, form=form)
+    student, words = students["student00"], [WORN_OUT] + some_words("ari", chance)
+    began = time.monotonic()
+    timed(student, "lists/add", round_id=round_id, words=" ".join(words))
+    own = timed(student, "lists/mine", round_id=round_id)
+    assert time.monotonic() - began < 1
+    assert own[0]["classmate_count"] == 29
+    assert [(line["word"], line["classmate_count"]) for line in own] == [
+        (word, len(users[word] - {"student00"})) for word in words
+    ]
 
 
 def play_largest_save(teacher, class_id, students):
@@ -135,10 +162,10 @@ def play(log):
     for student in students.values():
         student.call("students/join", code=code)
 
-    chance, totals = random.Random(1), dict.fromkeys(students, 0)
+    chance, totals, users = random.Random(1), dict.fromkeys(students, 0), defaultdict(set)
     for number in range(ROUNDS):
         ending = ENDINGS[number % len(ENDINGS)]
-        round_id, points = play_round(teacher, class_id, students, ending, chance)
+        round_id, points = play_round(teacher, class_id, students, ending, chance, users)
         totals = {name: totals[name] + points[name] for name in students}
 
     student = students["student00"]
@@ -148,6 +175,7 @@ def play(log):
     assert len(timed(student, "lists/mine", round_id=round_id)) == WORDS
     assert len(timed(student, "results/of_round", round_id=round_id)["standings"]) == STUDENTS
     assert len(timed(student, "rounds/in_class", class_id=class_id)) == ROUNDS
+    play_notes(teacher, class_id, students, chance, users)
     play_largest_save(teacher, class_id, students)
 
 
