@@ -1,6 +1,7 @@
 // Counts the classmates who have used a word before, for the note on a student's list.
 import ../share/words { Word }
 import ./access
+import ./facts
 import ./scoring { HandedIn }
 import ./state { Round, State }
 
@@ -12,36 +13,141 @@ pub fn count_classmates(
   student_id: Str,
   words: [Word],
 ) -> Map<Word, Int> {
+  proved require identical(db.rounds.row(round_id), some(round))
+  claim every word in words {
+    result.get(word) == facts.note_count(db, round_id, student_id, word)
+  }
+
   // A round's page asks again after every save, so it doesn't pay for notes that it won't show.
   if words.is_empty() or round.stage is :scored { return Map.of(words, word => (word, 0)) }
 
   // Ids sort in the order that their rounds were set.
   earlier = db.round_ids(round.class_id).filter(id => id < round_id)
-  uses = earlier.map(id => uses_in(access.handed_in(db, id), shown_joins(db, id), words))
+  by_round = earlier.map(id => known_uses(db, id, words))
+  prove every word in words {
+    every id: Text {
+      by_round.any(uses => has_use(uses, id, word))
+        == facts.has_used_before(db, round.class_id, round_id, id, word)
+    }
+  }
 
-  // A removed student keeps their enrolment, and so still counts.
-  everyone = db.enrolments.all().under(round.class_id).keys().map(key => key.1)
-  tally(words, everyone.filter(id => id != student_id), uses)
+  tally(words, classmates(db, round.class_id, student_id), by_round)
 }
 
-// Students see no join until the round's last ruling is saved.
-fn shown_joins(db: State, round_id: Str) -> Map<Word, Word> {
-  if db.is_scored(round_id) { db.joins_in(round_id) } else { Map() }
+// A removed student keeps their enrolment, and so still counts.
+fn classmates(db: State, class_id: Str, student_id: Str) -> List<Text> {
+  spec saved = facts.classmates(db, class_id, student_id)
+  claim identical(result, saved)
+
+  // Not the student, nobody twice, and nobody who was never in the class.
+  claim result.all_distinct(id => id)
+  claim every id: Text {
+    result.has(id) == (id != student_id and db.enrolments.row((class_id, id)) is not none)
+  }
+
+  keys = db.enrolments.all().under(class_id).keys()
+  spec all_keys = db.enrolments.entries().map(entry => entry.0)
+  spec in_class = all_keys.filter(key => key.0 == class_id)
+  prove all_keys.strictly_sorted((a, b) => a < b)
+  prove keys.strictly_sorted((a, b) => a < b)
+  prove in_class.strictly_sorted((a, b) => a < b)
+  prove every key in keys { in_class.has(key) }
+  prove every key in in_class { keys.has(key) }
+  proof same_members_sorted(keys, in_class, (a, b) => a < b)
+  ids = keys.map(key => key.1)
+  prove identical(ids, in_class.map(key => key.1))
+  prove ids.all_distinct(id => id)
+  prove every id: Text { ids.has(id) == keys.has((class_id, id)) }
+  ids.filter(id => id != student_id)
 }
 
-data Use { student_id: Text, word: Word }
+// By student, the words that they used in one round.
+type Uses = Map<Text, List<Word>>
 
-// Who wrote each of these words in one round, in any spelling that has the same main one.
-fn uses_in(lists: [HandedIn], joins: Map<Word, Word>, words: [Word]) -> List<Use> {
-  lists.flat_map(one => {
-    mains = Set.of(one.list.words.map(word => joins.get(word) else word))
-    words
-      .filter(word => mains.has(joins.get(word) else word))
-      .map(word => Use { student_id: one.student_id, word })
-  })
+fn has_use(uses: Uses, student_id: Str, word: Word) -> Bool {
+  uses.get(student_id) is some(words) and words.has(word)
 }
 
-fn tally(words: [Word], classmates: [Text], take by_round: List<List<Use>>) -> Map<Word, Int> {
-  uses = Set.of(by_round.flatten())
-  Map.of(words, word => (word, classmates.count(student_id => uses.has(Use { student_id, word }))))
+// Students learn of no list until its round closes, and of no join until it's scored.
+fn known_uses(db: State, round_id: Str, words: [Word]) -> Uses {
+  claim every word in words {
+    every id: Text {
+      has_use(result, id, word) == facts.is_known_use(db, round_id, id, word)
+    }
+  }
+
+  lists = access.handed_in(db, round_id)
+  joins = if db.is_scored(round_id) { db.joins_in(round_id) } else { Map<Word, Word>() }
+  proof facts.each_list_has_one_key(db, round_id)
+  prove every one in lists {
+    one.list.words == facts.words_of(db, round_id, one.student_id)
+  }
+
+  prove every id: Text {
+    if facts.has_closed(db, round_id) and db.lists.row((round_id, id)) is not none {
+      lists.any(one => one.student_id == id)
+    }
+  }
+
+  prove every one in lists {
+    every word: Word {
+      is_on(one.list.words, word, joins) == facts.is_known_use(db, round_id, one.student_id, word)
+    }
+  }
+
+  uses_in(lists, joins, words)
+}
+
+spec fn is_on(list: [Word], word: Word, joins: Map<Word, Word>) -> Bool {
+  list.any(other => (joins.get(other) else other) == (joins.get(word) else word))
+}
+
+fn uses_in(lists: [HandedIn], joins: Map<Word, Word>, words: [Word]) -> Uses {
+  proved require lists.all_distinct(one => one.student_id)
+  claim every word in words {
+    every id: Text {
+      has_use(result, id, word)
+        == lists.any(one => one.student_id == id and is_on(one.list.words, word, joins))
+    }
+  }
+
+  found = lists.map(one => (copy one.student_id, found_in(one.list.words, words, joins)))
+  Map.of(found, entry => copy entry)
+}
+
+// Those of `words` that are on a list, in any spelling that has the same main one.
+fn found_in(list: [Word], words: [Word], joins: Map<Word, Word>) -> List<Word> {
+  claim every word in words { result.has(word) == is_on(list, word, joins) }
+
+  mains = Set.of(list.map(word => joins.get(word) else word))
+  words.filter(word => mains.has(joins.get(word) else word))
+}
+
+fn tally(words: [Word], classmates: [Text], by_round: [Uses]) -> Map<Word, Int> {
+  claim every word in words {
+    result.get(word) == classmates.count(id => by_round.any(uses => has_use(uses, id, word)))
+  }
+
+  Map.of(
+    words,
+    word => (word, classmates.count(id => by_round.any(uses => has_use(uses, id, word)))),
+  )
+}
+
+// secrecy.stet uses this. The counts read the saved lists only as they were handed in.
+pub proof fn follow_from_closed_lists(was: State, db: State) {
+  require identical(was.rounds, db.rounds), identical(was.joins, db.joins)
+  require every id: Text {
+    if access.handed_in(was, id) returns first and access.handed_in(db, id) returns second {
+      identical(first, second)
+    }
+  }
+
+  claim every id: Text {
+    every words: List<Word> {
+      if known_uses(was, id, words) returns first and known_uses(db, id, words) returns second {
+        identical(first, second)
+      }
+    }
+  }
 }

@@ -114,6 +114,47 @@ pub spec fn is_found(db: State, round_id: Str, word: Word) -> Bool {
   any student_id: Text { main_words(db, round_id, student_id).has(word) }
 }
 
+// ## Notes
+
+// Whether a student wrote a word in a round, as far as their classmates may know. Its lists are
+// secret until it closes, and its joins until it's scored.
+pub spec fn is_known_use(db: State, round_id: Str, student_id: Str, word: Word) -> Bool {
+  if is_scored(db, round_id) {
+    words_of(db, round_id, student_id)
+      .any(written => main_spelling(db, round_id, written) == main_spelling(db, round_id, word))
+  } else {
+    has_closed(db, round_id) and words_of(db, round_id, student_id).has(word)
+  }
+}
+
+// Everyone else who has ever joined the class, including those who were removed.
+pub spec fn classmates(db: State, class_id: Str, student_id: Str) -> List<Text> {
+  keys = db.enrolments.entries().map(entry => entry.0).filter(key => key.0 == class_id)
+  keys.map(key => key.1).filter(id => id != student_id)
+}
+
+// Ids sort in the order that their rounds were set.
+pub spec fn has_used_before(
+  db: State,
+  class_id: Str,
+  round_id: Str,
+  student_id: Str,
+  word: Word,
+) -> Bool {
+  any earlier: Text {
+    earlier < round_id
+      and db.rounds.row(earlier)?.class_id == class_id
+      and is_known_use(db, earlier, student_id, word)
+  }
+}
+
+pub spec fn note_count(db: State, round_id: Str, student_id: Str, word: Word) -> Int {
+  round = db.rounds.row(round_id) else return 0
+  if round.stage is :scored { return 0 }
+  classmates(db, round.class_id, student_id)
+    .count(id => has_used_before(db, round.class_id, round_id, id, word))
+}
+
 // ## Scores
 
 pub spec fn has_waiting_word(db: State, round_id: Str) -> Bool {

@@ -19,6 +19,13 @@ pub data OwnWord { key word: Text, is_leaned_on: Bool, classmate_count: Int }
 // The caller's own words, in the order that they added them.
 export query mine(user: User, db: State, round_id: Text) -> List<OwnWord> {
   claim succeeds == facts.may_see_round(db, user, round_id)
+  spec saved = facts.own_words(db, round_id, user.id)
+  claim if succeeds {
+    result.size == saved.size and every i, own in result {
+      own.word == saved[i]
+        and own.classmate_count == facts.note_count(db, round_id, user.id, saved[i])
+    }
+  }
 
   caller = access.reader(user)
   round = access.round(db, caller, round_id)
@@ -52,6 +59,41 @@ fn with_warnings(words: [Word], counts: Map<Word, Int>, past: [PastList]) -> Lis
     classmate_count = counts.get(word) else panic("every word was counted")
     OwnWord { word, is_leaned_on, classmate_count }
   })
+}
+
+// secrecy.stet uses this. A list's hints read others' lists only as they were handed in.
+pub proof fn follows_from_reads(was: State, db: State, user: User) {
+  require identical(db, State { ..was, lists: db.lists })
+  require every id: Text {
+    if access.handed_in(was, id) returns first and access.handed_in(db, id) returns second {
+      identical(first, second)
+    }
+  }
+
+  require every id: Text {
+    if was.scored_rounds_of(id) returns first and db.scored_rounds_of(id) returns second {
+      identical(first, second)
+    }
+  }
+
+  require every id: Text {
+    if access.own_words(was, access.reader(user), id) returns first
+        and access.own_words(db, access.reader(user), id) returns second {
+      identical(first, second)
+    }
+  }
+
+  claim every id: Text {
+    if mine(user, was, id) returns first and mine(user, db, id) returns second {
+      identical(first, second)
+    }
+  }
+
+  earlier_uses.follow_from_closed_lists(was, db)
+  caller = access.reader(user)
+  prove if past_lists(was, caller) returns first and past_lists(db, caller) returns second {
+    identical(first, second)
+  }
 }
 
 // Adds one word or several. If they don't all fit, none is added. `shown` is the round as its

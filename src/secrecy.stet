@@ -47,6 +47,7 @@ fn is_unnoticed<T: Owned, E: Owned>(
   db.lists.put(swap.key(), Private(swap.student_id, swap.list))
   proof reads_agree(was, db, access.reader(user), swap.key())
   proof books.follows_from_cards(was, db)
+  proof lists.follows_from_reads(was, db, user)
   after = outcome(() => ask(db))
   proof_only(identical(before, after))
 }
@@ -67,6 +68,12 @@ proof fn reads_agree(was: State, db: State, caller: access.Caller, key: (Text, T
   claim every id: Text { was.lists.count_under(id) == db.lists.count_under(id) }
   claim every id: Text {
     if results.scorecards(was, id) returns first and results.scorecards(db, id) returns second {
+      identical(first, second)
+    }
+  }
+
+  claim every id: Text {
+    if access.handed_in(was, id) returns first and access.handed_in(db, id) returns second {
       identical(first, second)
     }
   }
