@@ -1,6 +1,6 @@
 # Rhymes Nobody Else Found
 
-A web app for classes in Basque improvised verse. The teacher sets an ending and a theme, and each student writes a secret list of rhymes. After closing, the teacher rules on each distinct word, and an accepted one earns a point for every participating classmate who missed it. The teacher can also rule that a word is the same as another spelling, and the two then count as one. Each student gets a rhyme book, with their words by ending, the ones that they lean on, and the ones to learn from classmates. NOTES.md has the rules.
+A web app for classes in Basque improvised verse. The teacher sets an ending and a theme, and each student writes a secret list of rhymes. After closing, the teacher rules on each distinct word, and an accepted one earns a point for every participating classmate who missed it. The teacher can also rule that a word is the same as another spelling, and the two then count as one. A note beside each word on a list says how many classmates have used it before. Each student gets a rhyme book, with their words by ending, the ones that they lean on, and the ones to learn from classmates. NOTES.md has the rules.
 
 ## Starting it
 
@@ -36,6 +36,11 @@ Those are about changes, so they don't check rows that an earlier release saved.
 - A round's standings have just those who took part, and a class's have just its present students. Each total is the sum of that student's words' points, in that round or in all of the class's scored rounds. A place is one more than the number of listed students with more points.
 - The names, the order of the words and of their joined spellings, and the standings' counts of rounds, accepted words and unique words are only tested.
 
+**Proved of the notes on a list, from the saved rows to the reply** (src/earlier_uses.stet, src/lists.stet):
+- Until its round is scored, each word's count is the number of other people who have ever joined the class and wrote it in one of the class's earlier closed rounds. So it never counts me, anyone twice, another class or an open list. An earlier round's joins count for that round alone, and only once it's scored.
+- My list comes back with just my saved words, in order, whatever their counts. The notes are worked out by a query, which can't save anything.
+- An earlier round is one with a lower id. That ids follow the order in which rounds were set is the library's promise, and is only tested here.
+
 **Proved of other calls:**
 - Only an admin's call disables or enables an account, or withdraws a disabled invitee, and no other export or job can use those parts of the library (src/people.stet, src/main.stet). That a disabled account is then shut out is only tested.
 - A save that succeeds has saved each ruling and join that was sent, and no word is joined unless the save named it. Reading a typed main spelling is only tested.
@@ -47,11 +52,11 @@ Those are about changes, so they don't check rows that an earlier release saved.
 
 **Checked on every save:** a list has no word twice, a word has no capitals, and only staff set someone else's name.
 
-**Only tested,** besides what's named above: that allowed changes succeed, that students see no ruling or join before the last, which words are look-alikes, which results are the latest, closing on time, the rest of accounts, and everything on the page. The tests include races, lost replies, crashes and strangers. src/model.tests compares the server with a plain model over generated terms. test/big_class.py plays 80 rounds with 30 students against the built server, checks the standings with its own sums, and saves 900 joins at once.
+**Only tested,** besides what's named above: that allowed changes succeed, that students see no ruling or join before the last, which words are look-alikes, which results are the latest, closing on time, the rest of accounts, and everything on the page. The tests include races, lost replies, crashes and strangers. src/model.tests compares the server with a plain model over generated terms. test/big_class.py plays 80 rounds with 30 students against the built server, checks the standings and a full list's notes with its own sums, and saves 900 joins at once.
 
 ## The code
 
-- src/ is the server. Start with state.stet for the data, rules.stet for how it may change, and access.stet for who may see and do what. scoring.stet and rhyme_book.stet are plain functions. facts.stet, results_claims.stet and secrecy.stet are only for the proofs.
+- src/ is the server. Start with state.stet for the data, rules.stet for how it may change, and access.stet for who may see and do what. scoring.stet and rhyme_book.stet are plain functions, and earlier_uses.stet counts for the notes. facts.stet, results_claims.stet and secrecy.stet are only for the proofs.
 - share/ has what the page needs too: what a word is, how a typed one is read, whether it rhymes, which words look alike, and what leaning is.
 - site/ is the page, which starts in site/src/app.stet. It's in English.
 - After changing a saved type, run `stet accept`, and commit what it writes. An earlier release won't start on rows that use a field or a table it lacks, such as the joins, so take a backup before deploying one.
