@@ -12,42 +12,48 @@ Open http://127.0.0.1:8081, sign in as that admin, start a class, and give its c
 
 ## What's proved and what's tested
 
-The proofs cover calls that return, and take the library's word for the store and for who is signed in. None covers the page.
+The proofs are about the server, and none covers the page. They cover calls that return, and take the library's word for the store and for who is signed in. They go by each account's role, and it's only tested that nobody but an admin can make someone a teacher or an admin.
 
-**Proved for every change that the server can save** (src/state.stet, src/rules.stet):
-- Only its student writes a list, and only while they're in the class and the round is open. The one exception is that removing a student discards their lists in the class's open rounds, which it always does.
-- No list is saved with more words than its round allows, and the ending, the theme and the limit don't change while anyone has a word on their list.
-- Once a round is closed, or its closing time has passed, it's never opened, changed or deleted, and its lists never change. That goes by the server's clock.
-- Only the class's teacher rules, only after closing, and only on a word that someone handed in for that round, or on a main spelling that such a word is joined to. A join is a ruling too. A word has one ruling at most, which never changes, and a round isn't scored while a handed-in word has none. A round records when it was scored.
+**Proved of every change that the server can save** (src/state.stet, src/rules.stet). These don't check rows that an earlier release saved.
+- Only its student writes a list, and only while they're in the class and the round is open. The one exception is that removing a student always discards their lists in the class's open rounds.
+- No list is saved with more words than its round allows. The ending, the theme and the limit don't change while anyone has a word on their list.
+- Once a round is closed, or its closing time has passed by the server's clock, it can only go on to be scored. It's never reopened, edited or deleted, and its lists never change.
+- Only the class's teacher rules, and only after closing. A word has one ruling at most, which never changes. Joining it to a main spelling counts as its ruling.
+- A ruling is on a word that someone handed in for that round, or on the main spelling that such a word is joined to.
 - Only a handed-in word is joined, and only to a main spelling that's accepted or refused in the same round. So there are no chains or loops.
-- Only its teacher changes a class, sets its rounds, closes one early, or removes a student. Only an admin hands a class over, and only to a teacher or an admin who isn't disabled, isn't still only invited, and has never studied in it. Nobody is put in a class that they never joined.
-
-Those are about changes, so they don't check rows that an earlier release saved.
+- A round isn't scored while a handed-in word has no ruling, and it records when it was scored.
+- Only its teacher changes a class, sets its rounds, closes one early, or removes a student. Nobody is put in a class that they never joined.
+- Only an admin hands a class over. The new teacher is a teacher or an admin who isn't disabled, has no invitation still to accept, and has never studied in the class.
 
 **Proved of secret lists** (src/secrecy.stet, src/main.stet):
-- While a round is open, nobody else's reply or refusal depends on which words are on my list, or how many. It may show that I've started one. That covers every query but the list of accounts, and every mutation of lists, rounds, rulings and enrolments. When someone else makes one, it saves nothing that depends on my words. When I add or remove a word, no row changes but that list, so no copy is left where others could read it.
-- Apart from the rules, the remaining exports and the jobs can't open a saved list, and a new export that does is refused until main.stet names it. That none of them compares a whole list with a guess is only tested, by playing a scene twice with different words. That no word reaches the log is only tested too.
-- Neither covers how long a reply takes, or the library's updates to open pages. Those were only tried by hand: adding words to a started list sent nothing to the teacher's page or a classmate's, and adding a word took as long whether or not a classmate had it.
+- While a round is open, nothing that the server tells anyone else depends on which words are on my list, or how many. It may show that I've started one. That covers every query but the list of accounts, and every change to lists, rounds, rulings and who is in a class.
+- My words aren't copied elsewhere. Adding or removing one changes only my list, and when someone else makes one of those changes, nothing that it saves depends on my open list.
+- The remaining calls and the background jobs can't open a saved list, except through the rules above. A new call that does is refused until main.stet names it.
+- It's only tested that none of those compares a whole list with a guess, and that no word reaches the log.
+- How long a reply takes, and the live updates to open pages, were only tried by hand. Adding words to a started list sent nothing to the teacher's page or a classmate's, and adding a word took as long whether or not a classmate had it.
 
 **Proved of scores, from the saved rows to the reply** (src/results.stet, src/facts.stet):
 - A round has no results, and adds no points to the standings, until it's scored. Saving its last ruling scores it.
-- Each list is read as if its writer had used the main spellings, each once. That goes for all that follows.
+- Each list is scored as if its writer had used the main spellings, each once.
 - A round's results have each word once, with its saved ruling, its number of finders, whether it's mine, and just the spellings that are joined to it. An accepted word has one point for each of the round's lists that lacks it, and any other has none.
 - A round's standings have just those who took part, and a class's have just its present students. Each total is the sum of that student's words' points, in that round or in all of the class's scored rounds. A place is one more than the number of listed students with more points.
 - The names, the order of the words and of their joined spellings, and the standings' counts of rounds, accepted words and unique words are only tested.
 
 **Proved of the notes on a list, from the saved rows to the reply** (src/earlier_uses.stet, src/lists.stet):
-- Until its round is scored, each word's count is the number of other people who have ever joined the class and wrote it in one of the class's earlier closed rounds. So it never counts me, anyone twice, another class or an open list. An earlier round's joins count for that round alone, and only once it's scored.
-- My list comes back with just my saved words, in order, whatever their counts. The notes are worked out by a query, which can't save anything.
-- An earlier round is one with a lower id. That ids follow the order in which rounds were set is the library's promise, and is only tested here.
+- Until my round is scored, a note counts just the classmates, past or present, who wrote the word in one of the class's earlier closed rounds. So it never counts me, anyone twice, another class or an open list. An earlier round's joins count for that round alone, and only once it's scored.
+- That includes a closed round that's still waiting for rulings. So the notes in a later round can tell a student what their words would earn before the results are out.
+- Notes change nothing that's saved. My list comes back with just my saved words, in order, whatever their counts.
+- "Earlier" goes by the rounds' ids. That those follow the order in which rounds were set is only tested.
 
 **Proved of other calls:**
-- Only an admin's call disables or enables an account, or withdraws a disabled invitee, and no other export or job can use those parts of the library (src/people.stet, src/main.stet). That a disabled account is then shut out is only tested.
-- A save that succeeds has saved each ruling and join that was sent, and no word is joined unless the save named it. Reading a typed main spelling is only tested.
-- The ruling sheet follows from the round's set of words and its rulings and joins alone, so even its order doesn't show who wrote a word or how many did. That the teacher's other replies don't show it is only tested.
-- A request for a class, its students, its rounds or its results is answered for exactly those who are in it, and my first screen lists only classes and rounds that I'm in. Only its teacher is answered for its turnout, its ruling sheets and its students' books, or gets its code with its details. That a reply holds nothing from another class is only tested.
+- Only an admin disables or enables an account, or withdraws the invitation of someone who is disabled (src/people.stet, src/main.stet). That a disabled account is then shut out is only tested.
+- When the teacher's save succeeds, each ruling and join that was sent is saved, and no other word is joined. That no other word is accepted or refused is only tested, and so is reading a typed main spelling.
+- The ruling sheet doesn't show who wrote a word or how many did, even by its order. That the teacher's other replies don't show it is only tested.
+- Everyone in a class, and nobody else, can ask for its details, students, rounds and results. My first screen lists only classes and rounds that I'm in.
+- Only its teacher can ask who has started a list, or for a ruling sheet or a student's rhyme book, and only they get the code with the class's details.
+- That a reply holds nothing from another class, and that the rhyme book I'm given is my own, are only tested.
 - Joining a class takes its code. Adding or removing words changes my list by just those words. Turning what's typed into a code or into lower-case words is only tested.
-- Words that are sent with the round as I saw it are added only if its ending, theme and limit are still those. That the page sends it is only tested, and a call that leaves it out isn't checked.
+- A word is added only if the round's ending, theme and limit are still the ones that were sent with it. That the page sends the ones it's showing is only tested, and a call that sends none isn't checked.
 - Given a student's rounds, a word is called leaned on exactly when it's in at least three of the last five where it fitted or was used. Finding those rounds, reading them by main spellings, judging whether a word fits, the warnings on a list, and the rest of the rhyme book are only tested.
 
 **Checked on every save:** a list has no word twice, a word has no capitals, and only staff set someone else's name.
