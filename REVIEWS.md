@@ -31,3 +31,37 @@ Most of these look deliberate. I saw each happen, and each could hurt someone.
 5. **A round where a word didn't fit can make it leaned on.** Two uses of bihotza for -otza and one for -ari, refused as not rhyming, give "Used in 3 of the last 3 rounds where it fitted". README.md and a test count such a use, but NOTES.md and the page say only "where it fitted".
 6. **Every teacher sees every account's email address,** including those of students whom they don't teach.
 7. **Unsaved marks stay in the browser after a sign-out,** with their words, so a student on a shared computer could read them before the results.
+
+## 2027-01-09, a second review, of 9569b50
+
+Three more small bugs. I found no wrong score or note count, no lost word and no leak of an open list. The program hasn't changed since the review above, so its two bugs still stand.
+
+**Tried,** where that review didn't look, against the built server and in Chromium:
+- 75 random rounds in two classes, finished out of order, with joins and refusals. After each step, the standings, the notes, the leaning warnings, and the books' counts and words to learn agreed with a model of my own.
+- An upgrade from a release that had no joins, with a scored, a half-ruled and an open round, and a page left open. Going back to that release was refused.
+- Each data file cut short, changed or removed, and two servers on one folder. The server either kept the latest word or refused to start.
+- Inviting or signing up with an address that's in use or invited, a reset link used twice, ADMIN_EMAIL naming a student or a disabled admin, and two admins demoting each other at once.
+- Sorting and searching the results, the picker by keyboard, Back with a question open, two tabs changing one round, and a browser whose storage is full. A session that ends during marking, and a half-typed word at a sign-out or at closing.
+- Odd names, the book's print layout, and phones held sideways.
+- A round of 150 students and 4,500 words. The sheet opened in under 3 seconds, and saved in about 2.
+
+### Bugs
+1. **The rhyme book tells a student to try the very spelling that they lean on.**
+   - Input: in three -otza rounds Ane writes biotza and Ben bihotza, and the teacher joins biotza to an accepted bihotza. In a fourth, Ane writes izotza and Ben biotza, and both are accepted. Ane opens her book, and then adds biotza in a fifth round.
+   - Right answer: biotza isn't offered in place of bihotza. It's what she wrote in all three of the uses that the card counts. A join holds for its round alone, but NOTES.md has her list warn her of this spelling, so the book shouldn't recommend it.
+   - What it did: bihotza's card says "Try instead: biotza", and biotza is under "To learn from classmates". When she takes that advice, her list says "You lean on this".
+2. **"None" doesn't clear a closing time that's partly typed.**
+   - Input: in "New round", fill in the ending and the theme, and type a closing date with no time. Press "Open the round", which is rightly refused. Press "None", and then "Open the round" again.
+   - Right answer: the field is emptied, and the round opens with no closing time.
+   - What it did: the date stays, and the form again says "The field is incomplete or has an invalid date". "Change the round" does the same once part of a saved time is erased. Pressing "In a day" and then "None" gets past it.
+3. **One student's name can garble their classmates' names in the results.**
+   - Input: a student signs up as "Aitor" followed by the invisible U+202E, which reverses the text after it. He, Ane and Ben all write bihotza, and it's accepted.
+   - Right answer: "Found by" reads "Aitor, Ane, Ben", or the name is refused. A student chooses only how their own name is shown.
+   - What it did: Ane's results read "AitorneB ,enA ,". His name looks ordinary in the standings.
+
+### For the owner to decide
+1. **Removing a student by mistake loses their open lists for good.** After "Let back in", Unai's two words were gone, and his page said "0 of 10" with no reason. The teacher is warned first, and NOTES.md gives the rule.
+2. **Disabling an account doesn't take it out of an open round.** An admin disabled Ben, whose list held only zzz. He still took part, and so Ane's word earned 1 and not 0. The teacher has to remove him too, before closing.
+3. **A word that was refused once can be missing from a book, even after it's accepted.** Ane's arrotza was off theme, and Ben's was accepted in her next round. It's neither among her words nor among those to learn.
+4. **A book that's printed during a search has only the matching words,** and doesn't say so. With "izo" in the box, the print layout says "Accepted words 3" and lists one.
+5. **The ruling sheet is cramped on a small phone that's held sideways.** At 667 by 320 the bars leave room for one word, and "First unmarked" shows its buttons with the word itself half under the header.
