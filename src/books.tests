@@ -1,6 +1,7 @@
 import test_tabs { css }
 import server/scenarios { TestClient }
 import server/two_worlds
+import ../share/verdicts { Verdict }
 import ./classes
 import ./lists
 import ./main { play }
@@ -38,7 +39,7 @@ test "a student's book has their words, their crutches and what they missed"
     expect tab.texts(css(".stats dd")) == ["5", "4", "1", "1"]
     expect tab.texts(css(".crutch .word")) == ["kantari"]
     expect tab.texts(css(".crutch p"))
-      == ["Used in 3 of the last 4 rounds where it fitted.", "Try instead: afari, edari, opari"]
+      == ["Used at 3 of the last 4 chances.", "Try instead: afari, edari, opari"]
     expect tab.count(css(".dots span")) == 4 and tab.count(css(".dots .used")) == 3
     expect tab.count(css(".dots .used:nth-child(2)")) == 0
 
@@ -63,6 +64,68 @@ test "a book starts empty, and its owner keeps it when they leave a class"
     _ = school.play_round([(copy ane, "gari")])
     school.remove("Ane")
     expect ane.send(Server.books.mine()).word_count == 1
+  })
+}
+
+test "a card keeps its ending when its word is refused for one that it doesn't fit"
+    with scenarios, test_tabs {
+  verdict = each(Verdict.no_rhyme, Verdict.off_theme)
+  play(() => {
+    school = new_school()
+    (ane, ben) = (school.student("Ane"), school.student("Ben"))
+    for _ in 0..3 {
+      _ = school.play_round(
+        [(copy ane, "bihotza"), (copy ben, "izotza hotza arrotza")],
+        ending: "otza",
+      )
+    }
+
+    tab = ane.open_tab("/book")
+    expect tab.is_visible("Try instead: izotza, hotza, arrotza")
+    _ = school.play_round(
+      [(copy ane, "bihotza gari"), (copy ben, "kantari dantzari")],
+      refused: "bihotza",
+      refused_as: verdict,
+    )
+
+    tab.reload()
+    expect tab.texts(css(".crutch .word b")) == ["otza"]
+    expect tab.texts(css(".crutch p"))
+      == ["Used at 4 of the last 4 chances.", "Try instead: izotza, hotza, arrotza"]
+    expect tab.texts(css(".chapter h3, .to-learn"))
+      == ["-ari", "dantzari, kantari", "-otza", "arrotza, hotza, izotza"]
+    expect tab.has_text(
+      css("main"),
+      "A chance is a round where the word fitted or was used anyway.",
+    )
+  })
+}
+
+test "a card offers words only if its own has rhymed" with scenarios, test_tabs {
+  (word, ending, verdict, red, offer) = each(
+    ("bihotza", "ari", Verdict.no_rhyme, "", ""),
+    ("bihotza", "otza", Verdict.no_rhyme, "", ""),
+    ("bihotza", "otza", Verdict.off_theme, "otza", "Try instead: izotza"),
+    ("poza", "otza", Verdict.accepted, "", "Try instead: izotza"),
+  )
+
+  play(() => {
+    school = new_school()
+    (ane, ben) = (school.student("Ane"), school.student("Ben"))
+    for _ in 0..3 {
+      _ = school.play_round(
+        [(copy ane, word), (copy ben, if ending == "ari" { "kantari" } else { "izotza" })],
+        ending: ending,
+        refused: word,
+        refused_as: verdict,
+      )
+    }
+
+    tab = ane.open_tab("/book")
+    expect tab.texts(css(".crutch .word")) == [word]
+    expect tab.texts(css(".crutch .word b")).join("") == red
+    expect tab.texts(css(".crutch .muted")).join("") == offer
+    expect tab.is_visible("Used at 3 of the last 3 chances.")
   })
 }
 

@@ -107,6 +107,7 @@ pub fn School.play_round(
   ending: Str = "ari",
   theme: Str = "Trades",
   refused: Str = "",
+  refused_as: Verdict = :off_theme,
   joined: Str = "",
 ) -> Text {
   id = @round(ending: ending, theme: theme)
@@ -118,7 +119,7 @@ pub fn School.play_round(
     .filter(word => not joins.any(join => join.word == word))
     .map(word => Ruling {
       word,
-      verdict: if refused.words().any(other => other == word) { :off_theme } else { :accepted },
+      verdict: if refused.words().any(other => other == word) { refused_as } else { :accepted },
     })
 
   @teacher.send(Server.rulings.save(id, rulings, joins: joins))
