@@ -196,6 +196,27 @@ fn Model.leans_on(self, pupil: Pupil, rhyme: Rhyme) -> Bool {
   uses >= 3
 }
 
+// The ending of the latest round where the pupil's use of a word rhymed.
+fn Model.ending_for(self, pupil: Pupil, rhyme: Rhyme) -> Ending? {
+  for round in reverse @rounds_of(pupil) {
+    if not round.written.has((pupil, rhyme)) { continue }
+    verdict = round.rulings.get(rhyme)
+    if verdict == :accepted { return round.ending }
+    if verdict != :no_rhyme and rhyme.name.ends_with(round.ending.name) { return round.ending }
+  }
+
+  none
+}
+
+// The words that were accepted for an ending, and that are new to the pupil.
+fn Model.new_words(self, pupil: Pupil, ending: Ending?) -> List<Text> {
+  rounds = @rounds_of(pupil)
+  names(rhyme => {
+    rounds.any(round => round.ending == ending and round.rulings.get(rhyme) == :accepted)
+      and not rounds.any(round => round.written.has((pupil, rhyme)))
+  })
+}
+
 fn Model.is_warned_of(self, pupil: Pupil, rhyme: Rhyme) -> Bool {
   @leans_on(pupil, rhyme) or @rounds.any(round => {
     round.is_scored()
@@ -308,6 +329,11 @@ fn Classroom.check_book(self, model: Model, pupil: Pupil) {
   expect book.word_count == Set.of(rounds.flat_map(round => round.accepted_of(pupil))).size
   expect book.unique_count == Set.of(rounds.flat_map(round => round.unique_of(pupil))).size
   expect book.crutches.map(it => it.word).sorted() == names(rhyme => model.leans_on(pupil, rhyme))
+  for crutch in book.crutches {
+    ending = model.ending_for(pupil, Rhyme.from_name(crutch.word) else panic("nobody wrote that"))
+    expect crutch.ending == ending.map(it => Text(it.name))
+    expect crutch.alternatives.sorted() == model.new_words(pupil, ending)
+  }
 
   endings = Ending.all.filter(ending => rounds.any(round => round.ending == ending))
   expect book.chapters.map(it => it.ending) == endings.map(ending => Text(ending.name))
@@ -315,10 +341,7 @@ fn Classroom.check_book(self, model: Model, pupil: Pupil) {
     its_rounds = rounds.filter(round => round.ending == endings[i])
     expect chapter.words.map(it => it.word)
       == names(rhyme => its_rounds.any(round => round.accepted_of(pupil).has(rhyme)))
-    expect chapter.to_learn == names(rhyme => {
-      its_rounds.any(round => round.rulings.get(rhyme) == :accepted)
-        and not rounds.any(round => round.written.has((pupil, rhyme)))
-    })
+    expect chapter.to_learn == model.new_words(pupil, endings[i])
 
     for entry in chapter.words {
       rhyme = Rhyme.from_name(entry.word) else panic("nobody wrote that")
@@ -431,4 +454,21 @@ test "the server agrees with the model as a habit forms under several spellings"
   apart = Plan { ..joined, unai: [:sari], joins: [] }
   reversed = Plan { ..joined, joins: [(:gari, :sari)] }
   play_term([joined, typed, Plan { ..joined, ane: [:gari] }, apart, reversed, reversed, typed])
+}
+
+// Ane reaches for gari in every round, so that it always has a card.
+data Use { ending: Ending, verdict: Verdict, jon: Words }
+type Uses = List<Use> where 3 <= it.size <= 5
+
+test "the server agrees with the model on the advice for a habit" (uses: Uses) with scenarios {
+  set_time_limit(5m)
+  play_term(uses.map(use => Plan {
+    ending: use.ending,
+    ane: [:gari],
+    jon: use.jon,
+    unai: [],
+    steps: [:close, :rule(:gari, use.verdict)],
+    joins: [],
+    is_abandoned: false,
+  }))
 }

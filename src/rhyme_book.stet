@@ -1,6 +1,7 @@
 // Builds a student's rhyme book from the scored rounds that they took part in.
 import extra/text_order
 import ../share/leaning { Habit, Turn }
+import ../share/rhyme
 import ./scoring { ScoredWord }
 
 // One round. `everyones` has the words of every list, including the student's own.
@@ -27,6 +28,10 @@ const alternatives_offered = 4
 
 // The rounds are oldest first.
 pub fn build(rounds: [Played]) -> Book {
+  claim every crutch in result.crutches {
+    every offer in crutch.alternatives { can_replace(offer, crutch.word, rounds) }
+  }
+
   use_counts = count_uses(rounds)
   crutches = find_crutches(rounds, use_counts)
   chapters = in_order(rounds.map(round => copy round.ending)).map(ending => {
@@ -113,4 +118,24 @@ fn in_order(texts: [Text]) -> List<Text> {
   for text in Set.of(texts) { distinct.push(text) }
   text_order.sort_by(edit distinct, text => text)
   distinct
+}
+
+// ## What the claims say
+
+// Whether the offer was accepted for an ending that the student's word has rhymed with.
+spec fn can_replace(offer: Str, word: Str, rounds: [Played]) -> Bool {
+  any round in rounds {
+    round.everyones.any(scored => scored.word == offer and scored.verdict == :accepted)
+      and any used_in in rounds { used_in.ending == round.ending and rhymed_in(word, used_in) }
+  }
+}
+
+spec fn rhymed_in(word: Str, round: Played) -> Bool {
+  any scored in round.own {
+    scored.word == word and match scored.verdict {
+      :accepted => true
+      :no_rhyme => false
+      :off_theme | :not_a_word => rhyme.fit(word, round.ending) != :off
+    }
+  }
 }
