@@ -36,6 +36,9 @@ Rulings and scores:
 - Anyone with a word on their list at closing takes part, even if it's junk or all of their words are refused. The teacher can remove an intruder before closing.
 - An accepted word earns one point for every participating classmate who missed it. Any other word earns nothing, and costs nothing.
 
+Advice:
+- My book offers in place of a word only those accepted for an ending that it rhymed with.
+
 ## Other rules that a user would notice
 - There's no "hand in" button. Each word is saved as it's added, and the list counts as it stands at closing.
 - A word is saved in lower case, so Bilbo shows as bilbo. Any other difference in spelling makes a different word, unless the teacher joins them. So kantari, kan-tari and kántari each need a ruling, and take three places on a list, which stays as it was written.
@@ -61,7 +64,8 @@ Rulings and scores:
 - A round can be deleted only while it's open and nobody has a word on their list.
 - A removed student's closed rounds still count, and they keep all that those gave their rhyme book, including classmates' words.
 - A rhyme book is made from the scored rounds that its owner took part in, and reads each round's words by their main spellings. Two spellings in one round are one use.
-- A student leans on a word if they used it in at least 3 of the last 5 scored rounds where it fitted, counting only rounds that they took part in, in the order that they were set. A use counts even if the word was refused.
+- A student leans on a word if they used it at 3 or more of its last 5 chances. A chance is a scored round that they took part in, where the word gets no rhyme warning or they used it anyway. Rounds go in the order that they were set, and a use counts even if the word was refused.
+- A leaned-on word's card takes its ending, for its red letters and its offers, from the latest round where the student's use of it rhymed. It rhymed if it was accepted, or if its main spelling gets no rhyme warning for that ending and wasn't ruled "Doesn't rhyme". With no such round, the card has no red letters and offers nothing.
 - A student's list warns them of a word that they lean on, and of a spelling that they wrote in a scored round where it was joined to such a word.
 - Each word on a student's list has a note of how many classmates wrote it in the class's closed rounds that were set before this one, as in "3 classmates have used this". It names nobody, isn't there if none did, and stays until the round is scored.
 - A note counts classmates who have since been removed, refused words, and rounds with any ending or theme, whether or not its reader took part.

@@ -1,7 +1,8 @@
 // Finds the words that a student leans on. Only recent rounds count, so a habit can be broken.
 import ./rhyme
 
-// A student leans on a word if they used it in at least 3 of the last 5 rounds where it fitted.
+// A student leans on a word if they used it at 3 or more of its last 5 chances. A chance is a round
+// where the word fitted or was used anyway.
 pub const uses_to_lean = 3
 pub const chances_counted = 5
 

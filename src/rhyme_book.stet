@@ -13,7 +13,8 @@ pub data BookWord { key word: Text, use_count: Int, was_unique: Bool, is_leaned_
 // The student's accepted words for one ending, and the class's that they have never written.
 pub data Chapter { key ending: Text, words: List<BookWord>, to_learn: List<Text> }
 
-pub data Crutch { key word: Text, ending: Text, habit: Habit, alternatives: List<Text> }
+// `ending` is from the latest round where the word rhymed. If it never has, nothing is offered.
+pub data Crutch { key word: Text, ending: Text?, habit: Habit, alternatives: List<Text> }
 
 // The counts are of distinct accepted words.
 pub data Book {
@@ -59,20 +60,36 @@ fn count_uses(rounds: [Played]) -> Map<Text, Int> {
 
 // The most used come first.
 fn find_crutches(rounds: [Played], use_counts: Map<Text, Int>) -> List<Crutch> {
+  claim every crutch in result {
+    every offer in crutch.alternatives { can_replace(offer, crutch.word, rounds) }
+  }
+
   turns =
     rounds.map(round => Turn { ending: round.ending, words: round.own.map(it => copy it.word) })
   var crutches = in_order(use_counts.keys()).filter_map(word => {
     habit = try leaning.habit(word, turns)
-    ending = (try turns.last_where(turn => turn.words.has(word))).ending
-    Crutch { word, ending, habit, alternatives: alternatives(ending, rounds, use_counts) }
+    ending = rounds.last_where(round => round.has_rhymed(word))?.ending
+    offers = ending.map(it => alternatives(it, rounds, use_counts)) else []
+    Crutch { word, ending, habit, alternatives: offers }
   })
 
   crutches.sort_by(crutch => -crutch.habit.use_count())
   crutches
 }
 
+// Whether the student used the word in this round, and it rhymed. The app's guess counts only where
+// the teacher's ruling doesn't say.
+fn Played.has_rhymed(self, word: Str) -> Bool {
+  claim if result { rhymed_in(word, self) }
+
+  verdict = @own.first_where(scored => scored.word == word)?.verdict else return false
+  verdict is :accepted or (verdict is not :no_rhyme and rhyme.fit(word, @ending) is not :off)
+}
+
 // A few words to try instead, from the latest rounds with that ending, and the rarest first.
 fn alternatives(ending: Str, rounds: [Played], use_counts: Map<Text, Int>) -> List<Text> {
+  claim every word in result { was_accepted_for(ending, word, rounds) }
+
   var found = List<Text>()
   for round in reverse rounds {
     if round.ending != ending { continue }
@@ -125,8 +142,14 @@ fn in_order(texts: [Text]) -> List<Text> {
 // Whether the offer was accepted for an ending that the student's word has rhymed with.
 spec fn can_replace(offer: Str, word: Str, rounds: [Played]) -> Bool {
   any round in rounds {
-    round.everyones.any(scored => scored.word == offer and scored.verdict == :accepted)
-      and any used_in in rounds { used_in.ending == round.ending and rhymed_in(word, used_in) }
+    rhymed_in(word, round) and was_accepted_for(round.ending, offer, rounds)
+  }
+}
+
+spec fn was_accepted_for(ending: Str, word: Str, rounds: [Played]) -> Bool {
+  any round in rounds {
+    round.ending == ending
+      and round.everyones.any(scored => scored.word == word and scored.verdict == :accepted)
   }
 }
 

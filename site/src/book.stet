@@ -23,7 +23,8 @@ pub view BookPages(book: Book) {
     <h2>"Leaned on too often"</h2>
     <p class="muted">
       if book.crutches.is_empty() { "None at the moment. " }
-      "A word is listed here if it was used in at least {uses_to_lean} of the last {chances_counted} rounds where it fitted."
+      "A word is listed here if it was used at {uses_to_lean} or more of its last {chances_counted} chances. "
+      "A chance is a round where the word fitted or was used anyway."
     </p>
     <div class="tiles">
       for crutch in book.crutches { <CrutchCard crutch={crutch}/> }
@@ -37,14 +38,12 @@ view CrutchCard(crutch: Crutch) {
 
   <div class="card crutch">
     <div class="row">
-      <RhymeWord word={crutch.word} ending={crutch.ending}/>
+      <RhymeWord word={crutch.word} ending={crutch.ending else ""}/>
       <span class="end dots" aria-hidden="true">
         for i, was_used in @recent_uses key i { <span class.used={was_used}></span> }
       </span>
     </div>
-    <p>
-      "Used in {crutch.habit.use_count()} of the last {@recent_uses.size} rounds where it fitted."
-    </p>
+    <p>"Used at {crutch.habit.use_count()} of the last {@recent_uses.size} chances."</p>
     if not crutch.alternatives.is_empty() {
       <p class="muted">"Try instead: " <i lang="eu">{crutch.alternatives.join(", ")}</i></p>
     }
