@@ -195,6 +195,48 @@ test "a student is warned only of spellings that they wrote, while the habit las
   })
 }
 
+test "a book doesn't recommend a spelling that its owner wrote, though it was joined to another"
+    with scenarios, test_tabs {
+  play(() => {
+    school = new_school()
+    (ane, ben) = (school.student("Ane"), school.student("Ben"))
+    for _ in 0..3 {
+      _ = school.play_round(
+        [(copy ane, "biotza"), (copy ben, "bihotza")],
+        ending: "otza",
+        joined: "biotza=bihotza",
+      )
+    }
+
+    _ = school.play_round([(copy ane, "izotza"), (copy ben, "biotza hotza")], ending: "otza")
+    tab = ane.open_tab("/book")
+    expect tab.texts(css(".crutch .word")) == ["bihotza"]
+    expect tab.texts(css(".crutch p")) == ["Used at 3 of the last 4 chances.", "Try instead: hotza"]
+    expect tab.texts(css(".to-learn")) == ["hotza"]
+
+    fifth = school.round(ending: "otza")
+    ane.send(Server.lists.add(fifth, "biotza hotza"))
+    expect warned_of(ane, fifth) == ["biotza"]
+  })
+}
+
+test "a spelling from another class is left out of a student's book, but not of their teacher's view"
+    with scenarios {
+  play(() => {
+    school = new_school()
+    (ane, ben) = (school.student("Ane"), school.student("Ben"))
+    (xabier, _) = invited("Xabier", :teacher)
+    other = School { teacher: xabier, class_id: xabier.send(Server.classes.create("Summer")) }
+    _ = ane.send(Server.students.join(other.code()))
+    _ = other.play_round([(copy ane, "arotza")], ending: "otza", joined: "arotza=arrotza")
+    _ = school.play_round([(copy ane, "izotza"), (copy ben, "arotza")], ending: "otza")
+
+    expect ane.send(Server.books.mine()).chapters[0].to_learn.is_empty()
+    seen = school.teacher.send(Server.books.of_student(school.class_id, school.id_of("Ane")))
+    expect seen.book.chapters[0].to_learn == ["arotza"]
+  })
+}
+
 test "a teacher sees the part of a book that's from their class, and a classmate sees none"
     with scenarios, test_tabs {
   play(() => {
