@@ -9,6 +9,10 @@ import ./scoring { Scorecard }
 import ./state { Round, State }
 
 export query mine(user: User, db: State) -> Book {
+  claim if succeeds {
+    every id: Text { if facts.is_scored(db, id) { avoids_list(result, db, id, user.id) } }
+  }
+
   book_from(db, user.id, db.scored_rounds_of(user.id))
 }
 
@@ -19,6 +23,14 @@ export query of_student(user: User, db: State, class_id: Text, student_id: Text)
   claim succeeds
     == (facts.teaches(db, user.id, user.role, class_id)
       and db.enrolments.row((class_id, student_id)) is not none)
+
+  claim if succeeds {
+    every id: Text {
+      if facts.is_scored(db, id) and db.rounds.row(id)?.class_id == class_id {
+        avoids_list(result.book, db, id, student_id)
+      }
+    }
+  }
 
   class = access.class_with_student(db, access.reader(user), class_id, student_id)
   rounds = db.scored_rounds_of(student_id).filter(((_, round)) => round.class_id == class_id)
@@ -42,6 +54,11 @@ fn played(student_id: Str, round: Round, cards: [Scorecard]) -> Played {
     own: own.words,
     everyones: cards.flat_map(card => copy card.words),
   }
+}
+
+// Whether a book recommends none of the spellings on a saved list.
+spec fn avoids_list(book: Book, db: State, round_id: Str, student_id: Str) -> Bool {
+  every word in facts.words_of(db, round_id, student_id) { not rhyme_book.recommends(book, word) }
 }
 
 // secrecy.stet uses this. A book reads the saved rows only through its rounds' scorecards.

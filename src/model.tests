@@ -208,12 +208,14 @@ fn Model.ending_for(self, pupil: Pupil, rhyme: Rhyme) -> Ending? {
   none
 }
 
-// The words that were accepted for an ending, and that are new to the pupil.
+// The words that were accepted for an ending, and that the pupil neither wrote nor had a spelling
+// joined to.
 fn Model.new_words(self, pupil: Pupil, ending: Ending?) -> List<Text> {
   rounds = @rounds_of(pupil)
   names(rhyme => {
     rounds.any(round => round.ending == ending and round.rulings.get(rhyme) == :accepted)
       and not rounds.any(round => round.written.has((pupil, rhyme)))
+      and not @rounds.any(round => round.is_scored() and round.written.has((pupil, rhyme)))
   })
 }
 
@@ -456,18 +458,19 @@ test "the server agrees with the model as a habit forms under several spellings"
   play_term([joined, typed, Plan { ..joined, ane: [:gari] }, apart, reversed, reversed, typed])
 }
 
-// Ane reaches for gari in every round, so that it always has a card.
-data Use { ending: Ending, verdict: Verdict, jon: Words }
+// Ane reaches for gari in every round, so that it always has a card. She may write another word for
+// it, which is then joined to it.
+data Use { ending: Ending, spelling: Rhyme, verdict: Verdict, jon: Words }
 type Uses = List<Use> where 3 <= it.size <= 5
 
 test "the server agrees with the model on the advice for a habit" (uses: Uses) with scenarios {
   set_time_limit(5m)
   play_term(uses.map(use => Plan {
     ending: use.ending,
-    ane: [:gari],
+    ane: [use.spelling],
     jon: use.jon,
     unai: [],
-    steps: [:close, :rule(:gari, use.verdict)],
+    steps: [:close, :join(use.spelling, :gari, use.verdict), :rule(:gari, use.verdict)],
     joins: [],
     is_abandoned: false,
   }))

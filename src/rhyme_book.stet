@@ -139,6 +139,11 @@ fn in_order(texts: [Text]) -> List<Text> {
 
 // ## What the claims say
 
+pub spec fn recommends(book: Book, word: Str) -> Bool {
+  book.crutches.any(crutch => crutch.alternatives.has(word))
+    or book.chapters.any(chapter => chapter.to_learn.has(word))
+}
+
 // Whether the offer was accepted for an ending that the student's word has rhymed with.
 spec fn can_replace(offer: Str, word: Str, rounds: [Played]) -> Bool {
   any round in rounds {
