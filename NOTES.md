@@ -37,7 +37,7 @@ Rulings and scores:
 - An accepted word earns one point for every participating classmate who missed it. Any other word earns nothing, and costs nothing.
 
 Advice:
-- My book offers in place of a word only those accepted for an ending that it rhymed with.
+- My book never recommends a spelling that I wrote in its rounds, joined or not. It offers in place of a word only those accepted for an ending that it rhymed with.
 
 ## Other rules that a user would notice
 - There's no "hand in" button. Each word is saved as it's added, and the list counts as it stands at closing.
@@ -64,6 +64,7 @@ Advice:
 - A round can be deleted only while it's open and nobody has a word on their list.
 - A removed student's closed rounds still count, and they keep all that those gave their rhyme book, including classmates' words.
 - A rhyme book is made from the scored rounds that its owner took part in, and reads each round's words by their main spellings. Two spellings in one round are one use.
+- A book's offers and words to learn leave out what its owner wrote in its rounds, and the main spellings that those were joined to. A teacher's view of a book goes by that class's rounds alone, so it may list a word that the student wrote in another class.
 - A student leans on a word if they used it at 3 or more of its last 5 chances. A chance is a scored round that they took part in, where the word gets no rhyme warning or they used it anyway. Rounds go in the order that they were set, and a use counts even if the word was refused.
 - A leaned-on word's card takes its ending, for its red letters and its offers, from the latest round where the student's use of it rhymed. It rhymed if it was accepted, or if its main spelling gets no rhyme warning for that ending and wasn't ruled "Doesn't rhyme". With no such round, the card has no red letters and offers nothing.
 - A student's list warns them of a word that they lean on, and of a spelling that they wrote in a scored round where it was joined to such a word.

@@ -5,12 +5,14 @@ import ./account
 import ./facts
 import ./results
 import ./rhyme_book { Book, Played }
-import ./scoring { Scorecard }
+import ./scoring { HandedIn, Scorecard }
 import ./state { Round, State }
 
 export query mine(user: User, db: State) -> Book {
   claim if succeeds {
-    every id: Text { if facts.is_scored(db, id) { avoids_list(result, db, id, user.id) } }
+    every id: Text {
+      if facts.is_scored(db, id) { avoids_list(result, db, id, user.id) }
+    }
   }
 
   book_from(db, user.id, db.scored_rounds_of(user.id))
@@ -42,15 +44,28 @@ export query of_student(user: User, db: State, class_id: Text, student_id: Text)
 }
 
 fn book_from(db: State, student_id: Str, rounds: [(Text, Round)]) -> Book {
+  claim every (id, _) in rounds {
+    if facts.is_scored(db, id) { avoids_list(result, db, id, student_id) }
+  }
+
   rhyme_book.build(
-    rounds.map(((id, round)) => played(student_id, round, results.scorecards(db, id)))
+    rounds.map(
+      ((id, round)) => played(
+        student_id,
+        round,
+        access.handed_in(db, id),
+        results.scorecards(db, id),
+      )
+    )
   )
 }
 
-fn played(student_id: Str, round: Round, cards: [Scorecard]) -> Played {
+fn played(student_id: Str, round: Round, lists: [HandedIn], cards: [Scorecard]) -> Played {
+  written = lists.first_where(one => one.student_id == student_id) else panic("they took part")
   own = cards.first_where(card => card.student_id == student_id) else panic("they took part")
   Played {
     ending: round.setup.ending,
+    written: written.list.words,
     own: own.words,
     everyones: cards.flat_map(card => copy card.words),
   }
@@ -61,8 +76,15 @@ spec fn avoids_list(book: Book, db: State, round_id: Str, student_id: Str) -> Bo
   every word in facts.words_of(db, round_id, student_id) { not rhyme_book.recommends(book, word) }
 }
 
-// secrecy.stet uses this. A book reads the saved rows only through its rounds' scorecards.
-pub proof fn follows_from_cards(was: State, db: State) {
+// secrecy.stet uses this. A book reads the saved rows only through its rounds' handed-in lists and
+// their scorecards.
+pub proof fn follows_from_reads(was: State, db: State) {
+  require every id: Text {
+    if access.handed_in(was, id) returns first and access.handed_in(db, id) returns second {
+      identical(first, second)
+    }
+  }
+
   require every id: Text {
     if results.scorecards(was, id) returns first and results.scorecards(db, id) returns second {
       identical(first, second)

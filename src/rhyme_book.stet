@@ -2,10 +2,17 @@
 import extra/text_order
 import ../share/leaning { Habit, Turn }
 import ../share/rhyme
+import ../share/words { Word }
 import ./scoring { ScoredWord }
 
-// One round. `everyones` has the words of every list, including the student's own.
-pub data Played { ending: Text, own: List<ScoredWord>, everyones: List<ScoredWord> }
+// One round. `written` is the student's list as they spelled it, and the others have main
+// spellings. `everyones` has the words of every list, including the student's own.
+pub data Played {
+  ending: Text,
+  written: List<Word>,
+  own: List<ScoredWord>,
+  everyones: List<ScoredWord>,
+}
 
 // `use_count` is how many of the student's lists have had the word, whatever the rulings were.
 pub data BookWord { key word: Text, use_count: Int, was_unique: Bool, is_leaned_on: Bool }
@@ -33,10 +40,21 @@ pub fn build(rounds: [Played]) -> Book {
     every offer in crutch.alternatives { can_replace(offer, crutch.word, rounds) }
   }
 
+  claim every round in rounds {
+    every word in round.written { not recommends(result, word) }
+  }
+
   use_counts = count_uses(rounds)
-  crutches = find_crutches(rounds, use_counts)
+  known = known_spellings(rounds)
+  crutches = find_crutches(rounds, use_counts, known)
   chapters = in_order(rounds.map(round => copy round.ending)).map(ending => {
-    write_chapter(ending, rounds.filter(round => round.ending == ending), use_counts, crutches)
+    write_chapter(
+      ending,
+      rounds.filter(round => round.ending == ending),
+      use_counts,
+      known,
+      crutches,
+    )
   })
 
   own = rounds.flat_map(round => copy round.own)
@@ -58,10 +76,27 @@ fn count_uses(rounds: [Played]) -> Map<Text, Int> {
   counts
 }
 
+// What the student has written, and the main spellings that any of it was joined to.
+fn known_spellings(rounds: [Played]) -> Set<Text> {
+  claim every round in rounds {
+    every word in round.written { result.has(word) }
+  }
+
+  var known = Set<Text>()
+  for round in rounds {
+    for word in round.written { _ = known.add(word) }
+    for scored in round.own { _ = known.add(scored.word) }
+  }
+
+  known
+}
+
 // The most used come first.
-fn find_crutches(rounds: [Played], use_counts: Map<Text, Int>) -> List<Crutch> {
+fn find_crutches(rounds: [Played], use_counts: Map<Text, Int>, known: Set<Text>) -> List<Crutch> {
   claim every crutch in result {
-    every offer in crutch.alternatives { can_replace(offer, crutch.word, rounds) }
+    every offer in crutch.alternatives {
+      can_replace(offer, crutch.word, rounds) and not known.has(offer)
+    }
   }
 
   turns =
@@ -69,7 +104,7 @@ fn find_crutches(rounds: [Played], use_counts: Map<Text, Int>) -> List<Crutch> {
   var crutches = in_order(use_counts.keys()).filter_map(word => {
     habit = try leaning.habit(word, turns)
     ending = rounds.last_where(round => round.has_rhymed(word))?.ending
-    offers = ending.map(it => alternatives(it, rounds, use_counts)) else []
+    offers = ending.map(it => alternatives(it, rounds, known)) else []
     Crutch { word, ending, habit, alternatives: offers }
   })
 
@@ -87,14 +122,16 @@ fn Played.has_rhymed(self, word: Str) -> Bool {
 }
 
 // A few words to try instead, from the latest rounds with that ending, and the rarest first.
-fn alternatives(ending: Str, rounds: [Played], use_counts: Map<Text, Int>) -> List<Text> {
-  claim every word in result { was_accepted_for(ending, word, rounds) }
+fn alternatives(ending: Str, rounds: [Played], known: Set<Text>) -> List<Text> {
+  claim every word in result {
+    was_accepted_for(ending, word, rounds) and not known.has(word)
+  }
 
   var found = List<Text>()
   for round in reverse rounds {
     if round.ending != ending { continue }
     for word in accepted(round.everyones.sorted_by(scored => scored.finder_count)) {
-      if not use_counts.has(word) and not found.has(word) { found.push(word) }
+      if not known.has(word) and not found.has(word) { found.push(word) }
       if found.size == alternatives_offered { return found }
     }
   }
@@ -106,8 +143,11 @@ fn write_chapter(
   ending: Str,
   rounds: [Played],
   use_counts: Map<Text, Int>,
+  known: Set<Text>,
   crutches: [Crutch],
 ) -> Chapter {
+  claim every word in result.to_learn { not known.has(word) }
+
   own = rounds.flat_map(round => copy round.own)
   unique = unique_words(own)
   words = in_order(accepted(own)).map(word => BookWord {
@@ -118,7 +158,7 @@ fn write_chapter(
   })
 
   everyones = rounds.flat_map(round => accepted(round.everyones))
-  Chapter { ending, words, to_learn: in_order(everyones.filter(word => not use_counts.has(word))) }
+  Chapter { ending, words, to_learn: in_order(everyones.filter(word => not known.has(word))) }
 }
 
 fn accepted(words: [ScoredWord]) -> List<Text> {
@@ -131,6 +171,8 @@ fn unique_words(words: [ScoredWord]) -> Set<Text> {
 
 // Each text once, in alphabetical order.
 fn in_order(texts: [Text]) -> List<Text> {
+  claim every text in result { texts.has(text) }
+
   var distinct = List<Text>()
   for text in Set.of(texts) { distinct.push(text) }
   text_order.sort_by(edit distinct, text => text)

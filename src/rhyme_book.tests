@@ -4,7 +4,12 @@ fn found(word: Str, finder_count: Int = 1) -> ScoredWord {
 
 fn played(own: Str, others: List<ScoredWord> = []) -> Played {
   own_words = own.words().list().map(word => found(word))
-  Played { ending: "ari", own: own_words, everyones: own_words + others }
+  Played {
+    ending: "ari",
+    written: own.words().list().map(word => Word(word)),
+    own: own_words,
+    everyones: own_words + others,
+  }
 }
 
 test "the worst habit comes first, with a few of the latest and rarest words to try instead" {

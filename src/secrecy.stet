@@ -46,7 +46,7 @@ fn is_unnoticed<T: Owned, E: Owned>(
   spec was = db
   db.lists.put(swap.key(), Private(swap.student_id, swap.list))
   proof reads_agree(was, db, access.reader(user), swap.key())
-  proof books.follows_from_cards(was, db)
+  proof books.follows_from_reads(was, db)
   proof lists.follows_from_reads(was, db, user)
   after = outcome(() => ask(db))
   proof_only(identical(before, after))

@@ -201,6 +201,14 @@ pub fn State.is_scored(self, round_id: Str) -> Bool { @rounds.get(round_id)?.sta
 
 // The scored rounds that a student took part in, oldest first, with their ids.
 pub fn State.scored_rounds_of(self, student_id: Str) -> List<(Text, Round)> {
+  claim every id: Text {
+    if @rounds.row(id) is some(round)
+        and round.stage == :scored
+        and @lists.row((id, student_id)) is not none {
+      result.has((id, round))
+    }
+  }
+
   rounds = @keys_of_student(student_id).filter_map(key => (key.0, try @rounds.get(key.0)))
   rounds.filter(((_, round)) => round.stage is :scored)
 }
