@@ -1,4 +1,4 @@
-import test_tabs { css }
+import test_tabs { BrowserTab, css }
 import server/scenarios { becomes_true, kill, wait }
 import ./account { joined }
 import ./main { play }
@@ -57,6 +57,53 @@ test "each mistake in a new round is explained" with scenarios, test_tabs {
     tab.type("Ending", "ari")
     tab.click("Open the round")
     expect tab.is_visible("That time has already passed.")
+  })
+}
+
+const closing_field = "Closing time (optional)"
+
+// Only a real browser's field can be partly filled in, and measuring it moves the test to Chromium.
+fn press_in_closing_field(tab: BrowserTab, keys: Str) {
+  _ = tab.bounding_box(closing_field)
+  tab.focus(closing_field)
+  for key in keys.words() { tab.press(key) }
+}
+
+test "None empties a closing date that has no time, and no other field" with scenarios, test_tabs {
+  set_time_limit(2m)
+  play(() => {
+    school = new_school()
+    tab = school.teacher.open_tab(school.address())
+    tab.click("New round")
+    tab.type("Ending", "otza")
+    tab.type("Theme", "Winter")
+    press_in_closing_field(tab, "0 3 0 5 2 0 2 7")
+    tab.click("Open the round")
+    expect tab.count(css(".field-error")) == 1 and tab.address() == school.address()
+
+    tab.click("None")
+    expect tab.count(css("input:invalid, .field-error")) == 0
+    expect ["Ending", "Words per student", "Theme"].map(field => tab.value(field))
+      == ["otza", "10", "Winter"]
+    tab.click("Open the round")
+    expect school.teacher.send(Server.rounds.in_class(school.class_id)).map(round => round.setup)
+      == [RoundForm { ending: "otza", theme: "Winter", closes_at: none }]
+  })
+}
+
+test "None removes a round's closing time after its minutes were erased" with scenarios, test_tabs {
+  set_time_limit(2m)
+  play(() => {
+    school = new_school()
+    id = school.round(closes_at: nine_o_clock + 24h)
+    tab = school.teacher.open_tab("/rounds/{id}")
+    tab.click("Change")
+    press_in_closing_field(tab, "tab tab tab tab backspace")
+    expect tab.count(css("input:invalid")) == 1
+
+    tab.click("None")
+    tab.click("Save")
+    expect school.setup_of(id).closes_at is none
   })
 }
 
