@@ -107,6 +107,54 @@ test "None removes a round's closing time after its minutes were erased" with sc
   })
 }
 
+table Shortcut | label: Str  | length: Duration? {
+  soon         | "In 10 min" | 10m
+  day          | "In a day"  | 24h
+  week         | "In a week" | 168h
+  no_time      | "None"      | none
+}
+
+// These leave the field empty, partly filled in, or with some other time.
+const fumbles: [Str] = [
+  "",
+  "1",
+  "backspace",
+  "0 3 0 5 2 0 2 8",
+  "tab tab tab tab backspace",
+  "0 2 3 1",
+]
+
+test "a shortcut decides the closing time, whatever was in its field" with scenarios, test_tabs {
+  set_time_limit(5m)
+  (shortcut, is_new) = (each(Shortcut.all), each(true, false))
+  play(() => {
+    school = new_school()
+    address = if is_new {
+      school.address()
+    } else {
+      "/rounds/{school.round(closes_at: nine_o_clock + 1h)}"
+    }
+
+    tab = school.teacher.open_tab(address)
+    tab.click(if is_new { "New round" } else { "Change" })
+    tab.type("Ending", "otza")
+    tab.type("Theme", "Winter")
+    for keys in fumbles {
+      press_in_closing_field(tab, keys)
+      tab.click(shortcut.label)
+      expect tab.count(css("input:invalid")) == 0
+      expect tab.value(closing_field).is_empty() == (shortcut.length is none)
+    }
+
+    tab.click(if is_new { "Open the round" } else { "Save" })
+
+    // A shortcut rounds up to a whole minute.
+    closes_at = shortcut.length.map(length => nine_o_clock + 1m + length)
+    expect school.teacher.send(Server.rounds.in_class(school.class_id)).map(round => round.setup)
+      == [RoundForm { ending: "otza", theme: "Winter", closes_at }]
+  })
+}
+
 test "a round that was set by mistake can be deleted" with scenarios, test_tabs {
   play(() => {
     school = new_school()
