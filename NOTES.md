@@ -60,6 +60,7 @@ Advice:
 - A class's standings add up all of its scored rounds, and list only its present students.
 - Equal scores share a place, as in 1, 1, 3.
 - A change to a started round's ending, theme or limit is refused whole. Its closing time can be changed by itself, and all of it can change again once every list is empty.
+- "None" empties a round's closing time, even one that's partly typed, and no other field.
 - If one of those three changes while a student's word is on its way, or their page is out of date, the word is refused and they're told why.
 - A round can be deleted only while it's open and nobody has a word on their list.
 - A removed student's closed rounds still count, and they keep all that those gave their rhyme book, including classmates' words.

@@ -139,6 +139,7 @@ test "a shortcut decides the closing time, whatever was in its field" with scena
     tab.click(if is_new { "New round" } else { "Change" })
     tab.type("Ending", "otza")
     tab.type("Theme", "Winter")
+    tab.type(closing_field, "2027-04-02T10:00")
     for keys in fumbles {
       press_in_closing_field(tab, keys)
       tab.click(shortcut.label)
@@ -152,6 +153,7 @@ test "a shortcut decides the closing time, whatever was in its field" with scena
     closes_at = shortcut.length.map(length => nine_o_clock + 1m + length)
     expect school.teacher.send(Server.rounds.in_class(school.class_id)).map(round => round.setup)
       == [RoundForm { ending: "otza", theme: "Winter", closes_at }]
+    expect not tab.has_text(css("body"), "may not have been saved")
   })
 }
 

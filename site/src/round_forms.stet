@@ -50,6 +50,14 @@ pub view ChangeRoundDialog(round: RoundInfo, on.close) {
 }
 
 view RoundFields(edit setup: Draft<RoundForm>) {
+  var times_cleared = 0
+
+  // A partly typed time has no value, so setting none doesn't empty its field. A new key replaces it.
+  fn clear_closing_time() {
+    @setup.closes_at.set(none)
+    @times_cleared += 1
+  }
+
   // The field shows whole minutes, so this rounds up to the next one.
   fn close_in(length: Duration) {
     minutes = (Clock.now() + length).ms().ceil_div(60_000)
@@ -69,11 +77,11 @@ view RoundFields(edit setup: Draft<RoundForm>) {
     <Field label="Words per student" type="number" value={edit @setup.word_limit} required/>
   </div>
   <Field label="Theme" value={edit @setup.theme} placeholder="The village festival" required/>
-  <Field label="Closing time (optional)" type="datetime-local" value={edit @setup.closes_at}/>
+  <Field label="Closing time (optional)" type="datetime-local" value={edit @setup.closes_at} key={@times_cleared}/>
   <div class="row shortcuts">
     <button type="button" class="small" on.click={close_in(10m)}>"In 10 min"</button>
     <button type="button" class="small" on.click={close_in(24h)}>"In a day"</button>
     <button type="button" class="small" on.click={close_in(168h)}>"In a week"</button>
-    <button type="button" class="small" on.click={@setup.closes_at.set(none)}>"None"</button>
+    <button type="button" class="small" on.click={clear_closing_time()}>"None"</button>
   </div>
 }
