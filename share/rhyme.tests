@@ -11,11 +11,24 @@ test "a word may rhyme by its spelling, by a family of sounds, or not at all" {
   expect fit("nahi", "ai") is :family
 }
 
+test "an ending may begin inside a pair of letters" {
+  expect fit(each("hotza", "poza"), "za") is :exact
+  expect fit(each("hotsa", "hotzá", "motxa"), "za") is :family
+  expect fit("hotsa", "sa") is :exact and fit("hotza", "sa") is :family
+  expect fit("lurra", "ra") is :exact and fit("lurrá", "ra") is :family
+
+  expect fit("bota", "za") is :off
+  expect fit("poza", "tza") is :off
+  expect fit("lurra", "da") is :off
+}
+
 test "a word is cut where its rhyme begins" {
   expect split("kantari", "ari") == ("kant", "ari")
   expect split("euskadi", "ari") == ("eusk", "adi")
   expect split("bihotsa", "otza") == ("bih", "otsa")
   expect split("ñimiño", "ino") == ("ñim", "iño")
+  expect split("hotsa", "za") == ("hot", "sa")
+  expect split("lurrá", "ra") == ("lur", "rá")
   expect split("mendi", "ari") == ("mendi", "")
 }
 

@@ -175,6 +175,22 @@ test "changing spellings doesn't hide a habit, and a join holds for its round al
   })
 }
 
+test "a round is a chance for any word that it wouldn't warn of" with scenarios, test_tabs {
+  play(() => {
+    school = new_school()
+    ane = school.student("Ane")
+    for _ in 0..3 { _ = school.play_round([(copy ane, "hotsa")], ending: "otza") }
+    for _ in 0..2 { _ = school.play_round([(copy ane, "poza")], ending: "za") }
+    tab = ane.open_tab("/book")
+    expect tab.texts(css(".crutch .word, .crutch p"))
+      == ["hotsa", "Used at 3 of the last 5 chances."]
+
+    _ = school.play_round([(copy ane, "poza")], ending: "za")
+    tab.reload()
+    expect tab.texts(css(".crutch .word")) == ["poza"]
+  })
+}
+
 test "a student is warned only of spellings that they wrote, while the habit lasts" with scenarios {
   play(() => {
     school = new_school()

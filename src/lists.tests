@@ -228,3 +228,20 @@ test "signing out of a shared computer hides a list in every tab" with scenarios
     expect tab.is_visible("Sign in") and tab.count(css(".lines")) == 0
   })
 }
+
+test "words of one sound family get the same rhyme warning" with scenarios, test_tabs {
+  play(() => {
+    school = new_school()
+    tab = school.student("Ane").open_tab("/rounds/{school.round(ending: "za")}")
+    tab.type("New word", "hotza poza hotsa hotzá motxa bota")
+    tab.click("Add")
+    expect tab.texts(css(".lines .word, .lines .badge")) == [
+      "hotza",
+      "poza",
+      "hotsa", "Same sound family",
+      "hotzá", "Same sound family",
+      "motxa", "Same sound family",
+      "bota", "May not rhyme",
+    ]
+  })
+}
