@@ -36,3 +36,60 @@ test "cutting a word loses none of it" (word: Text, ending: Text) {
   (stem, rest) = split(word, ending)
   expect stem + rest == word
 }
+
+// A sound, and ways to spell it that differ only by h, accents or letters of one family.
+table Sound | spellings: Str {
+  vowel     | "a á ha"
+  tap       | "r b d g"
+  trill     | "rr rhr"
+  stop      | "t p k"
+  nasal     | "m n"
+  hiss      | "s z x"
+  affricate | "ts tz tx"
+  lateral   | "l lh"
+}
+
+type Sounds = List<Sound> where 1 <= it.size <= 3
+
+fn spellings_of(sounds: [Sound]) -> List<Text> {
+  // Each spelling so far, and the letters of its last sound.
+  var found: List<(Text, Text)> = [("", "")]
+  for next in sounds {
+    found = found.flat_map(((start, last)) => {
+      next.spellings.words()
+        .list()
+        .filter(letters => not run_together(last, letters))
+        .map(letters => (start + letters, Text(letters)))
+    })
+  }
+
+  found.map(((spelling, _)) => spelling)
+}
+
+// Whether two sounds would be read as one, if they were spelled like this.
+fn run_together(first: Str, second: Str) -> Bool {
+  (first == "r" and second.starts_with("r")) or (first == "t" and second is "s" | "z" | "x")
+}
+
+fn endings_of(word: Str) -> List<Text> {
+  var endings = List<Text>()
+  for size in 0..word.size {
+    endings.push(word.strip_prefix(word.first_bytes(size)) else panic("that's its start"))
+  }
+
+  endings
+}
+
+test "a word is warned of just when no way to spell its sounds has the ending" (
+  word: Sounds,
+  other: Sounds,
+) {
+  spellings = spellings_of(word)
+  for ending in Set.of((spellings + spellings_of(other)).flat_map(it => endings_of(it))) {
+    rhymes = spellings.any(spelling => spelling.ends_with(ending))
+    for spelling in spellings {
+      expect (spelling, ending, fit(spelling, ending) is not :off) == (spelling, ending, rhymes)
+      expect split(spelling, ending).1.is_empty() == not rhymes
+    }
+  }
+}
