@@ -38,6 +38,7 @@ Rulings and scores:
 
 Advice:
 - My book never recommends a spelling that I wrote in its rounds, joined or not. It offers in place of a word only those accepted for an ending that it rhymed with.
+- Words that differ only by h, accents or sounds of one family all get the rhyme warning, or none does.
 
 ## Other rules that a user would notice
 - There's no "hand in" button. Each word is saved as it's added, and the list counts as it stands at closing.
@@ -45,7 +46,7 @@ Advice:
 - A word has up to 40 Latin letters, with single hyphens or apostrophes inside it. Look-alike and invisible characters are refused, since they'd make a common word seem rare.
 - Commas and spaces separate words, so several can be added at once. If they don't all fit, none is added.
 - A round allows from 1 to 30 words, as the teacher chooses.
-- The app warns of a word that doesn't seem to rhyme, but takes it, since the teacher decides. It ignores h and accents, and knows the sound families b/d/g/r, p/t/k, m/n, s/z/x and ts/tz/tx.
+- The app warns of a word that doesn't seem to rhyme, but takes it, since the teacher decides. A word that's spelled with the ending gets no warning, and neither does one that differs from such a word only by h, accents, hyphens, apostrophes or sounds of one family. The families are b/d/g/r, p/t/k, m/n, s/z/x and ts/tz/tx, and rr is in none. So hotsa passes for -za, as hotza does, but poza is warned of for -tza, and harri for -ari.
 - The teacher sees who has started, but not how many words they have. A round with one list therefore shows who wrote it.
 - The teacher rules without seeing who wrote a word or how many did. Students see no ruling or join until the last one is saved.
 - "Same as" joins a word to a main spelling, which the teacher picks from the sheet or types. A typed one is a single word, read as a student's is. It's on the sheet for as long as a word is joined to it, and can be accepted or refused but not joined.

@@ -46,7 +46,7 @@ table Sound | spellings: Str {
   nasal     | "m n"
   hiss      | "s z x"
   affricate | "ts tz tx"
-  lateral   | "l lh"
+  lateral   | "l hl"
 }
 
 type Sounds = List<Sound> where 1 <= it.size <= 3
@@ -86,7 +86,8 @@ test "a word is warned of just when no way to spell its sounds has the ending" (
 ) {
   spellings = spellings_of(word)
   for ending in Set.of((spellings + spellings_of(other)).flat_map(it => endings_of(it))) {
-    rhymes = spellings.any(spelling => spelling.ends_with(ending))
+    // An h can be put anywhere, and the table has only some of those places.
+    rhymes = spellings.any(spelling => spelling.replace("h", "").ends_with(ending.replace("h", "")))
     for spelling in spellings {
       expect (spelling, ending, fit(spelling, ending) is not :off) == (spelling, ending, rhymes)
       expect split(spelling, ending).1.is_empty() == not rhymes
