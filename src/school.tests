@@ -31,8 +31,8 @@ pub fn School.code(self) -> Text {
 }
 
 // Someone makes an account, and joins the class.
-pub fn School.student(self, name: Str) -> TestClient {
-  student = joined(name)
+pub fn School.student(self, name: Str, shown_as: Text? = none) -> TestClient {
+  student = joined(name, shown_as: shown_as)
   _ = student.send(Server.students.join(@code()))
   student
 }
