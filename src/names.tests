@@ -1,8 +1,13 @@
 // No name may reverse or reorder what's beside it.
-import test_tabs { css }
-import server/scenarios { TestClient }
+import calls { Edit }
+import test_tabs { BrowserTab, css }
+import unicode
+import server/scenarios
 import ./account { signed_in }
+import ./classes
+import ./lists
 import ./main { play }
+import ./people { id_of }
 import ./school { new_school, rows_of }
 
 // These are written by their numbers, so that an editor doesn't reorder the tests.
@@ -19,5 +24,74 @@ test "Found by has each name in its place, whatever its script" with scenarios, 
     id = school.play_round(everyone, ending: "otza")
     expect rows_of(signed_in("Ane").open_tab("/rounds/{id}"), ".every-word")
       == ["bihotza | Accepted | Aitor, Ane, Ben, Iñaki O'Neill, \u{2068}{maryam}\u{2069} | 5 | 0"]
+  })
+}
+
+// Whether a text leaves the order of what's around it alone, by Unicode's bidirectional algorithm.
+// Whatever runs from right to left has to be inside an isolate, and nothing may override a
+// direction, leave an isolate open, or end one early.
+fn keeps_order(text: Str) -> Bool {
+  var depth = 0
+  for c in text.chars {
+    match c {
+      '\u{2068}' => depth += 1
+      '\u{2069}' if depth > 0 => depth -= 1
+      '\u{202a}'..='\u{202e}' | '\u{2066}'..='\u{2069}' => return false
+      '\n' | '\r' | '\u{1c}'..='\u{1e}' | '\u{85}' | '\u{2029}' if depth > 0 => return false
+      else => if depth == 0 and runs_leftward(c) { return false }
+    }
+  }
+
+  depth == 0
+}
+
+fn runs_leftward(c: Char) -> Bool {
+  c == '\u{200f}' or unicode.script(c) is :arabic | :hebrew | :syriac | :thaana | :nko | :adlam
+}
+
+fn check_screen(tab: BrowserTab) {
+  expect tab.screen().contains(maryam)
+  for text in [tab.screen(), tab.title()] { expect keeps_order(text) }
+}
+
+// Add any new screen that shows a name to this tour.
+test "no screen lets the name of a person or a class reorder what's beside it"
+    with scenarios, test_tabs {
+  set_time_limit(2m)
+  odd = each("A{maryam}", "A\u{2069}\u{202e}{maryam}\u{2067}")
+  play(() => {
+    (school, admin) = (new_school(), signed_in("admin"))
+    _ = school.teacher.send(Server.account.rename(Edit.of("Maite", odd)))
+    _ = school.teacher.send(Server.classes.rename(school.class_id, Edit.of("Tuesday group", odd)))
+    (ane, ben) = (school.student("Ane", shown_as: odd), school.student("Ben", shown_as: odd))
+    scored = school.play_round([(copy ane, "gari sari"), (copy ben, "gari")])
+    open = school.round()
+    class = school.address()
+    addresses = [
+      "/",
+      class,
+      "{class}?part=standings",
+      "{class}?part=students",
+      "/rounds/{scored}",
+      "/rounds/{open}",
+    ]
+
+    for person in [copy ane, copy school.teacher] {
+      for address in addresses { check_screen(person.open_tab(address)) }
+    }
+
+    check_screen(school.teacher.open_tab("{class}/books/{school.id_of(odd)}"))
+    roster = school.teacher.open_tab("{class}?part=students")
+    roster.click(css(".roster li:first-child button"))
+    expect roster.has_text(css("dialog"), "from the class?")
+    check_screen(roster)
+
+    people = admin.open_tab("/people")
+    check_screen(people)
+    expect people.texts(css(".handovers option")).all(choice => keeps_order(choice))
+    people.type(css(".handovers select"), id_of(admin, "admin"))
+    people.click(css(".handovers button"))
+    expect people.has_text(css("body"), "has been handed over.")
+    check_screen(people)
   })
 }
