@@ -14,6 +14,7 @@ Who may see and do what:
 - A student joins a class themselves, with its code. One who was removed can't come back until the teacher lets them.
 - Nobody outside a class sees its rounds, its students or its scores.
 - A student's rhyme book is their own. Their teacher sees only the part that comes from that teacher's class.
+- No name, of a person or a class, reverses or reorders what's beside it on any screen.
 
 Lists:
 - Nobody else, not even the teacher, sees my words until the round closes.
@@ -74,6 +75,7 @@ Advice:
 - A note counts classmates who have since been removed, refused words, and rounds with any ending or theme, whether or not its reader took part.
 - Once an earlier round is scored, a note takes the spellings that were joined in it as one word, for that round alone, whichever of them is written now.
 - People choose their own names, and two may have the same one. So a teacher is shown a student's email address before removing them, and an admin chooses a class's new teacher by name and address.
+- A name may be in any script, and is saved as it was typed. It's shown without the invisible characters that set the direction of what follows them, such as U+202E, and reads in its own script's direction.
 - Every teacher can see the site's names and email addresses, invite students and withdraw those invitations.
 - Only an admin can withdraw the invitation of someone who is disabled, since a fresh one would let them back in.
 - A teacher who is made a student loses their classes. Those, and any other class that has no teacher, wait for an admin to hand them over.

@@ -3,6 +3,7 @@ import calls { Edit }
 import test_tabs { BrowserTab, css }
 import unicode
 import server/scenarios
+import ../share/names
 import ./account { signed_in }
 import ./classes
 import ./lists
@@ -49,9 +50,10 @@ fn runs_leftward(c: Char) -> Bool {
   c == '\u{200f}' or unicode.script(c) is :arabic | :hebrew | :syriac | :thaana | :nko | :adlam
 }
 
+// This leaves out the labels for screen readers, which are spoken and not drawn.
 fn check_screen(tab: BrowserTab) {
-  expect tab.screen().contains(maryam)
-  for text in [tab.screen(), tab.title()] { expect keeps_order(text) }
+  drawn = tab.texts(css("body"))[0]
+  expect drawn.contains(maryam) and keeps_order(drawn) and keeps_order(tab.title())
 }
 
 // Add any new screen that shows a name to this tour.
@@ -76,15 +78,20 @@ test "no screen lets the name of a person or a class reorder what's beside it"
       "/rounds/{open}",
     ]
 
-    for person in [copy ane, copy school.teacher] {
-      for address in addresses { check_screen(person.open_tab(address)) }
+    (desk, board) = (ane.open_tab("/"), school.teacher.open_tab("/"))
+    for address in addresses {
+      for tab in [desk, board] {
+        tab.visit(address)
+        check_screen(tab)
+      }
     }
 
-    check_screen(school.teacher.open_tab("{class}/books/{school.id_of(odd)}"))
-    roster = school.teacher.open_tab("{class}?part=students")
-    roster.click(css(".roster li:first-child button"))
-    expect roster.has_text(css("dialog"), "from the class?")
-    check_screen(roster)
+    board.visit("{class}/books/{school.id_of(odd)}")
+    check_screen(board)
+    board.visit("{class}?part=students")
+    board.click(css(".roster li:first-child button"))
+    expect board.has_text(css("dialog"), "from the class?")
+    check_screen(board)
 
     people = admin.open_tab("/people")
     check_screen(people)
@@ -94,4 +101,43 @@ test "no screen lets the name of a person or a class reorder what's beside it"
     expect people.has_text(css("body"), "has been handed over.")
     check_screen(people)
   })
+}
+
+table Piece     | text: Str {
+  latin         | "Iñaki O’Neill"
+  arabic        | "\u{645}\u{631}"
+  hebrew        | "\u{5d3}\u{5df}"
+  digit         | "2"
+  mark          | "\u{200f}"
+  embedding     | "\u{202b}"
+  override      | "\u{202e}"
+  isolate_start | "\u{2067}"
+  isolate_end   | "\u{2069}"
+  paragraph_end | "\u{2029}"
+}
+
+test "any name is shown with all its letters, and keeps the order of what's beside it" (
+  pieces: List<Piece>,
+  rest: Text,
+) {
+  name = pieces.map(piece => piece.text).join("") + rest
+  expect keeps_order(names.shown(name))
+  expect letters_of(names.shown(name)) == letters_of(name)
+}
+
+fn letters_of(text: Str) -> Text {
+  unicode.split_where(text, c => not unicode.is_letter(c)).join("")
+}
+
+test "no character can reorder what's beside a name, alone or before a right-to-left one" {
+  for code in 0..0x20000 {
+    if code is 0xd800..=0xdfff { continue }
+    expect keeps_order(names.shown("{Char(code)}"))
+      and keeps_order(names.shown("{Char(code)}{maryam}"))
+  }
+}
+
+test "a name keeps the invisible characters that its script needs" {
+  persian = "\u{639}\u{644}\u{6cc}\u{200c}\u{631}\u{636}\u{627}"
+  expect names.shown(persian) == "\u{2068}{persian}\u{2069}"
 }

@@ -4,6 +4,7 @@ part results_claims
 import fields
 import extra/text_order
 import server/backend { User }
+import ../share/names
 import ../share/verdicts { Verdict }
 import ../share/words { Word }
 import ./access
@@ -294,7 +295,7 @@ fn found_words(
       verdict,
       points,
       finder_count,
-      finders: finders.join(", "),
+      finders: finders.map(name => names.shown(name)).join(", "),
       is_mine: finder_ids.has(caller.id),
     }
   })

@@ -1,5 +1,6 @@
 // A student's rhyme book, and the part of one that their teacher sees.
 import icons { Icon }
+import ../../share/names
 import ../../src/books
 import ./book { BookPages }
 import ./layout { Shell }
@@ -28,13 +29,13 @@ view StudentBook(
 ) at "/classes/{class_id}/books/{student_id}" in Shell {
   live found = await Server.books.of_student(class_id, student_id)
 
-  <title>"{@found.student}'s rhyme book"</title>
+  <title>"{names.shown(@found.student)}'s rhyme book"</title>
   <a class="back" href="/classes/{class_id}?part=students">
     <Icon name={icons.arrow_left}/>
-    {@found.class_name}
+    {names.shown(@found.class_name)}
   </a>
   <hgroup>
-    <h1>"{@found.student}'s rhyme book"</h1>
+    <h1>"{names.shown(@found.student)}'s rhyme book"</h1>
     <p>"From this class's scored rounds."</p>
   </hgroup>
   <BookPages book={@found.book}/>

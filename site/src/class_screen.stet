@@ -3,6 +3,7 @@ import editing { Draft }
 import icons { Icon }
 import widgets/dialog
 import widgets/tabs
+import ../../share/names
 import ../../src/classes { ClassInfo }
 import ../../src/rounds { RoundInfo }
 import ../../src/students
@@ -25,11 +26,14 @@ view ClassScreen(id: Text, edit part: Part = :rounds) at "/classes/{id}" in Live
   var is_renaming = false
   var is_setting = false
 
-  <title>{@group.name}</title>
+  <title>{names.shown(@group.name)}</title>
   <header>
     <hgroup>
-      <h1>{@group.name}</h1>
-      <p>"Taught by {@group.teacher} · {@group.student_count.with_noun("student", "students")}"</p>
+      <h1>{names.shown(@group.name)}</h1>
+      <p>
+        "Taught by {names.shown(@group.teacher)}"
+        " · {@group.student_count.with_noun("student", "students")}"
+      </p>
     </hgroup>
     if @group.is_taught_by_me {
       <button class="ghost" on.click={@is_renaming = true}>

@@ -1,6 +1,7 @@
 // An admin's list of all the classes, each of which they can hand to another teacher.
 import calls
 import widgets/toasts
+import ../../share/names
 import ../../src/handover { TaughtClass }
 import ../../src/people { Person }
 
@@ -24,19 +25,19 @@ view HandoverRow(group: TaughtClass, teachers: List<Person>) {
   live decision = calls.deciding_on(group)
 
   <li>
-    <div>{group.name} <small>"Taught by {group.teacher}"</small></div>
+    <div>{names.shown(group.name)} <small>"Taught by {names.shown(group.teacher)}"</small></div>
     <form
       class="row"
       on.submit={
         await Server.handover.hand_over(@decision.seen, form)
         form.reset()
-        toasts.show("{group.name} has been handed over.", kind: :success)
+        toasts.show("{names.shown(group.name)} has been handed over.", kind: :success)
       }
     >
       <select name="teacher_id" aria-label="New teacher of {group.name}" required>
         <option value="">"Choose a teacher"</option>
         for teacher in teachers {
-          <option value={teacher.id}>"{teacher.name} ({teacher.email})"</option>
+          <option value={teacher.id}>"{names.shown(teacher.name)} ({teacher.email})"</option>
         }
       </select>
       <button aria-label="Hand over {group.name}">"Hand over"</button>

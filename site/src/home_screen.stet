@@ -2,6 +2,7 @@
 import icons { Icon }
 import router
 import widgets/dialog
+import ../../share/names
 import ../../src/account
 import ../../src/classes { ClassInfo }
 import ../../src/rounds
@@ -18,7 +19,7 @@ view HomeScreen() at "/" in LiveShell {
   var is_starting = false
 
   <header>
-    <h1 lang="eu">"Kaixo, {@me.name}"</h1>
+    <h1 lang="eu">"Kaixo, {names.shown(@me.name)}"</h1>
     if @me.may_teach {
       <button on.click={@is_starting = true}><Icon name={icons.plus}/>"Start a class"</button>
     }
@@ -50,9 +51,9 @@ view HomeScreen() at "/" in LiveShell {
 
 view ClassTile(group: ClassInfo) {
   <a class="card tile class-card" href="/classes/{group.id}" aria-label={group.name}>
-    <h3>{group.name}</h3>
+    <h3>{names.shown(group.name)}</h3>
     <p class="muted">
-      if group.is_taught_by_me { "You teach it" } else { "Taught by {group.teacher}" }
+      if group.is_taught_by_me { "You teach it" } else { "Taught by {names.shown(group.teacher)}" }
       " · {group.student_count.with_noun("student", "students")}"
     </p>
   </a>

@@ -3,6 +3,7 @@
 import icons { Icon }
 import extra/data_table { DataTable }
 import widgets/menus { Menu, MenuItem }
+import ../../share/names
 import ../../src/account
 import ../../src/people { Person }
 import ../../src/roles { Role }
@@ -33,7 +34,7 @@ view PeopleTable(everyone: List<Person>, is_admin: Bool) {
     view cell(person, field) {
       match field {
         "name" => {
-          <span>"{person.name} "</span>
+          <span>"{names.shown(person.name)} "</span>
           if person.is_invited { <span class="badge">"Invited"</span> }
           if person.is_disabled { <span class="badge danger">"Disabled"</span> }
         }

@@ -1,6 +1,7 @@
 // The students of a class, and for its teacher, the code that lets more of them in.
 import avatar { Avatar }
 import widgets/dialog
+import ../../share/names
 import ../../src/classes { ClassInfo }
 import ../../src/people
 import ../../src/students { Student }
@@ -45,7 +46,7 @@ view StudentRow(group: ClassInfo, student: Student) {
     email = accounts.first_where(it => it.id == student.id)?.email else panic("they have joined")
     outcome = "Their lists in open rounds will be discarded. Closed rounds still count."
     is_sure = await dialog.confirm(
-      "Remove {student.name} from the class?",
+      "Remove {names.shown(student.name)} from the class?",
       detail: "This is {email}. {outcome}",
       accept: "Remove",
       is_destructive: true,
@@ -56,7 +57,7 @@ view StudentRow(group: ClassInfo, student: Student) {
 
   <li>
     <Avatar name={student.name}/>
-    <div class="name">{student.name}</div>
+    <div class="name">{names.shown(student.name)}</div>
     if student.is_removed {
       <span class="badge">"Removed"</span>
       <button

@@ -1,5 +1,6 @@
 // A round. What's below its heading depends on its stage, and on who is looking.
 import icons { Icon }
+import ../../share/names
 import ../../src/lists
 import ../../src/results
 import ../../src/rounds { RoundInfo }
@@ -31,7 +32,7 @@ view RoundScreen(id: Text) at "/rounds/{id}" in LiveShell {
 view RoundHeading(round: RoundInfo) {
   <a class="back" href="/classes/{round.class_id}">
     <Icon name={icons.arrow_left}/>
-    {round.class_name}
+    {names.shown(round.class_name)}
   </a>
   <div class="round-heading">
     <p class="ending" lang="eu">"-{round.setup.ending}"</p>

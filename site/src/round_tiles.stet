@@ -1,6 +1,7 @@
 // Rounds at a glance, for the first screen and a class's.
 import locale
 import widgets/relative_time { RelativeTime }
+import ../../share/names
 import ../../src/rounds { RoundInfo }
 
 pub view RoundTiles(listed: List<RoundInfo>) {
@@ -16,7 +17,7 @@ view RoundTile(round: RoundInfo) {
       <StageBadge round={round}/>
     </div>
     <h3>{round.setup.theme}</h3>
-    <p class="muted">"{round.class_name} · " <Timing round={round}/></p>
+    <p class="muted">"{names.shown(round.class_name)} · " <Timing round={round}/></p>
     if round.stage is not :scored { <p class="next-step">{next_step(round)}</p> }
   </a>
 }

@@ -3,6 +3,7 @@ import avatar { Avatar }
 import icons { Icon }
 import router
 import widgets/dialog
+import ../../share/names
 import ../../src/lists { Turnout }
 import ../../src/rounds { RoundInfo }
 import ./round_forms { ChangeRoundDialog }
@@ -46,7 +47,7 @@ view WhoHasStarted(students: List<Turnout>) {
         <li>
           <Avatar name={student.name}/>
           <div>
-            <strong>{student.name}</strong>
+            <strong>{names.shown(student.name)}</strong>
             <span class="status" class.success={student.has_started}>
               if student.has_started { "Has started" } else { "Not yet" }
             </span>

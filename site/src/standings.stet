@@ -1,5 +1,6 @@
 // A table of students by their points.
 import extra/data_table
+import ../../share/names
 import ../../src/results { Standing }
 
 pub view ClassStandings(class_id: Text) {
@@ -30,7 +31,7 @@ pub view Standings(standings: List<Standing>, shows_rounds: Bool = false) {
       match field {
         "name" => {
           <span class="place">"{standing.place}."</span>
-          <span class="student">" {standing.name} "</span>
+          <span class="student">" {names.shown(standing.name)} "</span>
           if standing.is_me { <span class="badge primary">"You"</span> }
         }
         "points" => <Points points={standing.points} best={@best}/>
