@@ -1,9 +1,5 @@
 # Notes
 
-## Open questions
-- **Should a note count an earlier round that's still open?** The ticket counts every round that was set before this one, but lists are secret until their round closes. A student could try words in the later round, and read off what classmates have on their open lists. So secrecy wins, and such a round counts from when it closes.
-- **Should a note count an earlier round that's closed but waiting for rulings?** It does, by the spellings as they were written, since students see no join until the last ruling. So a student can learn how many classmates wrote a word there before the results are out, though not who or how it was ruled on.
-
 ## Rules that must always hold
 Who may see and do what:
 - A visitor can only sign in, make an account or reset a password. A new account is a student's.
@@ -73,11 +69,12 @@ Advice:
 - A student's list warns them of a word that they lean on, and of a spelling that they wrote in a scored round where it was joined to such a word.
 - Each word on a student's list has a note of how many classmates wrote it in the class's closed rounds that were set before this one, as in "3 classmates have used this". It names nobody, isn't there if none did, and stays until the round is scored.
 - A note counts classmates who have since been removed, refused words, and rounds with any ending or theme, whether or not its reader took part.
+- A note doesn't count an earlier round that's still open. It does count one that's waiting for rulings, by the spellings as they were written.
 - Once an earlier round is scored, a note takes the spellings that were joined in it as one word, for that round alone, whichever of them is written now.
 - People choose their own names, and two may have the same one. So a teacher is shown a student's email address before removing them, and an admin chooses a class's new teacher by name and address.
 - A name may be in any script, and is saved as it was typed. It's shown without the invisible characters that set the direction of what follows them, such as U+202E, and reads in its own script's direction.
 - Every teacher can see the site's names and email addresses, invite students and withdraw those invitations.
 - Only an admin can withdraw the invitation of someone who is disabled, since a fresh one would let them back in.
-- A teacher who is made a student loses their classes. Those, and any other class that has no teacher, wait for an admin to hand them over.
+- A teacher who is made a student loses their classes, and an admin can hand those over, like any other. If they're made a teacher again, they get back the classes that weren't handed over.
 - A handover leaves the class code as it is, and the new teacher can replace it.
 - A class can be renamed, but not deleted.

@@ -80,6 +80,22 @@ test "a teacher who is made a student loses their class, which can still be hand
   })
 }
 
+test "a teacher who is made one again gets back the classes that weren't handed over"
+    with scenarios {
+  play(() => {
+    ((maite, maite_id), admin) = (invited("Maite", :teacher), signed_in("admin"))
+    for name in ["Tuesday group", "Summer"] { _ = maite.send(Server.classes.create(name)) }
+    admin.send(Server.people.set_role(maite_id, :student))
+    summer = admin.send(Server.handover.list()).first_where(it => it.name == "Summer")
+      else panic("she started it")
+    admin.send(Server.handover.hand_over(Seen.of(summer), id_of(admin, "admin")))
+
+    admin.send(Server.people.set_role(maite_id, :teacher))
+    expect maite.send(Server.classes.mine()).map(it => (Text(it.name), it.is_taught_by_me))
+      == [("Tuesday group", true)]
+  })
+}
+
 test "an invited teacher is handed a class only once they've accepted" with scenarios, test_tabs {
   play(() => {
     (school, admin, since) = (new_school(), signed_in("admin"), checkpoint())
