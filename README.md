@@ -45,6 +45,12 @@ The proofs are about the server, and none covers the page. They cover calls that
 - Notes change nothing that's saved. My list comes back with just my saved words, in order, whatever their counts.
 - "Earlier" goes by the rounds' ids. That those follow the order in which rounds were set is only tested.
 
+**Proved of the rhyme book** (src/books.stet, src/rhyme_book.stet, share/leaning.stet):
+- From the saved rows to the reply, my book never offers, or lists to learn, a spelling that's on one of my lists in a scored round. My teacher's view never has one from that class's scored rounds. That they also leave out the main spellings that mine were joined to is only tested.
+- Given a student's rounds, a word is called leaned on exactly when it's in at least three of the last five where it fitted or was used.
+- Given those rounds, a card offers only words that were accepted for an ending that its own word rhymed with in one of them. That it's the latest such ending, and that anything is offered at all, are only tested.
+- Finding those rounds, reading them by main spellings, judging whether a word fits, the warnings on a list, and the rest of the book are only tested.
+
 **Proved of other calls:**
 - Only an admin disables or enables an account, or withdraws the invitation of someone who is disabled (src/people.stet, src/main.stet). That a disabled account is then shut out is only tested.
 - When the teacher's save succeeds, each ruling and join that was sent is saved, and no other word is joined. That no other word is accepted or refused is only tested, and so is reading a typed main spelling.
@@ -54,16 +60,15 @@ The proofs are about the server, and none covers the page. They cover calls that
 - That a reply holds nothing from another class, and that the rhyme book I'm given is my own, are only tested.
 - Joining a class takes its code. Adding or removing words changes my list by just those words. Turning what's typed into a code or into lower-case words is only tested.
 - A word is added only if the round's ending, theme and limit are still the ones that were sent with it. That the page sends the ones it's showing is only tested, and a call that sends none isn't checked.
-- Given a student's rounds, a word is called leaned on exactly when it's in at least three of the last five where it fitted or was used. Finding those rounds, reading them by main spellings, judging whether a word fits, the warnings on a list, and the rest of the rhyme book are only tested.
 
 **Checked on every save:** a list has no word twice, a word has no capitals, and only staff set someone else's name.
 
-**Only tested,** besides what's named above: that allowed changes succeed, that students see no ruling or join before the last, which words are look-alikes, which results are the latest, closing on time, the rest of accounts, and everything on the page. The tests include races, lost replies, crashes and strangers. src/model.tests compares the server with a plain model over generated terms. test/big_class.py plays 80 rounds with 30 students against the built server, checks the standings and a full list's notes with its own sums, and saves 900 joins at once.
+**Only tested,** besides what's named above: that allowed changes succeed, that students see no ruling or join before the last, which words are look-alikes, that words which sound alike get the same rhyme warning, that no name reorders what's beside it, which results are the latest, closing on time, the rest of accounts, and everything on the page. The tests include races, lost replies, crashes and strangers. src/model.tests compares the server with a plain model over generated terms. test/big_class.py plays 80 rounds with 30 students against the built server, checks the standings and a full list's notes with its own sums, and saves 900 joins at once.
 
 ## The code
 
 - src/ is the server. Start with state.stet for the data, rules.stet for how it may change, and access.stet for who may see and do what. scoring.stet and rhyme_book.stet are plain functions, and earlier_uses.stet counts for the notes. facts.stet, results_claims.stet and secrecy.stet are only for the proofs.
-- share/ has what the page needs too: what a word is, how a typed one is read, whether it rhymes, which words look alike, and what leaning is.
+- share/ has what the page needs too: what a word is, how a typed one is read, whether it rhymes, which words look alike, what leaning is, and how a name is shown.
 - site/ is the page, which starts in site/src/app.stet. It's in English.
 - After changing a saved type, run `stet accept`, and commit what it writes. An earlier release won't start on rows that use a field or a table it lacks, such as the joins, so take a backup before deploying one.
 
