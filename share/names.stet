@@ -1,8 +1,8 @@
 // How the name of a person or a class is shown. It's saved just as it was typed.
 
 // The name, in a form that can't reverse or reorder the text beside it. This uses Unicode's isolate
-// characters, since a title, an <option> or a dialog's question can't hold a <bdi>, and a name could
-// break out of one.
+// characters, since a title, an <option> or a dialog's question can't hold a <bdi>, and a name
+// could break out of one.
 pub fn shown(name: Str) -> Text {
   var text = ""
   for c in name.chars {

@@ -19,7 +19,8 @@ pub fn joined(name: Str, shown_as: Text? = none) -> TestClient {
 }
 
 fn post_join(name: Str, code: Text?, shown_as: Text? = none) -> Reply {
-  anonymous().post_call(Server.account.join(shown_as else Text(name), email_of(name), "a-password", code))
+  anonymous()
+    .post_call(Server.account.join(shown_as else Text(name), email_of(name), "a-password", code))
 }
 
 // Returns the code in the newest mail to them, which starts with that or with a link that ends in

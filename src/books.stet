@@ -48,16 +48,9 @@ fn book_from(db: State, student_id: Str, rounds: [(Text, Round)]) -> Book {
     if facts.is_scored(db, id) { avoids_list(result, db, id, student_id) }
   }
 
-  rhyme_book.build(
-    rounds.map(
-      ((id, round)) => played(
-        student_id,
-        round,
-        access.handed_in(db, id),
-        results.scorecards(db, id),
-      )
-    )
-  )
+  rhyme_book.build(rounds.map(((id, round)) => {
+    played(student_id, round, access.handed_in(db, id), results.scorecards(db, id))
+  }))
 }
 
 fn played(student_id: Str, round: Round, lists: [HandedIn], cards: [Scorecard]) -> Played {

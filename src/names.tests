@@ -6,7 +6,6 @@ import server/scenarios
 import ../share/names
 import ./account { signed_in }
 import ./classes
-import ./lists
 import ./main { play }
 import ./people { id_of }
 import ./school { new_school, rows_of }

@@ -52,7 +52,8 @@ pub view ChangeRoundDialog(round: RoundInfo, on.close) {
 view RoundFields(edit setup: Draft<RoundForm>) {
   var times_cleared = 0
 
-  // A partly typed time has no value, so setting none doesn't empty its field. A new key replaces it.
+  // A partly typed time has no value, so setting none doesn't empty its field. A new key replaces
+  // it.
   fn clear_closing_time() {
     @setup.closes_at.set(none)
     @times_cleared += 1
@@ -77,7 +78,12 @@ view RoundFields(edit setup: Draft<RoundForm>) {
     <Field label="Words per student" type="number" value={edit @setup.word_limit} required/>
   </div>
   <Field label="Theme" value={edit @setup.theme} placeholder="The village festival" required/>
-  <Field label="Closing time (optional)" type="datetime-local" value={edit @setup.closes_at} key={@times_cleared}/>
+  <Field
+    label="Closing time (optional)"
+    type="datetime-local"
+    value={edit @setup.closes_at}
+    key={@times_cleared}
+  />
   <div class="row shortcuts">
     <button type="button" class="small" on.click={close_in(10m)}>"In 10 min"</button>
     <button type="button" class="small" on.click={close_in(24h)}>"In a day"</button>
