@@ -34,8 +34,8 @@ pub fn class_ids(db: State, caller: Caller) -> List<Text> {
   claim every id in result { caller.is_in(db, id) }
 
   taught = db.classes.all_with_key(it => it.teacher, caller.id).keys()
-  joined = db.enrolments.all_with_key(it => it.student, caller.id).keys().map(key => key.0)
-  (taught + joined).filter(id => caller.is_in(db, id)).sorted().reversed()
+  studied = db.enrolments.all_with_key(it => it.student, caller.id).keys().map(key => key.0)
+  (taught + studied).filter(id => caller.is_in(db, id)).sorted().reversed()
 }
 
 // An outsider can't tell this from a class that doesn't exist.

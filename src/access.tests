@@ -4,9 +4,9 @@ import server/request_search
 import server/scenarios { anonymous }
 import server/two_worlds
 import ../share/verdicts { Verdict }
-import ./account { joined, signed_in }
+import ./account { signed_in, signed_up }
 import ./main { play }
-import ./people { id_of, invited }
+import ./people { account_id, invited }
 import ./school { School, joining, new_school, ruling_on }
 import ./classes
 import ./lists
@@ -151,14 +151,14 @@ const only_for_teachers = """
 // This is called for each of two classes, on one server. If the test can't make an export work, it
 // prints a line to add here, and a release waits for that.
 fn set_up_class(name: Str) -> Customer {
-  (admin, signed_out) = (signed_in("admin"), joined("old-{name}"))
+  (admin, signed_out) = (signed_in("admin"), signed_up("old-{name}"))
   expect signed_out.post("/_calls/sign_out", "").status() == 204
 
   for invitee in ["new-{name}", "gone-{name}"] {
     admin.send(Server.people.invite(invitee, "{invitee}@example.com", :student))
   }
 
-  admin.send(Server.people.withdraw(id_of(admin, "gone-{name}")))
+  admin.send(Server.people.withdraw(account_id(admin, "gone-{name}")))
 
   // The admin starts the class, and hands it over.
   (teacher, teacher_id) = invited("teacher-{name}", :teacher)
@@ -196,7 +196,7 @@ fn set_up_class(name: Str) -> Customer {
 
   // The test has the leaver join every class that this teacher starts, so they leave the whole
   // site. students.tests has someone who is removed from one class.
-  removal = Server.people.set_disabled(school.id_of("left-{name}"), true)
+  removal = Server.people.set_disabled(school.student_id("left-{name}"), true)
   Customer {
     people: [copy teacher, copy student],
     staff: [copy admin],

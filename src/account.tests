@@ -1,4 +1,5 @@
-// Scenes get their users from `joined`, `signed_in` and `join_by_form`, and from people.tests.
+// Scenes get their users from `signed_up`, `signed_in` and `sign_up_by_form`, and from
+// people.tests.
 import test_tabs { BrowserTab, open_tab }
 import server/scenarios {
   Checkpoint, Reply, TestClient, anonymous, as_user, becomes_true, checkpoint, last_as_reply,
@@ -11,14 +12,14 @@ pub fn email_of(name: Str) -> Text { "{name.lower_ascii()}@example.com" }
 // `Server.FILE.NAME(…)` makes the call that the page would. A client's `send` sends it and returns
 // the result, or fails as it would on the page. `post_call` returns the whole reply.
 // `shown_as` is for a name that can't be in an email address.
-pub fn joined(name: Str, shown_as: Text? = none) -> TestClient {
+pub fn signed_up(name: Str, shown_as: Text? = none) -> TestClient {
   if not anyone_may_join { return invited(name).0 }
   since = checkpoint()
-  _ = post_join(name, none, shown_as: shown_as)
-  as_user(name).with_login(post_join(name, mailed_code(name, since), shown_as: shown_as))
+  _ = post_sign_up(name, none, shown_as: shown_as)
+  as_user(name).with_login(post_sign_up(name, mailed_code(name, since), shown_as: shown_as))
 }
 
-fn post_join(name: Str, code: Text?, shown_as: Text? = none) -> Reply {
+fn post_sign_up(name: Str, code: Text?, shown_as: Text? = none) -> Reply {
   anonymous()
     .post_call(Server.account.join(shown_as else Text(name), email_of(name), "a-password", code))
 }
@@ -38,7 +39,7 @@ pub fn signed_in(name: Str) -> TestClient {
   as_user(name).with_login(anonymous().post_call(signing_in))
 }
 
-pub fn join_by_form(tab: BrowserTab, name: Str) {
+pub fn sign_up_by_form(tab: BrowserTab, name: Str) {
   if not anyone_may_join {
     _ = invited(name)
     return sign_in_by_form(tab, name, "a-password")
@@ -62,7 +63,7 @@ pub fn sign_in_by_form(tab: BrowserTab, name: Str, password: Str) {
 
 test "signing in takes the right password, which its owner can change" with scenarios, test_tabs {
   play(() => {
-    (_, tab) = (joined("ann"), open_tab("/"))
+    (_, tab) = (signed_up("ann"), open_tab("/"))
     sign_in_by_form(tab, "ann", "a-wrong-one")
     expect tab.is_visible("Those details don't match an account.")
     sign_in_by_form(tab, "ann", "a-password")
@@ -77,10 +78,10 @@ test "signing in takes the right password, which its owner can change" with scen
 test "nobody joins without the code that was mailed to their address" with scenarios {
   play(() => {
     since = checkpoint()
-    _ = post_join("ann", none)
+    _ = post_sign_up("ann", none)
     code = if anyone_may_join { mailed_code("ann", since) } else { "" }
     refusal = if anyone_may_join { "That code is wrong" } else { "You need an invitation" }
-    expect post_join("bo", code).contains(refusal)
+    expect post_sign_up("bo", code).contains(refusal)
     expect anonymous().send(Server.account.sign_in("bo@example.com", "a-password")) fails _
   })
 }

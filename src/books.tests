@@ -248,7 +248,7 @@ test "a spelling from another class is left out of a student's book, but not of 
     _ = school.play_round([(copy ane, "izotza"), (copy ben, "arotza")], ending: "otza")
 
     expect ane.send(Server.books.mine()).chapters[0].to_learn.is_empty()
-    seen = school.teacher.send(Server.books.of_student(school.class_id, school.id_of("Ane")))
+    seen = school.teacher.send(Server.books.of_student(school.class_id, school.student_id("Ane")))
     expect seen.book.chapters[0].to_learn == ["arotza"]
   })
 }
@@ -270,10 +270,10 @@ test "a teacher sees the part of a book that's from their class, and a classmate
     tab.click("Ane's rhyme book")
     expect tab.texts(css(".entries .word")) == ["gari"]
 
-    anes_book = Server.books.of_student(school.class_id, school.id_of("Ane"))
+    anes_book = Server.books.of_student(school.class_id, school.student_id("Ane"))
     expect jon.send(anes_book) fails e and e.kind is :forbidden
     expect xabier.send(anes_book) fails e and e.kind is :not_found
-    expect xabier.send(Server.books.of_student(other.class_id, school.id_of("Jon"))) fails e
+    expect xabier.send(Server.books.of_student(other.class_id, school.student_id("Jon"))) fails e
       and e.kind is :not_found
   })
 }
@@ -303,8 +303,8 @@ test "a teacher and a classmate can't tell what a student does in another class"
       xabier.post_call(ruling_on(scored, "gari sari", :accepted))
     })
 
-    _ = school.teacher.send(Server.books.of_student(school.class_id, school.id_of("Ane")))
-    withdrawal = Server.people.withdraw(school.id_of("Ane"))
+    _ = school.teacher.send(Server.books.of_student(school.class_id, school.student_id("Ane")))
+    withdrawal = Server.people.withdraw(school.student_id("Ane"))
     for outsider in [copy school.teacher, copy jon] { _ = outsider.post_call(withdrawal) }
   })
 }

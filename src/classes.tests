@@ -1,6 +1,6 @@
 import test_tabs { css, open_tab }
 import server/scenarios { anonymous }
-import ./account { join_by_form, joined, signed_in }
+import ./account { sign_up_by_form, signed_in, signed_up }
 import ./main { play }
 import ./people { invited }
 import ./school { new_school }
@@ -24,9 +24,9 @@ test "a teacher starts a class, which is listed only for them" with scenarios, t
 test "neither a student nor a visitor can start a class" with scenarios, test_tabs {
   play(() => {
     tab = open_tab("/")
-    join_by_form(tab, "Ane")
+    sign_up_by_form(tab, "Ane")
     expect tab.is_visible("Your classes") and not tab.is_visible("Start a class")
-    expect joined("Jon").send(Server.classes.create("Mine")) fails e and e.kind is :forbidden
+    expect signed_up("Jon").send(Server.classes.create("Mine")) fails e and e.kind is :forbidden
     expect anonymous().send(Server.classes.create("Mine")) fails e and e.kind is :signed_out
   })
 }
@@ -42,7 +42,7 @@ test "a teacher renames a class and replaces its code" with scenarios, test_tabs
     tab.click("New code")
     tab.click("Replace")
     expect ane.send(Server.classes.mine()).map(it => it.name) == ["Friday group"]
-    expect joined("Jon").send(Server.students.join(old_code)) fails e and e.kind is :invalid
+    expect signed_up("Jon").send(Server.students.join(old_code)) fails e and e.kind is :invalid
     _ = school.student("Unai")
   })
 }

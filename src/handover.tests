@@ -4,7 +4,7 @@ import ./account { email_of, mailed_code, signed_in }
 import ./classes
 import ./lists
 import ./main { play }
-import ./people { id_of, invited }
+import ./people { account_id, invited }
 import ./reset
 import ./roles { Role }
 import ./school { new_school, ruling_on }
@@ -75,7 +75,7 @@ test "a teacher who is made a student loses their class, which can still be hand
 
     admin = signed_in("admin")
     seen = Seen.of(admin.send(Server.handover.list())[0])
-    admin.send(Server.handover.hand_over(seen, id_of(admin, "admin")))
+    admin.send(Server.handover.hand_over(seen, account_id(admin, "admin")))
     expect admin.send(Server.classes.get(id)).is_taught_by_me
   })
 }
@@ -88,7 +88,7 @@ test "a teacher who is made one again gets back the classes that weren't handed 
     admin.send(Server.people.set_role(maite_id, :student))
     summer = admin.send(Server.handover.list()).first_where(it => it.name == "Summer")
       else panic("she started it")
-    admin.send(Server.handover.hand_over(Seen.of(summer), id_of(admin, "admin")))
+    admin.send(Server.handover.hand_over(Seen.of(summer), account_id(admin, "admin")))
 
     admin.send(Server.people.set_role(maite_id, :teacher))
     expect maite.send(Server.classes.mine()).map(it => (Text(it.name), it.is_taught_by_me))
@@ -100,7 +100,7 @@ test "an invited teacher is handed a class only once they've accepted" with scen
   play(() => {
     (school, admin, since) = (new_school(), signed_in("admin"), checkpoint())
     admin.send(Server.people.invite("Nerea", email_of("Nerea"), :teacher))
-    (nerea_id, code, tab) = (id_of(admin, "Nerea"), school.code(), admin.open_tab("/people"))
+    (nerea_id, code, tab) = (account_id(admin, "Nerea"), school.code(), admin.open_tab("/people"))
     seen = Seen.of(admin.send(Server.handover.list())[0])
     expect admin.send(Server.handover.hand_over(seen, nerea_id)) fails e
       and e.message == not_accepted
@@ -128,7 +128,7 @@ test "just those who can sign in and teach are offered a class, or can be handed
       admin.send(Server.people.invite("Nerea", email_of("Nerea"), role))
     }
 
-    id = id_of(admin, "Nerea")
+    id = account_id(admin, "Nerea")
     if is_disabled { admin.send(Server.people.set_disabled(id, true)) }
     can_teach = role is not :student and has_accepted and not is_disabled
     expect admin.open_tab("/people").count(css("option[value='{id}']"))

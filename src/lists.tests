@@ -2,7 +2,7 @@ import calls { Edit }
 import tasks
 import test_tabs { css }
 import server/scenarios { TestClient, becomes_true, checkpoint, kill, start, wait }
-import ./account { joined }
+import ./account { signed_up }
 import ./main { play }
 import ./rounds { RoundForm }
 import ./school { new_school, nine_o_clock }
@@ -120,7 +120,7 @@ test "only a student of the class writes a list, and only in time" with scenario
     school = new_school()
     (ane, id) = (school.student("Ane"), school.round(closes_at: nine_o_clock + 1h))
     expect school.teacher.send(Server.lists.add(id, "gari")) fails e and e.kind is :forbidden
-    expect joined("Mal").send(Server.lists.add(id, "gari")) fails e and e.kind is :not_found
+    expect signed_up("Mal").send(Server.lists.add(id, "gari")) fails e and e.kind is :not_found
     wait(1h)
     expect ane.send(Server.lists.add(id, "gari")) fails e and e.message.contains("has closed")
   })
@@ -196,7 +196,7 @@ test "removing a student discards their open lists, and keeps their closed ones"
     school.close(earlier)
     school.remove("Ane")
     expect ane.send(Server.lists.add(current, "sari")) fails e and e.kind is :not_found
-    school.teacher.send(Server.students.let_back_in(school.class_id, school.id_of("Ane")))
+    school.teacher.send(Server.students.let_back_in(school.class_id, school.student_id("Ane")))
     expect words_of(ane, earlier) == ["gari"] and words_of(ane, current).is_empty()
   })
 }

@@ -249,9 +249,10 @@ fn Classroom.take_step(self, round_id: Str, step: Step) -> Bool {
     :add(pupil, rhyme) =>
       @pupils[Int(pupil)].post_call(Server.lists.add(round_id, typed_by(pupil, rhyme)))
     :erase(pupil, rhyme) => @pupils[Int(pupil)].post_call(Server.lists.remove(round_id, rhyme.name))
-    :remove(pupil) => teacher.post_call(Server.students.remove(class_id, @school.id_of(pupil.name)))
+    :remove(pupil) =>
+      teacher.post_call(Server.students.remove(class_id, @school.student_id(pupil.name)))
     :let_back_in(pupil) =>
-      teacher.post_call(Server.students.let_back_in(class_id, @school.id_of(pupil.name)))
+      teacher.post_call(Server.students.let_back_in(class_id, @school.student_id(pupil.name)))
     :set_theme(theme) => {
       setup = @school.setup_of(round_id)
       change = Edit.of(setup, RoundForm { ..setup, theme: theme.name })

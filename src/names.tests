@@ -7,7 +7,7 @@ import ../share/names
 import ./account { signed_in }
 import ./classes
 import ./main { play }
-import ./people { id_of }
+import ./people { account_id }
 import ./school { new_school, rows_of }
 
 // These are written by their numbers, so that an editor doesn't reorder the tests.
@@ -85,7 +85,7 @@ test "no screen lets the name of a person or a class reorder what's beside it"
       }
     }
 
-    board.visit("{class}/books/{school.id_of(odd)}")
+    board.visit("{class}/books/{school.student_id(odd)}")
     check_screen(board)
     board.visit("{class}?part=students")
     board.click(css(".roster li:first-child button"))
@@ -95,7 +95,7 @@ test "no screen lets the name of a person or a class reorder what's beside it"
     people = admin.open_tab("/people")
     check_screen(people)
     expect people.texts(css(".handovers option")).all(choice => keeps_order(choice))
-    people.type(css(".handovers select"), id_of(admin, "admin"))
+    people.type(css(".handovers select"), account_id(admin, "admin"))
     people.click(css(".handovers button"))
     expect people.has_text(css("body"), "has been handed over.")
     check_screen(people)

@@ -13,10 +13,10 @@ pub fn invited(name: Str, role: Role = :student) -> (TestClient, Text) {
   (admin, since) = (signed_in("admin"), checkpoint())
   admin.send(Server.people.invite(name, email_of(name), role))
   anonymous().send(Server.reset.set_password(mailed_code(name, since), "a-password"))
-  (signed_in(name), id_of(admin, name))
+  (signed_in(name), account_id(admin, name))
 }
 
-pub fn id_of(staff: TestClient, name: Str) -> Text {
+pub fn account_id(staff: TestClient, name: Str) -> Text {
   everyone = staff.send(Server.people.list())
   copy (everyone.first_where(it => it.email == email_of(name)) else panic("not listed")).id
 }
@@ -57,7 +57,7 @@ test "a teacher can't give a role, or change their equals or an admin" with scen
 test "an admin can disable another, even the first, but not themselves" with scenarios {
   play(() => {
     ((ann, ann_id), first) = (invited("ann", :admin), signed_in("admin"))
-    ann.send(Server.people.set_disabled(id_of(ann, "admin"), true))
+    ann.send(Server.people.set_disabled(account_id(ann, "admin"), true))
     expect first.send(Server.people.list()) fails e and e.kind is :signed_out
     expect ann.send(Server.people.set_disabled(ann_id, true)) fails e and e.kind is :forbidden
   })
@@ -68,7 +68,7 @@ test "only an admin disables or enables a student, whoever teaches them" with sc
     (school, admin) = (new_school(), signed_in("admin"))
     (ben, id) = (school.student("Ben"), school.round())
     teachers = [invited("Jon", :teacher).0, copy school.teacher]
-    disabling = Server.people.set_disabled(school.id_of("Ben"), true)
+    disabling = Server.people.set_disabled(school.student_id("Ben"), true)
     for teacher in teachers {
       expect teacher.send(disabling) fails e and e.kind is :forbidden
     }
@@ -77,7 +77,7 @@ test "only an admin disables or enables a student, whoever teaches them" with sc
 
     admin.send(disabling)
     expect ben.send(Server.lists.mine(id)) fails e and e.kind is :signed_out
-    enabling = Server.people.set_disabled(school.id_of("Ben"), false)
+    enabling = Server.people.set_disabled(school.student_id("Ben"), false)
     for teacher in teachers {
       expect teacher.send(enabling) fails e and e.kind is :forbidden
     }
@@ -113,7 +113,7 @@ test "a teacher can't let a disabled invitee back in by inviting them afresh"
     ((jon, _), admin) = (invited("Jon", :teacher), signed_in("admin"))
     inviting = Server.people.invite("Unai", email_of("Unai"), :student)
     jon.send(inviting)
-    id = id_of(admin, "Unai")
+    id = account_id(admin, "Unai")
     admin.send(Server.people.set_disabled(id, true))
     expect jon.send(Server.people.withdraw(id)) fails e and e.kind is :forbidden
     expect jon.send(inviting) fails e and e.code == "taken"

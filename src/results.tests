@@ -1,6 +1,6 @@
 import test_tabs { css }
 import server/scenarios { TestClient, becomes_true, kill, start }
-import ./account { joined }
+import ./account { signed_up }
 import ./lists
 import ./main { play }
 import ./school { School, new_school, ruling_on, rows_of }
@@ -69,7 +69,7 @@ test "scores stay the same when students come and go, and after a restart" with 
     kill()
     start([])
     expect before is not none and ane.send(Server.results.of_round(id)) == before
-    expect joined("Mal").send(Server.results.of_round(id)) fails e and e.kind is :not_found
+    expect signed_up("Mal").send(Server.results.of_round(id)) fails e and e.kind is :not_found
   })
 }
 

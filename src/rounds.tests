@@ -1,6 +1,6 @@
 import test_tabs { BrowserTab, css }
 import server/scenarios { becomes_true, kill, wait }
-import ./account { joined }
+import ./account { signed_up }
 import ./main { play }
 import ./roles { Role }
 import ./state { Class }
@@ -197,7 +197,7 @@ test "a round can't be changed or deleted once its time has passed, even if the 
 test "only the teacher runs a round, and only while it's open" with scenarios {
   play(() => {
     school = new_school()
-    (ane, outsider, id) = (school.student("Ane"), joined("Mal"), school.round())
+    (ane, outsider, id) = (school.student("Ane"), signed_up("Mal"), school.round())
     form = RoundForm { ending: "ari", theme: "Trades" }
     change = Server.rounds.change(id, Edit.of(form, RoundForm { ..form, theme: "Love" }))
     expect ane.send(Server.rounds.start(school.class_id, form)) fails e and e.kind is :forbidden

@@ -199,6 +199,6 @@ test "the teacher can't tell who wrote a word, in what order, or how many did" w
     school.close(id)
     school.teacher.send(ruling_on(id, "sari", :accepted))
     _ = school.teacher.post_call(ruling_on(id, "gari hari", :accepted))
-    _ = school.teacher.post_call(Server.people.withdraw(school.id_of("Ane")))
+    _ = school.teacher.post_call(Server.people.withdraw(school.student_id("Ane")))
   })
 }

@@ -3,7 +3,7 @@ import calls { Edit, ExportCall }
 import test_tabs { BrowserTab, css }
 import server/scenarios { TestClient }
 import ../share/verdicts { Verdict }
-import ./account { joined }
+import ./account { signed_up }
 import ./classes
 import ./people { invited }
 import ./rounds { RoundForm, Stage }
@@ -32,18 +32,18 @@ pub fn School.code(self) -> Text {
 
 // Someone makes an account, and joins the class.
 pub fn School.student(self, name: Str, shown_as: Text? = none) -> TestClient {
-  student = joined(name, shown_as: shown_as)
+  student = signed_up(name, shown_as: shown_as)
   _ = student.send(Server.students.join(@code()))
   student
 }
 
-pub fn School.id_of(self, name: Str) -> Text {
+pub fn School.student_id(self, name: Str) -> Text {
   everyone = @teacher.send(Server.students.list(@class_id))
   everyone.first_where(student => student.name == name)?.id else panic("they haven't joined")
 }
 
 pub fn School.remove(self, name: Str) {
-  @teacher.send(Server.students.remove(@class_id, @id_of(name)))
+  @teacher.send(Server.students.remove(@class_id, @student_id(name)))
 }
 
 // Opens a round, and returns its id.

@@ -1,7 +1,7 @@
 import calls { Edit }
 import test_tabs { css }
 import server/scenarios { becomes_true }
-import ./account { email_of, joined }
+import ./account { email_of, signed_up }
 import ./main { play }
 import ./school { new_school }
 import ./classes
@@ -11,7 +11,7 @@ test "a student joins by a code, and appears on the teacher's screen" with scena
   play(() => {
     school = new_school()
     _ = school.student("Unai")
-    (board, tab) = (school.teacher.open_tab(school.address()), joined("Ane").open_tab("/"))
+    (board, tab) = (school.teacher.open_tab(school.address()), signed_up("Ane").open_tab("/"))
     tab.type("Class code", "AAAA-AAAA")
     tab.click("Join the class")
     expect tab.is_visible("No class has that code. Check it with your teacher.")
@@ -114,7 +114,7 @@ test "joining twice is harmless, and a teacher can't join their own class" with 
 
 test "a code can be pasted with plenty of space around it, but not a whole book" with scenarios {
   play(() => {
-    (school, ane) = (new_school(), joined("Ane"))
+    (school, ane) = (new_school(), signed_up("Ane"))
     expect ane.send(Server.students.join(school.code().pad_end(201))) fails e
       and e.message == "That's too long to be a code."
     expect ane.send(Server.students.join(school.code().pad_end(200))) == school.class_id
@@ -125,11 +125,11 @@ test "only the teacher removes a student or lets one back in" with scenarios {
   play(() => {
     school = new_school()
     ane = school.student("Ane")
-    (class_id, ane_id) = (school.class_id, school.id_of("Ane"))
+    (class_id, ane_id) = (school.class_id, school.student_id("Ane"))
     call =
       each(Server.students.remove(class_id, ane_id), Server.students.let_back_in(class_id, ane_id))
     expect ane.send(call) fails e and e.kind is :forbidden
-    expect joined("Mal").send(call) fails e and e.kind is :not_found
+    expect signed_up("Mal").send(call) fails e and e.kind is :not_found
     expect school.teacher.send(Server.students.let_back_in(class_id, "nobody")) fails e
       and e.kind is :not_found
   })
