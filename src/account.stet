@@ -1,7 +1,6 @@
-// Joining, signing in, and a user's own account.
+// Signing up, signing in, and a user's own account.
 import calls { Edit }
 import server/backend { Password, Session, User }
-import ../share/joining { anyone_may_join }
 import ./account_mail
 import ./roles { Role }
 import ./state { database, State }
@@ -31,9 +30,8 @@ fn own_name(db: State, user: User) -> UserName {
 }
 
 // The page calls this twice: the first call mails a code, and the second brings it. Without that, a
-// stranger could take someone's address, and be given their records by staff who go by it. The
-// function that's passed last runs in the transaction that adds the user. It can refuse them or
-// save rows.
+// stranger could take someone's address, which teachers and admins tell people apart by. The name
+// is saved in the transaction that adds the account.
 export mutation join(
   edit session: Session,
   name: UserName,
@@ -43,7 +41,6 @@ export mutation join(
 ) by anyone {
   safe to repeat
 
-  if not anyone_may_join { fail calls.forbidden("You need an invitation to join.") }
   account_mail.check_can_send()
   backend.sign_up_with_code(edit session, email, password, code, database, (draft, user) => {
     draft.state.names.insert(user.id, name)

@@ -5,7 +5,6 @@ import server/scenarios {
   Checkpoint, Reply, TestClient, anonymous, as_user, becomes_true, checkpoint, last_as_reply,
 }
 import ./main { play }
-import ./people { invited }
 
 pub fn email_of(name: Str) -> Text { "{name.lower_ascii()}@example.com" }
 
@@ -13,7 +12,6 @@ pub fn email_of(name: Str) -> Text { "{name.lower_ascii()}@example.com" }
 // the result, or fails as it would on the page. `post_call` returns the whole reply.
 // `shown_as` is for a name that can't be in an email address.
 pub fn signed_up(name: Str, shown_as: Text? = none) -> TestClient {
-  if not anyone_may_join { return invited(name).0 }
   since = checkpoint()
   _ = post_sign_up(name, none, shown_as: shown_as)
   as_user(name).with_login(post_sign_up(name, mailed_code(name, since), shown_as: shown_as))
@@ -40,11 +38,6 @@ pub fn signed_in(name: Str) -> TestClient {
 }
 
 pub fn sign_up_by_form(tab: BrowserTab, name: Str) {
-  if not anyone_may_join {
-    _ = invited(name)
-    return sign_in_by_form(tab, name, "a-password")
-  }
-
   tab.click("Create an account")
   tab.type("Email", email_of(name))
   tab.type("Name", name)
@@ -79,9 +72,7 @@ test "nobody joins without the code that was mailed to their address" with scena
   play(() => {
     since = checkpoint()
     _ = post_sign_up("ann", none)
-    code = if anyone_may_join { mailed_code("ann", since) } else { "" }
-    refusal = if anyone_may_join { "That code is wrong" } else { "You need an invitation" }
-    expect post_sign_up("bo", code).contains(refusal)
+    expect post_sign_up("bo", mailed_code("ann", since)).contains("That code is wrong")
     expect anonymous().send(Server.account.sign_in("bo@example.com", "a-password")) fails _
   })
 }
