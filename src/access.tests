@@ -1,4 +1,4 @@
-import calls { Edit, Seen }
+import calls { Edit }
 import server/access_test { Customer }
 import server/request_search
 import server/scenarios { anonymous }
@@ -7,12 +7,11 @@ import ../share/verdicts { Verdict }
 import ./account { signed_in, signed_up }
 import ./main { play }
 import ./people { account_id, invited }
-import ./school { School, joining, new_school, ruling_on }
+import ./school { School, handing_over, joining, new_school, ruling_on }
 import ./classes
 import ./lists
 import ./rounds { RoundForm }
 import ./books
-import ./handover
 import ./rulings
 import ./students
 
@@ -47,14 +46,13 @@ test "only staff can tell what a member's email address is" with scenarios {
     form = RoundForm { ending: "ari", theme: "Trades" }
     change =
       Server.rounds.change(school.round(), Edit.of(form, RoundForm { ..form, theme: "Food" }))
-    seen = Seen.of(admin.send(Server.handover.list())[0])
     for outsider in [copy bo, anonymous()] {
       _ = outsider.post_call(change)
       _ = outsider.post_call(
         Server.classes.rename(school.class_id, Edit.of("Tuesday group", "Ours"))
       )
       for person in admin.send(Server.people.list()) {
-        _ = outsider.post_call(Server.handover.hand_over(seen, person.id))
+        _ = outsider.post_call(handing_over(admin, school.class_id, person.id))
       }
     }
   })
@@ -88,8 +86,7 @@ test "nobody else can tell which words are on an open list, or how many" with sc
     })))
 
     // Nor does it help an admin to take the class over.
-    seen = Seen.of(admin.send(Server.handover.list())[0])
-    admin.send(Server.handover.hand_over(seen, admin.send(Server.people.list())[0].id))
+    admin.send(handing_over(admin, school.class_id, account_id(admin, "admin")))
   })
 }
 
@@ -97,10 +94,8 @@ test "no student can tell how a word was ruled on while another is waiting" with
   set_time_limit(5m)
   two_worlds.run(play, worlds => {
     school = new_school()
-    (ane, jon, id) = (school.student("Ane"), school.student("Jon"), school.round())
-    ane.send(Server.lists.add(id, "kantari"))
-    jon.send(Server.lists.add(id, "dantzari"))
-    school.close(id)
+    (ane, jon) = (school.student("Ane"), school.student("Jon"))
+    id = school.closed_round([(copy ane, "kantari"), (copy jon, "dantzari")])
     _ = worlds.secretly(
       owner: school.teacher,
       outsiders: [ane, jon],
@@ -117,10 +112,7 @@ test "no student can tell that a word was joined while another is waiting" with 
 
     // She leans on "kantari", so a join that counted early would put a warning on her list.
     for _ in 0..3 { _ = school.play_round([(copy ane, "kantari")]) }
-    id = school.round()
-    ane.send(Server.lists.add(id, "kan-tari"))
-    jon.send(Server.lists.add(id, "dantzari"))
-    school.close(id)
+    id = school.closed_round([(copy ane, "kan-tari"), (copy jon, "dantzari")])
     _ = worlds.secretly(
       owner: school.teacher,
       outsiders: [ane, jon],
@@ -163,8 +155,7 @@ fn set_up_class(name: Str) -> Customer {
   // The admin starts the class, and hands it over.
   (teacher, teacher_id) = invited("teacher-{name}", :teacher)
   class_id = admin.send(Server.classes.create("Class of {name}"))
-  started = admin.send(Server.handover.list()).first_where(class => class.id == class_id) else never
-  admin.send(Server.handover.hand_over(Seen.of(started), teacher_id))
+  admin.send(handing_over(admin, class_id, teacher_id))
 
   school = School { teacher, class_id }
   (student, leaver) = (school.student(name), school.student("left-{name}"))
@@ -174,11 +165,8 @@ fn set_up_class(name: Str) -> Customer {
   student.send(Server.lists.add(open, "{name}ari {name}dari", shown: school.setup_of(open)))
   student.send(Server.lists.remove(open, "{name}dari"))
 
-  closed = school.round(theme: "Closed round of {name}")
-  student.send(
-    Server.lists.add(closed, "{name}lari {name}kari {name}gari {name}sari {name}hari {name}tari")
-  )
-  school.close(closed)
+  words = "{name}lari {name}kari {name}gari {name}sari {name}hari {name}tari"
+  closed = school.closed_round([(copy student, words)], theme: "Closed round of {name}")
   for (word, verdict) in [
     ("{name}lari", Verdict.accepted),
     ("{name}kari", :no_rhyme),

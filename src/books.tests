@@ -5,10 +5,9 @@ import ../share/verdicts { Verdict }
 import ./classes
 import ./lists
 import ./main { play }
-import ./people { invited }
+import ./people
 import ./results
-import ./school { School, new_school, ruling_on }
-import ./students
+import ./school { School, new_school, ruling_on, second_school }
 
 // Ane writes "kantari" in three of the four rounds in -ari, and is refused it once. Returns Ane.
 fn play_a_term(school: School) -> TestClient {
@@ -24,9 +23,7 @@ fn play_a_term(school: School) -> TestClient {
 
   // Neither a round that she missed nor one that isn't scored yet is in her book.
   _ = school.play_round([(copy jon, "nabari")])
-  unfinished = school.round()
-  ane.send(Server.lists.add(unfinished, "gari ugari"))
-  school.close(unfinished)
+  unfinished = school.closed_round([(copy ane, "gari ugari")])
   school.teacher.send(ruling_on(unfinished, "gari", :accepted))
   ane
 }
@@ -241,9 +238,7 @@ test "a spelling from another class is left out of a student's book, but not of 
   play(() => {
     school = new_school()
     (ane, ben) = (school.student("Ane"), school.student("Ben"))
-    (xabier, _) = invited("Xabier", :teacher)
-    other = School { teacher: xabier, class_id: xabier.send(Server.classes.create("Summer")) }
-    _ = ane.send(Server.students.join(other.code()))
+    other = second_school(ane)
     _ = other.play_round([(copy ane, "arotza")], ending: "otza", joined: "arotza=arrotza")
     _ = school.play_round([(copy ane, "izotza"), (copy ben, "arotza")], ending: "otza")
 
@@ -260,9 +255,7 @@ test "a teacher sees the part of a book that's from their class, and a classmate
     (ane, jon) = (school.student("Ane"), school.student("Jon"))
     _ = school.play_round([(copy ane, "gari")])
 
-    (xabier, _) = invited("Xabier", :teacher)
-    other = School { teacher: xabier, class_id: xabier.send(Server.classes.create("Summer")) }
-    _ = ane.send(Server.students.join(other.code()))
+    other = second_school(ane)
     _ = other.play_round([(copy ane, "sari")])
     expect ane.send(Server.books.mine()).word_count == 2
 
@@ -272,9 +265,10 @@ test "a teacher sees the part of a book that's from their class, and a classmate
 
     anes_book = Server.books.of_student(school.class_id, school.student_id("Ane"))
     expect jon.send(anes_book) fails e and e.kind is :forbidden
-    expect xabier.send(anes_book) fails e and e.kind is :not_found
-    expect xabier.send(Server.books.of_student(other.class_id, school.student_id("Jon"))) fails e
-      and e.kind is :not_found
+    expect other.teacher.send(anes_book) fails e and e.kind is :not_found
+    expect other.teacher.send(
+      Server.books.of_student(other.class_id, school.student_id("Jon"))
+    ) fails e and e.kind is :not_found
   })
 }
 
@@ -291,16 +285,16 @@ test "a teacher and a classmate can't tell what a student does in another class"
 
     ane.send(Server.lists.add(school.round(), "gari"))
 
-    (xabier, _) = invited("Xabier", :teacher)
-    other = School { teacher: xabier, class_id: xabier.send(Server.classes.create("Summer")) }
-    _ = ane.send(Server.students.join(other.code()))
-    xabier.send(Server.classes.replace_code(other.class_id))  // or the outsiders would join by it
+    other = second_school(ane)
+
+    // Otherwise the outsiders would join by the code.
+    other.teacher.send(Server.classes.replace_code(other.class_id))
     (scored, open) = (other.round(), other.round())
     _ = worlds.secretly(owner: ane, outsiders: [copy school.teacher, copy jon], () => {
       ane.send(Server.lists.add(open, "opari"))
       ane.send(Server.lists.add(scored, "gari sari"))
       other.close(scored)
-      xabier.post_call(ruling_on(scored, "gari sari", :accepted))
+      other.teacher.post_call(ruling_on(scored, "gari sari", :accepted))
     })
 
     _ = school.teacher.send(Server.books.of_student(school.class_id, school.student_id("Ane")))

@@ -1,12 +1,10 @@
 import tasks
 import test_tabs { BrowserTab, css }
 import server/scenarios { TestClient, becomes_true, wait }
-import ./classes
 import ./lists
 import ./main { play }
-import ./people { invited }
 import ./results
-import ./school { School, joining, new_school, nine_o_clock, ruling_on }
+import ./school { School, joining, new_school, nine_o_clock, ruling_on, second_school }
 import ./students
 
 data Group { school: School, ane: TestClient, ben: TestClient, unai: TestClient, leire: TestClient }
@@ -16,12 +14,16 @@ fn after_two_rounds() -> Group {
   school = new_school()
   (ane, ben) = (school.student("Ane"), school.student("Ben"))
   (unai, leire) = (school.student("Unai"), school.student("Leire"))
-  first = school.round(ending: "otza")
-  ane.send(Server.lists.add(first, "bihotza izotza"))
-  ben.send(Server.lists.add(first, "bihotza hotza"))
-  unai.send(Server.lists.add(first, "biotza"))
-  leire.send(Server.lists.add(first, "arrotza poza"))
-  school.close(first)
+  first = school.closed_round(
+    [
+      (copy ane, "bihotza izotza"),
+      (copy ben, "bihotza hotza"),
+      (copy unai, "biotza"),
+      (copy leire, "arrotza poza"),
+    ],
+    ending: "otza",
+  )
+
   school.teacher.send(ruling_on(first, "poza", :no_rhyme))
   school.teacher.send(joining(first, "biotza=bihotza", accepted: "bihotza izotza hotza arrotza"))
   _ = school.play_round(
@@ -77,9 +79,7 @@ test "a removed classmate still counts, and a newcomer counts everyone" with sce
 test "a student's other classes don't count" with scenarios {
   play(() => {
     Group { school, ane, ben, .. } = after_two_rounds()
-    (xabier, _) = invited("Xabier", :teacher)
-    other = School { teacher: xabier, class_id: xabier.send(Server.classes.create("Summer")) }
-    _ = ane.send(Server.students.join(other.code()))
+    other = second_school(ane)
     third = school.round(ending: "otza")
     jon = other.student("Jon")
     _ = other.play_round([(copy jon, "zorrotza")], ending: "otza")

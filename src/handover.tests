@@ -2,12 +2,11 @@ import test_tabs { css }
 import server/scenarios { anonymous, becomes_true, checkpoint }
 import ./account { email_of, mailed_code, signed_in }
 import ./classes
-import ./lists
 import ./main { play }
 import ./people { account_id, invited }
 import ./reset
 import ./roles { Role }
-import ./school { new_school, ruling_on }
+import ./school { handing_over, new_school, ruling_on }
 import ./students
 
 const not_accepted = "They haven't accepted their invitation yet."
@@ -15,9 +14,8 @@ const not_accepted = "They haven't accepted their invitation yet."
 test "an admin hands a class to a new teacher, who finishes its round" with scenarios, test_tabs {
   play(() => {
     school = new_school()
-    (id, (xabier, xabier_id)) = (school.round(), invited("Xabier", :teacher))
-    school.student("Ane").send(Server.lists.add(id, "gari"))
-    school.close(id)
+    (xabier, xabier_id) = invited("Xabier", :teacher)
+    id = school.closed_round([(school.student("Ane"), "gari")])
 
     tab = signed_in("admin").open_tab("/people")
     tab.type("New teacher of Tuesday group", xabier_id)
@@ -52,15 +50,14 @@ test "only an admin hands a class over, and only to a teacher from outside it" w
   play(() => {
     (school, admin) = (new_school(), signed_in("admin"))
     ((xabier, xabier_id), (_, student_id)) = (invited("Xabier", :teacher), invited("Ane"))
-    seen = Seen.of(admin.send(Server.handover.list())[0])
+    to_xabier = handing_over(admin, school.class_id, xabier_id)
     expect xabier.send(Server.handover.list()) fails e and e.kind is :forbidden
-    expect xabier.send(Server.handover.hand_over(seen, xabier_id)) fails e and e.kind is :forbidden
-    expect admin.send(Server.handover.hand_over(seen, student_id)) fails e
+    expect xabier.send(to_xabier) fails e and e.kind is :forbidden
+    expect admin.send(handing_over(admin, school.class_id, student_id)) fails e
       and e.message == "Choose someone who is a teacher."
 
     _ = xabier.send(Server.students.join(school.code()))
-    expect admin.send(Server.handover.hand_over(seen, xabier_id)) fails e
-      and e.message.contains("their own words")
+    expect admin.send(to_xabier) fails e and e.message.contains("their own words")
   })
 }
 
@@ -74,8 +71,7 @@ test "a teacher who is made a student loses their class, which can still be hand
     expect maite.send(Server.classes.replace_code(id)) fails e and e.kind is :not_found
 
     admin = signed_in("admin")
-    seen = Seen.of(admin.send(Server.handover.list())[0])
-    admin.send(Server.handover.hand_over(seen, account_id(admin, "admin")))
+    admin.send(handing_over(admin, id, account_id(admin, "admin")))
     expect admin.send(Server.classes.get(id)).is_taught_by_me
   })
 }
@@ -84,11 +80,10 @@ test "a teacher who is made one again gets back the classes that weren't handed 
     with scenarios {
   play(() => {
     ((maite, maite_id), admin) = (invited("Maite", :teacher), signed_in("admin"))
-    for name in ["Tuesday group", "Summer"] { _ = maite.send(Server.classes.create(name)) }
+    _ = maite.send(Server.classes.create("Tuesday group"))
+    summer = maite.send(Server.classes.create("Summer"))
     admin.send(Server.people.set_role(maite_id, :student))
-    summer = admin.send(Server.handover.list()).first_where(it => it.name == "Summer")
-      else panic("she started it")
-    admin.send(Server.handover.hand_over(Seen.of(summer), account_id(admin, "admin")))
+    admin.send(handing_over(admin, summer, account_id(admin, "admin")))
 
     admin.send(Server.people.set_role(maite_id, :teacher))
     expect maite.send(Server.classes.mine()).map(it => (Text(it.name), it.is_taught_by_me))
@@ -101,8 +96,7 @@ test "an invited teacher is handed a class only once they've accepted" with scen
     (school, admin, since) = (new_school(), signed_in("admin"), checkpoint())
     admin.send(Server.people.invite("Nerea", email_of("Nerea"), :teacher))
     (nerea_id, code, tab) = (account_id(admin, "Nerea"), school.code(), admin.open_tab("/people"))
-    seen = Seen.of(admin.send(Server.handover.list())[0])
-    expect admin.send(Server.handover.hand_over(seen, nerea_id)) fails e
+    expect admin.send(handing_over(admin, school.class_id, nerea_id)) fails e
       and e.message == not_accepted
     expect school.teacher.send(Server.classes.get(school.class_id)).is_taught_by_me
     choice = css(".handovers option[value='{nerea_id}']")
@@ -134,11 +128,11 @@ test "just those who can sign in and teach are offered a class, or can be handed
     expect admin.open_tab("/people").count(css("option[value='{id}']"))
       == (if can_teach { 1 } else { 0 })
 
-    handing_over = Server.handover.hand_over(Seen.of(admin.send(Server.handover.list())[0]), id)
+    to_nerea = handing_over(admin, school.class_id, id)
     if can_teach {
-      admin.send(handing_over)
+      admin.send(to_nerea)
     } else {
-      expect admin.send(handing_over) fails e
+      expect admin.send(to_nerea) fails e
         and e.message
           == (if has_accepted { "Choose someone who is a teacher." } else { not_accepted })
     }

@@ -13,14 +13,19 @@ import ./school { School, joining, new_school, rows_of, ruling_on }
 data Otza { school: School, id: Text, ane: TestClient, unai: TestClient }
 
 // A closed round with six spellings and no rulings.
-fn closed_round() -> Otza {
+fn otza_round() -> Otza {
   school = new_school()
-  (id, ane, unai) = (school.round(ending: "otza"), school.student("Ane"), school.student("Unai"))
-  ane.send(Server.lists.add(id, "bihotza izotza"))
-  school.student("Ben").send(Server.lists.add(id, "biotza hotza"))
-  unai.send(Server.lists.add(id, "bihotza biotza otza"))
-  school.student("Leire").send(Server.lists.add(id, "arrotza"))
-  school.close(id)
+  (ane, unai) = (school.student("Ane"), school.student("Unai"))
+  id = school.closed_round(
+    [
+      (copy ane, "bihotza izotza"),
+      (school.student("Ben"), "biotza hotza"),
+      (copy unai, "bihotza biotza otza"),
+      (school.student("Leire"), "arrotza"),
+    ],
+    ending: "otza",
+  )
+
   Otza { school, id, ane, unai }
 }
 
@@ -55,7 +60,7 @@ fn already_final(word: Str) -> Text {
 test "a join takes its main spelling's ruling, and the scores wait for the last one"
     with scenarios {
   play(() => {
-    Otza { school, id, ane, unai } = closed_round()
+    Otza { school, id, ane, unai } = otza_round()
     accepted = ["arrotza", "bihotza", "izotza"].map(word => Ruling { word, verdict: :accepted })
     school.teacher.send(
       Server.rulings.save(id, accepted + [Ruling { word: "hotza", verdict: :off_theme }], joins: [
@@ -81,7 +86,7 @@ test "a join takes its main spelling's ruling, and the scores wait for the last 
 test "a save is refused whole if a join leads nowhere, or a word isn't on the sheet"
     with scenarios {
   play(() => {
-    Otza { school, id, .. } = closed_round()
+    Otza { school, id, .. } = otza_round()
     for (joins, accepted, why) in [
       ("otza=otza", "", unruled_main("otza")),
       ("otza=otza", "otza", already_final("otza")),
@@ -109,7 +114,7 @@ test "a save is refused whole if a join leads nowhere, or a word isn't on the sh
 
 test "a join is final, and so is its main spelling's ruling" with scenarios {
   play(() => {
-    Otza { school, id, .. } = closed_round()
+    Otza { school, id, .. } = otza_round()
     for _ in 0..2 {
       school.teacher.send(joining(id, "biotza=bihotza", accepted: "bihotza izotza"))
     }
@@ -130,7 +135,7 @@ test "a join is final, and so is its main spelling's ruling" with scenarios {
 
 test "of two opposite joins that are sent at once, just one is saved, whole" with scenarios {
   play(() => {
-    Otza { school, id, .. } = closed_round()
+    Otza { school, id, .. } = otza_round()
     saves = [
       joining(id, "otza=hotza", accepted: "hotza"),
       joining(id, "hotza=otza", accepted: "otza"),
@@ -148,7 +153,7 @@ test "of two opposite joins that are sent at once, just one is saved, whole" wit
 
 test "only the class's teacher joins words" with scenarios {
   play(() => {
-    Otza { school, id, ane, .. } = closed_round()
+    Otza { school, id, ane, .. } = otza_round()
     school.teacher.send(ruling_on(id, "hotza", :accepted))
     expect ane.send(joining(id, "otza=hotza")) fails e and e.kind is :forbidden
     expect invited("Xabier", :teacher).0.send(joining(id, "otza=hotza")) fails e
@@ -160,7 +165,7 @@ test "only the class's teacher joins words" with scenarios {
 test "a typed main spelling stays on its own round's sheet, where more can be joined to it"
     with scenarios {
   play(() => {
-    Otza { school, id, ane, .. } = closed_round()
+    Otza { school, id, ane, .. } = otza_round()
     for _ in 0..2 {
       school.teacher.send(joining(id, "otza=Zorrotza", accepted: "zorrotza"))
     }
@@ -170,9 +175,7 @@ test "a typed main spelling stays on its own round's sheet, where more can be jo
     typed = school.teacher.send(Server.rulings.sheet(id)).filter(line => not line.is_handed_in)
     expect typed.map(line => line.word) == ["zorrotza"]
 
-    other = school.round(ending: "otza")
-    ane.send(Server.lists.add(other, "otza"))
-    school.close(other)
+    other = school.closed_round([(copy ane, "otza")], ending: "otza")
     expect school.teacher.send(joining(other, "otza=zorrotza")) fails e
       and e.message == unruled_main("zorrotza")
     expect school.teacher.send(ruling_on(other, "zorrotza", :accepted)) fails e
@@ -187,10 +190,7 @@ test "a half-ruled round can be finished with a join, and a scored one keeps its
     school = new_school()
     (ane, ben) = (school.student("Ane"), school.student("Ben"))
     scored = school.play_round([(copy ane, "bihotza"), (copy ben, "biotza")], ending: "otza")
-    id = school.round(ending: "otza")
-    ane.send(Server.lists.add(id, "bihotza"))
-    ben.send(Server.lists.add(id, "biotza"))
-    school.close(id)
+    id = school.closed_round([(copy ane, "bihotza"), (copy ben, "biotza")], ending: "otza")
     school.teacher.send(ruling_on(id, "bihotza", :accepted))
 
     school.teacher.send(joining(id, "biotza=bihotza"))
@@ -205,10 +205,8 @@ test "the results show joined spellings beside their main one, and a search find
     with scenarios, test_tabs {
   play(() => {
     school = new_school()
-    (ane, id) = (school.student("Ane"), school.round())
-    ane.send(Server.lists.add(id, "kantxari kántari cantari gari"))
-    school.student("Ben").send(Server.lists.add(id, "gari"))
-    school.close(id)
+    (ane, ben) = (school.student("Ane"), school.student("Ben"))
+    id = school.closed_round([(copy ane, "kantxari kántari cantari gari"), (ben, "gari")])
     school.teacher.send(
       joining(id, "kantxari=kantari cantari=kantari kántari=kantari", accepted: "kantari gari")
     )
@@ -243,7 +241,7 @@ fn waiting(tab: BrowserTab) -> List<Text> { tab.texts(css(".sheet .word")) }
 test "the teacher marks joins, reloads and saves, and each word then has one row"
     with scenarios, test_tabs {
   play(() => {
-    Otza { school, id, unai, .. } = closed_round()
+    Otza { school, id, unai, .. } = otza_round()
     tab = school.teacher.open_tab("/rounds/{id}")
     tab.click("biotza: Accepted")
     pick_main(tab, "biotza", "bihotza")
@@ -275,11 +273,10 @@ test "a typed main spelling is on the sheet for as long as a word is joined to i
   play(() => {
     school = new_school()
     (ane, leire) = (school.student("Ane"), school.student("Leire"))
-    id = school.round(ending: "otza")
-    ane.send(Server.lists.add(id, "biotza"))
-    school.student("Ben").send(Server.lists.add(id, "bi-hotza"))
-    leire.send(Server.lists.add(id, "izotza"))
-    school.close(id)
+    id = school.closed_round(
+      [(copy ane, "biotza"), (school.student("Ben"), "bi-hotza"), (copy leire, "izotza")],
+      ending: "otza",
+    )
 
     tab = school.teacher.open_tab("/rounds/{id}")
     type_main(tab, "biotza", "Bihotza")
@@ -306,7 +303,7 @@ test "a typed main spelling is on the sheet for as long as a word is joined to i
 test "the teacher is told why a main spelling won't do, and keeps their marks"
     with scenarios, test_tabs {
   play(() => {
-    Otza { school, id, .. } = closed_round()
+    Otza { school, id, .. } = otza_round()
     school.teacher.send(joining(id, "biotza=bihotza", accepted: "bihotza"))
     tab = school.teacher.open_tab("/rounds/{id}")
     expect tab.is_visible("2 of 6 words ruled on")
@@ -335,7 +332,7 @@ test "the teacher is told why a main spelling won't do, and keeps their marks"
 
 test "marks that were made before there were joins are still there" with scenarios, test_tabs {
   play(() => {
-    Otza { school, id, .. } = closed_round()
+    Otza { school, id, .. } = otza_round()
     tab = school.teacher.open_tab("/rounds/{id}")
     tab.store(:unsent, "marks", `{"by_round":{"` + id + `":{"otza":"off_theme"}}}`)
     tab.reload()
@@ -346,9 +343,7 @@ test "marks that were made before there were joins are still there" with scenari
 // The teacher's page, for a closed round in which Ane has written these words.
 fn sheet_of(words: Str, ending: Str) -> (School, Text, BrowserTab) {
   school = new_school()
-  id = school.round(ending: ending, word_limit: 30)
-  school.student("Ane").send(Server.lists.add(id, words))
-  school.close(id)
+  id = school.closed_round([(school.student("Ane"), words)], ending: ending, word_limit: 30)
   (school, id, school.teacher.open_tab("/rounds/{id}"))
 }
 

@@ -1,20 +1,20 @@
 import test_tabs { css }
 import server/scenarios { TestClient, becomes_true, kill, start }
 import ./account { signed_up }
-import ./lists
 import ./main { play }
 import ./school { School, new_school, ruling_on, rows_of }
 
 // Four students take part, and Iker doesn't. Only "mendi" is left to rule on. Returns the round's
 // id, and Ane.
 fn nearly_ruled(school: School) -> (Text, TestClient) {
-  (id, ane) = (school.round(), school.student("Ane"))
-  ane.send(Server.lists.add(id, "Kantari dantzari mendi txalapartari"))
-  school.student("Unai").send(Server.lists.add(id, "KANTARI dantzari"))
-  school.student("Jon").send(Server.lists.add(id, "kantari dantzari ehiztari edari"))
-  school.student("Leire").send(Server.lists.add(id, "mendi kantari"))
-  _ = school.student("Iker")
-  school.close(id)
+  (ane, _) = (school.student("Ane"), school.student("Iker"))
+  id = school.closed_round([
+    (copy ane, "Kantari dantzari mendi txalapartari"),
+    (school.student("Unai"), "KANTARI dantzari"),
+    (school.student("Jon"), "kantari dantzari ehiztari edari"),
+    (school.student("Leire"), "mendi kantari"),
+  ])
+
   school.teacher.send(ruling_on(id, "kantari dantzari txalapartari ehiztari", :accepted))
   school.teacher.send(ruling_on(id, "edari", :off_theme))
   (id, ane)
@@ -76,8 +76,7 @@ test "scores stay the same when students come and go, and after a restart" with 
 test "a round that nobody took part in says so" with scenarios, test_tabs {
   play(() => {
     school = new_school()
-    id = school.round()
-    school.close(id)
+    id = school.closed_round([])
     expect school.teacher.open_tab("/rounds/{id}").is_visible("Nobody took part in this round.")
   })
 }
@@ -96,10 +95,8 @@ test "a class's standings add up its scored rounds, and no others" with scenario
       theme: "Food",
       refused: "mendi",
     )
-    unfinished = school.round(theme: "Love")
-    ane.send(Server.lists.add(unfinished, "ugari nabari"))
-    jon.send(Server.lists.add(unfinished, "gari"))
-    school.close(unfinished)
+    unfinished =
+      school.closed_round([(copy ane, "ugari nabari"), (copy jon, "gari")], theme: "Love")
     school.teacher.send(ruling_on(unfinished, "ugari nabari", :accepted))
     school.remove("Unai")
 

@@ -52,9 +52,7 @@ test "the teacher signs out halfway through marking, and carries on later"
     with scenarios, test_tabs {
   play(() => {
     school = new_school()
-    id = school.round()
-    school.student("Ane").send(Server.lists.add(id, "gari sari"))
-    school.close(id)
+    id = school.closed_round([(school.student("Ane"), "gari sari")])
     tab = school.teacher.open_tab("/rounds/{id}")
     tab.click("gari: Off theme")
     tab.click("Sign out")
@@ -72,9 +70,7 @@ test "marks stay on the device through any interruption, until they're saved"
   interruption = each(Interruption.all)
   play(() => {
     school = new_school()
-    id = school.round()
-    school.student("Ane").send(Server.lists.add(id, "gari sari"))
-    school.close(id)
+    id = school.closed_round([(school.student("Ane"), "gari sari")])
     var tab = open_tab("/rounds/{id}")
     sign_in_by_form(tab, "Maite", "a-password")
     tab.click("gari: Off theme")
@@ -114,9 +110,7 @@ test "marks stay on the device through any interruption, until they're saved"
 test "a ruling is final, and a batch that contradicts one saves nothing" with scenarios {
   play(() => {
     school = new_school()
-    id = school.round()
-    school.student("Ane").send(Server.lists.add(id, "gari sari"))
-    school.close(id)
+    id = school.closed_round([(school.student("Ane"), "gari sari")])
     for _ in 0..2 { school.teacher.send(ruling_on(id, "gari", :accepted)) }
     expect school.teacher.send(ruling_on(id, "sari gari", :off_theme)) fails e
       and e.message == "“gari” already has a ruling, which is final. Nothing was saved."
@@ -130,9 +124,7 @@ test "a ruling is final, and a batch that contradicts one saves nothing" with sc
 test "of several rulings that are sent at once, just one stands" with scenarios {
   play(() => {
     school = new_school()
-    id = school.round()
-    school.student("Ane").send(Server.lists.add(id, "gari"))
-    school.close(id)
+    id = school.closed_round([(school.student("Ane"), "gari")])
     replies = tasks.map_index(
       Verdict.all.size,
       i => school.teacher.post_call(ruling_on(id, "gari", Verdict.all[i])),
@@ -165,8 +157,7 @@ test "only the teacher rules, and only after closing" with scenarios {
 test "a round that nobody took part in needs no rulings" with scenarios {
   play(() => {
     school = new_school()
-    id = school.round()
-    school.close(id)
+    id = school.closed_round([])
     expect school.stage_of(id) is :scored
   })
 }

@@ -1,10 +1,11 @@
 // The class that most scenes take place in.
-import calls { Edit, ExportCall }
+import calls { Edit, ExportCall, Seen }
 import test_tabs { BrowserTab, css }
 import server/scenarios { TestClient }
 import ../share/verdicts { Verdict }
 import ./account { signed_up }
 import ./classes
+import ./handover
 import ./people { invited }
 import ./rounds { RoundForm, Stage }
 import ./rulings { Join, Ruling }
@@ -22,6 +23,21 @@ pub fn new_school() -> School {
   (teacher, _) = invited("Maite", :teacher)
   class_id = teacher.send(Server.classes.create("Tuesday group"))
   School { teacher, class_id }
+}
+
+// Xabier starts a class of his own, and one of Maite's students joins that too.
+pub fn second_school(student: TestClient) -> School {
+  (teacher, _) = invited("Xabier", :teacher)
+  school = School { teacher, class_id: teacher.send(Server.classes.create("Summer")) }
+  _ = student.send(Server.students.join(school.code()))
+  school
+}
+
+// The call that hands a class over, as the admin now sees it.
+pub fn handing_over(admin: TestClient, class_id: Str, teacher_id: Str) -> ExportCall<()> {
+  class = admin.send(Server.handover.list()).first_where(it => it.id == class_id)
+    else panic("there's no such class")
+  Server.handover.hand_over(Seen.of(class), teacher_id)
 }
 
 pub fn School.address(self) -> Text { "/classes/{@class_id}" }
@@ -68,6 +84,20 @@ pub fn School.change(self, round_id: Str, setup: RoundForm) {
 
 pub fn School.close(self, round_id: Str) { @teacher.send(Server.rounds.close(round_id)) }
 
+// Opens a round, has each student write their words, and closes it. Returns its id.
+pub fn School.closed_round(
+  self,
+  written: [(TestClient, Str)],
+  ending: Str = "ari",
+  theme: Str = "Trades",
+  word_limit: Int = 10,
+) -> Text {
+  id = @round(ending: ending, theme: theme, word_limit: word_limit)
+  for (student, words) in written { student.send(Server.lists.add(id, words)) }
+  @close(id)
+  id
+}
+
 pub fn School.stage_of(self, round_id: Str) -> Stage {
   listed = @teacher.send(Server.rounds.in_class(@class_id))
   listed.first_where(round => round.id == round_id)?.stage else panic("there's no such round")
@@ -110,9 +140,7 @@ pub fn School.play_round(
   refused_as: Verdict = :off_theme,
   joined: Str = "",
 ) -> Text {
-  id = @round(ending: ending, theme: theme)
-  for (student, words) in written { student.send(Server.lists.add(id, words)) }
-  @close(id)
+  id = @closed_round(written, ending: ending, theme: theme)
   joins = read_joins(joined)
   words = @teacher.send(Server.rulings.sheet(id)).map(line => copy line.word)
   rulings = (words + joins.map(join => Word(join.main)))
