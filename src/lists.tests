@@ -1,10 +1,8 @@
-import calls { Edit }
 import tasks
 import test_tabs { css }
 import server/scenarios { TestClient, becomes_true, checkpoint, kill, start, wait }
 import ./account { signed_up }
 import ./main { play }
-import ./rounds { RoundForm }
 import ./school { new_school, nine_o_clock }
 import ./students
 import ./rulings
@@ -168,23 +166,6 @@ test "a word is saved once, even if the server crashes or its disk fails" with s
     kill()
     start([])
     expect words_of(ane, id) == ["gari"]
-  })
-}
-
-test "once a list is started, the ending and the limit are fixed, and the round stays"
-    with scenarios {
-  play(() => {
-    school = new_school()
-    id = school.round()
-    school.student("Ane").send(Server.lists.add(id, "gari"))
-    form = RoundForm { ending: "ari", theme: "Trades" }
-    for unfair in [RoundForm { ..form, ending: "ena" }, RoundForm { ..form, word_limit: 9 }] {
-      expect school.teacher.send(Server.rounds.change(id, Edit.of(form, unfair))) fails e
-        and e.message.starts_with("Someone has started")
-    }
-
-    expect school.teacher.send(Server.rounds.delete(id)) fails e
-      and e.message.starts_with("Someone has started")
   })
 }
 

@@ -1,8 +1,11 @@
 import test_tabs { css }
 import server/scenarios { TestClient, becomes_true, kill, start }
 import ./account { signed_up }
+import ./joins { Otza, otza_round }
+import ./lists
 import ./main { play }
-import ./school { School, new_school, ruling_on, rows_of }
+import ./rulings { Join, Ruling }
+import ./school { School, joining, new_school, ruling_on, rows_of }
 
 // Four students take part, and Iker doesn't. Only "mendi" is left to rule on. Returns the round's
 // id, and Ane.
@@ -122,8 +125,58 @@ test "someone whose only word is refused still takes part" with scenarios {
     ]
 
     id = school.play_round(written, refused: "xxx")
-    outcome = school.teacher.send(Server.results.of_round(id)) else panic("it's scored")
+    outcome = school.results_of(id)
     expect outcome.words.map(line => "{line.word} {line.points}") == ["sari 2", "gari 1", "xxx 0"]
     expect outcome.standings.map(row => "{row.name} {row.points}") == ["Ane 3", "Ben 1", "Mal 0"]
+  })
+}
+
+// ## Joined spellings
+
+test "a join takes its main spelling's ruling, and the scores wait for the last one"
+    with scenarios {
+  play(() => {
+    Otza { school, id, ane, unai } = otza_round()
+    accepted = ["arrotza", "bihotza", "izotza"].map(word => Ruling { word, verdict: :accepted })
+    school.teacher.send(
+      Server.rulings.save(id, accepted + [Ruling { word: "hotza", verdict: :off_theme }], joins: [
+        Join { word: "biotza", main: "bihotza" },
+      ])
+    )
+
+    expect school.stage_of(id) is :closed and ane.send(Server.results.of_round(id)) is none
+
+    school.teacher.send(joining(id, "otza=hotza"))
+    expect school.words_in(id) == [
+      "arrotza accepted 3: Leire",
+      "izotza accepted 3: Ane",
+      "bihotza accepted 1: Ane, Ben, Unai",
+      "hotza off_theme 0: Ben, Unai",
+    ]
+    expect school.results_of(id).words.map(line => line.finder_count) == [1, 1, 3, 2]
+    expect school.places_in(id) == ["1. Ane 4", "2. Leire 3", "3. Ben 1", "3. Unai 1"]
+    expect unai.send(Server.lists.mine(id)).map(own => own.word) == ["bihotza", "biotza", "otza"]
+  })
+}
+
+test "the results show joined spellings beside their main one, and a search finds them"
+    with scenarios, test_tabs {
+  play(() => {
+    school = new_school()
+    (ane, ben) = (school.student("Ane"), school.student("Ben"))
+    id = school.closed_round([(copy ane, "kantxari kántari cantari gari"), (ben, "gari")])
+    school.teacher.send(
+      joining(id, "kantxari=kantari cantari=kantari kántari=kantari", accepted: "kantari gari")
+    )
+
+    tab = ane.open_tab("/rounds/{id}")
+    shown = "kantari (with cantari, kántari, kantxari)"
+    expect tab.texts(css(".stats dd")) == ["1", "1 of 2", "2", "1"]
+    expect tab.texts(css(".own-words div > span")) == [shown, "gari"]
+    expect tab.texts(css(".rare-finds li > *")) == [shown, "Ane"]
+    expect rows_of(tab, ".every-word")
+      == ["{shown} | Accepted | Ane | 1 | 1", "gari | Accepted | Ane, Ben | 2 | 0"]
+    tab.type(css(".every-word input[type=search]"), "kantx")
+    expect tab.texts(css(".every-word .word")) == ["kantari"]
   })
 }

@@ -7,6 +7,7 @@ import ./account { signed_up }
 import ./classes
 import ./handover
 import ./people { invited }
+import ./results { Results }
 import ./rounds { RoundForm, Stage }
 import ./rulings { Join, Ruling }
 import ./students
@@ -101,6 +102,20 @@ pub fn School.closed_round(
 pub fn School.stage_of(self, round_id: Str) -> Stage {
   listed = @teacher.send(Server.rounds.in_class(@class_id))
   listed.first_where(round => round.id == round_id)?.stage else panic("there's no such round")
+}
+
+pub fn School.results_of(self, round_id: Str) -> Results {
+  @teacher.send(Server.results.of_round(round_id)) else panic("it's scored")
+}
+
+// A scored round's words, as in "gari accepted 1: Ane, Ben".
+pub fn School.words_in(self, round_id: Str) -> List<Text> {
+  @results_of(round_id).words.map(it => "{it.word} {it.verdict.name} {it.points}: {it.finders}")
+}
+
+// A scored round's standings, as in "1. Ane 4".
+pub fn School.places_in(self, round_id: Str) -> List<Text> {
+  @results_of(round_id).standings.map(row => "{row.place}. {row.name} {row.points}")
 }
 
 // The call that gives the same ruling to each of these words.

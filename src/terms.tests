@@ -37,6 +37,23 @@ test "the theme is fixed while anyone has a word, and the closing time isn't" wi
   })
 }
 
+test "once a list is started, the ending and the limit are fixed, and the round stays"
+    with scenarios {
+  play(() => {
+    school = new_school()
+    id = school.round()
+    school.student("Ane").send(Server.lists.add(id, "gari"))
+    form = RoundForm { ending: "ari", theme: "Trades" }
+    for unfair in [RoundForm { ..form, ending: "ena" }, RoundForm { ..form, word_limit: 9 }] {
+      expect school.teacher.send(Server.rounds.change(id, Edit.of(form, unfair))) fails e
+        and e.message == are_fixed
+    }
+
+    expect school.teacher.send(Server.rounds.delete(id)) fails e
+      and e.message.starts_with("Someone has started")
+  })
+}
+
 test "a new theme is refused if a list was started while it was being typed"
     with scenarios, test_tabs {
   play(() => {

@@ -1,0 +1,76 @@
+// The marks that a teacher hasn't saved yet, which are kept on their device.
+import test_tabs { TabStorageArea, css, open_tab }
+import server/scenarios { wait }
+import ./account { sign_in_by_form }
+import ./joins { Otza, otza_round }
+import ./main { play }
+import ./school { new_school }
+
+test "the teacher signs out halfway through marking, and carries on later"
+    with scenarios, test_tabs {
+  play(() => {
+    school = new_school()
+    id = school.closed_round([(school.student("Ane"), "gari sari")])
+    tab = school.teacher.open_tab("/rounds/{id}")
+    tab.click("gari: Off theme")
+    tab.click("Sign out")
+    sign_in_by_form(tab, "Maite", "a-password")
+    tab.visit("/rounds/{id}")
+    expect tab.is_visible("1 of 2 marked")
+  })
+}
+
+type Interruption = reload | closed_tab | sign_out | lent_computer | expired_session
+
+test "marks stay on the device through any interruption, until they're saved"
+    with scenarios, test_tabs {
+  set_time_limit(2m)
+  interruption = each(Interruption.all)
+  play(() => {
+    school = new_school()
+    id = school.closed_round([(school.student("Ane"), "gari sari")])
+    var tab = open_tab("/rounds/{id}")
+    sign_in_by_form(tab, "Maite", "a-password")
+    tab.click("gari: Off theme")
+
+    match interruption {
+      :reload => tab.reload()
+      :closed_tab => tab.close()
+      :sign_out | :lent_computer => tab.click("Sign out")
+      :expired_session => {
+        tab.close()
+        wait(31 * 24h)
+      }
+    }
+
+    tab = open_tab("/rounds/{id}")
+    if interruption is :lent_computer | :expired_session {
+      sign_in_by_form(tab, "Ane", "a-password")
+      expect tab.is_visible("Your teacher is ruling") and tab.stored(:unsent, "marks") is none
+      tab.click("Sign out")
+      tab.visit("/rounds/{id}")
+    }
+
+    if tab.is_visible("Sign in") { sign_in_by_form(tab, "Maite", "a-password") }
+    expect tab.count(css(".sheet [aria-pressed=true]")) == 1
+      and tab.attribute("gari: Off theme", "aria-pressed") == "true"
+
+    tab.click("sari: Accepted")
+    tab.click("Save rulings")
+    tab.click("Make it final")
+    expect tab.is_visible("Every word")
+    for area in TabStorageArea.all {
+      expect not (tab.stored(area, "marks") else "").contains("ari")
+    }
+  })
+}
+
+test "marks that were made before there were joins are still there" with scenarios, test_tabs {
+  play(() => {
+    Otza { school, id, .. } = otza_round()
+    tab = school.teacher.open_tab("/rounds/{id}")
+    tab.store(:unsent, "marks", `{"by_round":{"` + id + `":{"otza":"off_theme"}}}`)
+    tab.reload()
+    expect tab.attribute("otza: Off theme", "aria-pressed") == "true"
+  })
+}
