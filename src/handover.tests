@@ -26,20 +26,16 @@ test "an admin hands a class to a new teacher, who finishes its round" with scen
   })
 }
 
-test "an admin can tell two teachers of the same name apart" with scenarios, test_tabs {
+test "each choice of teacher gives that account's address, which tells namesakes apart"
+    with scenarios, test_tabs {
+  (name, mailbox) = each(("Xabier", "xabier"), ("Maite", "other"))
   play(() => {
     (_, admin, since) = (new_school(), signed_in("admin"), checkpoint())
-    admin.send(Server.people.invite("Maite", "other@example.com", :teacher))
-    anonymous().send(Server.reset.set_password(mailed_code("other", since), "a-password"))
-    choices = admin.open_tab("/people").texts(css(".handovers option"))
-    expect choices.size == 4 and Set.of(choices).size == 4
-  })
-}
-
-test "each choice of teacher gives that account's address" with scenarios, test_tabs {
-  play(() => {
-    (_, _, admin) = (new_school(), invited("Xabier", :teacher), signed_in("admin"))
+    admin.send(Server.people.invite(name, email_of(mailbox), :teacher))
+    anonymous().send(Server.reset.set_password(mailed_code(mailbox, since), "a-password"))
     tab = admin.open_tab("/people")
+    choices = tab.texts(css(".handovers option"))
+    expect choices.size == 4 and Set.of(choices).size == 4
     for person in admin.send(Server.people.list()) {
       expect tab.texts(css(".handovers option[value='{person.id}']"))[0].contains(person.email)
     }

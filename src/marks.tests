@@ -6,21 +6,13 @@ import ./joins { Otza, otza_round }
 import ./main { play }
 import ./school { new_school }
 
-test "the teacher signs out halfway through marking, and carries on later"
-    with scenarios, test_tabs {
-  play(() => {
-    school = new_school()
-    id = school.closed_round([(school.student("Ane"), "gari sari")])
-    tab = school.teacher.open_tab("/rounds/{id}")
-    tab.click("gari: Off theme")
-    tab.click("Sign out")
-    sign_in_by_form(tab, "Maite", "a-password")
-    tab.visit("/rounds/{id}")
-    expect tab.is_visible("1 of 2 marked")
-  })
-}
-
-type Interruption = reload | closed_tab | sign_out | lent_computer | expired_session
+type Interruption =
+  | reload
+  | closed_tab
+  | sign_out
+  | sign_out_and_in
+  | lent_computer
+  | expired_session
 
 test "marks stay on the device through any interruption, until they're saved"
     with scenarios, test_tabs {
@@ -37,13 +29,18 @@ test "marks stay on the device through any interruption, until they're saved"
       :reload => tab.reload()
       :closed_tab => tab.close()
       :sign_out | :lent_computer => tab.click("Sign out")
+      :sign_out_and_in => {
+        tab.click("Sign out")
+        sign_in_by_form(tab, "Maite", "a-password")
+        tab.visit("/rounds/{id}")
+      }
       :expired_session => {
         tab.close()
         wait(31 * 24h)
       }
     }
 
-    tab = open_tab("/rounds/{id}")
+    if interruption is not :sign_out_and_in { tab = open_tab("/rounds/{id}") }
     if interruption is :lent_computer | :expired_session {
       sign_in_by_form(tab, "Ane", "a-password")
       expect tab.is_visible("Your teacher is ruling") and tab.stored(:unsent, "marks") is none
@@ -52,6 +49,7 @@ test "marks stay on the device through any interruption, until they're saved"
     }
 
     if tab.is_visible("Sign in") { sign_in_by_form(tab, "Maite", "a-password") }
+    expect tab.is_visible("1 of 2 marked")
     expect tab.count(css(".sheet [aria-pressed=true]")) == 1
       and tab.attribute("gari: Off theme", "aria-pressed") == "true"
 

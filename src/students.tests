@@ -48,24 +48,6 @@ test "a removed student stays out until the teacher lets them back in" with scen
   })
 }
 
-test "before removing a student, the teacher can tell them from a namesake"
-    with scenarios, test_tabs {
-  play(() => {
-    school = new_school()
-    _ = school.student("Ane")
-    _ = school.student("Mal").send(Server.account.rename(Edit.of("Mal", "Ane")))
-    board = school.teacher.open_tab("{school.address()}?part=students")
-    questions = [1, 2].map(row => {
-      board.click(css(".roster li:nth-child({row}) button"))
-      question = board.texts(css("dialog"))
-      board.click("Cancel")
-      question
-    })
-
-    expect questions[0] != questions[1]
-  })
-}
-
 // Two students take the same name, and the teacher removes the first or the last on the roster.
 fn remove_a_namesake(name: account.UserName, is_first: Bool) {
   play(() => {
@@ -77,6 +59,15 @@ fn remove_a_namesake(name: account.UserName, is_first: Bool) {
     }
 
     board = school.teacher.open_tab("{school.address()}?part=students")
+    questions = [1, 2].map(row => {
+      board.click(css(".roster li:nth-child({row}) button"))
+      question = board.texts(css("dialog"))
+      board.click("Cancel")
+      question
+    })
+
+    expect questions[0] != questions[1]
+
     board.click(css(".roster li:{if is_first { "first" } else { "last" }}-child button"))
     is_named = accounts.map(first_name => board.has_text(css("dialog p"), email_of(first_name)))
     board.click(css("dialog button", text: "Remove"))
@@ -98,8 +89,9 @@ test "the question gives the address of the student who is then removed, whateve
   remove_a_namesake(name, is_first)
 }
 
-test "a name can't pass for the address in that question" with scenarios, test_tabs {
-  remove_a_namesake(each("@example.com", "ane@example.com"), each(true, false))
+test "a name can't pass for a classmate's, or for the address in that question"
+    with scenarios, test_tabs {
+  remove_a_namesake(each("Ane", "@example.com", "ane@example.com"), each(true, false))
 }
 
 test "joining twice is harmless, and a teacher can't join their own class" with scenarios {
