@@ -52,6 +52,26 @@ test "a student's book has their words, their crutches and what they missed"
   })
 }
 
+test "a search narrows the chapters, and leaves the cards and the counts"
+    with scenarios, test_tabs {
+  play(() => {
+    school = new_school()
+    (ane, ben) = (school.student("Ane"), school.student("Ben"))
+    for _ in 0..3 {
+      _ = school.play_round([(copy ane, "kántari gari"), (copy ben, "kantxari sari")])
+    }
+
+    tab = ane.open_tab("/book")
+    tab.type("Find a word", "KANT")
+    expect tab.texts(css(".entries .word")) == ["kántari"]
+    expect tab.texts(css(".to-learn")) == ["kantxari"]
+    tab.type("Find a word", "KANTZ")
+    expect tab.is_visible("There are no words to show.")
+    expect tab.texts(css(".crutch .word")) == ["gari", "kántari"]
+    expect tab.texts(css(".stats dd")) == ["3", "2", "2", "2"]
+  })
+}
+
 test "a book starts empty, and its owner keeps it when they leave a class"
     with scenarios, test_tabs {
   play(() => {
@@ -123,6 +143,31 @@ test "a card offers words only if its own has rhymed" with scenarios, test_tabs 
     expect tab.texts(css(".crutch .word b")).join("") == red
     expect tab.texts(css(".crutch .muted")).join("") == offer
     expect tab.is_visible("Used at 3 of the last 3 chances.")
+  })
+}
+
+test "a card for joined words goes by their main spelling" with scenarios, test_tabs {
+  (written, main, red, offer) =
+    each(("poza", "hotza", "otza", "Try instead: izotza"), ("hotza", "poza", "", ""))
+
+  play(() => {
+    school = new_school()
+    (ane, ben) = (school.student("Ane"), school.student("Ben"))
+    for _ in 0..3 {
+      _ = school.play_round(
+        [(copy ane, written), (copy ben, "izotza")],
+        ending: "otza",
+        refused: main,
+        joined: "{written}={main}",
+      )
+    }
+
+    tab = ane.open_tab("/book")
+    expect tab.texts(css(".stats dd")) == ["3", "0", "0", "1"]
+    expect tab.texts(css(".crutch .word")) == [main]
+    expect tab.is_visible("Used at 3 of the last 3 chances.")
+    expect tab.texts(css(".crutch .word b")).join("") == red
+    expect tab.texts(css(".crutch .muted")).join("") == offer
   })
 }
 
@@ -245,6 +290,33 @@ test "a spelling from another class is left out of a student's book, but not of 
     expect ane.send(Server.books.mine()).chapters[0].to_learn.is_empty()
     seen = school.teacher.send(Server.books.of_student(school.class_id, school.student_id("Ane")))
     expect seen.book.chapters[0].to_learn == ["arotza"]
+  })
+}
+
+test "a use in another class counts in a student's book and on their list, but not for their teacher"
+    with scenarios, test_tabs {
+  play(() => {
+    school = new_school()
+    (ane, ben) = (school.student("Ane"), school.student("Ben"))
+    for _ in 0..2 {
+      _ = school.play_round([(copy ane, "bihotza"), (copy ben, "izotza")], ending: "otza")
+    }
+
+    _ = second_school(ane)
+      .play_round([(copy ane, "biotza")], ending: "otza", joined: "biotza=bihotza")
+    tab = ane.open_tab("/book")
+    expect tab.texts(css(".crutch .word, .crutch p"))
+      == ["bihotza", "Used at 3 of the last 3 chances.", "Try instead: izotza"]
+
+    tab.visit("/rounds/{school.round(ending: "otza")}")
+    tab.type("New word", "bihotza biotza izotza")
+    tab.click("Add")
+    expect tab.texts(css(".lines .word, .lines .badge"))
+      == ["bihotza", "You lean on this", "biotza", "You lean on this", "izotza"]
+
+    board = school.teacher.open_tab("{school.address()}/books/{school.student_id("Ane")}")
+    expect board.count(css(".crutch")) == 0
+    expect board.texts(css(".entries .word, .entries .badge")) == ["bihotza", "×2"]
   })
 }
 

@@ -63,6 +63,46 @@ test "marks stay on the device through any interruption, until they're saved"
   })
 }
 
+test "saving one round's marks leaves another's" with scenarios, test_tabs {
+  play(() => {
+    school = new_school()
+    ane = school.student("Ane")
+    first = school.closed_round([(copy ane, "gari sari")])
+    second = school.closed_round([(copy ane, "gari hari ari")])
+    tab = school.teacher.open_tab("/rounds/{second}")
+    tab.click("gari: Off theme")
+    tab.click("ari: Same as hari")
+
+    tab.visit("/rounds/{first}")
+    expect tab.is_visible("0 of 2 marked")
+    for button in ["gari: Accepted", "sari: Accepted", "Save rulings", "Make it final"] {
+      tab.click(button)
+    }
+
+    expect school.stage_of(first) is :scored
+
+    tab.visit("/rounds/{second}")
+    expect tab.is_visible("2 of 3 marked")
+    for button in ["gari: Off theme", "ari: Same as hari"] {
+      expect tab.attribute(button, "aria-pressed") == "true"
+    }
+  })
+}
+
+test "verdicts and joins that an earlier release stored are still there" with scenarios, test_tabs {
+  play(() => {
+    Otza { school, id, .. } = otza_round()
+    tab = school.teacher.open_tab("/rounds/{id}")
+    verdicts = `"by_round":{"` + id + `":{"zorrotza":"off_theme"}}`
+    joins = `"joins_by_round":{"` + id + `":{"otza":"zorrotza"}}`
+    tab.store(:unsent, "marks", "\{{verdicts},{joins}}")
+    tab.reload()
+    expect tab.is_visible("2 of 7 marked")
+    expect tab.texts(css(".sheet .same-as")) == ["Same as zorrotza"]
+    expect tab.attribute("zorrotza: Off theme", "aria-pressed") == "true"
+  })
+}
+
 test "marks that were made before there were joins are still there" with scenarios, test_tabs {
   play(() => {
     Otza { school, id, .. } = otza_round()

@@ -1,3 +1,4 @@
+import calls { Edit }
 import test_tabs { css }
 import server/scenarios { TestClient, becomes_true, kill, start }
 import ./account { signed_up }
@@ -73,6 +74,22 @@ test "scores stay the same when students come and go, and after a restart" with 
     start([])
     expect before is not none and ane.send(Server.results.of_round(id)) == before
     expect signed_up("Mal").send(Server.results.of_round(id)) fails e and e.kind is :not_found
+  })
+}
+
+test "results have people's present names, and only a round's keep a removed student"
+    with scenarios {
+  play(() => {
+    school = new_school()
+    (ane, ben, unai) = (school.student("Ane"), school.student("Ben"), school.student("Unai"))
+    id = school.play_round([(ane, "gari"), (ben, "gari sari opari"), (copy unai, "gari edari")])
+    school.remove("Ben")
+    _ = unai.send(Server.account.rename(Edit.of("Unai", "Aitor")))
+
+    expect school.places_in(id) == ["1. Ben 4", "2. Aitor 2", "3. Ane 0"]
+    expect school.words_in(id).last() == "gari accepted 0: Aitor, Ane, Ben"
+    overall = school.teacher.send(Server.results.of_class(school.class_id))
+    expect overall.map(row => "{row.place}. {row.name} {row.points}") == ["1. Aitor 2", "2. Ane 0"]
   })
 }
 

@@ -7,6 +7,13 @@ import ./lists
 import ./main { play }
 import ./school { School, joining, new_school, rows_of }
 
+// The teacher's page, for a closed round in which Ane has written these words.
+fn sheet_of(words: Str, ending: Str) -> (School, Text, BrowserTab) {
+  school = new_school()
+  id = school.closed_round([(school.student("Ane"), words)], ending: ending, word_limit: 30)
+  (school, id, school.teacher.open_tab("/rounds/{id}"))
+}
+
 test "the teacher marks each distinct word, corrects a slip, and saves" with scenarios, test_tabs {
   play(() => {
     school = new_school()
@@ -44,6 +51,24 @@ test "the teacher marks each distinct word, corrects a slip, and saves" with sce
     tab.click("Save rulings")
     tab.click("Make it final")
     expect school.stage_of(id) is :scored
+  })
+}
+
+test "the question speaks of scores only for the last words, and a cancel saves nothing"
+    with scenarios, test_tabs {
+  play(() => {
+    (_, _, tab) = sheet_of("gari sari", "ari")
+    tab.click("gari: Accepted")
+    tab.click("Save rulings")
+    expect tab.is_visible("Accept 1 and refuse 0?") and not tab.has_text(css("dialog"), "scores")
+    tab.click("Cancel")
+
+    tab.click("sari: Not a word")
+    tab.click("Save rulings")
+    expect tab.is_visible("Accept 1 and refuse 1?")
+    expect tab.has_text(css("dialog"), "The class will then see the scores.")
+    tab.click("Cancel")
+    expect tab.is_visible("2 of 2 marked") and tab.is_visible("0 of 2 words ruled on")
   })
 }
 
@@ -155,13 +180,6 @@ test "the teacher is told why a main spelling won't do, and keeps their marks"
 }
 
 // ## Look-alikes
-
-// The teacher's page, for a closed round in which Ane has written these words.
-fn sheet_of(words: Str, ending: Str) -> (School, Text, BrowserTab) {
-  school = new_school()
-  id = school.closed_round([(school.student("Ane"), words)], ending: ending, word_limit: 30)
-  (school, id, school.teacher.open_tab("/rounds/{id}"))
-}
 
 // Each look-alike that's named, as in "ari: hari".
 fn look_alikes(tab: BrowserTab) -> List<Text> {
