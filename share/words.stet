@@ -1,5 +1,5 @@
-// What counts as a word. A word has just one spelling, in lower case, so two students have found
-// the same one exactly when their texts are equal.
+// What counts as a word. A Word is one spelling, in lower case. Two different ones are the same word
+// only in a round where the teacher has joined one to the other, or both to a third.
 
 pub const max_word_length = 40
 
@@ -15,6 +15,12 @@ pub fn is_word(text: Str) -> Bool {
 fn is_all_letters(text: Str) -> Bool {
   not text.is_empty() and text.chars.all(letter => letter is 'a'..='z' | 'à'..='ö' | 'ø'..='ÿ')
 }
+
+// Each spelling that's joined in one round, and its main spelling.
+pub type Joins = Map<Word, Word>
+
+// A spelling that isn't joined is its own main one.
+pub fn main_spelling(written: Word, joins: Joins) -> read Word { joins.get(written) else written }
 
 expect is_word(each("a", "bertsolari", "ttipi-ttapa", "andereño", "züberoa", "t'erdi"))
 expect not is_word(each("", "Ama", "Ñabar", "bi hitz", "-ari", "ari-", "a--b", "b4", "a÷b"))

@@ -1,5 +1,5 @@
 // Counts the classmates who have used a word before, for the note on a student's list.
-import ../share/words { Word }
+import ../share/words { Joins, Word, main_spelling }
 import ./access
 import ./facts
 import ./scoring { HandedIn }
@@ -77,7 +77,7 @@ fn known_uses(db: State, round_id: Str, words: [Word]) -> Uses {
   }
 
   lists = access.handed_in(db, round_id)
-  joins = if db.is_scored(round_id) { db.joins_in(round_id) } else { Map<Word, Word>() }
+  joins = if db.is_scored(round_id) { db.joins_in(round_id) } else { Joins() }
   proof facts.each_list_has_one_key(db, round_id)
   prove every one in lists {
     one.list.words == facts.words_of(db, round_id, one.student_id)
@@ -98,11 +98,11 @@ fn known_uses(db: State, round_id: Str, words: [Word]) -> Uses {
   uses_in(lists, joins, words)
 }
 
-spec fn is_on(list: [Word], word: Word, joins: Map<Word, Word>) -> Bool {
+spec fn is_on(list: [Word], word: Word, joins: Joins) -> Bool {
   list.any(other => (joins.get(other) else other) == (joins.get(word) else word))
 }
 
-fn uses_in(lists: [HandedIn], joins: Map<Word, Word>, words: [Word]) -> Uses {
+fn uses_in(lists: [HandedIn], joins: Joins, words: [Word]) -> Uses {
   proved require lists.all_distinct(one => one.student_id)
   claim every word in words {
     every id: Text {
@@ -116,11 +116,11 @@ fn uses_in(lists: [HandedIn], joins: Map<Word, Word>, words: [Word]) -> Uses {
 }
 
 // Those of `words` that are on a list, in any spelling that has the same main one.
-fn found_in(list: [Word], words: [Word], joins: Map<Word, Word>) -> List<Word> {
+fn found_in(list: [Word], words: [Word], joins: Joins) -> List<Word> {
   claim every word in words { result.has(word) == is_on(list, word, joins) }
 
-  mains = Set.of(list.map(word => joins.get(word) else word))
-  words.filter(word => mains.has(joins.get(word) else word))
+  mains = Set.of(list.map(word => copy main_spelling(word, joins)))
+  words.filter(word => mains.has(main_spelling(word, joins)))
 }
 
 fn tally(words: [Word], classmates: [Text], by_round: [Uses]) -> Map<Word, Int> {

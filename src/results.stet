@@ -6,11 +6,11 @@ import extra/text_order
 import server/backend { User }
 import ../share/names
 import ../share/verdicts { Verdict }
-import ../share/words { Word }
+import ../share/words { Joins, Word }
 import ./access
 import ./account
 import ./facts
-import ./scoring { HandedIn, Scorecard, ScoredWord }
+import ./scoring { MainList, Scorecard, ScoredWord }
 import ./state { State }
 
 // Every score that anyone is shown comes from here.
@@ -24,8 +24,8 @@ pub fn scorecards(db: State, round_id: Str) -> List<Scorecard> {
   if not db.is_scored(round_id) { return [] }
   lists = main_lists(db, round_id)
   prove every word: Word {
-    lists.count(one => one.list.words.has(word)) == facts.finder_count(db, round_id, word)
-      and lists.count(one => not one.list.words.has(word)) == facts.miss_count(db, round_id, word)
+    lists.count(one => one.words.has(word)) == facts.finder_count(db, round_id, word)
+      and lists.count(one => not one.words.has(word)) == facts.miss_count(db, round_id, word)
   }
 
   cards =
@@ -39,12 +39,12 @@ pub fn scorecards(db: State, round_id: Str) -> List<Scorecard> {
 }
 
 // A closed round's lists, as if everyone had written the main spellings, each once.
-fn main_lists(db: State, round_id: Str) -> List<HandedIn> {
+fn main_lists(db: State, round_id: Str) -> List<MainList> {
   proved require facts.has_closed(db, round_id)
   spec keys = facts.list_keys(db, round_id)
   claim result.size == keys.size and every i in 0..keys.size {
     result[i].student_id == keys[i].1
-      and result[i].list.words == facts.main_words(db, round_id, keys[i].1)
+      and result[i].words == facts.main_words(db, round_id, keys[i].1)
   }
 
   joins = db.joins_in(round_id)
@@ -269,7 +269,7 @@ fn found_words(
   db: State,
   caller: access.Caller,
   cards: [Scorecard],
-  joins: Map<Word, Word>,
+  joins: Joins,
 ) -> List<FoundWord> {
   claim lines_match_cards(cards, caller.id, result)
   claim every line in result {
@@ -306,7 +306,7 @@ fn found_words(
   words
 }
 
-fn joined_to(word: Str, joins: Map<Word, Word>) -> List<Word> {
+fn joined_to(word: Str, joins: Joins) -> List<Word> {
   claim every spelling: Word {
     result.has(spelling) == (joins.get(spelling) is some(main) and main == word)
   }

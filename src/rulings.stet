@@ -8,7 +8,6 @@ import ../share/verdicts { Verdict }
 import ../share/words { Word }
 import ./access
 import ./facts
-import ./scoring
 import ./state { Round, State }
 
 // A word that nobody handed in is a main spelling that the teacher typed.
@@ -200,5 +199,10 @@ fn distinct_words(db: State, round_id: Str) -> List<Word> {
     every word: Word { result.has(word) == facts.is_listed(db, round_id, word) }
   }
 
-  scoring.count_finders(access.handed_in(db, round_id)).keys()
+  var words = Set<Word>()
+  for one in access.handed_in(db, round_id) {
+    for word in one.list.words { _ = words.add(word) }
+  }
+
+  words.into_list()
 }

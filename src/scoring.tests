@@ -2,20 +2,24 @@ fn handed_in(student_id: Str, words: Str) -> HandedIn {
   HandedIn { student_id, list: WordList { words: words.words().list().map(word => Word(word)) } }
 }
 
+fn main_list(student_id: Str, words: Str) -> MainList {
+  MainList { student_id, words: words.words().list().map(word => Word(word)) }
+}
+
 fn accepting(words: Str) -> Map<Word, Verdict> {
   Map.of(words.words().list(), word => (Word(word), Verdict.accepted))
 }
 
-fn totals(lists: [HandedIn], rulings: Map<Word, Verdict>) -> List<Int>? {
+fn totals(lists: [MainList], rulings: Map<Word, Verdict>) -> List<Int>? {
   score(lists, rulings).map(cards => cards.map(card => card.total()))
 }
 
 test "a word earns a point for each classmate who missed it, even one who scores nothing" {
   lists = [
-    handed_in("ane", "kantari dantzari txalapartari"),
-    handed_in("jon", "dantzari kantari mendi"),
-    handed_in("unai", "kantari"),
-    handed_in("leire", "mendi"),
+    main_list("ane", "kantari dantzari txalapartari"),
+    main_list("jon", "dantzari kantari mendi"),
+    main_list("unai", "kantari"),
+    main_list("leire", "mendi"),
   ]
 
   var rulings = accepting("kantari dantzari txalapartari")
@@ -26,15 +30,15 @@ test "a word earns a point for each classmate who missed it, even one who scores
 
 test "there's nothing to earn alone, or from a word that everyone found" {
   expect totals([], Map()) == []
-  expect totals([handed_in("ane", "gari")], accepting("gari")) == [0]
-  expect totals([handed_in("ane", "gari"), handed_in("jon", "gari")], accepting("gari")) == [0, 0]
+  expect totals([main_list("ane", "gari")], accepting("gari")) == [0]
+  expect totals([main_list("ane", "gari"), main_list("jon", "gari")], accepting("gari")) == [0, 0]
 }
 
 test "a list is read by its main spellings, each once" {
-  joins: Map<Word, Word> = Map.of(["biotza", "bi-hotza"], word => (Word(word), Word("bihotza")))
+  joins: Joins = Map.of(["biotza", "bi-hotza"], word => (Word(word), Word("bihotza")))
   written = each("biotza otza", "biotza otza bihotza", "bihotza bi-hotza biotza otza")
-  expect handed_in("unai", written).in_main_spellings(joins) == handed_in("unai", "bihotza otza")
-  expect handed_in("unai", written).in_main_spellings(Map()) == handed_in("unai", written)
+  expect handed_in("unai", written).in_main_spellings(joins) == main_list("unai", "bihotza otza")
+  expect handed_in("unai", written).in_main_spellings(Map()) == main_list("unai", written)
 }
 
 test "equal totals share a place" {

@@ -5,7 +5,7 @@ import server/private_rows { Private }
 import server/saved_state
 import server/store
 import ../share/verdicts { Verdict }
-import ../share/words { Word }
+import ../share/words { Joins, Word }
 import ./facts
 import ./roles { Role }
 import ./rules
@@ -74,8 +74,8 @@ pub RoundIndexes is store.Indexes<Text, Round> {
   }
 }
 
-// A Word has no capitals, so no word is here twice in any spelling. A student with no words has no
-// list, so the lists of a round are also who is taking part in it.
+// A list as its student wrote it. No spelling is on it twice, though two may later be joined. A
+// student with no words has no list, so the lists of a round are also who is taking part in it.
 pub data WordList { words: List<Word> } where not words.is_empty() and has_no_repeats(words)
 
 fn has_no_repeats(words: [Word]) -> Bool {
@@ -175,8 +175,7 @@ pub fn State.is_ruled_on(self, round_id: Str, word: Word) -> Bool {
   @rulings.has((round_id, word)) or @joins.has((round_id, word))
 }
 
-// Each spelling that's joined in a round, and its main spelling.
-pub fn State.joins_in(self, round_id: Str) -> Map<Word, Word> {
+pub fn State.joins_in(self, round_id: Str) -> Joins {
   claim every word: Word { result.get(word) == @joins.row((round_id, word)) }
 
   Map.of(@joins.all().under(round_id).to_list(), ((key, main)) => (key.1, main))
