@@ -2,17 +2,19 @@
 // missed, f for one in -agi, whose sound it shares, and x for one in -ena, where it wouldn't have
 // fitted.
 fn recent_uses(history: Str) -> Text? {
-  turns = history.bytes.map(letter => Turn {
-    ending: match letter {
+  turns = history.bytes.map(letter => {
+    ending = match letter {
       'f' => "agi"
       'x' | 'X' => "ena"
       else => "ari"
-    },
-    words: if letter is 'U' | 'X' { ["sari", "kantari"] } else { ["sari"] },
+    }
+
+    list: List<Word> = if letter is 'U' | 'X' { ["sari", "kantari"] } else { ["sari"] }
+    Turn(ending, list, Joins())
   })
 
   found = try habit("kantari", turns)
-  found.recent_uses.map(was_used => if was_used { "U" } else { "m" }).join("")
+  found.recent_uses.map(is_use => if is_use { "U" } else { "m" }).join("")
 }
 
 test "a word is leaned on from its third use" {

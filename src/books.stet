@@ -1,11 +1,13 @@
 // Rhyme books, for their owners and their teachers.
 import server/backend { User }
+import ../share/leaning { Turn }
+import ../share/words { Joins }
 import ./access
 import ./account
 import ./facts
 import ./results
-import ./rhyme_book { Book, Played }
-import ./scoring { HandedIn, Scorecard }
+import ./rhyme_book { Book, ScoredTurn }
+import ./scoring { HandedIn, Scorecard, ScoredWord }
 import ./state { Round, State }
 
 export query mine(user: User, db: State) -> Book {
@@ -49,19 +51,26 @@ fn book_from(db: State, student_id: Str, rounds: [(Text, Round)]) -> Book {
   }
 
   rhyme_book.build(rounds.map(((id, round)) => {
-    played(student_id, round, access.handed_in(db, id), results.scorecards(db, id))
+    turn = turn_of(student_id, round, access.handed_in(db, id), db.joins_in(id))
+    ScoredTurn { turn, class_words: by_main_spelling(results.scorecards(db, id)) }
   }))
 }
 
-fn played(student_id: Str, round: Round, lists: [HandedIn], cards: [Scorecard]) -> Played {
-  written = lists.first_where(one => one.student_id == student_id) else panic("they took part")
-  own = cards.first_where(card => card.student_id == student_id) else panic("they took part")
-  Played {
-    ending: round.setup.ending,
-    written: written.list.words,
-    own: own.words,
-    everyones: cards.flat_map(card => copy card.words),
+fn turn_of(student_id: Str, round: Round, lists: [HandedIn], joins: Joins) -> Turn {
+  own = lists.first_where(one => one.student_id == student_id) else panic("they took part")
+  Turn(round.setup.ending, own.list.words, joins)
+}
+
+// A word is scored alike on every card that has it.
+fn by_main_spelling(cards: [Scorecard]) -> Map<Text, ScoredWord> {
+  var words = Map<Text, ScoredWord>()
+  for card in cards {
+    for scored in card.words {
+      if not words.has(scored.word) { words[scored.word] = scored }
+    }
   }
+
+  words
 }
 
 // Whether a book recommends none of the spellings on a saved list.
@@ -69,9 +78,10 @@ spec fn avoids_list(book: Book, db: State, round_id: Str, student_id: Str) -> Bo
   every word in facts.words_of(db, round_id, student_id) { not rhyme_book.recommends(book, word) }
 }
 
-// secrecy.stet uses this. A book reads the saved rows only through its rounds' handed-in lists and
-// their scorecards.
+// secrecy.stet uses this. A book reads the saved rows only through its rounds' handed-in lists,
+// their joins and their scorecards.
 pub proof fn follows_from_reads(was: State, db: State) {
+  require identical(was.joins, db.joins)
   require every id: Text {
     if access.handed_in(was, id) returns first and access.handed_in(db, id) returns second {
       identical(first, second)

@@ -31,33 +31,20 @@ export query mine(user: User, db: State, round_id: Text) -> List<OwnWord> {
   round = access.round(db, caller, round_id)
   words = access.own_words(db, caller, round_id)
   counts = earlier_uses.count_classmates(db, round_id, round, caller.id, words)
-  with_warnings(words, counts, past_lists(db, caller))
+  with_hints(words, counts, own_turns(db, caller))
 }
 
-// The caller's list in a scored round, and that round's joins.
-data PastList { ending: Text, words: List<Word>, joins: Map<Word, Word> }
-
-fn past_lists(db: State, caller: access.Caller) -> List<PastList> {
-  db.scored_rounds_of(caller.id).map(((id, round)) => PastList {
-    ending: round.setup.ending,
-    words: access.own_words(db, caller, id),
-    joins: db.joins_in(id),
+fn own_turns(db: State, caller: access.Caller) -> List<Turn> {
+  db.scored_rounds_of(caller.id).map(((id, round)) => {
+    Turn(round.setup.ending, access.own_words(db, caller, id), db.joins_in(id))
   })
 }
 
-// A spelling is also warned of if the caller wrote it in a round where it was joined to a word that
-// they now lean on.
-fn with_warnings(words: [Word], counts: Map<Word, Int>, past: [PastList]) -> List<OwnWord> {
-  turns = past.map(list => Turn {
-    ending: list.ending,
-    words: list.words.map(word => Text(list.joins.get(word) else word)),
-  })
-
-  words.map(word => {
-    mains = past.filter_map(list => if list.words.has(word) { list.joins.get(word) } else { none })
-    is_leaned_on = Set.of(mains + [word]).any(meant => leaning.habit(meant, turns) is not none)
-    classmate_count = counts.get(word) else panic("every word was counted")
-    OwnWord { word, is_leaned_on, classmate_count }
+fn with_hints(words: [Word], counts: Map<Word, Int>, turns: [Turn]) -> List<OwnWord> {
+  words.map(word => OwnWord {
+    word,
+    is_leaned_on: leaning.is_warned_of(word, turns),
+    classmate_count: counts.get(word) else panic("every word was counted"),
   })
 }
 
@@ -91,7 +78,7 @@ pub proof fn follows_from_reads(was: State, db: State, user: User) {
 
   earlier_uses.follow_from_closed_lists(was, db)
   caller = access.reader(user)
-  prove if past_lists(was, caller) returns first and past_lists(db, caller) returns second {
+  prove if own_turns(was, caller) returns first and own_turns(db, caller) returns second {
     identical(first, second)
   }
 }

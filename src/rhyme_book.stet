@@ -2,17 +2,10 @@
 import extra/text_order
 import ../share/leaning { Habit, Turn }
 import ../share/rhyme
-import ../share/words { Word }
 import ./scoring { ScoredWord }
 
-// One round. `written` is the student's list as they spelled it, and the others have main
-// spellings. `everyones` has the words of every list, including the student's own.
-pub data Played {
-  ending: Text,
-  written: List<Word>,
-  own: List<ScoredWord>,
-  everyones: List<ScoredWord>,
-}
+// A student's turn, and every word that the class found in that round, by its main spelling.
+pub data ScoredTurn { turn: Turn, class_words: Map<Text, ScoredWord> }
 
 // `use_count` is how many of the student's lists have had the word, whatever the rulings were.
 pub data BookWord { key word: Text, use_count: Int, was_unique: Bool, is_leaned_on: Bool }
@@ -35,29 +28,22 @@ pub data Book {
 const alternatives_offered = 4
 
 // The rounds are oldest first.
-pub fn build(rounds: [Played]) -> Book {
+pub fn build(rounds: [ScoredTurn]) -> Book {
   claim every crutch in result.crutches {
     every offer in crutch.alternatives { can_replace(offer, crutch.word, rounds) }
   }
 
   claim every round in rounds {
-    every word in round.written { not recommends(result, word) }
+    every spelling in round.turn.spellings { not recommends(result, spelling.written) }
   }
 
-  use_counts = count_uses(rounds)
-  known = known_spellings(rounds)
-  crutches = find_crutches(rounds, use_counts, known)
-  chapters = in_order(rounds.map(round => copy round.ending)).map(ending => {
-    write_chapter(
-      ending,
-      rounds.filter(round => round.ending == ending),
-      use_counts,
-      known,
-      crutches,
-    )
-  })
+  turns = rounds.map(round => copy round.turn)
+  vocabulary = Vocabulary(turns)
+  crutches = find_crutches(rounds, turns, vocabulary)
+  chapters = in_order(turns.map(turn => copy turn.ending))
+    .map(ending => { write_chapter(ending, rounds, vocabulary, crutches) })
 
-  own = rounds.flat_map(round => copy round.own)
+  own = rounds.flat_map(round => round.own_words())
   Book {
     round_count: rounds.size,
     word_count: Set.of(accepted(own)).size,
@@ -67,44 +53,42 @@ pub fn build(rounds: [Played]) -> Book {
   }
 }
 
-fn count_uses(rounds: [Played]) -> Map<Text, Int> {
-  var counts = Map<Text, Int>()
-  for round in rounds {
-    for scored in round.own { counts.get_or_insert(scored.word, 0) += 1 }
+// Each spelling that a student knows, and the number of their turns that used it. That's 0 for one
+// that they wrote only where it was joined to another.
+data Vocabulary { use_counts: Map<Text, Int> }
+
+fn Vocabulary.new(turns: [Turn]) -> Vocabulary {
+  claim every turn in turns {
+    every spelling in turn.spellings { result.knows(spelling.written) }
   }
 
-  counts
+  // The uses go in first, since cards that tie are in the order of their first use.
+  var use_counts = Map<Text, Int>()
+  for turn in turns {
+    for word in turn.used_words() { use_counts.get_or_insert(word, 0) += 1 }
+  }
+
+  for turn in turns {
+    for spelling in turn.spellings { _ = use_counts.get_or_insert(spelling.written, 0) }
+  }
+
+  Vocabulary { use_counts }
 }
 
-// What the student has written, and the main spellings that any of it was joined to.
-fn known_spellings(rounds: [Played]) -> Set<Text> {
-  claim every round in rounds {
-    every word in round.written { result.has(word) }
-  }
-
-  var known = Set<Text>()
-  for round in rounds {
-    for word in round.written { _ = known.add(word) }
-    for scored in round.own { _ = known.add(scored.word) }
-  }
-
-  known
-}
+fn Vocabulary.knows(self, word: Str) -> Bool { @use_counts.has(word) }
 
 // The most used come first.
-fn find_crutches(rounds: [Played], use_counts: Map<Text, Int>, known: Set<Text>) -> List<Crutch> {
+fn find_crutches(rounds: [ScoredTurn], turns: [Turn], vocabulary: Vocabulary) -> List<Crutch> {
   claim every crutch in result {
     every offer in crutch.alternatives {
-      can_replace(offer, crutch.word, rounds) and not known.has(offer)
+      can_replace(offer, crutch.word, rounds) and not vocabulary.knows(offer)
     }
   }
 
-  turns =
-    rounds.map(round => Turn { ending: round.ending, words: round.own.map(it => copy it.word) })
-  var crutches = in_order(use_counts.keys()).filter_map(word => {
+  var crutches = in_order(vocabulary.use_counts.keys()).filter_map(word => {
     habit = try leaning.habit(word, turns)
-    ending = rounds.last_where(round => round.has_rhymed(word))?.ending
-    offers = ending.map(it => alternatives(it, rounds, known)) else []
+    ending = rounds.last_where(round => round.has_rhymed(word))?.turn.ending
+    offers = ending.map(it => alternatives(it, rounds, vocabulary)) else []
     Crutch { word, ending, habit, alternatives: offers }
   })
 
@@ -114,24 +98,35 @@ fn find_crutches(rounds: [Played], use_counts: Map<Text, Int>, known: Set<Text>)
 
 // Whether the student used the word in this round, and it rhymed. The app's guess counts only where
 // the teacher's ruling doesn't say.
-fn Played.has_rhymed(self, word: Str) -> Bool {
+fn ScoredTurn.has_rhymed(self, word: Str) -> Bool {
   claim if result { rhymed_in(word, self) }
 
-  verdict = @own.first_where(scored => scored.word == word)?.verdict else return false
-  verdict is :accepted or (verdict is not :no_rhyme and rhyme.fit(word, @ending) is not :off)
+  if not @turn.has_used(word) { return false }
+  verdict = @scored(word).verdict
+  verdict is :accepted or (verdict is not :no_rhyme and rhyme.fit(word, @turn.ending) is not :off)
+}
+
+fn ScoredTurn.own_words(self) -> List<ScoredWord> {
+  @turn.used_words().map(word => copy @scored(word))
+}
+
+fn ScoredTurn.scored(self, own_word: Str) -> read ScoredWord {
+  from self
+
+  @class_words.get(own_word) else panic("the student's words are among the class's")
 }
 
 // A few words to try instead, from the latest rounds with that ending, and the rarest first.
-fn alternatives(ending: Str, rounds: [Played], known: Set<Text>) -> List<Text> {
+fn alternatives(ending: Str, rounds: [ScoredTurn], vocabulary: Vocabulary) -> List<Text> {
   claim every word in result {
-    was_accepted_for(ending, word, rounds) and not known.has(word)
+    was_accepted_for(ending, word, rounds) and not vocabulary.knows(word)
   }
 
   var found = List<Text>()
   for round in reverse rounds {
-    if round.ending != ending { continue }
-    for word in accepted(round.everyones.sorted_by(scored => scored.finder_count)) {
-      if not known.has(word) and not found.has(word) { found.push(word) }
+    if round.turn.ending != ending { continue }
+    for word in accepted(round.class_words.values().sorted_by(scored => scored.finder_count)) {
+      if not vocabulary.knows(word) and not found.has(word) { found.push(word) }
       if found.size == alternatives_offered { return found }
     }
   }
@@ -141,24 +136,28 @@ fn alternatives(ending: Str, rounds: [Played], known: Set<Text>) -> List<Text> {
 
 fn write_chapter(
   ending: Str,
-  rounds: [Played],
-  use_counts: Map<Text, Int>,
-  known: Set<Text>,
+  rounds: [ScoredTurn],
+  vocabulary: Vocabulary,
   crutches: [Crutch],
 ) -> Chapter {
-  claim every word in result.to_learn { not known.has(word) }
+  claim every word in result.to_learn { not vocabulary.knows(word) }
 
-  own = rounds.flat_map(round => copy round.own)
+  its_rounds = rounds.filter(round => round.turn.ending == ending)
+  own = its_rounds.flat_map(round => round.own_words())
   unique = unique_words(own)
   words = in_order(accepted(own)).map(word => BookWord {
     word,
-    use_count: use_counts.get(word) else panic("every own word was counted"),
+    use_count: vocabulary.use_counts.get(word) else panic("every own word was counted"),
     was_unique: unique.has(word),
     is_leaned_on: crutches.any(crutch => crutch.word == word),
   })
 
-  everyones = rounds.flat_map(round => accepted(round.everyones))
-  Chapter { ending, words, to_learn: in_order(everyones.filter(word => not known.has(word))) }
+  everyones = its_rounds.flat_map(round => accepted(round.class_words.values()))
+  Chapter {
+    ending,
+    words,
+    to_learn: in_order(everyones.filter(word => not vocabulary.knows(word))),
+  }
 }
 
 fn accepted(words: [ScoredWord]) -> List<Text> {
@@ -187,25 +186,24 @@ pub spec fn recommends(book: Book, word: Str) -> Bool {
 }
 
 // Whether the offer was accepted for an ending that the student's word has rhymed with.
-spec fn can_replace(offer: Str, word: Str, rounds: [Played]) -> Bool {
+spec fn can_replace(offer: Str, word: Str, rounds: [ScoredTurn]) -> Bool {
   any round in rounds {
-    rhymed_in(word, round) and was_accepted_for(round.ending, offer, rounds)
+    rhymed_in(word, round) and was_accepted_for(round.turn.ending, offer, rounds)
   }
 }
 
-spec fn was_accepted_for(ending: Str, word: Str, rounds: [Played]) -> Bool {
+spec fn was_accepted_for(ending: Str, word: Str, rounds: [ScoredTurn]) -> Bool {
   any round in rounds {
-    round.ending == ending
-      and round.everyones.any(scored => scored.word == word and scored.verdict == :accepted)
+    round.turn.ending == ending
+      and round.class_words.values()
+        .any(scored => scored.word == word and scored.verdict == :accepted)
   }
 }
 
-spec fn rhymed_in(word: Str, round: Played) -> Bool {
-  any scored in round.own {
-    scored.word == word and match scored.verdict {
-      :accepted => true
-      :no_rhyme => false
-      :off_theme | :not_a_word => rhyme.fit(word, round.ending) != :off
-    }
+spec fn rhymed_in(word: Str, round: ScoredTurn) -> Bool {
+  leaning.was_used(word, round.turn) and match round.class_words.get(word)?.verdict {
+    some(:accepted) => true
+    some(:no_rhyme) | none => false
+    some(:off_theme | :not_a_word) => rhyme.fit(word, round.turn.ending) != :off
   }
 }
