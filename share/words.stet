@@ -1,5 +1,5 @@
-// What counts as a word. A Word is one spelling, in lower case. Two different ones are the same word
-// only in a round where the teacher has joined one to the other, or both to a third.
+// What counts as a word. A Word is one spelling, in lower case. Two different ones are the same
+// word only in a round where the teacher has joined one to the other, or both to a third.
 
 pub const max_word_length = 40
 

@@ -112,3 +112,19 @@ test "marks that were made before there were joins are still there" with scenari
     expect tab.attribute("otza: Off theme", "aria-pressed") == "true"
   })
 }
+
+test "the last marks leave the device, though the scores appear before the save's reply"
+    with scenarios, test_tabs {
+  play(() => {
+    school = new_school()
+    id = school.closed_round([(school.student("Ane"), "gari")])
+    tab = school.teacher.open_tab("/rounds/{id}")
+    tab.click("gari: Accepted")
+    tab.click("Save rulings")
+    tab.set_network(:lost_reply(1))
+    tab.click("Make it final")
+    wait(45s)
+    expect tab.is_visible("Every word")
+      and not (tab.stored(:unsent, "marks") else "").contains("gari")
+  })
+}

@@ -1,8 +1,6 @@
 // Where a teacher rules on a closed round's words. A ruling is final, so they first mark the words,
 // which they can change freely, and then save what they've marked.
 import icons { Icon }
-import json { Json }
-import storage
 import widgets/dialog
 import ../../share/look_alikes { outline }
 import ../../share/rhyme
@@ -11,41 +9,8 @@ import ../../share/words as spelling { Word }
 import ../../src/rounds { RoundInfo }
 import ../../src/rulings { Join, Ruling, SheetLine }
 import ./main_picker { MainPicker }
+import ./marks { Mark, kept_marks }
 import ./words { FitHint, RhymeWord, VerdictBadge }
-
-type Mark = verdict(Verdict) | same_as(Word)
-
-data Marks {
-  by_round: Map<Text, Map<Text, Verdict>> = Map(),
-  joins_by_round: Map<Text, Map<Text, Word>> = Map(),
-}
-
-Marks is Json
-
-fn Marks.of_round(self, round_id: Str) -> Map<Text, Mark> {
-  var marks = Map<Text, Mark>()
-  for word, verdict in @by_round.get(round_id) else Map() { marks[word] = :verdict(verdict) }
-  for word, main in @joins_by_round.get(round_id) else Map() { marks[word] = :same_as(main) }
-  marks
-}
-
-// A typed main spelling isn't among the `waiting` words, and its mark goes with its last join.
-fn Marks.set(edit self, round_id: Str, words: [Text], mark: Mark?, waiting: [Text]) {
-  edit verdicts = @by_round.get_or_insert(round_id, Map())
-  edit joins = @joins_by_round.get_or_insert(round_id, Map())
-  for word in words {
-    _ = verdicts.swap_remove(word)
-    _ = joins.swap_remove(word)
-    match mark {
-      some(:verdict(verdict)) => verdicts[word] = verdict
-      some(:same_as(main)) => joins[word] = main
-      none => {}
-    }
-  }
-
-  on_sheet = Set.of(waiting + joins.values().map(main => Text(main)))
-  verdicts.retain((word, _) => on_sheet.has(word))
-}
 
 fn is_waiting(line: SheetLine) -> Bool { line.verdict is none and line.same_as is none }
 
@@ -77,11 +42,49 @@ fn find_look_alikes(sheet: [SheetLine]) -> Map<Word, List<SheetLine>> {
   found
 }
 
-fn question(rulings: [Ruling], joins: [Join]) -> Text {
-  accepted = rulings.count(ruling => ruling.verdict is :accepted)
-  refused = rulings.size - accepted
-  if joins.is_empty() { return "Accept {accepted} and refuse {refused}?" }
-  "Accept {accepted}, refuse {refused} and join {joins.size}?"
+// What a save would send.
+data Batch { rulings: List<Ruling> = [], joins: List<Join> = [] }
+
+fn Batch.of(lines: [SheetLine], marks: Map<Text, Mark>) -> Batch {
+  var batch = Batch {}
+  for SheetLine { word, .. } in lines {
+    match marks.get(word) {
+      some(:verdict(verdict)) => batch.rulings.push(Ruling { word, verdict })
+      some(:same_as(main)) => batch.joins.push(Join { word, main })
+      none => {}
+    }
+  }
+
+  batch
+}
+
+fn Batch.word_count(self) -> Int { @rulings.size + @joins.size }
+
+fn Batch.words(self) -> List<Text> {
+  @rulings.map(ruling => Text(ruling.word)) + @joins.map(join => Text(join.word))
+}
+
+fn Batch.question(self) -> Text {
+  accepted = @rulings.count(ruling => ruling.verdict is :accepted)
+  refused = @rulings.size - accepted
+  if @joins.is_empty() { return "Accept {accepted} and refuse {refused}?" }
+  "Accept {accepted}, refuse {refused} and join {@joins.size}?"
+}
+
+// Asks the teacher whether to save a batch. `is_last` says that it leaves no word waiting.
+fn confirm(batch: Batch, is_last: Bool) -> Bool {
+  outcome = if is_last { " The class will then see the scores." } else { "" }
+  await dialog.confirm(
+    batch.question(),
+    detail: "A ruling is final, and holds for everyone who found the word.{outcome}",
+    accept: "Make it final",
+  )
+}
+
+// What the picker offers as a main spelling, with the typed ones that aren't saved yet first.
+fn possible_mains(lines: [SheetLine], sheet: [SheetLine]) -> List<Word> {
+  typed = lines.filter(line => not line.is_handed_in)
+  (typed + sheet).filter(line => line.same_as is none).map(line => line.word)
 }
 
 pub view RulingSheet(round: RoundInfo) {
@@ -103,50 +106,9 @@ pub view RulingSheet(round: RoundInfo) {
 
 view Unruled(round: RoundInfo, sheet: List<SheetLine>) {
   var joining: Word? = none  // The word whose main spelling is being asked for.
-
-  // Marks are kept on this device, so that the teacher's work outlasts a reload or a sign-out.
-  live kept = storage.slot("marks", Marks {}, area: :unsent)
-  live marks = @kept.value.of_round(round.id)
-  live lines = lines_to_mark(sheet, @marks)
-  live marked_rulings = @lines.filter_map(line => {
-    some(:verdict(verdict)) = @marks.get(line.word) else return none
-    Ruling { word: line.word, verdict }
-  })
-
-  live marked_joins = @lines.filter_map(line => {
-    some(:same_as(main)) = @marks.get(line.word) else return none
-    Join { word: line.word, main }
-  })
-
-  live marked_count = @marked_rulings.size + @marked_joins.size
+  live marks = kept_marks(round.id, sheet.filter(is_waiting).map(line => Text(line.word)))
+  live lines = lines_to_mark(sheet, @marks.by_word)
   live alike = find_look_alikes(sheet)
-  live plain_rhymes = @lines.filter(line => {
-    not @marks.has(line.word)
-      and not @alike.has(line.word)
-      and rhyme.fit(line.word, round.setup.ending) is :exact
-  })
-
-  fn mark(words: List<Text>, chosen: Mark?) {
-    round_id = copy round.id
-    waiting = sheet.filter(line => is_waiting(line)).map(line => Text(line.word))
-    @kept.change(all => all.set(round_id, words, chosen, waiting))
-  }
-
-  action save(rulings: List<Ruling>, joins: List<Join>) {
-    skip if running
-
-    words = rulings.map(ruling => Text(ruling.word)) + joins.map(join => Text(join.word))
-    outcome = if words.size == @lines.size { " The class will then see the scores." } else { "" }
-    is_sure = await dialog.confirm(
-      question(rulings, joins),
-      detail: "A ruling is final, and holds for everyone who found the word.{outcome}",
-      accept: "Make it final",
-    )
-
-    if not is_sure { return }
-    await Server.rulings.save(round.id, rulings, joins: joins)
-    mark(words, none)
-  }
 
   <ul class="sheet">
     for line in @lines {
@@ -154,18 +116,54 @@ view Unruled(round: RoundInfo, sheet: List<SheetLine>) {
         line={line}
         ending={round.setup.ending}
         alike={@alike.get(line.word) else []}
-        chosen={@marks.get(line.word)}
-        on.choose={mark([line.word], value)}
+        chosen={@marks.by_word.get(line.word)}
+        on.choose={@marks.set([line.word], value)}
         on.join={@joining = line.word}
       />
     }
   </ul>
+  <SaveBar round={round} lines={@lines} alike={@alike} marks={@marks}/>
+  if @joining is some(word) {
+    <MainPicker
+      word={word}
+      spellings={possible_mains(@lines, sheet)}
+      on.pick={
+        @marks.set([word], :same_as(value))
+        @joining = none
+      }
+      on.close={@joining = none}
+    />
+  }
+}
+
+view SaveBar(
+  round: RoundInfo,
+  lines: List<SheetLine>,
+  alike: Map<Word, List<SheetLine>>,
+  marks: kept_marks,
+) {
+  live marked = Batch.of(lines, marks.by_word)
+  live is_all_marked = @marked.word_count() == lines.size
+  live plain_rhymes = lines.filter(line => {
+    not marks.by_word.has(line.word)
+      and not alike.has(line.word)
+      and rhyme.fit(line.word, round.setup.ending) is :exact
+  })
+
+  action save(batch: Batch) {
+    skip if running
+
+    if not await confirm(batch, @is_all_marked) { return }
+    await Server.rulings.save(round.id, batch.rulings, joins: batch.joins)
+    marks.set(batch.words(), none)
+  }
+
   <div class="card row save-bar">
     <div class="row">
-      <p role="status">"{@marked_count} of {@lines.size} marked"</p>
+      <p role="status">"{@marked.word_count()} of {lines.size} marked"</p>
       <button
         class="ghost end"
-        disabled={@marked_count == @lines.size}
+        disabled={@is_all_marked}
         on.click={Window.focus_match(".sheet .unmarked .accept", 0)}
       >
         "First unmarked"
@@ -174,30 +172,14 @@ view Unruled(round: RoundInfo, sheet: List<SheetLine>) {
     <button
       class="end"
       disabled={@plain_rhymes.is_empty()}
-      on.click={mark(@plain_rhymes.map(line => line.word), :verdict(:accepted))}
+      on.click={marks.set(@plain_rhymes.map(line => line.word), :verdict(:accepted))}
     >
       "Accept the rest in -{round.setup.ending}"
     </button>
-    <button
-      class="primary"
-      disabled={@marked_count == 0}
-      on.click={save(@marked_rulings, @marked_joins)}
-    >
+    <button class="primary" disabled={@marked.word_count() == 0} on.click={save(@marked)}>
       "Save rulings"
     </button>
   </div>
-  if @joining is some(word) {
-    typed = @lines.filter(line => not line.is_handed_in)
-    <MainPicker
-      word={word}
-      spellings={(typed + sheet).filter(line => line.same_as is none).map(line => line.word)}
-      on.pick={
-        mark([word], :same_as(value))
-        @joining = none
-      }
-      on.close={@joining = none}
-    />
-  }
 }
 
 // Pressing the chosen button again takes the mark off.
