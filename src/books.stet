@@ -5,8 +5,8 @@ import ../share/words { Joins }
 import ./access
 import ./account
 import ./facts
-import ./results
 import ./rhyme_book { Book, ScoredTurn }
+import ./scorecards
 import ./scoring { HandedIn, Scorecard, ScoredWord }
 import ./state { Round, State }
 
@@ -52,7 +52,7 @@ fn book_from(db: State, student_id: Str, rounds: [(Text, Round)]) -> Book {
 
   rhyme_book.build(rounds.map(((id, round)) => {
     turn = turn_of(student_id, round, access.handed_in(db, id), db.joins_in(id))
-    ScoredTurn { turn, class_words: by_main_spelling(results.scorecards(db, id)) }
+    ScoredTurn { turn, class_words: by_main_spelling(scorecards.of_round(db, id)) }
   }))
 }
 
@@ -89,7 +89,7 @@ pub proof fn follows_from_reads(was: State, db: State) {
   }
 
   require every id: Text {
-    if results.scorecards(was, id) returns first and results.scorecards(db, id) returns second {
+    if scorecards.of_round(was, id) returns first and scorecards.of_round(db, id) returns second {
       identical(first, second)
     }
   }

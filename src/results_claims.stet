@@ -1,9 +1,15 @@
-// What the claims in results.stet say of a card, a standing and a word. None of this is built.
-part of results
+// What the claims say of a scorecard, a standing and a row of the table of words. None of this is
+// built.
+import ../share/words { Word }
+import ./facts
+import ./found_words { FoundWord }
+import ./scoring { Scorecard, ScoredWord }
+import ./standings { Standing }
+import ./state { State }
 
 // There's a card for each saved list. It has that list's main spellings, and each has its saved
 // ruling, its number of finders and its points.
-spec fn are_true_cards(db: State, round_id: Str, cards: [Scorecard]) -> Bool {
+pub spec fn are_true_cards(db: State, round_id: Str, cards: [Scorecard]) -> Bool {
   keys = facts.list_keys(db, round_id)
   cards.size == keys.size
     and (every i in 0..keys.size { cards[i].student_id == keys[i].1 })
@@ -22,7 +28,7 @@ spec fn is_true_card(db: State, round_id: Str, card: Scorecard) -> Bool {
 
 // Each word that was handed in is shown once, under its main spelling, with its saved ruling, its
 // finders and its points.
-spec fn are_true_words(db: State, round_id: Str, viewer_id: Str, lines: [FoundWord]) -> Bool {
+pub spec fn are_true_words(db: State, round_id: Str, viewer_id: Str, lines: [FoundWord]) -> Bool {
   lines.all_distinct(line => line.word)
     and (every word: Word {
       if facts.is_found(db, round_id, word) { lines.any(line => line.word == word) }
@@ -39,7 +45,7 @@ spec fn are_true_words(db: State, round_id: Str, viewer_id: Str, lines: [FoundWo
     }
 }
 
-spec fn lines_match_cards(cards: [Scorecard], viewer_id: Str, lines: [FoundWord]) -> Bool {
+pub spec fn lines_match_cards(cards: [Scorecard], viewer_id: Str, lines: [FoundWord]) -> Bool {
   lines.all_distinct(line => line.word)
     and (every card in cards {
       every scored in card.words { lines.any(line => line.word == scored.word) }
@@ -55,18 +61,18 @@ spec fn lines_match_cards(cards: [Scorecard], viewer_id: Str, lines: [FoundWord]
     }
 }
 
-spec fn has_word(cards: [Scorecard], student_id: Str, word: Str) -> Bool {
+pub spec fn has_word(cards: [Scorecard], student_id: Str, word: Str) -> Bool {
   cards.any(card => card.student_id == student_id and card.words.any(scored => scored.word == word))
 }
 
-spec fn points_on(cards: [Scorecard], student_id: Str) -> Int {
+pub spec fn points_on(cards: [Scorecard], student_id: Str) -> Int {
   cards
     .filter(card => card.student_id == student_id)
     .sum(card => card.words.sum(scored => scored.points))
 }
 
 // The best come first, and a student's place is one more than the number who have more points.
-spec fn are_placed(rows: [Standing]) -> Bool {
+pub spec fn are_placed(rows: [Standing]) -> Bool {
   (every i in 1..rows.size { rows[i - 1].place <= rows[i].place }) and every row in rows {
     row.place == 1 + rows.count(other => other.points > row.points)
   }
@@ -75,7 +81,7 @@ spec fn are_placed(rows: [Standing]) -> Bool {
 // ## Lemmas
 
 // A student has at most one card in a round, so no word is counted twice.
-proof fn cards_add_up(db: State, round_id: Str, cards: [Scorecard], student_id: Text) {
+pub proof fn cards_add_up(db: State, round_id: Str, cards: [Scorecard], student_id: Text) {
   require facts.is_scored(db, round_id), are_true_cards(db, round_id, cards)
   claim points_on(cards, student_id) == facts.round_points(db, round_id, student_id)
 
@@ -90,7 +96,7 @@ proof fn cards_add_up(db: State, round_id: Str, cards: [Scorecard], student_id: 
   }
 }
 
-proof fn lines_are_true(
+pub proof fn lines_are_true(
   db: State,
   round_id: Str,
   cards: [Scorecard],

@@ -14,6 +14,7 @@ import ./lists
 import ./results
 import ./rounds { RoundForm }
 import ./rulings { Join, Ruling }
+import ./scorecards
 import ./state { State, WordList }
 import ./students
 
@@ -67,7 +68,7 @@ proof fn reads_agree(was: State, db: State, caller: access.Caller, key: (Text, T
   require db.rounds.row(key.0)?.stage == :open
   claim every id: Text { was.lists.count_under(id) == db.lists.count_under(id) }
   claim every id: Text {
-    if results.scorecards(was, id) returns first and results.scorecards(db, id) returns second {
+    if scorecards.of_round(was, id) returns first and scorecards.of_round(db, id) returns second {
       identical(first, second)
     }
   }

@@ -1,6 +1,8 @@
 // A scored round: how the viewer did, the rare finds, the standings, and every word.
 import extra/data_table { DataTable }
-import ../../src/results { FoundWord, Results, Standing }
+import ../../src/found_words { FoundWord }
+import ../../src/results { Results }
+import ../../src/standings as server_standings { Standing }
 import ./standings { Standings }
 import ./words { RhymeWord, VerdictBadge }
 

@@ -1,7 +1,8 @@
 // A table of students by their points.
 import extra/data_table
 import ../../share/names
-import ../../src/results { Standing }
+import ../../src/results
+import ../../src/standings { Standing }
 
 pub view ClassStandings(class_id: Text) {
   live standings = Server.results.of_class(class_id)
