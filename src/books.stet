@@ -45,7 +45,7 @@ export query of_student(user: User, db: State, class_id: Text, student_id: Text)
   }
 }
 
-fn book_from(db: State, student_id: Str, rounds: [(Text, Round)]) -> Book {
+pub fn book_from(db: State, student_id: Str, rounds: [(Text, Round)]) -> Book {
   claim every (id, _) in rounds {
     if facts.is_scored(db, id) { avoids_list(result, db, id, student_id) }
   }
@@ -76,29 +76,4 @@ fn by_main_spelling(cards: [Scorecard]) -> Map<Text, ScoredWord> {
 // Whether a book recommends none of the spellings on a saved list.
 spec fn avoids_list(book: Book, db: State, round_id: Str, student_id: Str) -> Bool {
   every word in facts.words_of(db, round_id, student_id) { not rhyme_book.recommends(book, word) }
-}
-
-// secrecy.stet uses this. A book reads the saved rows only through its rounds' handed-in lists,
-// their joins and their scorecards.
-pub proof fn follows_from_reads(was: State, db: State) {
-  require identical(was.joins, db.joins)
-  require every id: Text {
-    if access.handed_in(was, id) returns first and access.handed_in(db, id) returns second {
-      identical(first, second)
-    }
-  }
-
-  require every id: Text {
-    if scorecards.of_round(was, id) returns first and scorecards.of_round(db, id) returns second {
-      identical(first, second)
-    }
-  }
-
-  claim every id: Text {
-    every rounds: List<(Text, Round)> {
-      if book_from(was, id, rounds) returns first and book_from(db, id, rounds) returns second {
-        identical(first, second)
-      }
-    }
-  }
 }

@@ -2,6 +2,7 @@
 import ../share/words { Joins, Word, main_spelling }
 import ./access
 import ./facts
+import ./key_order { walk_is_filter }
 import ./scoring { HandedIn }
 import ./state { Round, State }
 
@@ -36,8 +37,7 @@ pub fn count_classmates(
 
 // A removed student keeps their enrolment, and so still counts.
 fn classmates(db: State, class_id: Str, student_id: Str) -> List<Text> {
-  spec saved = facts.classmates(db, class_id, student_id)
-  claim identical(result, saved)
+  claim identical(result, facts.classmates(db, class_id, student_id))
 
   // Not the student, nobody twice, and nobody who was never in the class.
   claim result.all_distinct(id => id)
@@ -46,30 +46,22 @@ fn classmates(db: State, class_id: Str, student_id: Str) -> List<Text> {
   }
 
   keys = db.enrolments.all().under(class_id).keys()
-  spec all_keys = db.enrolments.entries().map(entry => entry.0)
-  spec in_class = all_keys.filter(key => key.0 == class_id)
-  prove all_keys.strictly_sorted((a, b) => a < b)
-  prove keys.strictly_sorted((a, b) => a < b)
-  prove in_class.strictly_sorted((a, b) => a < b)
-  prove every key in keys { in_class.has(key) }
-  prove every key in in_class { keys.has(key) }
-  proof same_members_sorted(keys, in_class, (a, b) => a < b)
+  proof walk_is_filter(keys, db.enrolments.entries(), key => key.0 == class_id)
   ids = keys.map(key => key.1)
-  prove identical(ids, in_class.map(key => key.1))
   prove ids.all_distinct(id => id)
   prove every id: Text { ids.has(id) == keys.has((class_id, id)) }
   ids.filter(id => id != student_id)
 }
 
 // By student, the words that they used in one round.
-type Uses = Map<Text, List<Word>>
+pub type Uses = Map<Text, List<Word>>
 
 fn has_use(uses: Uses, student_id: Str, word: Word) -> Bool {
   uses.get(student_id) is some(words) and words.has(word)
 }
 
 // Students learn of no list until its round closes, and of no join until it's scored.
-fn known_uses(db: State, round_id: Str, words: [Word]) -> Uses {
+pub fn known_uses(db: State, round_id: Str, words: [Word]) -> Uses {
   claim every word in words {
     every id: Text {
       has_use(result, id, word) == facts.is_known_use(db, round_id, id, word)
@@ -132,22 +124,4 @@ fn tally(words: [Word], classmates: [Text], by_round: [Uses]) -> Map<Word, Int> 
     words,
     word => (word, classmates.count(id => by_round.any(uses => has_use(uses, id, word)))),
   )
-}
-
-// secrecy.stet uses this. The counts read the saved lists only as they were handed in.
-pub proof fn follow_from_closed_lists(was: State, db: State) {
-  require identical(was.rounds, db.rounds), identical(was.joins, db.joins)
-  require every id: Text {
-    if access.handed_in(was, id) returns first and access.handed_in(db, id) returns second {
-      identical(first, second)
-    }
-  }
-
-  claim every id: Text {
-    every words: List<Word> {
-      if known_uses(was, id, words) returns first and known_uses(db, id, words) returns second {
-        identical(first, second)
-      }
-    }
-  }
 }

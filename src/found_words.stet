@@ -24,12 +24,7 @@ pub data FoundWord {
 pub FoundWord is fields.Fields
 
 // Rarest first, with the refused words last.
-pub fn list(
-  db: State,
-  caller: access.Caller,
-  cards: [Scorecard],
-  joins: Joins,
-) -> List<FoundWord> {
+pub fn list(db: State, caller: access.Caller, cards: [Scorecard], joins: Joins) -> List<FoundWord> {
   claim lines_match_cards(cards, caller.id, result)
   claim every line in result {
     every word: Word {

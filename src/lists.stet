@@ -34,7 +34,8 @@ export query mine(user: User, db: State, round_id: Text) -> List<OwnWord> {
   with_hints(words, counts, own_turns(db, caller))
 }
 
-fn own_turns(db: State, caller: access.Caller) -> List<Turn> {
+// The caller's lists in scored rounds, oldest first.
+pub fn own_turns(db: State, caller: access.Caller) -> List<Turn> {
   db.scored_rounds_of(caller.id).map(((id, round)) => {
     Turn(round.setup.ending, access.own_words(db, caller, id), db.joins_in(id))
   })
@@ -46,41 +47,6 @@ fn with_hints(words: [Word], counts: Map<Word, Int>, turns: [Turn]) -> List<OwnW
     is_leaned_on: leaning.is_warned_of(word, turns),
     classmate_count: counts.get(word) else panic("every word was counted"),
   })
-}
-
-// secrecy.stet uses this. A list's hints read others' lists only as they were handed in.
-pub proof fn follows_from_reads(was: State, db: State, user: User) {
-  require identical(db, State { ..was, lists: db.lists })
-  require every id: Text {
-    if access.handed_in(was, id) returns first and access.handed_in(db, id) returns second {
-      identical(first, second)
-    }
-  }
-
-  require every id: Text {
-    if was.scored_rounds_of(id) returns first and db.scored_rounds_of(id) returns second {
-      identical(first, second)
-    }
-  }
-
-  require every id: Text {
-    if access.own_words(was, access.reader(user), id) returns first
-        and access.own_words(db, access.reader(user), id) returns second {
-      identical(first, second)
-    }
-  }
-
-  claim every id: Text {
-    if mine(user, was, id) returns first and mine(user, db, id) returns second {
-      identical(first, second)
-    }
-  }
-
-  earlier_uses.follow_from_closed_lists(was, db)
-  caller = access.reader(user)
-  prove if own_turns(was, caller) returns first and own_turns(db, caller) returns second {
-    identical(first, second)
-  }
 }
 
 // Adds one word or several. If they don't all fit, none is added. `shown` is the round as its

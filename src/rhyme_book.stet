@@ -86,14 +86,23 @@ fn find_crutches(rounds: [ScoredTurn], turns: [Turn], vocabulary: Vocabulary) ->
   }
 
   var crutches = in_order(vocabulary.use_counts.keys()).filter_map(word => {
-    habit = try leaning.habit(word, turns)
-    ending = rounds.last_where(round => round.has_rhymed(word))?.turn.ending
-    offers = ending.map(it => alternatives(it, rounds, vocabulary)) else []
-    Crutch { word, ending, habit, alternatives: offers }
+    write_card(word, try leaning.habit(word, turns), rounds, vocabulary)
   })
 
   crutches.sort_by(crutch => -crutch.habit.use_count())
   crutches
+}
+
+fn write_card(word: Str, habit: Habit, rounds: [ScoredTurn], vocabulary: Vocabulary) -> Crutch {
+  claim every offer in result.alternatives {
+    can_replace(offer, result.word, rounds) and not vocabulary.knows(offer)
+  }
+
+  latest = rounds.last_where(round => round.has_rhymed(word))
+    else return Crutch { word, ending: none, habit, alternatives: [] }
+
+  ending = latest.turn.ending
+  Crutch { word, ending, habit, alternatives: alternatives(ending, rounds, vocabulary) }
 }
 
 // Whether the student used the word in this round, and it rhymed. The app's guess counts only where

@@ -8,6 +8,7 @@ import ../share/verdicts { Verdict }
 import ../share/words { Word }
 import ./access
 import ./facts
+import ./scoring { HandedIn }
 import ./state { Round, State }
 
 // A word that nobody handed in is a main spelling that the teacher typed.
@@ -199,9 +200,22 @@ fn distinct_words(db: State, round_id: Str) -> List<Word> {
     every word: Word { result.has(word) == facts.is_listed(db, round_id, word) }
   }
 
+  words_on(access.handed_in(db, round_id))
+}
+
+fn words_on(lists: [HandedIn]) -> List<Word> {
+  claim result.all_distinct(word => word)
+  claim every word: Word {
+    result.has(word) == lists.any(one => one.list.words.has(word))
+  }
+
   var words = Set<Word>()
-  for one in access.handed_in(db, round_id) {
-    for word in one.list.words { _ = words.add(word) }
+  for done, one in lists {
+    invariant every word: Word {
+      words.has(word) == lists[..done].any(it => it.list.words.has(word))
+    }
+
+    for written in one.list.words { _ = words.add(written) }
   }
 
   words.into_list()

@@ -1,5 +1,5 @@
-// Reads scorecards from the saved rows. Every score that anyone is shown comes from here, whether in
-// a round's results, a class's standings or a rhyme book.
+// Reads scorecards from the saved rows. Every score that anyone is shown comes from here, whether
+// in a round's results, a class's standings or a rhyme book.
 import ../share/verdicts { Verdict }
 import ../share/words { Word }
 import ./access

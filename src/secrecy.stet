@@ -5,17 +5,19 @@
 import calls { Edit }
 import server/backend { Staff, Tx, User }
 import server/private_rows { Private }
+import ../share/words { Word }
 import ./access
 import ./account
 import ./books
 import ./classes
+import ./earlier_uses
 import ./handover
 import ./lists
 import ./results
 import ./rounds { RoundForm }
 import ./rulings { Join, Ruling }
 import ./scorecards
-import ./state { State, WordList }
+import ./state { Round, State, WordList }
 import ./students
 
 // Other words for a student's list. There may be more of them, or fewer.
@@ -35,7 +37,7 @@ fn outcome<T, E>(call: fn() -> T fails E) -> Outcome<T, E> {
 }
 
 // Asks, swaps the list, asks again, and compares the answers.
-fn is_unnoticed<T: Owned, E: Owned>(
+fn query_ignores_swap<T: Owned, E: Owned>(
   edit db: State,
   user: User,
   swap: Swap,
@@ -47,8 +49,7 @@ fn is_unnoticed<T: Owned, E: Owned>(
   spec was = db
   db.lists.put(swap.key(), Private(swap.student_id, swap.list))
   proof reads_agree(was, db, access.reader(user), swap.key())
-  proof books.follows_from_reads(was, db)
-  proof lists.follows_from_reads(was, db, user)
+  proof advice_agrees(was, db, user)
   after = outcome(() => ask(db))
   proof_only(identical(before, after))
 }
@@ -67,29 +68,65 @@ proof fn reads_agree(was: State, db: State, caller: access.Caller, key: (Text, T
   )
   require db.rounds.row(key.0)?.stage == :open
   claim every id: Text { was.lists.count_under(id) == db.lists.count_under(id) }
-  claim every id: Text {
+  claim read_alike(was, db, caller)
+}
+
+// Whether each way of reading the lists gives the same before and after.
+spec fn read_alike(was: State, db: State, caller: access.Caller) -> Bool {
+  (every id: Text {
     if scorecards.of_round(was, id) returns first and scorecards.of_round(db, id) returns second {
       identical(first, second)
     }
-  }
+  })
+    and (every id: Text {
+      if access.handed_in(was, id) returns first and access.handed_in(db, id) returns second {
+        identical(first, second)
+      }
+    })
+    and (every id: Text {
+      if was.scored_rounds_of(id) returns first and db.scored_rounds_of(id) returns second {
+        identical(first, second)
+      }
+    })
+    and every id: Text {
+      if access.own_words(was, caller, id) returns first
+          and access.own_words(db, caller, id) returns second {
+        identical(first, second)
+      }
+    }
+}
 
+// A book and a list's hints get nothing from the lists but those reads.
+proof fn advice_agrees(was: State, db: State, user: User) {
+  require identical(db, State { ..was, lists: db.lists }), read_alike(was, db, access.reader(user))
   claim every id: Text {
-    if access.handed_in(was, id) returns first and access.handed_in(db, id) returns second {
-      identical(first, second)
+    every played: List<(Text, Round)> {
+      if books.book_from(was, id, played) returns first
+          and books.book_from(db, id, played) returns second {
+        identical(first, second)
+      }
     }
   }
 
   claim every id: Text {
-    if was.scored_rounds_of(id) returns first and db.scored_rounds_of(id) returns second {
+    if lists.mine(user, was, id) returns first and lists.mine(user, db, id) returns second {
       identical(first, second)
     }
   }
 
-  claim every id: Text {
-    if access.own_words(was, caller, id) returns first
-        and access.own_words(db, caller, id) returns second {
-      identical(first, second)
+  prove every id: Text {
+    every words: List<Word> {
+      if earlier_uses.known_uses(was, id, words) returns first
+          and earlier_uses.known_uses(db, id, words) returns second {
+        identical(first, second)
+      }
     }
+  }
+
+  caller = access.reader(user)
+  prove if lists.own_turns(was, caller) returns first
+      and lists.own_turns(db, caller) returns second {
+    identical(first, second)
   }
 }
 
@@ -99,61 +136,61 @@ pub fn lists_mine(edit db: State, user: User, swap: Swap, id: Text) -> ProofOnly
     fails nothing {
   claim result
 
-  is_unnoticed(edit db, user, swap, seen => lists.mine(user, seen, id))
+  query_ignores_swap(edit db, user, swap, seen => lists.mine(user, seen, id))
 }
 
 pub fn lists_turnout(edit db: State, user: User, swap: Swap, id: Text) -> ProofOnly<Bool>
     fails nothing {
   claim result
 
-  is_unnoticed(edit db, user, swap, seen => lists.turnout(user, seen, id))
+  query_ignores_swap(edit db, user, swap, seen => lists.turnout(user, seen, id))
 }
 
 pub fn rounds_get(edit db: State, user: User, swap: Swap, id: Text) -> ProofOnly<Bool>
     fails nothing {
   claim result
 
-  is_unnoticed(edit db, user, swap, seen => rounds.get(user, seen, id))
+  query_ignores_swap(edit db, user, swap, seen => rounds.get(user, seen, id))
 }
 
 pub fn rounds_in_class(edit db: State, user: User, swap: Swap, id: Text) -> ProofOnly<Bool>
     fails nothing {
   claim result
 
-  is_unnoticed(edit db, user, swap, seen => rounds.in_class(user, seen, id))
+  query_ignores_swap(edit db, user, swap, seen => rounds.in_class(user, seen, id))
 }
 
 pub fn rounds_current(edit db: State, user: User, swap: Swap) -> ProofOnly<Bool> fails nothing {
   claim result
 
-  is_unnoticed(edit db, user, swap, seen => rounds.current(user, seen))
+  query_ignores_swap(edit db, user, swap, seen => rounds.current(user, seen))
 }
 
 pub fn rulings_sheet(edit db: State, user: User, swap: Swap, id: Text) -> ProofOnly<Bool>
     fails nothing {
   claim result
 
-  is_unnoticed(edit db, user, swap, seen => rulings.sheet(user, seen, id))
+  query_ignores_swap(edit db, user, swap, seen => rulings.sheet(user, seen, id))
 }
 
 pub fn results_of_round(edit db: State, user: User, swap: Swap, id: Text) -> ProofOnly<Bool>
     fails nothing {
   claim result
 
-  is_unnoticed(edit db, user, swap, seen => results.of_round(user, seen, id))
+  query_ignores_swap(edit db, user, swap, seen => results.of_round(user, seen, id))
 }
 
 pub fn results_of_class(edit db: State, user: User, swap: Swap, id: Text) -> ProofOnly<Bool>
     fails nothing {
   claim result
 
-  is_unnoticed(edit db, user, swap, seen => results.of_class(user, seen, id))
+  query_ignores_swap(edit db, user, swap, seen => results.of_class(user, seen, id))
 }
 
 pub fn books_mine(edit db: State, user: User, swap: Swap) -> ProofOnly<Bool> fails nothing {
   claim result
 
-  is_unnoticed(edit db, user, swap, seen => books.mine(user, seen))
+  query_ignores_swap(edit db, user, swap, seen => books.mine(user, seen))
 }
 
 pub fn books_of_student(
@@ -165,46 +202,46 @@ pub fn books_of_student(
 ) -> ProofOnly<Bool> fails nothing {
   claim result
 
-  is_unnoticed(edit db, user, swap, seen => books.of_student(user, seen, id, student_id))
+  query_ignores_swap(edit db, user, swap, seen => books.of_student(user, seen, id, student_id))
 }
 
 pub fn classes_mine(edit db: State, user: User, swap: Swap) -> ProofOnly<Bool> fails nothing {
   claim result
 
-  is_unnoticed(edit db, user, swap, seen => classes.mine(user, seen))
+  query_ignores_swap(edit db, user, swap, seen => classes.mine(user, seen))
 }
 
 pub fn classes_get(edit db: State, user: User, swap: Swap, id: Text) -> ProofOnly<Bool>
     fails nothing {
   claim result
 
-  is_unnoticed(edit db, user, swap, seen => classes.get(user, seen, id))
+  query_ignores_swap(edit db, user, swap, seen => classes.get(user, seen, id))
 }
 
 pub fn students_list(edit db: State, user: User, swap: Swap, id: Text) -> ProofOnly<Bool>
     fails nothing {
   claim result
 
-  is_unnoticed(edit db, user, swap, seen => students.list(user, seen, id))
+  query_ignores_swap(edit db, user, swap, seen => students.list(user, seen, id))
 }
 
 pub fn account_me(edit db: State, user: User, swap: Swap) -> ProofOnly<Bool> fails nothing {
   claim result
 
-  is_unnoticed(edit db, user, swap, seen => account.me(user, seen))
+  query_ignores_swap(edit db, user, swap, seen => account.me(user, seen))
 }
 
 pub fn handover_list(edit db: State, staff: Staff, swap: Swap) -> ProofOnly<Bool> fails nothing {
   claim result
 
-  is_unnoticed(edit db, User.of_staff(staff), swap, seen => handover.list(staff, seen))
+  query_ignores_swap(edit db, User.of_staff(staff), swap, seen => handover.list(staff, seen))
 }
 
 // ## Mutations
 
 // Makes the same change with each of the two lists. It compares the answers, and then all that's
 // saved apart from that list's words, so that none of them can have been copied elsewhere.
-fn is_unnoticed_by<T: Owned, E: Owned>(
+fn change_ignores_swap<T: Owned, E: Owned>(
   db: State,
   tx: Tx,
   swap: Swap,
@@ -246,7 +283,7 @@ pub fn lists_add(
 ) -> ProofOnly<Bool> fails nothing {
   claim result
 
-  is_unnoticed_by(
+  change_ignores_swap(
     db,
     tx,
     swap,
@@ -258,7 +295,7 @@ pub fn lists_remove(db: State, tx: Tx, swap: Swap, id: Text, word: Text) -> Proo
     fails nothing {
   claim result
 
-  is_unnoticed_by(db, tx, swap, (seen, own) => lists.remove(edit seen, edit own, id, word))
+  change_ignores_swap(db, tx, swap, (seen, own) => lists.remove(edit seen, edit own, id, word))
 }
 
 pub fn rounds_change(
@@ -270,26 +307,26 @@ pub fn rounds_change(
 ) -> ProofOnly<Bool> fails nothing {
   claim result
 
-  is_unnoticed_by(db, tx, swap, (seen, own) => rounds.change(edit seen, edit own, id, form))
+  change_ignores_swap(db, tx, swap, (seen, own) => rounds.change(edit seen, edit own, id, form))
 }
 
 pub fn rounds_close(db: State, tx: Tx, swap: Swap, id: Text) -> ProofOnly<Bool> fails nothing {
   claim result
 
-  is_unnoticed_by(db, tx, swap, (seen, own) => rounds.close(edit seen, edit own, id))
+  change_ignores_swap(db, tx, swap, (seen, own) => rounds.close(edit seen, edit own, id))
 }
 
 pub fn rounds_delete(db: State, tx: Tx, swap: Swap, id: Text) -> ProofOnly<Bool> fails nothing {
   claim result
 
-  is_unnoticed_by(db, tx, swap, (seen, own) => rounds.delete(edit seen, edit own, id))
+  change_ignores_swap(db, tx, swap, (seen, own) => rounds.delete(edit seen, edit own, id))
 }
 
 pub fn rounds_start(db: State, tx: Tx, swap: Swap, id: Text, form: RoundForm) -> ProofOnly<Bool>
     fails nothing {
   claim result
 
-  is_unnoticed_by(db, tx, swap, (seen, own) => rounds.start(edit seen, edit own, id, form))
+  change_ignores_swap(db, tx, swap, (seen, own) => rounds.start(edit seen, edit own, id, form))
 }
 
 pub fn rulings_save(
@@ -302,7 +339,7 @@ pub fn rulings_save(
 ) -> ProofOnly<Bool> fails nothing {
   claim result
 
-  is_unnoticed_by(
+  change_ignores_swap(
     db,
     tx,
     swap,
@@ -313,14 +350,19 @@ pub fn rulings_save(
 pub fn students_join(db: State, tx: Tx, swap: Swap, code: Text) -> ProofOnly<Bool> fails nothing {
   claim result
 
-  is_unnoticed_by(db, tx, swap, (seen, own) => students.join(edit seen, edit own, code))
+  change_ignores_swap(db, tx, swap, (seen, own) => students.join(edit seen, edit own, code))
 }
 
 pub fn students_remove(db: State, tx: Tx, swap: Swap, id: Text, student_id: Text) -> ProofOnly<Bool>
     fails nothing {
   claim result
 
-  is_unnoticed_by(db, tx, swap, (seen, own) => students.remove(edit seen, edit own, id, student_id))
+  change_ignores_swap(
+    db,
+    tx,
+    swap,
+    (seen, own) => students.remove(edit seen, edit own, id, student_id),
+  )
 }
 
 pub fn students_let_back_in(
@@ -332,7 +374,7 @@ pub fn students_let_back_in(
 ) -> ProofOnly<Bool> fails nothing {
   claim result
 
-  is_unnoticed_by(
+  change_ignores_swap(
     db,
     tx,
     swap,

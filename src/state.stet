@@ -7,6 +7,7 @@ import server/store
 import ../share/verdicts { Verdict }
 import ../share/words { Joins, Word }
 import ./facts
+import ./key_order { walk_is_filter }
 import ./roles { Role }
 import ./rules
 
@@ -142,31 +143,20 @@ pub fn State.student_ids(self, class_id: Str) -> List<Text> {
 
 // A class's rounds, oldest first.
 pub fn State.round_ids(self, class_id: Str) -> List<Text> {
-  spec saved = facts.round_ids(self, class_id)
-  claim identical(result, saved)
+  claim identical(result, facts.round_ids(self, class_id))
   claim every id: Text { result.has(id) == (@rounds.row(id)?.class_id == class_id) }
 
   ids = @rounds.all_with_key(it => it.class, class_id).keys()
-  prove ids.strictly_sorted((a, b) => a < b)
-  prove @rounds.entries().map(entry => entry.0).strictly_sorted((a, b) => a < b)
-  prove saved.strictly_sorted((a, b) => a < b)
-  prove every id in ids { saved.has(id) }
-  prove every id in saved { ids.has(id) }
-  proof same_members_sorted(ids, saved, (a, b) => a < b)
+  proof walk_is_filter(ids, @rounds.entries(), id => @rounds.row(id)?.class_id == class_id)
   ids
 }
 
 // The keys of a round's lists, in order.
 pub fn State.list_keys(self, round_id: Str) -> List<(Text, Text)> {
-  spec saved = facts.list_keys(self, round_id)
-  claim identical(result, saved)
+  claim identical(result, facts.list_keys(self, round_id))
 
   keys = @lists.all().under(round_id).keys()
-  proof facts.each_list_has_one_key(self, round_id)
-  prove keys.strictly_sorted((a, b) => a < b)
-  prove every key in keys { saved.has(key) }
-  prove every key in saved { keys.has(key) }
-  proof same_members_sorted(keys, saved, (a, b) => a < b)
+  proof walk_is_filter(keys, @lists.entries(), key => key.0 == round_id)
   keys
 }
 
@@ -213,14 +203,10 @@ pub fn State.scored_rounds_of(self, student_id: Str) -> List<(Text, Round)> {
 }
 
 fn State.keys_of_student(self, student_id: Str) -> List<(Text, Text)> {
-  spec saved = facts.keys_of_student(self, student_id)
-  claim identical(result, saved)
+  claim identical(result, facts.keys_of_student(self, student_id))
 
   keys = @lists.all_with_key(it => it.student, student_id).keys()
-  prove @lists.entries().map(entry => entry.0).strictly_sorted((a, b) => a < b)
-  prove saved.strictly_sorted((a, b) => a < b)
-  prove every key in saved { keys.has(key) }
-  proof same_members_sorted(keys, saved, (a, b) => a < b)
+  proof walk_is_filter(keys, @lists.entries(), key => key.1 == student_id)
   keys
 }
 
