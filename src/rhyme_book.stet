@@ -40,7 +40,7 @@ pub fn build(rounds: [ScoredTurn]) -> Book {
   turns = rounds.map(round => copy round.turn)
   vocabulary = Vocabulary(turns)
   crutches = find_crutches(rounds, turns, vocabulary)
-  chapters = in_order(turns.map(turn => copy turn.ending))
+  chapters = sorted_ties_as_given(turns.map(turn => copy turn.ending))
     .map(ending => { write_chapter(ending, rounds, vocabulary, crutches) })
 
   own = rounds.flat_map(round => round.own_words())
@@ -85,7 +85,7 @@ fn find_crutches(rounds: [ScoredTurn], turns: [Turn], vocabulary: Vocabulary) ->
     }
   }
 
-  var crutches = in_order(vocabulary.use_counts.keys()).filter_map(word => {
+  var crutches = sorted_ties_as_given(vocabulary.use_counts.keys()).filter_map(word => {
     write_card(word, try leaning.habit(word, turns), rounds, vocabulary)
   })
 
@@ -154,7 +154,7 @@ fn write_chapter(
   its_rounds = rounds.filter(round => round.turn.ending == ending)
   own = its_rounds.flat_map(round => round.own_words())
   unique = unique_words(own)
-  words = in_order(accepted(own)).map(word => BookWord {
+  words = sorted_ties_as_given(accepted(own)).map(word => BookWord {
     word,
     use_count: vocabulary.use_counts.get(word) else panic("every own word was counted"),
     was_unique: unique.has(word),
@@ -165,7 +165,7 @@ fn write_chapter(
   Chapter {
     ending,
     words,
-    to_learn: in_order(everyones.filter(word => not vocabulary.knows(word))),
+    to_learn: sorted_ties_as_given(everyones.filter(word => not vocabulary.knows(word))),
   }
 }
 
@@ -177,8 +177,9 @@ fn unique_words(words: [ScoredWord]) -> Set<Text> {
   Set.of(words.filter(scored => scored.is_unique()).map(scored => copy scored.word))
 }
 
-// Each text once, in alphabetical order.
-fn in_order(texts: [Text]) -> List<Text> {
+// Each text once, in alphabetical order. Two that differ only by accents stay in the order that
+// they came.
+fn sorted_ties_as_given(texts: [Text]) -> List<Text> {
   claim every text in result { texts.has(text) }
 
   var distinct = List<Text>()

@@ -46,7 +46,7 @@ export query sheet(user: User, db: State, round_id: Text) -> List<SheetLine> {
   _ = access.round_to_rule_on(db, access.reader(user), round_id)
   words = distinct_words(db, round_id)
   handed_in = Set.of(words)
-  in_order(sheet_words(db, round_id, words)).map(word => SheetLine {
+  sorted_ties_by_spelling(sheet_words(db, round_id, words)).map(word => SheetLine {
     word,
     is_handed_in: handed_in.has(word),
     verdict: db.rulings.get((round_id, word)),
@@ -54,7 +54,7 @@ export query sheet(user: User, db: State, round_id: Text) -> List<SheetLine> {
   })
 }
 
-fn in_order(words: List<Word>) -> List<Word> {
+fn sorted_ties_by_spelling(words: List<Word>) -> List<Word> {
   proved require words.all_distinct(word => word)
   claim is_permutation(result, words)
   claim every i in 1..result.size { comes_before(result[i - 1], result[i]) }

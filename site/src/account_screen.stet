@@ -16,6 +16,8 @@ view AccountScreen() at "/account" in Shell {
 view NameForm(name: UserName) {
   var draft = Draft.of(name)
 
+  // A constant key tells Stet that this is always the same form, so it can put back what was typed
+  // after a reload or Back.
   <form
     class="card short-form"
     edits={edit @draft}

@@ -11,7 +11,7 @@ import ./reset_screens
 import ./round_screen
 import ./welcome { Welcome }
 
-// The page's settings, which an ordinary app leaves as they are.
+// Stet reads the page's settings from here. The defaults keep a teacher's marks through a sign-out.
 const config = site.Config {}
 
 // This takes a screen's place if there's no such address, or if a query that the screen awaits is

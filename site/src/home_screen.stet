@@ -60,6 +60,8 @@ view ClassTile(group: ClassInfo) {
 }
 
 view JoinForm() {
+  // A constant key tells Stet that this is always the same form, so a half-typed code comes back
+  // after a reload, even if the rounds beside it have changed.
   <form
     class="row short-form"
     key={1}
