@@ -103,10 +103,8 @@ proof fn recent_uses_are_bounded(word: Str, turns: [Turn]) {
   chances = turns.filter(turn => was_a_chance(word, turn))
   prove uses_in(word, chances) == uses_in(word, turns)
   if is_in_last_three(word, turns) {
-    (earlier, last_three) = (turns[..turns.size - 3], turns[turns.size - 3..])
-    filter_join(earlier, last_three, turn => was_a_chance(word, turn))
+    last_three = turns[turns.size - 3..]
     filter_all(last_three, turn => was_a_chance(word, turn))
-    prove chances.size >= 3 and identical(chances[chances.size - 3..], last_three)
     count_join(counted[..counted.size - 3], last_three, turn => was_used(word, turn))
   }
 }

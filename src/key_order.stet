@@ -17,9 +17,5 @@ pub proof fn walk_is_filter<K: Exact + Ordered + Copy, V>(
 
   claim identical(walked, keys.filter(is_wanted))
 
-  wanted = keys.filter(is_wanted)
-  prove wanted.strictly_sorted((a, b) => a < b)
-  prove every key in walked { wanted.has(key) }
-  prove every key in wanted { walked.has(key) }
-  same_members_sorted(walked, wanted, (a, b) => a < b)
+  same_members_sorted(walked, keys.filter(is_wanted), (a, b) => a < b)
 }

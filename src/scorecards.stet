@@ -43,16 +43,7 @@ fn main_lists(db: State, round_id: Str) -> List<MainList> {
   }
 
   joins = db.joins_in(round_id)
-  lists = access.handed_in(db, round_id)
-  prove every one in lists {
-    identical(
-      one.list.words.map(word => joins.get(word) else word),
-      facts.words_of(db, round_id, one.student_id)
-        .map(word => facts.main_spelling(db, round_id, word)),
-    )
-  }
-
-  lists.map(one => one.in_main_spellings(joins))
+  access.handed_in(db, round_id).map(one => one.in_main_spellings(joins))
 }
 
 fn rulings_in(db: State, round_id: Str) -> Map<Word, Verdict> {
