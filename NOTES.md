@@ -35,7 +35,7 @@ Advice:
 
 ## Other rules that a user would notice
 Accounts and classes:
-- Every teacher can see the site's names and email addresses, invite students and withdraw those invitations. Only an admin can withdraw the invitation of someone who is disabled, since a fresh one would let them back in.
+- Every teacher can see the site's names and email addresses, invite students and withdraw those invitations.
 - People choose their own names, and two may have the same one. So a teacher is shown a student's email address before removing them, and an admin chooses a class's new teacher by name and address.
 - A teacher who is made a student loses their classes. If they're made a teacher again, they get back those that weren't handed over.
 - A class can be renamed, and its code replaced, but it can't be deleted.
@@ -50,7 +50,6 @@ Rounds and lists:
 - The teacher sees who has started, but not how many words they have. A round with one list therefore shows who wrote it.
 
 Ruling:
-- The teacher rules without seeing who wrote a word or how many did. Students see no ruling or join until the last one is saved.
 - For "Same as", the teacher picks a main spelling from the sheet or types one. A typed one is a single word, read as a student's is. It's on the sheet for as long as a word is joined to it, and can be accepted or refused but not joined.
 - Handed-in words that differ only by h, accents, hyphens or apostrophes are look-alikes, and ñ isn't n. A waiting word names its first six, and the rest on a press. One press marks it as the same as one of them, or as that one's main spelling if its own join has been saved.
 - "Accept the rest" marks the unmarked words that are spelled with the ending and have no look-alike. "First unmarked" goes to the first word that's left.
@@ -59,7 +58,6 @@ Ruling:
 Results:
 - A round that closes with no lists counts as scored at once.
 - Once a round is scored, the whole class sees who found each word. A main spelling has one row, with those joined to it in alphabetical order.
-- Equal scores share a place, as in 1, 1, 3. A class's standings add up all of its scored rounds, and list only its present students.
 - The first screen has the rounds that are under way, and from each class the one that was scored last.
 
 Rhyme books:
